@@ -1,0 +1,52 @@
+// What a caller gives the package, which is rules and connections, and what it gets back.
+
+import time { Date }
+
+import ./codes { Carrier, Terminal }
+
+pub const max_flight_number = 9999
+
+pub type FlightNumber = Int where 1 <= it <= max_flight_number
+pub type Minutes = Int where it >= 0
+
+// A flight with no terminal only matches the rules that leave its terminal open.
+pub data Flight { carrier: Carrier, number: FlightNumber, terminal: Terminal? = none }
+
+// A change from one flight to another.
+pub data Connection { arrival: Flight, departure: Flight, date: Date }
+
+// The flights that one side of a rule applies to. A field that's left out is open.
+pub data Flights {
+  carrier: Carrier? = none,
+  numbers: (FlightNumber, FlightNumber) = (1, max_flight_number),  // The first and the last.
+  terminal: Terminal? = none,
+}
+
+// A connection that matches every field needs these minutes. Both dates are included.
+pub data Rule {
+  arrival: Flights = Flights {},
+  departure: Flights = Flights {},
+  first_date: Date? = none,
+  last_date: Date? = none,
+  minutes: Minutes,
+}
+
+// The minutes that a connection needs, and the deciding rule's position in the list, from 0.
+pub data Decision { rule: Size, minutes: Minutes }
+
+pub type Verdict = allowed(Decision) | too_short(Decision) | no_rule
+
+// Says whether the minutes between two flights are enough.
+pub fn verdict(decision: Decision?, available_minutes: Int) -> Verdict {
+  claim match decision {
+    none => result == :no_rule
+    some(needed) if available_minutes >= needed.minutes => result == :allowed(needed)
+    some(needed) => result == :too_short(needed)
+  }
+
+  // Nobody is booked on a flight that leaves before they land.
+  claim if result is :allowed(_) { available_minutes >= 0 }
+
+  needed = decision else return :no_rule
+  if available_minutes < needed.minutes { :too_short(needed) } else { :allowed(needed) }
+}
