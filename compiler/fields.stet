@@ -1,0 +1,133 @@
+// The seven fields of a connection, and the first phase of the build, which sorts each field's
+// values into classes.
+//
+// A field's values are numbered from 0 with no gaps, and those numbers are its *keys*. So each rule
+// matches one span of keys, and each class holds a value that a connection could really have.
+
+import time { Date }
+
+import /codes { Carrier, Terminal }
+import /rules { Connection, Rule, max_flight_number }
+import ./rule_sets
+
+const first_day = Date { year: 0, month: 1, day: 1 }.day_number()
+const day_count = Date { year: 9999, month: 12, day: 31 }.day_number() - first_day + 1
+
+// A terminal has one more key than there are codes, for a flight that has none.
+pub table Field      | key_count: Int {
+  arrival_terminal   | codes.terminal_count + 1
+  arrival_carrier    | codes.carrier_count
+  arrival_number     | max_flight_number
+  departure_terminal | codes.terminal_count + 1
+  departure_carrier  | codes.carrier_count
+  departure_number   | max_flight_number
+  date               | day_count
+}
+
+pub const field_count = 7
+
+// A set of fields, with a bit for each.
+pub type FieldSet = Int where 0 <= it < 1 << field_count
+
+pub fn Field.alone(self) -> FieldSet { 1 << Int(self) }
+
+pub inline fn Field.key(self, connection: Connection) -> Int {
+  match self {
+    :arrival_terminal => terminal_key(connection.arrival.terminal)
+    :arrival_carrier => connection.arrival.carrier.number
+    :arrival_number => connection.arrival.number - 1
+    :departure_terminal => terminal_key(connection.departure.terminal)
+    :departure_carrier => connection.departure.carrier.number
+    :departure_number => connection.departure.number - 1
+    :date => date_key(connection.date)
+  }
+}
+
+fn terminal_key(terminal: Terminal?) -> Int { terminal?.number else codes.terminal_count }
+
+fn date_key(date: Date) -> Int { date.day_number() - first_day }
+
+// The keys from start up to end, which is left out.
+pub data Span { start: Int, end: Int }
+
+// Returns the keys that the rule matches.
+pub fn Field.span(self, rule: Rule) -> Span {
+  match self {
+    :arrival_terminal => @code_span(rule.arrival.terminal?.number)
+    :arrival_carrier => @code_span(rule.arrival.carrier?.number)
+    :arrival_number => Span { start: rule.arrival.numbers.0 - 1, end: rule.arrival.numbers.1 }
+    :departure_terminal => @code_span(rule.departure.terminal?.number)
+    :departure_carrier => @code_span(rule.departure.carrier?.number)
+    :departure_number => Span { start: rule.departure.numbers.0 - 1, end: rule.departure.numbers.1 }
+    :date => Span {
+      start: if rule.first_date is some(first) { date_key(first) } else { 0 },
+      end: if rule.last_date is some(last) { date_key(last) + 1 } else { day_count },
+    }
+  }
+}
+
+fn Field.code_span(self, code: u16?) -> Span {
+  if code is some(key) { Span { start: key, end: key + 1 } } else { @whole() }
+}
+
+fn Field.whole(self) -> Span { Span { start: 0, end: @key_count } }
+
+// Returns the rules that leave every other field open. Once such a rule has matched on these
+// fields, no later rule can win, so a class can forget them. That merges many classes.
+pub fn settled_by(fields: FieldSet, rules: [Rule]) -> List<u64> {
+  others = Field.all.filter(field => fields & field.alone() == 0)
+  var settled = rule_sets.empty(rules.size)
+  for position, rule in rules {
+    if others.all(field => field.span(rule) == field.whole()) {
+      rule_sets.toggle(edit settled, position)
+    }
+  }
+
+  settled
+}
+
+// Neighboring keys, or columns of a table, that are in the same class.
+pub data Run { span: Span, class: Size }
+
+// Two keys are in the same class if they leave the same rules with a chance of winning.
+pub data FieldClasses {
+  rule_sets: List<List<u64>>,  // Each class's rules.
+  runs: List<Run>,             // These cover all of the keys, in order.
+}
+
+// Sweeps through the keys, and stops only where a rule's span starts or ends.
+pub fn Field.classify(self, rules: [Rule]) -> FieldClasses {
+  require rules.all(rule => @span(rule).start < @span(rule).end)
+
+  var edges = List<(Int, Int)>()
+  for position, rule in rules {
+    span = @span(rule)
+    edges.extend([(span.start, position), (span.end, position)])
+  }
+
+  edges.sort_by_int(((key, _)) => key)
+
+  settled = settled_by(@alone(), rules)
+  var classes = Map<List<u64>, Bool>(), runs = List<Run>()
+  var matching = rule_sets.empty(rules.size), start = 0, next_edge = 0
+  while start < @key_count {
+    while edges.get(next_edge) is some((key, rule)) and key == start {
+      rule_sets.toggle(edit matching, rule)
+      next_edge += 1
+    }
+
+    var contenders = copy matching
+    rule_sets.cut_after_first(edit contenders, settled)
+    class = classes.position_or_insert(contenders, true)
+    end = if edges.get(next_edge) is some((key, _)) { key } else { @key_count }
+    if edit runs.last() is some(last) and last.class == class {
+      last.span.end = end
+    } else {
+      runs.push(Run { span: Span { start, end }, class })
+    }
+
+    start = end
+  }
+
+  FieldClasses { rule_sets: classes.keys(), runs }
+}
