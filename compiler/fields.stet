@@ -8,7 +8,7 @@ import time { Date }
 
 import /codes { Carrier, Terminal }
 import /rules { Connection, Rule, max_flight_number }
-import ./rule_sets
+import ./bit_sets
 
 const first_day = Date { year: 0, month: 1, day: 1 }.day_number()
 const day_count = Date { year: 9999, month: 12, day: 31 }.day_number() - first_day + 1
@@ -76,10 +76,10 @@ fn Field.whole(self) -> Span { Span { start: 0, end: @key_count } }
 // fields, no later rule can win, so a class can forget them. That merges many classes.
 pub fn settled_by(fields: FieldSet, rules: [Rule]) -> List<u64> {
   others = Field.all.filter(field => fields & field.alone() == 0)
-  var settled = rule_sets.empty(rules.size)
+  var settled = bit_sets.empty(rules.size)
   for position, rule in rules {
     if others.all(field => field.span(rule) == field.whole()) {
-      rule_sets.toggle(edit settled, position)
+      bit_sets.toggle(edit settled, position)
     }
   }
 
@@ -109,15 +109,15 @@ pub fn Field.classify(self, rules: [Rule]) -> FieldClasses {
 
   settled = settled_by(@alone(), rules)
   var classes = Map<List<u64>, Bool>(), runs = List<Run>()
-  var matching = rule_sets.empty(rules.size), start = 0, next_edge = 0
+  var matching = bit_sets.empty(rules.size), start = 0, next_edge = 0
   while start < @key_count {
     while edges.get(next_edge) is some((key, rule)) and key == start {
-      rule_sets.toggle(edit matching, rule)
+      bit_sets.toggle(edit matching, rule)
       next_edge += 1
     }
 
     var contenders = copy matching
-    rule_sets.cut_after_first(edit contenders, settled)
+    bit_sets.cut_after_first(edit contenders, settled)
     class = classes.position_or_insert(contenders, true)
     end = if edges.get(next_edge) is some((key, _)) { key } else { @key_count }
     if edit runs.last() is some(last) and last.class == class {

@@ -11,7 +11,7 @@ fn set_of(rules: [Position]) -> List<u64> {
 
 fn members(set: [u64]) -> List<Int> {
   var rules = List<Int>()
-  each_rule(set, rule => rules.push(rule))
+  each_member(set, rule => rules.push(rule))
   rules
 }
 
