@@ -3,6 +3,10 @@
 pub module
 
 import ./codes
+import ./compiler/chains { Chain }
+import ./compiler/fields { Field }
+import ./compiler/groups { Groups }
+import ./compiler/pairing
 import ./rules
 
 pub type Carrier = codes.Carrier
@@ -16,3 +20,55 @@ pub type Flights = rules.Flights
 pub type Rule = rules.Rule
 pub type Decision = rules.Decision
 pub type Verdict = rules.Verdict
+
+pub type BuildError =
+  // The rule at this position has a range that ends before it starts.
+  | backwards_range(Size)
+
+BuildError is Shown {
+  fn text(self) -> Text {
+    match self {
+      :backwards_range(rule) => "rule {rule} has a range that ends before it starts"
+    }
+  }
+}
+
+// One airport's rules, compiled.
+pub type Table { chain: Chain, minutes: List<Minutes> }
+
+// Compiles the rules, which are in order of priority, with the highest first.
+pub fn build(list: [Rule]) -> Table fails BuildError {
+  // Such a rule is a typing mistake, and to skip it could allow a connection that it should forbid.
+  if list.find_where(has_backwards_range) is some(rule) { fail :backwards_range(rule) }
+
+  var known = Groups(list)
+  plan = pairing.choose(edit known, list)
+  Table { chain: Chain(known, list, plan), minutes: list.map(rule => rule.minutes) }
+}
+
+fn has_backwards_range(rule: Rule) -> Bool {
+  Field.all.any(field => field.span(rule).start >= field.span(rule).end)
+}
+
+// Returns the first rule that matches the connection, and its minutes.
+pub fn Table.lookup(self, connection: Connection) -> Decision? {
+  claim never allocates
+
+  rule = @chain.winner(connection)
+  if rule == @minutes.size { return none }
+  Decision { rule, minutes: @minutes[rule] }
+}
+
+// Says whether the minutes between the arrival and the departure are enough.
+pub fn Table.check(self, connection: Connection, available_minutes: Int) -> Verdict {
+  claim (result is :no_rule) == (@lookup(connection) is none)
+  claim if @lookup(connection) is some(needed) {
+    if available_minutes >= needed.minutes {
+      result == :allowed(needed)
+    } else {
+      result == :too_short(needed)
+    }
+  }
+
+  rules.verdict(@lookup(connection), available_minutes)
+}

@@ -8,6 +8,11 @@ pub fn empty(capacity: Size) -> List<u64> { List.filled(capacity.ceil_div(64), u
 // Adds the position if it's missing, and otherwise removes it.
 pub fn toggle(edit set: [u64], at: Size) { set[at / 64] ^= u64(1) << (at % 64) }
 
+pub fn first(set: [u64]) -> Int? {
+  at = try set.find_where(word => word != 0)
+  at * 64 + set[at].trailing_zeros()
+}
+
 pub fn intersect(edit set: [u64], other: [u64]) {
   require other.size == set.size
 

@@ -29,6 +29,8 @@ pub const field_count = 7
 // A set of fields, with a bit for each.
 pub type FieldSet = Int where 0 <= it < 1 << field_count
 
+pub const all_fields: FieldSet = (1 << field_count) - 1
+
 pub fn Field.alone(self) -> FieldSet { 1 << Int(self) }
 
 pub inline fn Field.key(self, connection: Connection) -> Int {

@@ -7,7 +7,7 @@
 
 import /rules { Rule }
 import ./bit_sets
-import ./fields { Field, FieldClasses, FieldSet, Span, field_count }
+import ./fields { Field, FieldClasses, FieldSet, Run, Span, field_count }
 
 // Two groups that have no field in common.
 pub data Split { rows: FieldSet, columns: FieldSet }
@@ -39,6 +39,20 @@ pub fn Groups.class_count(self, group: FieldSet) -> Size {
     some(:joined(classes)) => classes.examples.size
     none => panic("only known groups are joined")
   }
+}
+
+pub fn Groups.runs(self, field: Field) -> [Run] {
+  if @known[field.alone()] is some(:single(classes)) { return classes.runs }
+  panic("each field is known from the start")
+}
+
+// Returns the class that has these rules, which have to be those of a cell in one of the group's
+// joins.
+pub fn Groups.class_of(self, group: FieldSet, set: [u64], edit scratch: [u64]) -> Int {
+  some(:joined(classes)) = @known[group] else panic("only known groups get a table")
+  :found(class) = classes.search(self, set, bit_sets.hash(set), edit scratch)
+    else panic("every join of a group has the same classes")
+  class
 }
 
 // Removes from `set` the rules that fail on one of the class's fields.

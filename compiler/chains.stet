@@ -1,0 +1,150 @@
+// The finished tables, and the query that reads them.
+//
+// Seven tables take a field's key to its class. Five more take two classes to the class of their
+// joined group, and the last takes two classes to the winning rule. They all share one list of
+// bytes, and each uses the fewest bytes for a cell that its values allow.
+
+import /rules { Connection, Rule }
+import ./bit_sets
+import ./fields { Field, FieldSet, Run, all_fields, field_count }
+import ./groups { Grid, Groups, Split }
+
+const link_count = field_count - 1
+const table_count = field_count + link_count
+
+// Every cell is read as four bytes and then masked, so the list has spare bytes at its end.
+const padding = 3
+
+type Width = Int where 1 <= it <= 4
+
+// A table's number, in the order that a query reads them.
+type Slot = Int where 0 <= it < table_count
+
+type Cells { start: Size = 0, width: Width = 1, mask: u32 = 0 }
+
+// A field's table leaves out the keys below `low` and above `high`, which are in the same classes
+// as those two. Otherwise the dates alone would need millions of cells.
+type Leaf { cells: Cells = Cells {}, low: u32 = 0, high: u32 = 0 }
+
+// A join's table, and the tables that give its row and its column.
+type Link { cells: Cells = Cells {}, rows: Slot = 0, columns: Slot = 0, column_count: u32 = 0 }
+
+pub type Chain { bytes: List<u8>, leaves: [Leaf; field_count], links: [Link; link_count] }
+
+// Returns the position of the first rule that matches, or the number of rules if none does.
+pub inline fn Chain.winner(self, connection: Connection) -> u32 {
+  var found = [u32(0); table_count]
+  for slot in 0..field_count {
+    leaf = @leaves[slot]
+    key = Field.all[slot].key(connection)
+    found[slot] = @read(leaf.cells, min(max(key, Int(leaf.low)), Int(leaf.high)) - leaf.low)
+  }
+
+  for step in 0..link_count {
+    link = @links[step]
+    cell = Int(found[link.rows]) * link.column_count + found[link.columns]
+    found[field_count + step] = @read(link.cells, cell)
+  }
+
+  found[table_count - 1]
+}
+
+inline fn Chain.read(self, cells: Cells, cell: Int) -> u32 {
+  @bytes.load_le32(cells.start + cell * cells.width) & cells.mask
+}
+
+// Writes the tables. In the plan, a group is made before it's used, and the last split has every
+// field.
+pub fn Chain.new(groups: Groups, rules: [Rule], plan: [Split]) -> Chain {
+  require plan.size == link_count
+
+  var bytes = List<u8>(), slots = Map<FieldSet, Slot>()
+  var leaves = [Leaf {}; field_count], links = [Link {}; link_count]
+  for slot, field in Field.all {
+    leaves[slot] = write_leaf(edit bytes, groups, field)
+    slots[field.alone()] = slot
+  }
+
+  for step, split in plan {
+    links[step] = Link {
+      cells: write_join(edit bytes, groups, rules, split),
+      rows: slots[split.rows],
+      columns: slots[split.columns],
+      column_count: u32(groups.class_count(split.columns)),
+    }
+
+    slots[split.fields()] = field_count + step
+  }
+
+  bytes.grow_by(padding, 0)
+  Chain { bytes, leaves, links }
+}
+
+fn write_leaf(edit bytes: List<u8>, groups: Groups, field: Field) -> Leaf {
+  runs = groups.runs(field)
+  (low, high) = stored_keys(runs)
+  cells = Cells.starting_at(bytes.size, groups.class_count(field.alone()))
+  for run in runs {
+    cells.write(edit bytes, run.class, min(run.span.end, high + 1) - max(run.span.start, low))
+  }
+
+  Leaf { cells, low: u32(low), high: u32(high) }
+}
+
+// Returns the last key of the first run and the first key of the last, or one key if there's one
+// run.
+fn stored_keys(runs: [Run]) -> (Int, Int) {
+  high = runs[runs.size - 1].span.start
+  (min(runs[0].span.end - 1, high), high)
+}
+
+fn write_join(edit bytes: List<u8>, groups: Groups, rules: [Rule], split: Split) -> Cells {
+  is_last = split.fields() == all_fields
+  value_count = if is_last { rules.size + 1 } else { groups.class_count(split.fields()) }
+  cells = Cells.starting_at(bytes.size, value_count)
+  grid = Grid(groups, rules, split)
+  var scratch = bit_sets.empty(rules.size)
+  for row in 0..groups.class_count(split.rows) {
+    grid.each_run(groups, row, (span, set) => {
+      value = if is_last {
+        bit_sets.first(set) else rules.size
+      } else {
+        groups.class_of(split.fields(), set, edit scratch)
+      }
+
+      cells.write(edit bytes, value, span.end - span.start)
+    })
+  }
+
+  cells
+}
+
+// Returns the bytes that a cell needs to hold any number below value_count.
+fn width_for(value_count: Size) -> Width {
+  require 1 <= value_count <= 1 << 32
+  claim value_count <= 1 << (8 * result)
+  claim result == 1 or value_count > 1 << (8 * (result - 1))
+
+  match value_count {
+    0..=0x100 => 1
+    0x101..=0x1_0000 => 2
+    0x1_0001..=0x100_0000 => 3
+    else => 4
+  }
+}
+
+fn Cells.starting_at(start: Size, value_count: Size) -> Cells {
+  width = width_for(value_count)
+  Cells { start, width, mask: u32((1 << (8 * width)) - 1) }
+}
+
+// Adds `count` cells that hold the value.
+fn Cells.write(self, edit bytes: List<u8>, value: Int, count: Size) {
+  require 0 <= value <= @mask
+
+  start = bytes.size
+  end = start + count * @width
+  bytes.grow_to(end + padding, 0)
+  for cell in 0..count { bytes.store_le32(start + cell * @width, u32(value)) }
+  bytes.truncate(end)
+}

@@ -1,0 +1,13 @@
+test "cells of each width hold their largest value, and don't disturb their neighbors" {
+  value_count = each(1, 0x100, 0x101, 0x1_0000, 0x1_0001, 0x100_0000, 0x100_0001, 1 << 32)
+  var bytes: List<u8> = [0xff]
+  cells = Cells.starting_at(bytes.size, value_count)
+  cells.write(edit bytes, value_count - 1, 2)
+  cells.write(edit bytes, 0, 1)
+  cells.write(edit bytes, value_count - 1, 1)
+  bytes.grow_by(padding, 0xff)
+
+  chain = Chain { bytes, leaves: [Leaf {}; field_count], links: [Link {}; link_count] }
+  expect List.filled_by(4, cell => Int(chain.read(cells, cell)))
+    == [value_count - 1, value_count - 1, 0, value_count - 1]
+}
