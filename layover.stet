@@ -34,7 +34,13 @@ BuildError is Shown {
 }
 
 // One airport's rules, compiled.
-pub type Table { chain: Chain, minutes: List<Minutes> }
+pub type Table {
+  chain: Chain,
+  minutes: List<Minutes>,
+
+  // The positions, in order, of the rules whose every connection is decided by some earlier rule.
+  pub readonly never_winning: List<Size>,
+}
 
 // Compiles the rules, which are in order of priority, with the highest first.
 pub fn build(list: [Rule]) -> Table fails BuildError {
@@ -43,7 +49,9 @@ pub fn build(list: [Rule]) -> Table fails BuildError {
 
   var known = Groups(list)
   plan = pairing.choose(edit known, list)
-  Table { chain: Chain(known, list, plan), minutes: list.map(rule => rule.minutes) }
+  chain = Chain(known, list, plan)
+  never_winning = chain.never_winning(list.size)
+  Table { chain, minutes: list.map(rule => rule.minutes), never_winning }
 }
 
 fn has_backwards_range(rule: Rule) -> Bool {

@@ -49,6 +49,22 @@ pub inline fn Chain.winner(self, connection: Connection) -> u32 {
   found[table_count - 1]
 }
 
+// Returns the rules that aren't in the last table. Every cell there stands for a real connection.
+pub fn Chain.never_winning(self, rule_count: Size) -> List<Size> {
+  last = @links[link_count - 1].cells
+  var has_won = List.filled(rule_count + 1, false)
+  for cell in 0..(@bytes.size - padding - last.start) / last.width {
+    has_won[@read(last, cell)] = true
+  }
+
+  var losers = List<Size>()
+  for rule in 0..rule_count {
+    if not has_won[rule] { losers.push(rule) }
+  }
+
+  losers
+}
+
 inline fn Chain.read(self, cells: Cells, cell: Int) -> u32 {
   @bytes.load_le32(cells.start + cell * cells.width) & cells.mask
 }
