@@ -1,0 +1,132 @@
+// Made-up rules and connections at full size, for the tests and the benchmark.
+
+import random { Rng }
+import time { Date }
+
+import layover { Carrier, Connection, Flight, Flights, Rule, Terminal }
+
+const carrier_count = 120
+const terminals = ["1", "2", "2E", "3", "4", "5"]
+const first_day = Date { year: 2027, month: 1, day: 1 }.day_number()
+const day_count = 730
+
+// A large hub. A few carriers have most of the rules, flight numbers belong to a carrier and mostly
+// come in blocks, and dates mostly follow the seasons. The most specific rules come first.
+pub fn hub(seed: Int, count: Size) -> List<Rule> {
+  var rng = random.new(seed)
+  List
+    .filled_by(count, _ => {
+      var rule = Rule {
+        arrival: hub_flights(edit rng),
+        departure: hub_flights(edit rng),
+        minutes: rng.between(20, 240),
+      }
+
+      if rng.chance(0.15) {
+        step = if rng.chance(0.8) { 91 } else { 7 }
+        start = rng.below(day_count / step) * step
+        rule.first_date = day(start)
+        if rng.chance(0.7) { rule.last_date = day(start + step * rng.between(1, 3) - 1) }
+      }
+
+      rule
+    })
+    .sorted_by(rule => -specificity(rule))
+}
+
+fn hub_flights(edit rng: Rng) -> Flights {
+  var flights = Flights {}
+  if rng.chance(0.25) { flights.terminal = terminal(edit rng) }
+  if rng.chance(0.1) { return flights }
+
+  flights.carrier = carrier(edit rng)
+  if rng.chance(0.4) {
+    first = rng.between(1, 89) * 100
+    single = rng.between(1, 9999)
+    flights.numbers = if rng.chance(0.8) {
+      (first, first + rng.between(1, 10) * 100 - 1)
+    } else {
+      (single, single)
+    }
+  }
+
+  flights
+}
+
+fn specificity(rule: Rule) -> Int {
+  of_sides = [rule.arrival, rule.departure].sum(side => {
+    8 * Int(side.carrier is not none)
+      + 4 * Int(side.numbers != (1, 9999))
+      + Int(side.terminal is not none)
+  })
+
+  of_sides + 2 * Int(rule.first_date is not none)
+}
+
+// A bad case for the method. Every rule has its own wide ranges, and no carrier keeps them apart.
+pub fn tangle(seed: Int, count: Size) -> List<Rule> {
+  var rng = random.new(seed)
+  List.filled_by(count, _ => {
+    days = [rng.below(day_count), rng.below(day_count)].sorted()
+    Rule {
+      arrival: tangled_flights(edit rng),
+      departure: tangled_flights(edit rng),
+      first_date: day(days[0]),
+      last_date: day(days[1]),
+      minutes: rng.between(20, 240),
+    }
+  })
+}
+
+fn tangled_flights(edit rng: Rng) -> Flights {
+  ends = [rng.between(1, 9999), rng.between(1, 9999)].sorted()
+  Flights {
+    numbers: (ends[0], ends[1]),
+    terminal: if rng.chance(0.5) { terminal(edit rng) } else { none },
+  }
+}
+
+// Each connection is made to match one of the rules, and is often at the edge of a range or just
+// past it.
+pub fn connections(seed: Int, rules: [Rule], count: Size) -> List<Connection> {
+  var rng = random.new(seed)
+  List.filled_by(count, _ => {
+    rule = rules[rng.below(rules.size)]
+    first = rule.first_date?.day_number() else first_day
+    last = rule.last_date?.day_number() else first_day + day_count
+    Connection {
+      arrival: flight_near(edit rng, rule.arrival),
+      departure: flight_near(edit rng, rule.departure),
+      date: Date.from_day_number(number_near(edit rng, first, last)),
+    }
+  })
+}
+
+fn flight_near(edit rng: Rng, flights: Flights) -> Flight {
+  Flight {
+    carrier: flights.carrier else carrier(edit rng),
+    number: number_near(edit rng, flights.numbers.0, flights.numbers.1).clamp(1, 9999),
+    terminal: flights.terminal else if rng.chance(0.9) { some(terminal(edit rng)) } else { none },
+  }
+}
+
+fn number_near(edit rng: Rng, first: Int, last: Int) -> Int {
+  match rng.below(12) {
+    0 => first - 1
+    1 => first
+    2 => last
+    3 => last + 1
+    else => rng.between(first, last)
+  }
+}
+
+fn carrier(edit rng: Rng) -> Carrier {
+  rank = rng.below(rng.below(rng.below(carrier_count) + 1) + 1)
+  Carrier((rank * 7 + 360).to_radix(36)) catch _ { panic("these numbers have two digits") }
+}
+
+fn terminal(edit rng: Rng) -> Terminal {
+  Terminal(terminals[rng.below(terminals.size)]) catch _ { panic("these codes are valid") }
+}
+
+fn day(offset: Int) -> Date { Date.from_day_number(first_day + offset) }
