@@ -49,6 +49,8 @@ pub inline fn Chain.winner(self, connection: Connection) -> u32 {
   found[table_count - 1]
 }
 
+pub fn Chain.size(self) -> Size { @bytes.size }
+
 // Returns the rules that aren't in the last table. Every cell there stands for a real connection.
 pub fn Chain.never_winning(self, rule_count: Size) -> List<Size> {
   last = @links[link_count - 1].cells
@@ -69,19 +71,23 @@ inline fn Chain.read(self, cells: Cells, cell: Int) -> u32 {
   @bytes.load_le32(cells.start + cell * cells.width) & cells.mask
 }
 
-// Writes the tables. In the plan, a group is made before it's used, and the last split has every
-// field.
-pub fn Chain.new(groups: Groups, rules: [Rule], plan: [Split]) -> Chain {
-  require plan.size == link_count
+// The joins to make, and the bytes that the chain will take. A group is made before it's used, and
+// the last join has every field.
+pub data Plan { splits: List<Split>, size: Int }
+
+// Writes the tables.
+pub fn Chain.new(groups: Groups, rules: [Rule], plan: Plan) -> Chain {
+  require plan.splits.size == link_count
 
   var bytes = List<u8>(), slots = Map<FieldSet, Slot>()
   var leaves = [Leaf {}; field_count], links = [Link {}; link_count]
+  bytes.reserve_exact(plan.size)
   for slot, field in Field.all {
     leaves[slot] = write_leaf(edit bytes, groups, field)
     slots[field.alone()] = slot
   }
 
-  for step, split in plan {
+  for step, split in plan.splits {
     links[step] = Link {
       cells: write_join(edit bytes, groups, rules, split),
       rows: slots[split.rows],
@@ -93,6 +99,7 @@ pub fn Chain.new(groups: Groups, rules: [Rule], plan: [Split]) -> Chain {
   }
 
   bytes.grow_by(padding, 0)
+  if bytes.size != plan.size { panic("a plan knows its exact size") }
   Chain { bytes, leaves, links }
 }
 
@@ -105,6 +112,14 @@ fn write_leaf(edit bytes: List<u8>, groups: Groups, field: Field) -> Leaf {
   }
 
   Leaf { cells, low: u32(low), high: u32(high) }
+}
+
+// Returns the bytes that a chain has apart from its joins' tables.
+pub fn fixed_size(groups: Groups) -> Int {
+  padding + Field.all.sum(field => {
+    (low, high) = stored_keys(groups.runs(field))
+    (high - low + 1) * width_for(groups.class_count(field.alone()))
+  })
 }
 
 // Returns the last key of the first run and the first key of the last, or one key if there's one
@@ -136,7 +151,7 @@ fn write_join(edit bytes: List<u8>, groups: Groups, rules: [Rule], split: Split)
 }
 
 // Returns the bytes that a cell needs to hold any number below value_count.
-fn width_for(value_count: Size) -> Width {
+pub fn width_for(value_count: Size) -> Width {
   require 1 <= value_count <= 1 << 32
   claim value_count <= 1 << (8 * result)
   claim result == 1 or value_count > 1 << (8 * (result - 1))

@@ -33,6 +33,10 @@ pub const all_fields: FieldSet = (1 << field_count) - 1
 
 pub fn Field.alone(self) -> FieldSet { 1 << Int(self) }
 
+pub fn outside(fields: FieldSet) -> List<Field> {
+  Field.all.filter(field => fields & field.alone() == 0)
+}
+
 pub inline fn Field.key(self, connection: Connection) -> Int {
   match self {
     :arrival_terminal => terminal_key(connection.arrival.terminal)
@@ -77,7 +81,7 @@ fn Field.whole(self) -> Span { Span { start: 0, end: @key_count } }
 // Returns the rules that leave every other field open. Once such a rule has matched on these
 // fields, no later rule can win, so a class can forget them. That merges many classes.
 pub fn settled_by(fields: FieldSet, rules: [Rule]) -> List<u64> {
-  others = Field.all.filter(field => fields & field.alone() == 0)
+  others = outside(fields)
   var settled = bit_sets.empty(rules.size)
   for position, rule in rules {
     if others.all(field => field.span(rule) == field.whole()) {

@@ -33,6 +33,8 @@ pub fn Groups.add(edit self, take join: Join) {
   @known[join.grid.split.fields()] = :joined(take join.classes)
 }
 
+pub fn Groups.has(self, group: FieldSet) -> Bool { @known[group] is not none }
+
 pub fn Groups.class_count(self, group: FieldSet) -> Size {
   match @known[group] {
     some(:single(classes)) => classes.rule_sets.size
@@ -164,6 +166,8 @@ pub fn Join.new(groups: Groups, rules: [Rule], split: Split) -> Join {
 }
 
 pub fn Join.is_finished(self) -> Bool { @rows_done == @row_count }
+
+pub fn Join.classes_found(self) -> Size { @classes.examples.size }
 
 // Finds the new classes in the next row.
 pub fn Join.advance(edit self, groups: Groups) {

@@ -1,22 +1,109 @@
-// Chooses which groups of fields to join.
+// Chooses which groups of fields to join, so that the tables come out small.
+//
+// A table's size is the product of two groups' class counts, and the only way to learn a count is
+// to find the classes. So this is a best-first search. It always works on the group whose chain
+// looks smallest, and leaves it for another once it has found enough classes to look worse. Most
+// groups are never finished.
 
 import /rules { Rule }
-import ./fields { Field, all_fields }
+import ./chains { Plan, width_for }
+import ./fields { Field, FieldSet, all_fields }
 import ./groups { Groups, Join, Split }
 
-// Returns the joins in order, and adds the groups that they need. It takes the fields one by one.
-pub fn choose(edit groups: Groups, rules: [Rule]) -> List<Split> {
-  var plan = List<Split>(), so_far = Field.all[0].alone()
-  for field in Field.all[1..] {
-    split = Split { rows: so_far, columns: field.alone() }
-    plan.push(split)
-    so_far = split.fields()
-    if so_far == all_fields { break }
+// The cheapest known way to make a group. Its bytes are for its own join and those below it.
+type Recipe { split: Split?, bytes: Int }
 
-    var join = Join(groups, rules, split)
-    while not join.is_finished() { join.advance(groups) }
-    groups.add(join)
+// An unfinished group, and a guess at the bytes that the joins of a chain through it would take.
+type Candidate { split: Split, estimate: Int }
+
+type Search {
+  rules: [Rule],
+  started: Map<FieldSet, Join> = Map(),
+  recipes: List<Recipe?> = List.filled(all_fields + 1, none),  // Only known groups have one.
+}
+
+// Returns a plan, and adds the groups that it needs.
+pub fn choose(edit groups: Groups, rules: [Rule]) -> Plan {
+  var search = Search { rules }
+  loop {
+    next = search.best_candidate(groups)
+    if next.split.fields() == all_fields {
+      var splits = List<Split>()
+      search.list_splits(next.split, edit splits)
+      return Plan { splits, size: chains.fixed_size(groups) + next.estimate }
+    }
+
+    search.work_on(edit groups, next.split)
+  }
+}
+
+// Brings the recipes up to date on the way. A group's parts have lower numbers, so they come first.
+fn Search.best_candidate(edit self, groups: Groups) -> Candidate {
+  var candidates = List<Candidate>()
+  for field in Field.all { @recipes[field.alone()] = Recipe { split: none, bytes: 0 } }
+  for group in 1..=all_fields {
+    (split, bytes) = @cheapest_split(groups, group) else continue
+    if groups.has(group) {
+      @recipes[group] = Recipe { split, bytes }
+    } else {
+      candidates.push(Candidate { split, estimate: bytes + @bytes_to_come(groups, group) })
+    }
   }
 
-  plan
+  candidates.min_by(candidate => candidate.estimate) else panic("two known groups can be joined")
+}
+
+// Tries each way to make the group from two known ones.
+fn Search.cheapest_split(self, groups: Groups, group: FieldSet) -> (Split, Int)? {
+  width = width_for(@value_count(groups, group))
+  var options = List<(Split, Int)>()
+  for rows in 1..group {
+    if rows & ~group != 0 { continue }
+    columns = group ^ rows
+    row_recipe = @recipes[rows] else continue
+    column_recipe = @recipes[columns] else continue
+    (row_count, column_count) = (groups.class_count(rows), groups.class_count(columns))
+
+    // A join holds all of its columns' rules in memory, so those should be the smaller side.
+    if row_count < column_count { continue }
+    bytes = row_recipe.bytes + column_recipe.bytes + row_count * column_count * width
+    options.push((Split { rows, columns }, bytes))
+  }
+
+  options.min_by(((_, bytes)) => bytes)
+}
+
+// Returns how many different values the group's table has, as far as they've been found.
+fn Search.value_count(self, groups: Groups, group: FieldSet) -> Size {
+  if group == all_fields { return @rules.size + 1 }
+  if groups.has(group) { return groups.class_count(group) }
+  if @started.get(group) is some(join) { join.classes_found() } else { 1 }
+}
+
+// The group still has to meet the largest field that it lacks, so this guesses at that one table.
+// It's usually too low, but can be too high, because a join can have fewer classes than its parts.
+fn Search.bytes_to_come(self, groups: Groups, group: FieldSet) -> Int {
+  largest =
+    fields.outside(group).map(field => groups.class_count(field.alone())).max() else return 0
+  count = @value_count(groups, group)
+  count * largest * width_for(min(count, @rules.size + 1))
+}
+
+// Goes on with the group until it's finished, or has grown by enough to change its estimate.
+fn Search.work_on(edit self, edit groups: Groups, split: Split) {
+  var join = @started.swap_remove(split.fields()) else Join(groups, @rules, split)
+  enough = join.classes_found() * 9 / 8 + 64
+  while not join.is_finished() and join.classes_found() < enough { join.advance(groups) }
+  if join.is_finished() { groups.add(join) } else { @started[split.fields()] = join }
+}
+
+// Lists the joins that the split's two parts need, and then the split itself.
+fn Search.list_splits(self, split: Split, edit splits: List<Split>) {
+  for part in [split.rows, split.columns] {
+    if @recipes[part] is some(Recipe { split: some(inner), .. }) {
+      @list_splits(inner, edit splits)
+    }
+  }
+
+  splits.push(split)
 }
