@@ -21,14 +21,23 @@ pub type Rule = rules.Rule
 pub type Decision = rules.Decision
 pub type Verdict = rules.Verdict
 
+pub const default_memory_limit = 64 << 20
+
+// A table keeps each rule's minutes as an Int.
+const bytes_per_rule = 8
+
 pub type BuildError =
   // The rule at this position has a range that ends before it starts.
   | backwards_range(Size)
+  // No pairing was found whose tables fit in this many bytes.
+  | over_memory_limit(Size)
 
 BuildError is Shown {
   fn text(self) -> Text {
     match self {
       :backwards_range(rule) => "rule {rule} has a range that ends before it starts"
+      :over_memory_limit(limit) =>
+        "the tables don't fit in the memory_limit of {limit.with_commas()} bytes"
     }
   }
 }
@@ -42,13 +51,17 @@ pub type Table {
   pub readonly never_winning: List<Size>,
 }
 
-// Compiles the rules, which are in order of priority, with the highest first.
-pub fn build(list: [Rule]) -> Table fails BuildError {
+// Compiles the rules, which are in order of priority, with the highest first. The memory limit is
+// in bytes, and is for the finished tables. The build needs more than that while it runs.
+pub fn build(list: [Rule], memory_limit: Size = default_memory_limit) -> Table fails BuildError {
+  claim if succeeds { result.memory_size() <= memory_limit }
+
   // Such a rule is a typing mistake, and to skip it could allow a connection that it should forbid.
   if list.find_where(has_backwards_range) is some(rule) { fail :backwards_range(rule) }
 
   var known = Groups(list)
-  plan = pairing.choose(edit known, list)
+  plan = pairing.choose(edit known, list, memory_limit - bytes_per_rule * list.size)
+    else fail :over_memory_limit(memory_limit)
   chain = Chain(known, list, plan)
   never_winning = chain.never_winning(list.size)
   Table { chain, minutes: list.map(rule => rule.minutes), never_winning }
@@ -57,6 +70,10 @@ pub fn build(list: [Rule]) -> Table fails BuildError {
 fn has_backwards_range(rule: Rule) -> Bool {
   Field.all.any(field => field.span(rule).start >= field.span(rule).end)
 }
+
+// Returns the bytes that count against the memory limit, which are the cells and the rules'
+// minutes.
+pub fn Table.memory_size(self) -> Int { @chain.size() + bytes_per_rule * @minutes.size }
 
 // Returns the first rule that matches the connection, and its minutes.
 pub fn Table.lookup(self, connection: Connection) -> Decision? {

@@ -1,4 +1,5 @@
 import ./tests/samples { connection, date }
+import ./tests/workloads
 
 test "the tables give the answers that were worked out by hand" {
   table = build(samples.rules())
@@ -62,4 +63,28 @@ test "naming every carrier leaves nothing for a default, but naming every termin
   table = build(by_terminal + [default])
   expect table.never_winning == []
   expect table.lookup(connection("BA 1 5", "BA 2")) == Decision { rule: 1332, minutes: 60 }
+}
+
+test "tables of exactly the memory limit are built, and larger ones are refused" {
+  list = each(List<Rule>(), samples.rules(), workloads.hub(1, 300), workloads.tangle(1, 40))
+  size = build(list).memory_size()
+  expect build(list, size).memory_size() == size
+  expect build(list, size - 1) fails :over_memory_limit(_)
+  expect build(list, 0) fails :over_memory_limit(0)
+}
+
+test "the size counts every cell, the padding and the minutes" {
+  // Each of the 13 tables has one cell.
+  expect build([]).memory_size() == 13 + 3
+  expect build([Rule { minutes: 5 }]).memory_size() == 13 + 3 + 8
+}
+
+test "rules that would need gigabytes are refused before their tables are made" {
+  expect build(workloads.tangle(1, 1000), 200_000) fails :over_memory_limit(200_000)
+}
+
+test "a refusal says what to change" {
+  expect "{BuildError.backwards_range(4)}" == "rule 4 has a range that ends before it starts"
+  expect "{BuildError.over_memory_limit(2000)}"
+    == "the tables don't fit in the memory_limit of 2,000 bytes"
 }

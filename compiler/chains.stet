@@ -78,6 +78,7 @@ pub data Plan { splits: List<Split>, size: Int }
 // Writes the tables.
 pub fn Chain.new(groups: Groups, rules: [Rule], plan: Plan) -> Chain {
   require plan.splits.size == link_count
+  claim result.size() == plan.size
 
   var bytes = List<u8>(), slots = Map<FieldSet, Slot>()
   var leaves = [Leaf {}; field_count], links = [Link {}; link_count]

@@ -58,6 +58,7 @@ pub fn Groups.class_of(self, group: FieldSet, set: [u64], edit scratch: [u64]) -
 }
 
 // Removes from `set` the rules that fail on one of the class's fields.
+// allow(may-not-terminate): a join's parts have fewer fields than it has, and there are seven.
 fn Groups.narrow(self, edit set: [u64], group: FieldSet, class: Int) {
   match @known[group] {
     some(:single(classes)) => bit_sets.intersect(edit set, classes.rule_sets[class])

@@ -13,8 +13,11 @@ import ./groups { Groups, Join, Split }
 // The cheapest known way to make a group. Its bytes are for its own join and those below it.
 type Recipe { split: Split?, bytes: Int }
 
-// An unfinished group, and a guess at the bytes that the joins of a chain through it would take.
-type Candidate { split: Split, estimate: Int }
+// An unfinished group, with the bytes of its joins so far, and a guess at those of a whole chain's.
+type Candidate { split: Split, bytes: Int, estimate: Int }
+
+// An estimate can be too high, so a group is only given up when it's this many times the limit.
+const estimate_margin = 2
 
 type Search {
   rules: [Rule],
@@ -22,23 +25,33 @@ type Search {
   recipes: List<Recipe?> = List.filled(all_fields + 1, none),  // Only known groups have one.
 }
 
-// Returns a plan, and adds the groups that it needs.
-pub fn choose(edit groups: Groups, rules: [Rule]) -> Plan {
+// Returns a plan whose chain takes at most max_size bytes, or none if it can't find one. It adds
+// the groups that the plan needs.
+pub fn choose(edit groups: Groups, rules: [Rule], max_size: Int) -> Plan? {
+  claim if result is some(plan) { plan.size <= max_size }
+
+  fixed_size = chains.fixed_size(groups)
+  room = max_size - fixed_size
   var search = Search { rules }
   loop {
-    next = search.best_candidate(groups)
+    candidates = search.candidates(groups).filter(candidate => {
+      candidate.bytes <= room and candidate.estimate / estimate_margin <= max_size
+    })
+
+    next = try candidates.min_by(candidate => candidate.estimate)
     if next.split.fields() == all_fields {
       var splits = List<Split>()
       search.list_splits(next.split, edit splits)
-      return Plan { splits, size: chains.fixed_size(groups) + next.estimate }
+      return Plan { splits, size: fixed_size + next.bytes }
     }
 
     search.work_on(edit groups, next.split)
   }
 }
 
-// Brings the recipes up to date on the way. A group's parts have lower numbers, so they come first.
-fn Search.best_candidate(edit self, groups: Groups) -> Candidate {
+// Lists the groups that could be worked on, and brings the recipes up to date on the way. A group's
+// parts have lower numbers than it has, so their recipes are ready.
+fn Search.candidates(edit self, groups: Groups) -> List<Candidate> {
   var candidates = List<Candidate>()
   for field in Field.all { @recipes[field.alone()] = Recipe { split: none, bytes: 0 } }
   for group in 1..=all_fields {
@@ -46,11 +59,11 @@ fn Search.best_candidate(edit self, groups: Groups) -> Candidate {
     if groups.has(group) {
       @recipes[group] = Recipe { split, bytes }
     } else {
-      candidates.push(Candidate { split, estimate: bytes + @bytes_to_come(groups, group) })
+      candidates.push(Candidate { split, bytes, estimate: bytes + @bytes_to_come(groups, group) })
     }
   }
 
-  candidates.min_by(candidate => candidate.estimate) else panic("two known groups can be joined")
+  candidates
 }
 
 // Tries each way to make the group from two known ones.
@@ -98,6 +111,7 @@ fn Search.work_on(edit self, edit groups: Groups, split: Split) {
 }
 
 // Lists the joins that the split's two parts need, and then the split itself.
+// allow(may-not-terminate): a split's parts have fewer fields than it has, and there are seven.
 fn Search.list_splits(self, split: Split, edit splits: List<Split>) {
   for part in [split.rows, split.columns] {
     if @recipes[part] is some(Recipe { split: some(inner), .. }) {

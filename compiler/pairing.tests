@@ -26,23 +26,21 @@ fn smallest_size(rules: [Rule]) -> Int {
   chains.fixed_size(known) + least[all_fields]
 }
 
-fn chosen_size(rules: [Rule]) -> Int {
+fn plan_for(rules: [Rule]) -> Plan {
   var known = Groups(rules)
-  choose(edit known, rules).size
+  choose(edit known, rules, 1 << 30) else panic("these rules are small")
 }
 
 test "the search finds the smallest pairing there is for these rules" {
   set_time_limit(120s)
   seed = each(1, 2, 3)
   for rules in [workloads.hub(seed, 100), workloads.tangle(seed, 25)] {
-    expect chosen_size(rules) == smallest_size(rules)
+    expect plan_for(rules).size == smallest_size(rules)
   }
 }
 
 test "a hub's flight numbers are joined with their carriers first" {
-  rules = workloads.hub(1, 300)
-  var known = Groups(rules)
-  joined = choose(edit known, rules).splits.map(split => split.fields())
+  joined = plan_for(workloads.hub(1, 300)).splits.map(split => split.fields())
   expect joined.has(Field.arrival_carrier.alone() | Field.arrival_number.alone())
   expect joined.has(Field.departure_carrier.alone() | Field.departure_number.alone())
 }

@@ -93,3 +93,10 @@ test "any rules are either refused for a backwards range, or agree with the plai
     expect table.lookup(connection) == plain.lookup(rules, connection)
   }
 }
+
+test "a limit that the tables fit in exactly is enough" (seed: u32, count: u8) {
+  set_time_limit(120s)
+  rules = random_rules(seed, count)
+  size = layover.build(rules).memory_size()
+  expect layover.build(rules, size).memory_size() <= size
+}
