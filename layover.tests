@@ -74,9 +74,11 @@ test "tables of exactly the memory limit are built, and larger ones are refused"
 }
 
 test "the size counts every cell, the padding and the minutes" {
-  // Each of the 13 tables has one cell.
-  expect build([]).memory_size() == 13 + 3
-  expect build([Rule { minutes: 5 }]).memory_size() == 13 + 3 + 8
+  // Each terminal, carrier and flight number has a cell, on both sides. The dates and the six joins
+  // have one cell each.
+  cells = 2 * (1333 + 1296 + 9999) + 1 + 6
+  expect build([]).memory_size() == cells + 3
+  expect build([Rule { minutes: 5 }]).memory_size() == cells + 3 + 8
 }
 
 test "rules that would need gigabytes are refused before their tables are made" {

@@ -6,7 +6,7 @@
 
 import /rules { Connection, Rule }
 import ./bit_sets
-import ./fields { Field, FieldSet, Run, all_fields, field_count }
+import ./fields { Field, FieldSet, Span, all_fields, field_count }
 import ./groups { Grid, Groups, Split }
 
 const link_count = field_count - 1
@@ -22,31 +22,65 @@ type Slot = Int where 0 <= it < table_count
 
 type Cells { start: Size = 0, width: Width = 1, mask: u32 = 0 }
 
-// A field's table leaves out the keys below `low` and above `high`, which are in the same classes
-// as those two. Otherwise the dates alone would need millions of cells.
-type Leaf { cells: Cells = Cells {}, low: u32 = 0, high: u32 = 0 }
+// Columns are a table's shorter side, and its cells fit in a Size. Saying so saves a query its
+// tests for overflow.
+type ColumnCount = Int where 0 <= it <= 1 << 28
 
 // A join's table, and the tables that give its row and its column.
-type Link { cells: Cells = Cells {}, rows: Slot = 0, columns: Slot = 0, column_count: u32 = 0 }
+type Link {
+  cells: Cells = Cells {},
+  rows: Slot = 0,
+  columns: Slot = 0,
+  column_count: ColumnCount = 0,
+}
 
-pub type Chain { bytes: List<u8>, leaves: [Leaf; field_count], links: [Link; link_count] }
+pub type Chain {
+  bytes: List<u8>,
+  leaves: [Cells; field_count],
+  links: [Link; link_count],
+
+  // The table of dates leaves out the keys before and after these, which are in the same classes
+  // as these two are. Otherwise it would need millions of cells.
+  first_date_key: u32,
+  last_date_key: u32,
+}
 
 // Returns the position of the first rule that matches, or the number of rules if none does.
 pub inline fn Chain.winner(self, connection: Connection) -> u32 {
   var found = [u32(0); table_count]
-  for slot in 0..field_count {
-    leaf = @leaves[slot]
-    key = Field.all[slot].key(connection)
-    found[slot] = @read(leaf.cells, min(max(key, Int(leaf.low)), Int(leaf.high)) - leaf.low)
-  }
-
+  @read_leaves(connection, (slot, class) => { found[slot] = class })
   for step in 0..link_count {
     link = @links[step]
-    cell = Int(found[link.rows]) * link.column_count + found[link.columns]
-    found[field_count + step] = @read(link.cells, cell)
+    found[field_count + step] = @read_link(link, found[link.rows], found[link.columns])
   }
 
   found[table_count - 1]
+}
+
+// A loop over the fields would be shorter, but would choose each one's code by a jump.
+inline fn Chain.read_leaves(self, connection: Connection, store: fn(Int, u32)) {
+  @read_leaf(:arrival_terminal, connection, store)
+  @read_leaf(:arrival_carrier, connection, store)
+  @read_leaf(:arrival_number, connection, store)
+  @read_leaf(:departure_terminal, connection, store)
+  @read_leaf(:departure_carrier, connection, store)
+  @read_leaf(:departure_number, connection, store)
+  @read_leaf(:date, connection, store)
+}
+
+inline fn Chain.read_leaf(self, field: Field, connection: Connection, store: fn(Int, u32)) {
+  key = field.key(connection)
+  cell = if field is :date {
+    min(max(key, Int(@first_date_key)), Int(@last_date_key)) - @first_date_key
+  } else {
+    key
+  }
+
+  store(Int(field), @read(@leaves[Int(field)], cell))
+}
+
+inline fn Chain.read_link(self, link: Link, row: u32, column: u32) -> u32 {
+  @read(link.cells, Int(row) * link.column_count + column)
 }
 
 pub fn Chain.size(self) -> Size { @bytes.size }
@@ -81,7 +115,7 @@ pub fn Chain.new(groups: Groups, rules: [Rule], plan: Plan) -> Chain {
   claim result.size() == plan.size
 
   var bytes = List<u8>(), slots = Map<FieldSet, Slot>()
-  var leaves = [Leaf {}; field_count], links = [Link {}; link_count]
+  var leaves = [Cells {}; field_count], links = [Link {}; link_count]
   bytes.reserve_exact(plan.size)
   for slot, field in Field.all {
     leaves[slot] = write_leaf(edit bytes, groups, field)
@@ -93,7 +127,7 @@ pub fn Chain.new(groups: Groups, rules: [Rule], plan: Plan) -> Chain {
       cells: write_join(edit bytes, groups, rules, split),
       rows: slots[split.rows],
       columns: slots[split.columns],
-      column_count: u32(groups.class_count(split.columns)),
+      column_count: groups.class_count(split.columns),
     }
 
     slots[split.fields()] = field_count + step
@@ -101,33 +135,45 @@ pub fn Chain.new(groups: Groups, rules: [Rule], plan: Plan) -> Chain {
 
   bytes.grow_by(padding, 0)
   if bytes.size != plan.size { panic("a plan knows its exact size") }
-  Chain { bytes, leaves, links }
+  dates = stored_keys(groups, :date)
+  Chain {
+    bytes,
+    leaves,
+    links,
+    first_date_key: u32(dates.start),
+    last_date_key: u32(dates.end - 1),
+  }
 }
 
-fn write_leaf(edit bytes: List<u8>, groups: Groups, field: Field) -> Leaf {
-  runs = groups.runs(field)
-  (low, high) = stored_keys(runs)
+fn write_leaf(edit bytes: List<u8>, groups: Groups, field: Field) -> Cells {
+  keys = stored_keys(groups, field)
   cells = Cells.starting_at(bytes.size, groups.class_count(field.alone()))
-  for run in runs {
-    cells.write(edit bytes, run.class, min(run.span.end, high + 1) - max(run.span.start, low))
+  for run in groups.runs(field) {
+    cells.write(
+      edit bytes,
+      run.class,
+      min(run.span.end, keys.end) - max(run.span.start, keys.start),
+    )
   }
 
-  Leaf { cells, low: u32(low), high: u32(high) }
+  cells
 }
 
 // Returns the bytes that a chain has apart from its joins' tables.
 pub fn fixed_size(groups: Groups) -> Int {
   padding + Field.all.sum(field => {
-    (low, high) = stored_keys(groups.runs(field))
-    (high - low + 1) * width_for(groups.class_count(field.alone()))
+    keys = stored_keys(groups, field)
+    (keys.end - keys.start) * width_for(groups.class_count(field.alone()))
   })
 }
 
-// Returns the last key of the first run and the first key of the last, or one key if there's one
-// run.
-fn stored_keys(runs: [Run]) -> (Int, Int) {
-  high = runs[runs.size - 1].span.start
-  (min(runs[0].span.end - 1, high), high)
+// Returns the keys that have a cell. Of the first and last runs of dates, only one key each does.
+fn stored_keys(groups: Groups, field: Field) -> Span {
+  if field is not :date { return field.whole() }
+
+  runs = groups.runs(field)
+  last = runs[runs.size - 1].span.start
+  Span { start: min(runs[0].span.end - 1, last), end: last + 1 }
 }
 
 fn write_join(edit bytes: List<u8>, groups: Groups, rules: [Rule], split: Split) -> Cells {

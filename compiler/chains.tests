@@ -7,7 +7,14 @@ test "cells of each width hold their largest value, and don't disturb their neig
   cells.write(edit bytes, value_count - 1, 1)
   bytes.grow_by(padding, 0xff)
 
-  chain = Chain { bytes, leaves: [Leaf {}; field_count], links: [Link {}; link_count] }
+  chain = Chain {
+    bytes,
+    leaves: [Cells {}; field_count],
+    links: [Link {}; link_count],
+    first_date_key: 0,
+    last_date_key: 0,
+  }
+
   expect List.filled_by(4, cell => Int(chain.read(cells, cell)))
     == [value_count - 1, value_count - 1, 0, value_count - 1]
 }

@@ -76,7 +76,7 @@ fn Field.code_span(self, code: u16?) -> Span {
   if code is some(key) { Span { start: key, end: key + 1 } } else { @whole() }
 }
 
-fn Field.whole(self) -> Span { Span { start: 0, end: @key_count } }
+pub fn Field.whole(self) -> Span { Span { start: 0, end: @key_count } }
 
 // Returns the rules that leave every other field open. Once such a rule has matched on these
 // fields, no later rule can win, so a class can forget them. That merges many classes.
