@@ -79,7 +79,18 @@ pub fn Table.memory_size(self) -> Int { @chain.size() + bytes_per_rule * @minute
 pub fn Table.lookup(self, connection: Connection) -> Decision? {
   claim never allocates
 
-  rule = @chain.winner(connection)
+  @decision(@chain.winner(connection))
+}
+
+// Returns what lookup would for each connection. That's faster when there are dozens or more.
+pub fn Table.lookup_all(self, connections: [Connection]) -> List<Decision?> {
+  var decisions = List<Decision?>()
+  decisions.reserve_exact(connections.size)
+  @chain.each_winner(connections, rule => decisions.push(@decision(rule)))
+  decisions
+}
+
+fn Table.decision(self, rule: u32) -> Decision? {
   if rule == @minutes.size { return none }
   Decision { rule, minutes: @minutes[rule] }
 }

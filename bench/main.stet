@@ -7,17 +7,29 @@ import /tests/workloads
 // There are enough different queries that the tables' cells don't all stay in the cache.
 const query_count = 200_000
 
-// Returns the nanoseconds that a query takes in the best of several rounds, and a sum of the
-// answers.
-fn time_queries(connections: [Connection], lookup: fn(Connection) -> Decision?) -> (F64, Int) {
-  var best = F64.infinity(), total = 0
+// About as many as one page of search results has.
+const batch_size = 500
+
+// Where the answers go, so that the compiler can't drop the work.
+type Checksum { minutes: Int = 0 }
+
+fn Checksum.add(edit self, decision: Decision?) {
+  if decision is some(found) { @minutes += found.minutes }
+}
+
+// Prints the time for each query in the best of several rounds.
+fn time_queries(name: Str, connections: [Connection], answer: fn([Connection], edit Checksum)) {
+  var best = F64.infinity(), checksum = Checksum {}
   for _ in 0..10 {
     start = Clock.monotonic()
-    for connection in connections { total += lookup(connection)?.minutes else 0 }
+    for batch in connections.chunks(batch_size) { answer(batch, edit checksum) }
     best = min(best, (Clock.monotonic() - start).float_seconds())
   }
 
-  (best * 1e9 / F64(connections.size), total)
+  nanoseconds = best * 1e9 / F64(connections.size)
+  Console.print(
+    "  {name.pad_end(12)} {nanoseconds.to_fixed(1).pad_start(8)} ns  (checksum {checksum.minutes})"
+  )
 }
 
 fn measure(name: Str, rules: [Rule]) {
@@ -27,15 +39,21 @@ fn measure(name: Str, rules: [Rule]) {
     return
   }
 
-  build_time = Clock.monotonic() - start
+  ms = (Clock.monotonic() - start).ms()
+  Console.print("{name}, {rules.size} rules: {table.memory_size().with_commas()} bytes in {ms} ms")
+
   connections = workloads.connections(1, rules, query_count)
-  (fast, total) = time_queries(connections, connection => table.lookup(connection))
-  (slow, plain_total) =
-    time_queries(connections[..2000], connection => plain.lookup(rules, connection))
-  Console.print(
-    "{name}, {rules.size} rules: {table.memory_size().with_commas()} bytes in {build_time.ms()} ms,"
-      + " {fast.to_fixed(1)} ns a query, against {slow.to_fixed(0)} ns (sums {total}, {plain_total})"
-  )
+  time_queries("lookup", connections, (batch, edit checksum) => {
+    for connection in batch { checksum.add(table.lookup(connection)) }
+  })
+
+  time_queries("lookup_all", connections, (batch, edit checksum) => {
+    for decision in table.lookup_all(batch) { checksum.add(decision) }
+  })
+
+  time_queries("plain, 1%", connections[..query_count / 100], (batch, edit checksum) => {
+    for connection in batch { checksum.add(plain.lookup(rules, connection)) }
+  })
 }
 
 fn main() {

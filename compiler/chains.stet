@@ -12,6 +12,8 @@ import ./groups { Grid, Groups, Split }
 const link_count = field_count - 1
 const table_count = field_count + link_count
 
+const block_size = 256
+
 // Every cell is read as four bytes and then masked, so the list has spare bytes at its end.
 const padding = 3
 
@@ -55,6 +57,28 @@ pub inline fn Chain.winner(self, connection: Connection) -> u32 {
   }
 
   found[table_count - 1]
+}
+
+// Calls visit with each connection's winner, in order. One query's reads wait for each other, so
+// this takes a block of queries through one table at a time, and their cache misses overlap.
+pub inline fn Chain.each_winner(self, connections: [Connection], visit: fn(u32)) {
+  var found = [[u32(0); block_size]; table_count]
+  for start in 0..connections.size by block_size {
+    count = min(block_size, connections.size - start)
+    for at in 0..count {
+      @read_leaves(connections[start + at], (slot, class) => { found[slot][at] = class })
+    }
+
+    for step in 0..link_count {
+      link = @links[step]
+      for at in 0..count {
+        found[field_count + step][at] =
+          @read_link(link, found[link.rows][at], found[link.columns][at])
+      }
+    }
+
+    for at in 0..count { visit(found[table_count - 1][at]) }
+  }
 }
 
 // A loop over the fields would be shorter, but would choose each one's code by a jump.

@@ -9,9 +9,14 @@ fn main() {
   rules = workloads.hub(1, 5000)
   table = layover.build(rules, 16 << 20)
   losers = Set.of(table.never_winning)
-  for connection in workloads.connections(1, rules, 100_000) {
+  connections = workloads.connections(1, rules, 100_000)
+  batch = table.lookup_all(connections)
+  for at, connection in connections {
     expected = plain.lookup(rules, connection)
-    if table.lookup(connection) != expected { panic("the wrong answer for {connection}") }
+    if table.lookup(connection) != expected or batch[at] != expected {
+      panic("the wrong answer for {connection}")
+    }
+
     if expected is some(decision) and losers.has(decision.rule) {
       panic("rule {decision.rule} wins, but is listed")
     }

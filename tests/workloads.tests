@@ -9,3 +9,12 @@ test "the tables agree with the plain version on a few hundred rules" (seed: u16
     }
   }
 }
+
+test "a batch gets the plain version's answers, however it falls into blocks" {
+  rules = hub(1, 100)
+  table = layover.build(rules)
+  for count in [0, 1, 255, 256, 257, 512, 700] {
+    batch = connections(count, rules, count)
+    expect table.lookup_all(batch) == batch.map(connection => plain.lookup(rules, connection))
+  }
+}
