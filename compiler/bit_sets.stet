@@ -25,19 +25,26 @@ pub fn unite(edit set: [u64], other: [u64]) {
   for at in 0..set.size { set[at] |= other[at] }
 }
 
+const salts = List.filled_by(256, at => splitmix.mix(u64(at + 1)))
+
+// Multiplies the halves of each salted word, which takes one vector instruction for four words.
 // Different sets can have the same hash, though they seldom do.
 pub fn hash(set: [u64]) -> u64 {
-  var sum = u64(0), salt = u64(0)
-  for word in set {
-    salt +%= splitmix.increment
-    sum +%= splitmix.mix(word ^ salt)
+  var sum = u64(0)
+  for chunk in set.chunks(salts.size) {
+    for at in 0..chunk.size {
+      salted = chunk[at] ^ salts[at]
+      sum +%= (salted & 0xffff_ffff) * (salted >> 32)
+    }
+
+    sum = splitmix.mix(sum)
   }
 
   sum
 }
 
 // Removes every member after the first one that's also in `settled`.
-pub fn cut_after_first(edit set: [u64], settled: [u64]) {
+pub simd fn cut_after_first(edit set: [u64], settled: [u64]) {
   require settled.size == set.size
 
   for at in 0..set.size {
