@@ -1,11 +1,12 @@
-// Runs the built package on as many rules as a large hub has, and compares it with the plain
-// version.
+// Runs the built package at full size.
 
-import layover
+import time { Date }
+
+import layover { Carrier, Connection, Decision, Flight, Flights, Rule }
 import /tests/plain
 import /tests/workloads
 
-fn main() {
+fn check_hub() {
   rules = workloads.hub(1, 5000)
   table = layover.build(rules, 16 << 20)
   losers = Set.of(table.never_winning)
@@ -21,7 +22,38 @@ fn main() {
       panic("rule {decision.rule} wins, but is listed")
     }
   }
+}
 
+fn check_refusal() {
   _ = layover.build(workloads.tangle(1, 5000)) catch :over_memory_limit(_) { return }
   panic("5,000 tangled rules were accepted")
+}
+
+// With a rule for each pair of 260 carriers, there are too many for cells of two bytes.
+fn check_wide_cells() {
+  carriers = List.filled_by(260, at => Carrier((36 + at).to_radix(36)))
+  pairs = carriers.flat_map(from => carriers.map(to => (from, to)))
+  table = layover.build(pairs.map(((from, to)) => {
+    Rule { arrival: Flights { carrier: from }, departure: Flights { carrier: to }, minutes: 45 }
+  }))
+
+  for rule, (from, to) in pairs {
+    connection = Connection {
+      arrival: Flight { carrier: from, number: 1 },
+      departure: Flight { carrier: to, number: 2 },
+      date: Date { year: 2027, month: 3, day: 1 },
+    }
+
+    if table.lookup(connection) != Decision { rule, minutes: 45 } {
+      panic("rule {rule} should win")
+    }
+  }
+
+  if not table.never_winning.is_empty() { panic("every pair's rule wins") }
+}
+
+fn main() {
+  check_hub()
+  check_refusal()
+  check_wide_cells()
 }
