@@ -15,3 +15,20 @@
 3. A rule is listed as never winning exactly when no possible connection is decided by it.
 4. I never get tables that are larger than my memory limit.
 5. A query takes the same number of reads, however many rules there are.
+
+## Other rules
+- Priority is the position in the list, so there are no ties. A more specific rule gets no preference.
+- A carrier's code is two letters or digits, and a terminal's is one or two. Case is ignored, and any
+  other code is refused, including a three-letter ICAO code.
+- Flight numbers run from 1 to 9999, and dates from the year 0 to 9999. A rule isn't listed as never
+  winning just because its dates have passed.
+- A flight with no terminal matches only the rules that leave that terminal open.
+- A range of flight numbers or dates that ends before it starts fails the whole build, which names
+  the first such rule.
+- A rule's minutes can be 0 but not negative, so a flight that leaves before the arrival is never
+  allowed.
+- The memory limit counts the tables' cells and 8 bytes for each rule. It leaves out the list of
+  rules that never win, a fixed header of a few hundred bytes, and the build's working memory. Even
+  an empty list takes about 25 KB.
+- The search gives up on a pairing that it estimates at over twice the limit, so it could refuse
+  rules that some pairing would have fitted.
