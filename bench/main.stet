@@ -1,8 +1,8 @@
 // Times the build and the queries at full size, beside the plain version.
 
 import layover { Connection, Decision, Rule }
-import /tests/plain
-import /tests/workloads
+import ../tests/plain
+import ../tests/workloads
 
 // There are enough different queries that the tables' cells don't all stay in the cache.
 const query_count = 200_000

@@ -4,7 +4,7 @@
 // joined group, and the last takes two classes to the winning rule. They all share one list of
 // bytes, and each uses the fewest bytes for a cell that its values allow.
 
-import /rules { Connection, Rule }
+import ../rules { Connection, Rule }
 import ./bit_sets
 import ./fields { Field, FieldSet, Span, all_fields, field_count }
 import ./groups { Grid, Groups, Split }

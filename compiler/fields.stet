@@ -6,8 +6,8 @@
 
 import time { Date }
 
-import /codes { Carrier, Terminal }
-import /rules { Connection, Rule, max_flight_number }
+import ../codes { Carrier, Terminal }
+import ../rules { Connection, Rule, max_flight_number }
 import ./bit_sets
 
 const first_day = Date { year: 0, month: 1, day: 1 }.day_number()

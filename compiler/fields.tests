@@ -1,5 +1,5 @@
-import /rules { Flights }
-import /tests/samples
+import ../rules { Flights }
+import ../tests/samples
 
 // Returns each run's first and last flight number, and its class.
 fn number_runs(rules: [Rule]) -> List<(Int, Int, Int)> {

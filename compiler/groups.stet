@@ -5,7 +5,7 @@
 // cell's rules are those that its row and its column share. A group gets the same sets of rules
 // whichever way it's put together.
 
-import /rules { Rule }
+import ../rules { Rule }
 import ./bit_sets
 import ./fields { Field, FieldClasses, FieldSet, Run, Span, field_count }
 

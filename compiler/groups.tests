@@ -1,4 +1,4 @@
-import /tests/samples
+import ../tests/samples
 
 const carrier = Field.arrival_carrier.alone()
 const number = Field.arrival_number.alone()

@@ -5,7 +5,7 @@
 // looks smallest, and leaves it for another once it has found enough classes to look worse. Most
 // groups are never finished.
 
-import /rules { Rule }
+import ../rules { Rule }
 import ./chains { Plan, width_for }
 import ./fields { Field, FieldSet, all_fields }
 import ./groups { Groups, Join, Split }

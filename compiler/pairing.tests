@@ -1,4 +1,4 @@
-import /tests/workloads
+import ../tests/workloads
 
 // Finishes every group, and then tries every tree of joins.
 fn smallest_size(rules: [Rule]) -> Int {

@@ -3,8 +3,8 @@
 import time { Date }
 
 import layover { Carrier, Connection, Decision, Flight, Flights, Rule }
-import /tests/plain
-import /tests/workloads
+import ../tests/plain
+import ../tests/workloads
 
 fn check_hub() {
   rules = workloads.hub(1, 5000)
