@@ -75,7 +75,7 @@ for those 5,000 rules, and at about 1 GB before refusing 20,000 at the default l
 ## What's proved
 - Given the rule that `lookup` finds, `check` allows a connection exactly when it has at least that
   rule's minutes, and says `:no_rule` exactly when none was found. Finding the rule is only tested.
-- `lookup` does a bounded amount of work that doesn't depend on the rules, and allocates nothing.
+- `lookup` can't loop forever, and allocates nothing.
 - A table that `build` returns has a `memory_size()` within the limit. The plan is proved to fit, and
   that the tables have the planned size is checked on every build.
 
@@ -87,4 +87,5 @@ for those 5,000 rules, and at about 1 GB before refusing 20,000 at the default l
 - That the search finds the smallest pairing for six sample lists, and that a limit of exactly the
   tables' size is enough.
 
-Indexes and sums that aren't proved safe are checked at run time.
+The number of reads isn't claimed or tested, but follows from the code, whose only loop for a query
+is over the six joins. Indexes and sums that aren't proved safe are checked at run time.

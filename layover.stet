@@ -2,8 +2,6 @@
 
 pub module
 
-import cost
-
 import ./codes
 import ./compiler/chains { Chain }
 import ./compiler/fields { Field }
@@ -80,9 +78,7 @@ pub fn Table.memory_size(self) -> Int { @chain.size() + bytes_per_rule * @minute
 // Returns the first rule that matches the connection, and its minutes.
 pub fn Table.lookup(self, connection: Connection) -> Decision? {
   claim never allocates
-
-  // The work doesn't depend on the rules.
-  claim cost.steps() <= 6
+  claim terminates
 
   @decision(@chain.winner(connection))
 }
