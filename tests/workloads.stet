@@ -63,6 +63,61 @@ fn specificity(rule: Rule) -> Int {
   of_sides + 2 * Int(rule.first_date is not none)
 }
 
+// A hub as a booking site sees it. Each carrier is at two terminals and has its own ranges of
+// flight numbers, which start anywhere, and half of the first dates fall on any day of a year.
+pub fn booking_hub(seed: Int, count: Size, ranges_per_carrier: Size = 8) -> List<Rule> {
+  var rng = random.new(seed)
+  airlines = List.filled_by(90, rank => airline(edit rng, rank, ranges_per_carrier))
+  List
+    .filled_by(count, _ => {
+      var rule = Rule {
+        arrival: booking_flights(edit rng, airlines),
+        departure: booking_flights(edit rng, airlines),
+        minutes: rng.between(20, 240),
+      }
+
+      if rng.chance(0.2) {
+        start = if rng.chance(0.5) { [86, 303, 450][rng.below(3)] } else { rng.below(365) }
+        rule.first_date = day(start)
+        if rng.chance(0.5) { rule.last_date = day(start + rng.between(7, 210)) }
+      }
+
+      rule
+    })
+    .sorted_by(rule => -specificity(rule))
+}
+
+type Airline { carrier: Carrier, terminals: [Terminal; 2], ranges: List<(Int, Int)> }
+
+fn airline(edit rng: Rng, rank: Int, range_count: Size) -> Airline {
+  first = rng.below(terminals.size)
+  second = (first + rng.between(1, terminals.size - 1)) % terminals.size
+  Airline {
+    carrier: carrier_of_rank(rank),
+    terminals: [terminal_at(first), terminal_at(second)],
+    ranges: List.filled_by(range_count, _ => {
+      start = rng.between(1, 9999)
+      (start, min(start + rng.below(1000), 9999))
+    }),
+  }
+}
+
+fn booking_flights(edit rng: Rng, airlines: [Airline]) -> Flights {
+  var flights = Flights {}
+  if rng.chance(0.1) {
+    if rng.chance(0.4) { flights.terminal = terminal(edit rng) }
+    return flights
+  }
+
+  // A carrier's share is about one over its rank.
+  rank = F64(airlines.size + 1).pow(rng.float()).to_int_clamped(1, airlines.size) - 1
+  own = airlines[rank]
+  flights.carrier = own.carrier
+  if rng.chance(0.4) { flights.terminal = own.terminals[rng.below(2)] }
+  if rng.chance(0.44) { flights.numbers = own.ranges[rng.below(own.ranges.size)] }
+  flights
+}
+
 // A bad case for the method. Every rule has its own wide ranges, and no carrier keeps them apart.
 pub fn tangle(seed: Int, count: Size) -> List<Rule> {
   var rng = random.new(seed)
@@ -121,12 +176,17 @@ fn number_near(edit rng: Rng, first: Int, last: Int) -> Int {
 }
 
 fn carrier(edit rng: Rng) -> Carrier {
-  rank = rng.below(rng.below(rng.below(carrier_count) + 1) + 1)
+  carrier_of_rank(rng.below(rng.below(rng.below(carrier_count) + 1) + 1))
+}
+
+fn carrier_of_rank(rank: Int) -> Carrier {
   Carrier((rank * 7 + 360).to_radix(36)) catch _ { panic("these numbers have two digits") }
 }
 
-fn terminal(edit rng: Rng) -> Terminal {
-  Terminal(terminals[rng.below(terminals.size)]) catch _ { panic("these codes are valid") }
+fn terminal(edit rng: Rng) -> Terminal { terminal_at(rng.below(terminals.size)) }
+
+fn terminal_at(position: Int) -> Terminal {
+  Terminal(terminals[position]) catch _ { panic("these codes are valid") }
 }
 
 fn day(offset: Int) -> Date { Date.from_day_number(first_day + offset) }
