@@ -38,7 +38,7 @@ pub fn random_rules(seed: u32, count: Size) -> List<Rule> {
 }
 
 // These have a value from each stretch that the random rules could tell apart.
-fn every_connection() -> List<Connection> {
+pub fn every_connection() -> List<Connection> {
   var flights = List<Flight>(), connections = List<Connection>()
   for carrier in ["00", "BA", "ZZ"] {
     for terminal in [some(Terminal("00")), some(Terminal("Z")), none] {
@@ -57,6 +57,12 @@ fn every_connection() -> List<Connection> {
   }
 
   connections
+}
+
+// Returns the random rules that the plain version never chooses.
+pub fn never_winning(rules: [Rule]) -> List<Size> {
+  winners = Set.of(every_connection().filter_map(query => plain.lookup(rules, query)?.rule))
+  List<Size>.filled_by(rules.size, rule => rule).filter(rule => not winners.has(rule))
 }
 
 test "every answer, and the rules that never win, agree with the plain version" (

@@ -1,0 +1,18 @@
+// Splitting the tables by carrier only suits some lists of rules. A budget ends the attempt early
+// on the others, which are then left to the search for a pairing.
+
+// The rules don't suit this layout. A caller of the package never sees this.
+pub data Unsuited {}
+
+// What's left to spend. A step is about one test of a rule.
+pub data Budget { bytes: Int, steps: Int }
+
+pub fn Budget.spend_bytes(edit self, count: Size) fails Unsuited {
+  if count > @bytes { fail Unsuited {} }
+  @bytes -= count
+}
+
+pub fn Budget.spend_steps(edit self, count: Size) fails Unsuited {
+  if count > @steps { fail Unsuited {} }
+  @steps -= count
+}

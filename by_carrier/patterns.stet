@@ -1,0 +1,74 @@
+// The rules in the form that the builder works on, sorted into buckets by the carriers they name.
+//
+// Each carrier or terminal that some rule names is a class of its own, numbered from 1. Class 0 has
+// all the others, and in a rule it means that the field is open.
+
+import ../codes
+import ../compiler/fields { Field, Span }
+import ../rules { Flights, Rule }
+
+pub type Side = arrival | departure
+
+pub fn Side.other(self) -> Side {
+  if self is :arrival { :departure } else { :arrival }
+}
+
+// The flights that one side of a rule applies to.
+pub data FlightPattern { carrier: u16, terminal: u16, numbers: Span }
+
+pub data Pattern { sides: [FlightPattern; 2], days: Span }
+
+pub fn Pattern.on(self, side: Side) -> read FlightPattern { @sides[Int(side)] }
+
+// Each code's class, and how many classes there are.
+pub data CodeClasses { of: List<u16>, count: Size = 1 }
+
+// Returns the class that a rule names, and makes it if it's new.
+fn CodeClasses.name(edit self, named: u16?) -> u16 {
+  code = named else return 0
+  if @of[code] == 0 {
+    @of[code] = u16(@count)
+    @count += 1
+  }
+
+  @of[code]
+}
+
+pub data SideCodes {
+  carriers: CodeClasses = CodeClasses { of: List.filled(codes.carrier_count, u16(0)) },
+  terminals: CodeClasses = CodeClasses { of: List.filled(codes.terminal_count + 1, u16(0)) },
+}
+
+fn SideCodes.pattern(edit self, flights: Flights, numbers: Span) -> FlightPattern {
+  FlightPattern {
+    carrier: @carriers.name(flights.carrier?.number),
+    terminal: @terminals.name(flights.terminal?.number),
+    numbers,
+  }
+}
+
+pub type Patterns {
+  pub readonly list: List<Pattern>,
+  pub readonly codes: [SideCodes; 2],
+
+  // The positions, in order, of the rules that name an arrival's and a departure's carrier.
+  pub readonly buckets: Map<(u16, u16), List<Int>>,
+}
+
+pub fn Patterns.new(rules: [Rule]) -> Patterns {
+  var arrivals = SideCodes {}, departures = SideCodes {}
+  var buckets = Map<(u16, u16), List<Int>>()
+  list = List.filled_by(rules.size, position => {
+    rule = rules[position]
+    arrival = arrivals.pattern(rule.arrival, Field.arrival_number.span(rule))
+    departure = departures.pattern(rule.departure, Field.departure_number.span(rule))
+    buckets.get_or_insert((arrival.carrier, departure.carrier), []).push(position)
+    Pattern { sides: [arrival, departure], days: Field.date.span(rule) }
+  })
+
+  Patterns { list, codes: [arrivals, departures], buckets }
+}
+
+pub fn Patterns.bucket(self, arrival: u16, departure: u16) -> [Int] {
+  if @buckets.get((arrival, departure)) is some(positions) { positions } else { [] }
+}
