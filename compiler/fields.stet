@@ -53,8 +53,12 @@ fn terminal_key(terminal: Terminal?) -> Int { terminal?.number else codes.termin
 
 fn date_key(date: Date) -> Int { date.day_number() - first_day }
 
+pub fn date_of_key(key: Int) -> Date { Date.from_day_number(first_day + key) }
+
 // The keys from start up to end, which is left out.
 pub data Span { start: Int, end: Int }
+
+pub fn Span.has(self, key: Int) -> Bool { (@start <= key) & (key < @end) }
 
 // Returns the keys that the rule matches.
 pub fn Field.span(self, rule: Rule) -> Span {

@@ -1,0 +1,141 @@
+// The last join, which takes a class of two flights and a date to the winning rule.
+//
+// A row of this table changes on only a few days, so it keeps one winner for each stretch between
+// them. Its *shape* marks those days with a bit each, and counting the bits up to a date finds the
+// stretch. Rows that change on the same days share a shape.
+
+import time { Date }
+
+import ../compiler/fields { Field }
+import ./budgets { Budget, Unsuited }
+import ./patterns { Pattern }
+
+// A row's shape, and where its winners start.
+pub data Row { shape: u16, first: u16 }
+
+// One month of a shape: the days when the winner changes, and how often it has changed before.
+type Month { changes: u32 = 0, earlier_changes: u32 = 0 }
+
+const month_bytes = 8
+
+pub type DateRows {
+  // Nothing changes in or before the first of these months, or in or after the last.
+  first_month: u32,
+  last_month: u32,
+
+  // For each of those months, where it starts in `months`, which has it for every shape in turn.
+  month_starts: List<u32>,
+  months: List<Month>,
+  winners: List<u16>,
+}
+
+// A date, in the form that reads any row.
+pub data Day { month_start: u32, days_so_far: u32 }
+
+// January of the year 0 is month 1.
+fn month_number(date: Date) -> Int { date.year * 12 + date.month }
+
+pub inline fn DateRows.day(self, date: Date) -> Day {
+  month = min(max(month_number(date), Int(@first_month)), Int(@last_month))
+  Day { month_start: @month_starts[month - @first_month], days_so_far: (u32(1) << date.day) - 1 }
+}
+
+// Returns the position of the winning rule, or the number of rules if none matches.
+pub inline fn DateRows.winner(self, row: Row, day: Day) -> u16 {
+  month = @months[Int(day.month_start) + row.shape]
+  @winners[Int(row.first) + month.earlier_changes + (month.changes & day.days_so_far).count_ones()]
+}
+
+pub fn DateRows.size(self) -> Int {
+  4 * @month_starts.size + month_bytes * @months.size + 2 * @winners.size
+}
+
+// The rows so far. A shape is a list of days, and its number is its position in the map.
+pub type RowWriter { shapes: Map<List<Int>, Bool>, firsts: Map<List<u16>, u16>, winners: List<u16> }
+
+// Shape 0 never changes, and the winners start with each rule by itself, for the rows that have it.
+pub fn RowWriter.new(rule_count: Size) -> RowWriter fails Unsuited {
+  no_rule = narrow(rule_count)
+  RowWriter {
+    shapes: Map.of_pairs([(List<Int>(), true)]),
+    firsts: Map(),
+    winners: List.filled_by(Int(no_rule) + 1, rule => u16(rule)),
+  }
+}
+
+pub fn narrow(number: Int) -> u16 fails Unsuited { u16.of(number) else fail Unsuited {} }
+
+// Returns the row for a class of two flights, given the positions, in order, of its rules.
+pub fn RowWriter.row(edit self, rules: [Pattern], matching: [Int], edit budget: Budget) -> Row
+    fails Unsuited {
+  first = matching.first() else return Row { shape: 0, first: u16(rules.size) }
+  if rules[first].days == Field.date.whole() { return Row { shape: 0, first: u16(first) } }
+
+  budget.spend_steps(2 * matching.size * matching.size)
+  var edges: List<Int> = [0]
+  for rule in matching { edges.extend([rules[rule].days.start, rules[rule].days.end]) }
+  edges.sort()
+
+  var changes = List<Int>(), winners = List<u16>()
+  for day in edges {
+    if day == Field.date.key_count { break }
+    winner = matching.first_where(rule => rules[rule].days.has(day)) else rules.size
+    if winners.last() == u16(winner) { continue }
+    if day > 0 { changes.push(day) }
+    winners.push(u16(winner))
+  }
+
+  if not @firsts.has(winners) {
+    @firsts[winners] = narrow(@winners.size)
+    @winners.extend(winners)
+  }
+
+  Row { shape: narrow(@shapes.position_or_insert(changes, true)), first: @firsts[winners] }
+}
+
+pub fn RowWriter.finish(take self, edit budget: Budget) -> DateRows fails Unsuited {
+  shapes = @shapes.map((days, _) => days.map(fields.date_of_key))
+  var busy = Set<Int>()
+  for dates in shapes {
+    for date in dates { busy.add(month_number(date)) }
+  }
+
+  first_month = (busy.keys().min() else 1) - 1
+  last_month = (busy.keys().max() else -1) + 1
+
+  // A run of months in which nothing changes is stored once.
+  budget.spend_bytes(4 * (last_month - first_month + 1) + 2 * @winners.size)
+  var month_starts = List<u32>(), months = List<Month>()
+  var so_far = List.filled(shapes.size, u32(0))
+  for number in first_month..=last_month {
+    if number == first_month or busy.has(number) or busy.has(number - 1) {
+      budget.spend_bytes(month_bytes * shapes.size)
+      for shape, dates in shapes { months.push(month_of(dates, number, edit so_far[shape])) }
+    }
+
+    month_starts.push(u32(months.size - shapes.size))
+  }
+
+  var winners = take @winners
+  winners.shrink_to_fit()
+  months.shrink_to_fit()
+  month_starts.shrink_to_fit()
+  DateRows {
+    first_month: u32(first_month),
+    last_month: u32(last_month),
+    month_starts,
+    months,
+    winners,
+  }
+}
+
+// Marks the month's dates, which come next after the first `so_far` of them, and counts them in.
+fn month_of(dates: [Date], number: Int, edit so_far: u32) -> Month {
+  var month = Month { earlier_changes: so_far }
+  while dates.get(so_far) is some(date) and month_number(date) == number {
+    month.changes |= u32(1) << (date.day - 1)
+    so_far += 1
+  }
+
+  month
+}
