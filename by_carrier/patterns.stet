@@ -16,6 +16,11 @@ pub fn Side.other(self) -> Side {
 // The flights that one side of a rule applies to.
 pub data FlightPattern { carrier: u16, terminal: u16, numbers: Span }
 
+// Says whether the pattern takes in all of its carrier's flights.
+pub fn FlightPattern.is_every_flight(self) -> Bool {
+  @terminal == 0 and @numbers == Field.arrival_number.whole()
+}
+
 pub data Pattern { sides: [FlightPattern; 2], days: Span }
 
 pub fn Pattern.on(self, side: Side) -> read FlightPattern { @sides[Int(side)] }
