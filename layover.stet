@@ -2,6 +2,8 @@
 
 pub module
 
+import ./by_carrier/budgets { Budget }
+import ./by_carrier/tables
 import ./codes
 import ./compiler/chains { Chain }
 import ./compiler/fields { Field }
@@ -42,9 +44,19 @@ BuildError is Shown {
   }
 }
 
+// How the fields are paired: by carrier first, or else as the search found best.
+type Layout = by_carrier(tables.Tables) | searched(Chain)
+
+fn Layout.size(self) -> Int {
+  match self {
+    :by_carrier(split) => split.size()
+    :searched(chain) => chain.size()
+  }
+}
+
 // One airport's rules, compiled.
 pub type Table {
-  chain: Chain,
+  layout: Layout,
   minutes: List<Minutes>,
 
   // The positions, in order, of the rules whose every connection is decided by some earlier rule.
@@ -59,12 +71,34 @@ pub fn build(list: [Rule], memory_limit: Size = default_memory_limit) -> Table f
   // Such a rule is a typing mistake, and to skip it could allow a connection that it should forbid.
   if list.find_where(has_backwards_range) is some(rule) { fail :backwards_range(rule) }
 
-  var known = Groups(list)
-  plan = pairing.choose(edit known, list, memory_limit - bytes_per_rule * list.size)
+  room = memory_limit - bytes_per_rule * list.size
+  (layout, never_winning) = split_by_carrier(list, room)
+    else search_for_pairing(list, room)
     else fail :over_memory_limit(memory_limit)
+  Table { layout, minutes: list.map(rule => rule.minutes), never_winning }
+}
+
+// Tables that are split by carrier take about 200 bytes and 500 steps for each of a hub's rules. If
+// they need far more, the rules have some other shape, and the search is likely to do better.
+const max_bytes_per_rule = 2000
+const max_steps_per_rule = 20_000
+
+fn split_by_carrier(list: [Rule], room: Int) -> (Layout, List<Size>)? {
+  budget = Budget {
+    bytes: min(room, max_bytes_per_rule * list.size),
+    steps: max_steps_per_rule * list.size,
+  }
+
+  (split, never_winning) = tables.build(list, budget) catch _ { return none }
+  (:by_carrier(split), never_winning)
+}
+
+fn search_for_pairing(list: [Rule], room: Int) -> (Layout, List<Size>)? {
+  var known = Groups(list)
+  plan = try pairing.choose(edit known, list, room)
   chain = Chain(known, list, plan)
   never_winning = chain.never_winning(list.size)
-  Table { chain, minutes: list.map(rule => rule.minutes), never_winning }
+  (:searched(chain), never_winning)
 }
 
 fn has_backwards_range(rule: Rule) -> Bool {
@@ -73,21 +107,30 @@ fn has_backwards_range(rule: Rule) -> Bool {
 
 // Returns the bytes that count against the memory limit, which are the cells and the rules'
 // minutes.
-pub fn Table.memory_size(self) -> Int { @chain.size() + bytes_per_rule * @minutes.size }
+pub fn Table.memory_size(self) -> Int { @layout.size() + bytes_per_rule * @minutes.size }
 
 // Returns the first rule that matches the connection, and its minutes.
 pub fn Table.lookup(self, connection: Connection) -> Decision? {
   claim never allocates
   claim terminates
 
-  @decision(@chain.winner(connection))
+  @decision(match @layout {
+    :by_carrier(split) => split.winner(connection)
+    :searched(chain) => chain.winner(connection)
+  })
 }
 
 // Returns what lookup would for each connection. That's faster when there are dozens or more.
 pub fn Table.lookup_all(self, connections: [Connection]) -> List<Decision?> {
   var decisions = List<Decision?>()
   decisions.reserve_exact(connections.size)
-  @chain.each_winner(connections, rule => decisions.push(@decision(rule)))
+  match @layout {
+    :by_carrier(split) => {
+      for connection in connections { decisions.push(@decision(split.winner(connection))) }
+    }
+    :searched(chain) => chain.each_winner(connections, rule => decisions.push(@decision(rule)))
+  }
+
   decisions
 }
 

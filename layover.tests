@@ -1,4 +1,6 @@
+import ./tests/plain
 import ./tests/samples { connection, date }
+import ./tests/small_world
 import ./tests/workloads
 
 test "the tables give the answers that were worked out by hand" {
@@ -69,8 +71,40 @@ test "tables of exactly the memory limit are built, and larger ones are refused"
   list = each(List<Rule>(), samples.rules(), workloads.hub(1, 300), workloads.tangle(1, 40))
   size = build(list).memory_size()
   expect build(list, size).memory_size() == size
-  expect build(list, size - 1) fails :over_memory_limit(_)
   expect build(list, 0) fails :over_memory_limit(0)
+
+  // Tables that are split by carrier are the faster kind, but aren't always the smaller.
+  smallest = min(size, searched_table(list).memory_size())
+  expect build(list, smallest).memory_size() == smallest
+  expect build(list, smallest - 1) fails :over_memory_limit(_)
+}
+
+test "a hub's tables are split by carrier, and tiny or tangled lists are left to the search" {
+  expect build(workloads.hub(1, 500)).layout is :by_carrier(_)
+  expect build(workloads.booking_hub(1, 500)).layout is :by_carrier(_)
+  expect build(samples.rules()).layout is :searched(_)
+  expect build(workloads.tangle(1, 40)).layout is :searched(_)
+}
+
+// Returns the table that the search makes, even if the rules suit being split by carrier.
+fn searched_table(list: [Rule]) -> Table {
+  (layout, never_winning) = search_for_pairing(list, default_memory_limit) else panic("too large")
+  Table { layout, minutes: list.map(rule => rule.minutes), never_winning }
+}
+
+test "the search's tables agree with the plain version on any list" (seed: u32, count: u8) {
+  set_time_limit(120s)
+  list = small_world.random_rules(seed, count)
+  expect searched_table(list).never_winning == small_world.never_winning(list)
+
+  hub = workloads.hub(seed, 300)
+  for (given, queries) in [
+    (list, small_world.every_connection()),
+    (hub, workloads.connections(seed, hub, 500)),
+  ] {
+    table = searched_table(given)
+    for query in queries { expect table.lookup(query) == plain.lookup(given, query) }
+  }
 }
 
 test "the size counts every cell, the padding and the minutes" {

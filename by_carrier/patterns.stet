@@ -77,3 +77,5 @@ pub fn Patterns.new(rules: [Rule]) -> Patterns {
 pub fn Patterns.bucket(self, arrival: u16, departure: u16) -> [Int] {
   if @buckets.get((arrival, departure)) is some(positions) { positions } else { [] }
 }
+
+pub fn Patterns.carrier_count(self, side: Side) -> Size { @codes[Int(side)].carriers.count }

@@ -6,9 +6,8 @@ import layover { Carrier, Connection, Decision, Flight, Flights, Rule }
 import ../tests/plain
 import ../tests/workloads
 
-fn check_hub() {
-  rules = workloads.hub(1, 5000)
-  table = layover.build(rules, 16 << 20)
+fn check_answers(rules: [Rule], memory_limit: Size) {
+  table = layover.build(rules, memory_limit)
   losers = Set.of(table.never_winning)
   connections = workloads.connections(1, rules, 100_000)
   batch = table.lookup_all(connections)
@@ -53,7 +52,9 @@ fn check_wide_cells() {
 }
 
 fn main() {
-  check_hub()
+  check_answers(workloads.hub(1, 5000), 16 << 20)
+  check_answers(workloads.booking_hub(1, 5000), 2 << 20)
+  check_answers(workloads.tangle(1, 300), layover.default_memory_limit)
   check_refusal()
   check_wide_cells()
 }

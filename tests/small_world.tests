@@ -2,7 +2,6 @@
 // connection can be tried.
 
 import random { Rng }
-import time { Date }
 
 import layover { Carrier, Connection, Flight, Flights, Rule, Terminal }
 import ./plain

@@ -1,0 +1,44 @@
+import ../tests/plain
+import ../tests/samples
+import ../tests/small_world
+import ../tests/workloads
+
+// Small lists don't get this layout from layover.build, so these tests ask for it.
+fn ample() -> Budget { Budget { bytes: 1 << 30, steps: 1 << 40 } }
+
+fn expect_plain_answers(rules: [Rule], connections: [Connection]) {
+  (tables, _) = build(rules, ample())
+  for connection in connections {
+    expect tables.winner(connection) == (plain.lookup(rules, connection)?.rule else rules.size)
+  }
+}
+
+test "the tables give the answers that were worked out by hand" {
+  (tables, losers) = build(samples.rules(), ample())
+  expect losers == []
+  for (query, rule) in samples.cases() { expect tables.winner(query) == (rule else 4) }
+}
+
+test "every kind of connection gets the plain version's answer" (seed: u32, count: u8) {
+  set_time_limit(120s)
+  expect_plain_answers(small_world.random_rules(seed, count), small_world.every_connection())
+}
+
+test "so do connections near a hub's rules, and near tangled ones" (seed: u16) {
+  set_time_limit(120s)
+  for rules in [
+    workloads.hub(seed, 200),
+    workloads.booking_hub(seed, 200),
+    workloads.booking_hub(seed, 200).reversed() + workloads.tangle(seed, 3),
+    workloads.tangle(seed, 10) + workloads.hub(seed, 50),
+  ] {
+    expect_plain_answers(rules, workloads.connections(seed, rules, 500))
+  }
+}
+
+test "the budget is charged for exactly the tables' size" {
+  rules = each(List<Rule>(), samples.rules(), workloads.booking_hub(1, 200))
+  size = build(rules, ample()).0.size()
+  expect build(rules, Budget { ..ample(), bytes: size }).0.size() == size
+  expect build(rules, Budget { ..ample(), bytes: size - 1 }) fails Unsuited {}
+}
