@@ -18,26 +18,36 @@ type Month { changes: u32 = 0, earlier_changes: u32 = 0 }
 
 const month_bytes = 8
 
-pub type DateRows {
-  // Nothing changes in or before the first of these months, or in or after the last.
-  first_month: u32,
-  last_month: u32,
+const year_count = 10_000
 
-  // For each of those months, where it starts in `months`, which has it for every shape in turn.
+// The `where` is checked once in a build, and saves every query the tests of its indexes.
+pub type DateRows {
+  year_starts: Box<[u16; year_count]>,  // Where each year's 12 months are in month_starts.
+  // Where each month is in `months`, which has it for every shape in turn.
   month_starts: List<u32>,
   months: List<Month>,
   winners: List<u16>,
+  shape_count: u32,
+  reach: u32,  // No row is read further than this past its first winner.
+}
+  where year_starts.value.all(start => Int(start) + 12 <= month_starts.size),
+    month_starts.all(start => Int(start) + shape_count <= months.size),
+    months.all(month => Int(month.earlier_changes) + 32 <= reach)
+
+pub fn DateRows.has(self, row: Row) -> Bool {
+  row.shape < @shape_count and Int(row.first) + @reach < @winners.size
 }
 
 // A date, in the form that reads any row.
 pub data Day { month_start: u32, days_so_far: u32 }
 
-// January of the year 0 is month 1.
-fn month_number(date: Date) -> Int { date.year * 12 + date.month }
+const days_through = List.filled_by(32, day => (u32(1) << day) - 1)
 
 pub inline fn DateRows.day(self, date: Date) -> Day {
-  month = min(max(month_number(date), Int(@first_month)), Int(@last_month))
-  Day { month_start: @month_starts[month - @first_month], days_so_far: (u32(1) << date.day) - 1 }
+  Day {
+    month_start: @month_starts[Int(@year_starts.value[date.year]) + date.month - 1],
+    days_so_far: days_through[date.day],
+  }
 }
 
 // Returns the position of the winning rule, or the number of rules if none matches.
@@ -47,7 +57,7 @@ pub inline fn DateRows.winner(self, row: Row, day: Day) -> u16 {
 }
 
 pub fn DateRows.size(self) -> Int {
-  4 * @month_starts.size + month_bytes * @months.size + 2 * @winners.size
+  2 * year_count + 4 * @month_starts.size + month_bytes * @months.size + 2 * @winners.size
 }
 
 // The rows so far. A shape is a list of days, and its number is its position in the map.
@@ -100,34 +110,44 @@ pub fn RowWriter.finish(take self, edit budget: Budget) -> DateRows fails Unsuit
     for date in dates { busy.add(month_number(date)) }
   }
 
-  first_month = (busy.keys().min() else 1) - 1
-  last_month = (busy.keys().max() else -1) + 1
-
-  // A run of months in which nothing changes is stored once.
-  budget.spend_bytes(4 * (last_month - first_month + 1) + 2 * @winners.size)
-  var month_starts = List<u32>(), months = List<Month>()
+  // A run of months in which nothing changes is stored once, and so is a run of such years.
+  busy_years = Set.of(busy.keys().map(number => number / 12))
+  var year_starts = Box.of([u16(0); year_count]), month_starts = List<u32>(), months = List<Month>()
   var so_far = List.filled(shapes.size, u32(0))
-  for number in first_month..=last_month {
-    if number == first_month or busy.has(number) or busy.has(number - 1) {
-      budget.spend_bytes(month_bytes * shapes.size)
-      for shape, dates in shapes { months.push(month_of(dates, number, edit so_far[shape])) }
+  for year in 0..year_count {
+    if needs_own_entry(year, busy_years) {
+      budget.spend_bytes(4 * 12)
+      for number in 12 * year..12 * (year + 1) {
+        if needs_own_entry(number, busy) {
+          budget.spend_bytes(month_bytes * shapes.size)
+          for shape, dates in shapes { months.push(month_of(dates, number, edit so_far[shape])) }
+        }
+
+        month_starts.push(u32(months.size - shapes.size))
+      }
     }
 
-    month_starts.push(u32(months.size - shapes.size))
+    year_starts.value[year] = narrow(month_starts.size - 12)
   }
 
+  reach = (so_far.max() else 0) + 32
   var winners = take @winners
+  winners.grow_by(reach, 0)
+  budget.spend_bytes(2 * year_count + 2 * winners.size)
   winners.shrink_to_fit()
   months.shrink_to_fit()
   month_starts.shrink_to_fit()
-  DateRows {
-    first_month: u32(first_month),
-    last_month: u32(last_month),
-    month_starts,
-    months,
-    winners,
-  }
+
+  // allow(slow-guard): it's one pass over the finished tables.
+  DateRows { year_starts, month_starts, months, winners, shape_count: u32(shapes.size), reach }
 }
+
+// Says whether a year or a month can differ from the one before it.
+fn needs_own_entry(number: Int, busy: Set<Int>) -> Bool {
+  number == 0 or busy.has(number) or busy.has(number - 1)
+}
+
+fn month_number(date: Date) -> Int { date.year * 12 + date.month - 1 }
 
 // Marks the month's dates, which come next after the first `so_far` of them, and counts them in.
 fn month_of(dates: [Date], number: Int, edit so_far: u32) -> Month {

@@ -136,9 +136,18 @@ const leaf_bytes = 8 * codes.carrier_count + 2 * max_flight_number + 2 * (codes.
 
 pub type FlightTables {
   leaves: Box<Leaves>,
-  runs: List<u16>,      // For a carrier and a class of numbers, its run's first kind.
-  places: List<Place>,  // For each kind.
+  runs: List<u16>,  // For a carrier and a class of numbers, its run's first kind.
+  internal readonly places: List<Place>,  // For each kind.
+  internal readonly carrier_count: u16,
+  number_count: u16,
+  terminal_count: u16,
 }
+  where leaves.carriers.all(
+    carrier => carrier.class < carrier_count and Int(carrier.row) + number_count <= runs.size
+  ),
+    leaves.numbers.all(class => class < number_count),
+    leaves.terminals.all(class => class < terminal_count),
+    runs.all(kind => Int(kind) + terminal_count <= places.size)
 
 pub fn FlightTables.new(
   rules: Patterns,
@@ -178,7 +187,16 @@ pub fn FlightTables.new(
   }
 
   places.shrink_to_fit()
-  FlightTables { leaves, runs, places }
+
+  // allow(slow-guard): it's one pass over the finished tables.
+  FlightTables {
+    leaves,
+    runs,
+    places,
+    carrier_count: u16(kinds.run_starts.size),
+    number_count: u16(class_starts.size),
+    terminal_count: u16(kinds.terminal_count),
+  }
 }
 
 // Returns the class of the flight's carrier, and the place of its kind.

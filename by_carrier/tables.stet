@@ -28,12 +28,29 @@ const cell_bytes = 4
 pub type Tables {
   arrivals: FlightTables,
   departures: FlightTables,
-  departure_carrier_count: u32,
   blocks: List<Block>,  // For each pair of carriers.
   block_classes: List<u16>,
   cells: List<Row>,  // Those of all three tables.
   dates: DateRows,
+  pair_class_count: u32,
+  column_count: u32,
 }
+  where blocks.size == Int(arrivals.carrier_count) * departures.carrier_count,
+    arrivals.places.all(
+      place => place.pair_class < pair_class_count
+        and place.column < column_count
+        and Int(place.row) + column_count <= cells.size
+    ),
+    departures.places.all(
+      place => place.pair_class < pair_class_count
+        and place.column < column_count
+        and Int(place.row) + column_count <= cells.size
+    ),
+    blocks.all(
+      block => Int(block.rows) + pair_class_count <= block_classes.size
+        and Int(block.columns) + pair_class_count <= block_classes.size
+    ),
+    cells.all(row => dates.has(row))
 
 // Returns the position of the first rule that matches, or the number of rules if none does.
 pub inline fn Tables.winner(self, connection: Connection) -> u32 {
@@ -41,7 +58,7 @@ pub inline fn Tables.winner(self, connection: Connection) -> u32 {
   (to, departure) = @departures.find(connection.departure)
   day = @dates.day(connection.date)
 
-  block = @blocks[Int(from) * @departure_carrier_count + to]
+  block = @blocks[Int(from) * @departures.carrier_count + to]
   row = @block_classes[Int(block.rows) + arrival.pair_class]
   column = @block_classes[Int(block.columns) + departure.pair_class]
   by_both = @dates.winner(@cells[Int(block.start) + Int(row) * block.column_count + column], day)
@@ -72,9 +89,19 @@ pub fn build(list: [Rule], take budget: Budget) -> (Tables, List<Size>) fails Un
   arrival_places = places(arrival_kinds, arrival_pairs, by_arrival.rows, by_departure.columns)
   departure_places = places(departure_kinds, departure_pairs, by_departure.rows, by_arrival.columns)
 
+  // Two lists have spare items at the end, so that any start and any class add up to an index.
+  pair_class_count =
+    u32((arrival_places + departure_places).map(place => place.pair_class).max() else 0) + 1
+  column_count =
+    u32((arrival_places + departure_places).map(place => place.column).max() else 0) + 1
+  _ = writer.write_cells(List.filled(column_count, Row { shape: 0, first: 0 }))
+  writer.budget.spend_bytes(2 * pair_class_count)
+  writer.block_classes.grow_by(pair_class_count, 0)
   edit left = writer.budget
   writer.cells.shrink_to_fit()
   writer.block_classes.shrink_to_fit()
+
+  // allow(slow-guard): it's one pass over the finished tables.
   tables = Tables {
     arrivals: FlightTables(writer.rules, :arrival, arrival_kinds, arrival_places, edit left),
     departures: FlightTables(
@@ -84,7 +111,8 @@ pub fn build(list: [Rule], take budget: Budget) -> (Tables, List<Size>) fails Un
       departure_places,
       edit left,
     ),
-    departure_carrier_count: u32(departure_pairs.size),
+    pair_class_count,
+    column_count,
     blocks,
     block_classes: take writer.block_classes,
     cells: take writer.cells,
