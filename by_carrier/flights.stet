@@ -1,10 +1,11 @@
-// The joins on one side of a connection, of a carrier with a flight number and then with a
-// terminal.
+// The joins of a flight's carrier with its number, and then with its terminal. Both sides of a
+// connection share them, since a carrier's ranges are much the same whether it arrives or departs.
 //
 // The ranges that can apply to a carrier cut its flight numbers into runs. A run and a class of
 // terminals make a *kind* of flight, and no rule tells two flights of one kind apart.
 
 import ../codes
+import ../compiler/fields { Span }
 import ../rules { Flight, max_flight_number }
 import ./budgets { Budget, Unsuited }
 import ./dates { narrow }
@@ -60,151 +61,154 @@ pub fn classify(
   Classes { of, examples }
 }
 
-// The kinds of flight on one side. They're numbered by carrier, then by run and then by terminal.
+// The kinds of flight. They're numbered by terminal, then by carrier and then by run.
 pub type Kinds {
   run_starts: List<List<Int>>,  // For each carrier, in order.
+  run_count: u16,
   terminal_count: Size,
 }
 
-pub fn Kinds.new(rules: Patterns, side: Side, edit budget: Budget) -> Kinds fails Unsuited {
-  named = rules.codes[Int(side)]
-  var edges = List.filled(named.carriers.count, List<Int>())
+pub fn Kinds.new(rules: Patterns) -> Kinds fails Unsuited {
+  var edges = List.filled(rules.carriers.count, List<Int>())
   edges[0].push(0)
   for rule in rules.list {
-    flights = rule.on(side)
-    if flights.numbers.start > 0 { edges[flights.carrier].push(flights.numbers.start) }
-    if flights.numbers.end < max_flight_number { edges[flights.carrier].push(flights.numbers.end) }
+    for flights in rule.sides {
+      Span { start, end } = flights.numbers
+      if start > 0 { edges[flights.carrier].push(start) }
+      if end < max_flight_number { edges[flights.carrier].push(end) }
+    }
   }
 
   // The ranges of rules that name no carrier apply to them all.
   shared = in_order(edges[0])
-  var run_starts = List<List<Int>>(), count = 0
+  var run_starts = List<List<Int>>(), run_count = u16(0)
   for edit own in edges {
     own.extend(shared)
     starts = in_order(own)
-    count += starts.size * named.terminals.count
-    _ = narrow(count)
+    run_count = narrow(run_count + starts.size)
     run_starts.push(starts)
   }
 
-  budget.spend_bytes(place_bytes * count)
-  Kinds { run_starts, terminal_count: named.terminals.count }
+  Kinds { run_starts, run_count, terminal_count: rules.terminals.count }
 }
 
 fn in_order(edges: [Int]) -> List<Int> {
-  var sorted = edges.sorted()
+  var sorted = edges.list()
+  sorted.sort_by_int(edge => edge)
   sorted.dedup()
   sorted
 }
 
+pub fn Kinds.count(self) -> Size { @run_count * @terminal_count }
+
 // Returns a flight of each of the carrier's kinds.
 pub fn Kinds.samples(self, carrier: Int) -> List<Sample> {
   var samples = List<Sample>()
-  for number in @run_starts[carrier] {
-    for terminal in 0..@terminal_count { samples.push(Sample { number, terminal: u16(terminal) }) }
+  for terminal in 0..@terminal_count {
+    for number in @run_starts[carrier] { samples.push(Sample { number, terminal: u16(terminal) }) }
   }
 
   samples
 }
 
-// Returns which of the kinds of carrier 0 the flight would be, if no rule named its carrier.
-pub fn Kinds.without_carrier(self, sample: Sample) -> Int {
-  run = @run_starts[0].partition_point(start => start <= sample.number) - 1
-  run * @terminal_count + sample.terminal
-}
-
-// Where a kind of flight is in each of the three joins of an arrival with a departure.
-pub data Place {
-  pair_class: u16,  // Its class under the rules that name both carriers.
-  column: u16,      // Its column for the rules that leave its carrier open.
-  row: u32,         // Where its row starts, for those that leave the other carrier open.
-}
-
-const place_bytes = 8
-
-// A carrier's class, and where its row of `runs` starts.
-type CarrierCell { class: u32 = 0, row: u32 = 0 }
-
-// These tables have a cell for every value of a field, so they're read with no test.
-type Leaves {
-  carriers: [CarrierCell; codes.carrier_count] = [CarrierCell {}; codes.carrier_count],
-  numbers: [u16; max_flight_number] = [0; max_flight_number],
-  terminals: [u16; codes.terminal_count + 1] = [0; codes.terminal_count + 1],
-}
-
-const leaf_bytes = 8 * codes.carrier_count + 2 * max_flight_number + 2 * (codes.terminal_count + 1)
-
-pub type FlightTables {
-  leaves: Box<Leaves>,
-  runs: List<u16>,  // For a carrier and a class of numbers, its run's first kind.
-  internal readonly places: List<Place>,  // For each kind.
-  internal readonly carrier_count: u16,
-  number_count: u16,
-  terminal_count: u16,
-}
-  where leaves.carriers.all(
-    carrier => carrier.class < carrier_count and Int(carrier.row) + number_count <= runs.size
-  ),
-    leaves.numbers.all(class => class < number_count),
-    leaves.terminals.all(class => class < terminal_count),
-    runs.all(kind => Int(kind) + terminal_count <= places.size)
-
-pub fn FlightTables.new(
-  rules: Patterns,
-  side: Side,
-  kinds: Kinds,
-  take places: List<Place>,
-  edit budget: Budget,
-) -> FlightTables fails Unsuited {
-  class_starts = in_order(kinds.run_starts.flatten())
-  budget.spend_bytes(leaf_bytes + 2 * kinds.run_starts.size * class_starts.size)
-
-  named = rules.codes[Int(side)]
-  var leaves = Box.of(Leaves {})
-  for code, class in named.carriers.of {
-    leaves.carriers[code] = CarrierCell { class, row: u32(Int(class) * class_starts.size) }
-  }
-
-  leaves.terminals[..].copy_from(named.terminals.of)
-  for class, start in class_starts {
-    leaves.numbers[start..(class_starts.get(class + 1) else max_flight_number)].fill(u16(class))
-  }
-
-  var runs = List<u16>(), kind = 0
-  runs.reserve_exact(kinds.run_starts.size * class_starts.size)
-  for starts in kinds.run_starts {
-    row = runs.size
-    for run in 0..starts.size {
-      end = if starts.get(run + 1) is some(next) {
-        Int(leaves.numbers[next])
-      } else {
-        class_starts.size
+// Returns an item for each kind. `item` is given the kind's carrier, and its position among the
+// samples of that carrier and among those of carrier 0, which stands for any.
+pub fn Kinds.map<T>(self, item: fn(Int, Int, Int) -> T) -> List<T> {
+  open = @run_starts[0]
+  var items = List<T>()
+  items.reserve_exact(@count())
+  for terminal in 0..@terminal_count {
+    for carrier, starts in @run_starts {
+      for run, start in starts {
+        open_run = open.partition_point(open_start => open_start <= start) - 1
+        items.push(item(carrier, terminal * starts.size + run, terminal * open.size + open_run))
       }
-
-      runs.grow_to(row + end, u16(kind))
-      kind += kinds.terminal_count
     }
   }
 
-  places.shrink_to_fit()
+  items
+}
+
+// A carrier's flight numbers are taken 64 at a time. A stretch has the run that leads into it, and
+// picks a word of `edges`, which has a bit for each of its numbers that starts another, highest
+// first.
+type Stretch { first_run: u16, edges: u16 }
+
+const stretch_count = max_flight_number / 64 + 1
+const stretch_bytes = 4
+
+// These tables have a cell for every code, so they're read with no test.
+type Leaves {
+  carriers: [u16; codes.carrier_count] = [0; codes.carrier_count],
+
+  // Each terminal's first kind.
+  terminals: [u32; codes.terminal_count + 1] = [0; codes.terminal_count + 1],
+}
+
+const leaf_bytes = 2 * codes.carrier_count + 4 * (codes.terminal_count + 1)
+
+pub type FlightTables {
+  leaves: Box<Leaves>,
+  stretches: List<Stretch>,
+  edges: List<u64>,
+  run_count: u16,
+  internal readonly carrier_count: u16,
+  internal readonly kind_limit: u32,  // This is a little more than the number of kinds.
+}
+  where leaves.carriers.all(class => class < carrier_count),
+    leaves.terminals.all(kind => Int(kind) + run_count + 64 <= kind_limit),
+    stretches.size == Int(carrier_count) * stretch_count,
+    stretches.all(stretch => stretch.first_run < run_count and stretch.edges < edges.size)
+
+pub fn FlightTables.new(rules: Patterns, kinds: Kinds, edit budget: Budget) -> FlightTables
+    fails Unsuited {
+  budget.spend_bytes(leaf_bytes + stretch_bytes * stretch_count * rules.carriers.count)
+  var leaves = Box.of(Leaves {})
+  leaves.carriers[..].copy_from(rules.carriers.of)
+  for code, class in rules.terminals.of { leaves.terminals[code] = u32(class) * kinds.run_count }
+
+  var stretches = List<Stretch>(), words = Map<u64, Bool>(), runs_before = 0
+  stretches.reserve_exact(stretch_count * rules.carriers.count)
+  for starts in kinds.run_starts {
+    var run = 0
+    for stretch in 0..stretch_count {
+      first_run = u16(runs_before + run)
+      var word = u64(0)
+
+      // A number's key is one less than the number.
+      while starts.get(run + 1) is some(key) and (key + 1) / 64 == stretch {
+        word |= u64(1) << (63 - (key + 1) % 64)
+        run += 1
+      }
+
+      stretches.push(Stretch { first_run, edges: u16(words.position_or_insert(word, true)) })
+    }
+
+    runs_before += starts.size
+  }
+
+  budget.spend_bytes(8 * words.size)
 
   // allow(slow-guard): it's one pass over the finished tables.
   FlightTables {
     leaves,
-    runs,
-    places,
-    carrier_count: u16(kinds.run_starts.size),
-    number_count: u16(class_starts.size),
-    terminal_count: u16(kinds.terminal_count),
+    stretches,
+    edges: words.keys(),
+    run_count: kinds.run_count,
+    carrier_count: u16(rules.carriers.count),
+    kind_limit: u32(kinds.count() + 64),
   }
 }
 
-// Returns the class of the flight's carrier, and the place of its kind.
-pub inline fn FlightTables.find(self, flight: Flight) -> (u32, Place) {
-  carrier = @leaves.carriers[flight.carrier.number]
-  run = @runs[Int(carrier.row) + @leaves.numbers[flight.number - 1]]
-  terminal = @leaves.terminals[flight.terminal?.number else codes.terminal_count]
-  (carrier.class, @places[Int(run) + terminal])
+// Returns the class of the flight's carrier, and the flight's kind.
+pub inline fn FlightTables.find(self, flight: Flight) -> (Int, Int) {
+  carrier = Int(@leaves.carriers[flight.carrier.number])
+  stretch = @stretches[carrier * stretch_count + (flight.number >> 6)]
+  edges_so_far = @edges[stretch.edges] >> (~flight.number & 63)
+  first_kind = @leaves.terminals[flight.terminal?.number else codes.terminal_count]
+  (carrier, Int(first_kind) + stretch.first_run + edges_so_far.count_ones())
 }
 
-pub fn FlightTables.size(self) -> Int { leaf_bytes + 2 * @runs.size + place_bytes * @places.size }
+pub fn FlightTables.size(self) -> Int {
+  leaf_bytes + stretch_bytes * @stretches.size + 8 * @edges.size
+}

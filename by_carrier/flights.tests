@@ -18,45 +18,55 @@ test "flights share a class unless one of the given rules tells them apart" {
   var budget = ample()
   rules = arrival_rules()
 
-  // BA has four runs, which start at 1, 100, 200 and 9999, and each has two classes of terminals.
-  kinds = Kinds(rules, :arrival, edit budget).samples(1)
+  // BA has four runs, which start at 1, 100, 200 and 9999, for each of two classes of terminals.
+  kinds = Kinds(rules).samples(1)
   expect classify(kinds, rules, [], :arrival, edit budget).of == [0, 0, 0, 0, 0, 0, 0, 0]
-  expect classify(kinds, rules, [0], :arrival, edit budget).of == [0, 0, 1, 1, 0, 0, 0, 0]
+  expect classify(kinds, rules, [0], :arrival, edit budget).of == [0, 1, 0, 0, 0, 1, 0, 0]
 
   both = classify(kinds, rules, [0, 1], :arrival, edit budget)
-  expect both.of == [0, 1, 2, 3, 0, 1, 0, 1]
-  expect both.examples == kinds.first_items(4).list()
+  expect both.of == [0, 1, 0, 0, 2, 3, 2, 2]
+  expect both.examples == [kinds[0], kinds[1], kinds[4], kinds[5]]
 }
 
 test "the tables find a flight's carrier and its kind" {
   var budget = ample()
   rules = arrival_rules()
-  kinds = Kinds(rules, :arrival, edit budget)
-  places = List.filled_by(12, kind => Place { pair_class: 0, column: 0, row: u32(kind) })
-  tables = FlightTables(rules, :arrival, kinds, places, edit budget)
+  tables = FlightTables(rules, Kinds(rules), edit budget)
   expect tables.size() == ample().bytes - budget.bytes
 
   for (text, carrier, kind) in [
     ("AA 1", 0, 0),
-    ("AA 150 5", 0, 1),
-    ("ZZ 9999 4", 0, 2),
-    ("BA 99", 1, 4),
-    ("BA 100 5", 1, 7),
-    ("BA 199 3", 1, 6),
-    ("BA 200", 1, 8),
+    ("AA 150 5", 0, 6),
+    ("ZZ 9999 4", 0, 1),
+    ("BA 99", 1, 2),
+    ("BA 100 5", 1, 9),
+    ("BA 199 3", 1, 3),
+    ("BA 200", 1, 4),
     ("BA 9999 5", 1, 11),
   ] {
-    (class, place) = tables.find(flight(text))
-    expect (Int(class), Int(place.row)) == (carrier, kind)
+    expect tables.find(flight(text)) == (carrier, kind)
   }
 }
 
-test "too many kinds for two bytes are unsuited" {
+test "a run can start at any number of a stretch" {
+  single = each(1, 2, 62, 63, 64, 65, 127, 128, 9983, 9984, 9998, 9999)
   var budget = ample()
+  rules = Patterns([Rule { departure: Flights { numbers: (single, single) }, minutes: 60 }])
+  tables = FlightTables(rules, Kinds(rules), edit budget)
+  for number in 1..=max_flight_number {
+    run = Int(single > 1 and number >= single) + Int(number > single)
+    expect tables.find(Flight { carrier: Carrier("BA"), number }) == (0, run)
+  }
+}
+
+test "too many runs for two bytes are unsuited" {
   rules = List.filled_by(300, at => {
-    terminal = Terminal(at.to_radix(36))
-    Rule { arrival: Flights { numbers: (at + 1, at + 1), terminal }, minutes: 60 }
+    Rule {
+      arrival: Flights { numbers: (at + 1, at + 1) },
+      departure: Flights { carrier: Carrier(at.to_radix(36, 2)) },
+      minutes: 60,
+    }
   })
 
-  expect Kinds(Patterns(rules), :arrival, edit budget) fails Unsuited {}
+  expect Kinds(Patterns(rules)) fails Unsuited {}
 }

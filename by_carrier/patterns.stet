@@ -1,11 +1,11 @@
 // The rules in the form that the builder works on, sorted into buckets by the carriers they name.
 //
-// Each carrier or terminal that some rule names is a class of its own, numbered from 1. Class 0 has
-// all the others, and in a rule it means that the field is open.
+// Each carrier or terminal that some rule names, on either side, is a class of its own, numbered
+// from 1. Class 0 has all the others, and in a rule it means that the field is open.
 
 import ../codes
 import ../compiler/fields { Field, Span }
-import ../rules { Flights, Rule }
+import ../rules { Rule }
 
 pub type Side = arrival | departure
 
@@ -39,43 +39,40 @@ fn CodeClasses.name(edit self, named: u16?) -> u16 {
   @of[code]
 }
 
-pub data SideCodes {
-  carriers: CodeClasses = CodeClasses { of: List.filled(codes.carrier_count, u16(0)) },
-  terminals: CodeClasses = CodeClasses { of: List.filled(codes.terminal_count + 1, u16(0)) },
-}
-
-fn SideCodes.pattern(edit self, flights: Flights, numbers: Span) -> FlightPattern {
-  FlightPattern {
-    carrier: @carriers.name(flights.carrier?.number),
-    terminal: @terminals.name(flights.terminal?.number),
-    numbers,
-  }
-}
-
 pub type Patterns {
   pub readonly list: List<Pattern>,
-  pub readonly codes: [SideCodes; 2],
+  pub readonly carriers: CodeClasses,
+  pub readonly terminals: CodeClasses,
 
   // The positions, in order, of the rules that name an arrival's and a departure's carrier.
   pub readonly buckets: Map<(u16, u16), List<Int>>,
 }
 
 pub fn Patterns.new(rules: [Rule]) -> Patterns {
-  var arrivals = SideCodes {}, departures = SideCodes {}
+  var carriers = CodeClasses { of: List.filled(codes.carrier_count, u16(0)) }
+  var terminals = CodeClasses { of: List.filled(codes.terminal_count + 1, u16(0)) }
   var buckets = Map<(u16, u16), List<Int>>()
   list = List.filled_by(rules.size, position => {
     rule = rules[position]
-    arrival = arrivals.pattern(rule.arrival, Field.arrival_number.span(rule))
-    departure = departures.pattern(rule.departure, Field.departure_number.span(rule))
+    arrival = FlightPattern {
+      carrier: carriers.name(rule.arrival.carrier?.number),
+      terminal: terminals.name(rule.arrival.terminal?.number),
+      numbers: Field.arrival_number.span(rule),
+    }
+
+    departure = FlightPattern {
+      carrier: carriers.name(rule.departure.carrier?.number),
+      terminal: terminals.name(rule.departure.terminal?.number),
+      numbers: Field.departure_number.span(rule),
+    }
+
     buckets.get_or_insert((arrival.carrier, departure.carrier), []).push(position)
     Pattern { sides: [arrival, departure], days: Field.date.span(rule) }
   })
 
-  Patterns { list, codes: [arrivals, departures], buckets }
+  Patterns { list, carriers, terminals, buckets }
 }
 
 pub fn Patterns.bucket(self, arrival: u16, departure: u16) -> [Int] {
   if @buckets.get((arrival, departure)) is some(positions) { positions } else { [] }
 }
-
-pub fn Patterns.carrier_count(self, side: Side) -> Size { @codes[Int(side)].carriers.count }

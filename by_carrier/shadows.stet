@@ -27,7 +27,7 @@ fn overlaps(a: Region, b: Region) -> Bool {
 
 pub fn never_winning(rules: Patterns, edit budget: Budget) -> List<Size> fails Unsuited {
   // A flight can have no terminal, but it has to have a carrier, and the rules could name them all.
-  if rules.codes.any(side => side.carriers.count > codes.carrier_count) { fail Unsuited {} }
+  if rules.carriers.count > codes.carrier_count { fail Unsuited {} }
 
   var losers = List<Size>(), rivals = List<Region>()
   for position, rule in rules.list {

@@ -14,7 +14,7 @@ import ../compiler/fields { Field }
 import ../rules { Connection, Rule }
 import ./budgets { Budget, Unsuited }
 import ./dates { DateRows, Row, RowWriter }
-import ./flights { Classes, FlightTables, Kinds, Place, Sample, classify }
+import ./flights { Classes, FlightTables, Kinds, Sample, classify }
 import ./patterns { Patterns, Side }
 import ./shadows
 
@@ -22,12 +22,21 @@ import ./shadows
 // `block_classes`, which take a flight's pair class to the block's own row or column.
 type Block { start: u32 = 0, column_count: u32 = 0, rows: u32 = 0, columns: u32 = 0 }
 
+// Where a kind of flight is in each of the three tables, when it's on one side.
+type Place {
+  pair_class: u16 = 0,  // Its class under the rules that name both carriers.
+  column: u16 = 0,      // Its column for the rules that leave its carrier open.
+  row: u32 = 0,         // Where its row starts, for those that leave the other carrier open.
+}
+
 const block_bytes = 16
+const place_bytes = 8
 const cell_bytes = 4
 
 pub type Tables {
-  arrivals: FlightTables,
-  departures: FlightTables,
+  flights: FlightTables,
+  arrivals: List<Place>,
+  departures: List<Place>,
   blocks: List<Block>,  // For each pair of carriers.
   block_classes: List<u16>,
   cells: List<Row>,  // Those of all three tables.
@@ -35,13 +44,15 @@ pub type Tables {
   pair_class_count: u32,
   column_count: u32,
 }
-  where blocks.size == Int(arrivals.carrier_count) * departures.carrier_count,
-    arrivals.places.all(
+  where blocks.size == Int(flights.carrier_count) * flights.carrier_count,
+    arrivals.size == flights.kind_limit,
+    departures.size == flights.kind_limit,
+    arrivals.all(
       place => place.pair_class < pair_class_count
         and place.column < column_count
         and Int(place.row) + column_count <= cells.size
     ),
-    departures.places.all(
+    departures.all(
       place => place.pair_class < pair_class_count
         and place.column < column_count
         and Int(place.row) + column_count <= cells.size
@@ -54,11 +65,13 @@ pub type Tables {
 
 // Returns the position of the first rule that matches, or the number of rules if none does.
 pub inline fn Tables.winner(self, connection: Connection) -> u32 {
-  (from, arrival) = @arrivals.find(connection.arrival)
-  (to, departure) = @departures.find(connection.departure)
+  (from, arrival_kind) = @flights.find(connection.arrival)
+  (to, departure_kind) = @flights.find(connection.departure)
+  arrival = @arrivals[arrival_kind]
+  departure = @departures[departure_kind]
   day = @dates.day(connection.date)
 
-  block = @blocks[Int(from) * @departures.carrier_count + to]
+  block = @blocks[from * @flights.carrier_count + to]
   row = @block_classes[Int(block.rows) + arrival.pair_class]
   column = @block_classes[Int(block.columns) + departure.pair_class]
   by_both = @dates.winner(@cells[Int(block.start) + Int(row) * block.column_count + column], day)
@@ -68,8 +81,8 @@ pub inline fn Tables.winner(self, connection: Connection) -> u32 {
 }
 
 pub fn Tables.size(self) -> Int {
-  @arrivals.size()
-    + @departures.size()
+  @flights.size()
+    + place_bytes * (@arrivals.size + @departures.size)
     + block_bytes * @blocks.size
     + 2 * @block_classes.size
     + cell_bytes * @cells.size
@@ -79,15 +92,18 @@ pub fn Tables.size(self) -> Int {
 // Returns the tables, and the rules that never win.
 pub fn build(list: [Rule], take budget: Budget) -> (Tables, List<Size>) fails Unsuited {
   var writer = Writer { rules: Patterns(list), budget, dates: RowWriter(list.size) }
-  arrival_kinds = Kinds(writer.rules, :arrival, edit writer.budget)
-  departure_kinds = Kinds(writer.rules, :departure, edit writer.budget)
-  arrival_pairs = writer.pair_classes(:arrival, arrival_kinds)
-  departure_pairs = writer.pair_classes(:departure, departure_kinds)
+  kinds = Kinds(writer.rules)
+  flight_tables = FlightTables(writer.rules, kinds, edit writer.budget)
+  writer.budget.spend_bytes(2 * place_bytes * flight_tables.kind_limit)
+  arrival_pairs = writer.pair_classes(:arrival, kinds)
+  departure_pairs = writer.pair_classes(:departure, kinds)
   blocks = writer.write_blocks(arrival_pairs, departure_pairs)
-  by_arrival = writer.write_one_sided(:arrival, arrival_kinds, departure_kinds)
-  by_departure = writer.write_one_sided(:departure, departure_kinds, arrival_kinds)
-  arrival_places = places(arrival_kinds, arrival_pairs, by_arrival.rows, by_departure.columns)
-  departure_places = places(departure_kinds, departure_pairs, by_departure.rows, by_arrival.columns)
+  by_arrival = writer.write_one_sided(:arrival, kinds)
+  by_departure = writer.write_one_sided(:departure, kinds)
+  var arrival_places = places(kinds, arrival_pairs, by_arrival.rows, by_departure.columns)
+  var departure_places = places(kinds, departure_pairs, by_departure.rows, by_arrival.columns)
+  arrival_places.grow_to(flight_tables.kind_limit, Place {})
+  departure_places.grow_to(flight_tables.kind_limit, Place {})
 
   // Two lists have spare items at the end, so that any start and any class add up to an index.
   pair_class_count =
@@ -103,14 +119,9 @@ pub fn build(list: [Rule], take budget: Budget) -> (Tables, List<Size>) fails Un
 
   // allow(slow-guard): it's one pass over the finished tables.
   tables = Tables {
-    arrivals: FlightTables(writer.rules, :arrival, arrival_kinds, arrival_places, edit left),
-    departures: FlightTables(
-      writer.rules,
-      :departure,
-      departure_kinds,
-      departure_places,
-      edit left,
-    ),
+    flights: flight_tables,
+    arrivals: arrival_places,
+    departures: departure_places,
     pair_class_count,
     column_count,
     blocks,
@@ -123,18 +134,9 @@ pub fn build(list: [Rule], take budget: Budget) -> (Tables, List<Size>) fails Un
 }
 
 fn places(kinds: Kinds, pairs: [Classes], rows: [List<u32>], columns: [u16]) -> List<Place> {
-  var all = List<Place>()
-  for carrier in 0..pairs.size {
-    for kind, sample in kinds.samples(carrier) {
-      all.push(Place {
-        pair_class: pairs[carrier].of[kind],
-        column: columns[kinds.without_carrier(sample)],
-        row: rows[carrier][kind],
-      })
-    }
-  }
-
-  all
+  kinds.map((carrier, own, open) => {
+    Place { pair_class: pairs[carrier].of[own], column: columns[open], row: rows[carrier][own] }
+  })
 }
 
 type Writer {
@@ -148,7 +150,7 @@ type Writer {
 
 // Returns, for each carrier, the classes of its kinds under the rules that name both carriers.
 fn Writer.pair_classes(edit self, side: Side, kinds: Kinds) -> List<Classes> fails Unsuited {
-  var positions = List.filled(@rules.carrier_count(side), List<Int>())
+  var positions = List.filled(@rules.carriers.count, List<Int>())
   for position, rule in @rules.list {
     if rule.sides.all(flights => flights.carrier != 0) {
       positions[rule.on(side).carrier].push(position)
@@ -196,11 +198,10 @@ type OneSided {
   columns: List<u16>,     // For each of the other side's kinds of carrier 0.
 }
 
-fn Writer.write_one_sided(edit self, side: Side, kinds: Kinds, other_kinds: Kinds) -> OneSided
-    fails Unsuited {
+fn Writer.write_one_sided(edit self, side: Side, kinds: Kinds) -> OneSided fails Unsuited {
   // The rules that name neither carrier go with every arrival.
   shared = if side is :arrival { @rules.bucket(0, 0).list() } else { List<Int>() }
-  own = List.filled_by(@rules.carrier_count(side), carrier => {
+  own = List.filled_by(@rules.carriers.count, carrier => {
     if carrier == 0 { return List<Int>() }
     if side is :arrival {
       @rules.bucket(u16(carrier), 0).list()
@@ -210,7 +211,7 @@ fn Writer.write_one_sided(edit self, side: Side, kinds: Kinds, other_kinds: Kind
   })
 
   everyone = own.flatten() + shared
-  columns = classify(other_kinds.samples(0), @rules, everyone, side.other(), edit @budget)
+  columns = classify(kinds.samples(0), @rules, everyone, side.other(), edit @budget)
 
   var starts = Map<List<Row>, u32>()
   rows = List.filled_by(own.size, carrier => {
