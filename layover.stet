@@ -3,6 +3,7 @@
 pub module
 
 import ./by_carrier/budgets { Budget }
+import ./by_carrier/joins
 import ./by_carrier/tables
 import ./codes
 import ./compiler/chains { Chain }
@@ -89,7 +90,7 @@ fn split_by_carrier(list: [Rule], room: Int) -> (Layout, List<Size>)? {
     steps: max_steps_per_rule * list.size,
   }
 
-  (split, never_winning) = tables.build(list, budget) catch _ { return none }
+  (split, never_winning) = joins.build(list, budget) catch _ { return none }
   (:by_carrier(split), never_winning)
 }
 

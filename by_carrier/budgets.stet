@@ -16,3 +16,6 @@ pub fn Budget.spend_steps(edit self, count: Size) fails Unsuited {
   if count > @steps { fail Unsuited {} }
   @steps -= count
 }
+
+// Most of the tables have two bytes for a number.
+pub fn narrow(number: Int) -> u16 fails Unsuited { u16.of(number) else fail Unsuited {} }

@@ -1,145 +1,121 @@
-// The last join, which takes a class of two flights and a date to the winning rule.
-//
-// A row of this table changes on only a few days, so it keeps one winner for each stretch between
-// them. Its *shape* marks those days with a bit each, and counting the bits up to a date finds the
-// stretch. Rows that change on the same days share a shape.
+// Sorts dates into classes. Each group of rules has its own *calendar*, whose classes are the
+// stretches between the days on which one of those rules starts or stops. A calendar has a bit for
+// each such day, and counting the bits up to a date gives its class.
 
 import time { Date }
 
-import ../compiler/fields { Field }
-import ./budgets { Budget, Unsuited }
+import ../compiler/fields { Field, Span }
+import ./budgets { Budget, Unsuited, narrow }
 import ./patterns { Pattern }
 
-// A row's shape, and where its winners start.
-pub data Row { shape: u16, first: u16 }
-
-// One month of a shape: the days when the winner changes, and how often it has changed before.
+// One month of a calendar: the days that start a class, and how many earlier days have.
 type Month { changes: u32 = 0, earlier_changes: u32 = 0 }
 
 const month_bytes = 8
 
 const year_count = 10_000
 
-// The `where` is checked once in a build, and saves every query the tests of its indexes.
-pub type DateRows {
+pub type Calendars {
   year_starts: Box<[u16; year_count]>,  // Where each year's 12 months are in month_starts.
-  // Where each month is in `months`, which has it for every shape in turn.
-  month_starts: List<u32>,
+  month_starts: List<u32>,  // Where each month is in `months`, which has it for every calendar.
   months: List<Month>,
-  winners: List<u16>,
-  shape_count: u32,
-  reach: u32,  // No row is read further than this past its first winner.
+  internal readonly count: u32,
+  internal readonly class_limit: u32,  // This is a little more than any calendar's classes.
 }
   where year_starts.value.all(start => Int(start) + 12 <= month_starts.size),
-    month_starts.all(start => Int(start) + shape_count <= months.size),
-    months.all(month => Int(month.earlier_changes) + 32 <= reach)
+    month_starts.all(start => Int(start) + count <= months.size),
+    months.all(month => Int(month.earlier_changes) + 32 < class_limit)
 
-pub fn DateRows.has(self, row: Row) -> Bool {
-  row.shape < @shape_count and Int(row.first) + @reach < @winners.size
-}
-
-// A date, in the form that reads any row.
+// A date, in the form that reads any calendar.
 pub data Day { month_start: u32, days_so_far: u32 }
 
 const days_through = List.filled_by(32, day => (u32(1) << day) - 1)
 
-pub inline fn DateRows.day(self, date: Date) -> Day {
+pub inline fn Calendars.day(self, date: Date) -> Day {
   Day {
     month_start: @month_starts[Int(@year_starts.value[date.year]) + date.month - 1],
     days_so_far: days_through[date.day],
   }
 }
 
-// Returns the position of the winning rule, or the number of rules if none matches.
-pub inline fn DateRows.winner(self, row: Row, day: Day) -> u16 {
-  month = @months[Int(day.month_start) + row.shape]
-  @winners[Int(row.first) + month.earlier_changes + (month.changes & day.days_so_far).count_ones()]
+pub inline fn Calendars.class(self, calendar: u16, day: Day) -> Int {
+  month = @months[Int(day.month_start) + calendar]
+  Int(month.earlier_changes) + (month.changes & day.days_so_far).count_ones()
 }
 
-pub fn DateRows.size(self) -> Int {
-  2 * year_count + 4 * @month_starts.size + month_bytes * @months.size + 2 * @winners.size
+pub fn Calendars.size(self) -> Int {
+  2 * year_count + 4 * @month_starts.size + month_bytes * @months.size
 }
 
-// The rows so far. A shape is a list of days, and its number is its position in the map.
-pub type RowWriter { shapes: Map<List<Int>, Bool>, firsts: Map<List<u16>, u16>, winners: List<u16> }
+// A calendar's number, and the first day of each of its classes.
+pub data Calendar { number: u16, starts: List<Int> }
 
-// Shape 0 never changes, and the winners start with each rule by itself, for the rows that have it.
-pub fn RowWriter.new(rule_count: Size) -> RowWriter fails Unsuited {
-  no_rule = narrow(rule_count)
-  RowWriter {
-    shapes: Map.of_pairs([(List<Int>(), true)]),
-    firsts: Map(),
-    winners: List.filled_by(Int(no_rule) + 1, rule => u16(rule)),
+// Returns the classes that make up the days of one of the calendar's own rules.
+pub fn Calendar.classes_of(self, days: Span) -> Span {
+  Span {
+    start: @starts.partition_point(start => start < days.start),
+    end: @starts.partition_point(start => start < days.end),
   }
 }
 
-pub fn narrow(number: Int) -> u16 fails Unsuited { u16.of(number) else fail Unsuited {} }
+// The calendars so far. One's number is its position in the map, and calendar 0 has one class.
+pub type CalendarWriter { known: Map<List<Int>, Bool> }
 
-// Returns the row for a class of two flights, given the positions, in order, of its rules.
-pub fn RowWriter.row(edit self, rules: [Pattern], matching: [Int], edit budget: Budget) -> Row
+pub fn CalendarWriter.new() -> CalendarWriter {
+  CalendarWriter { known: Map.of_pairs([(List.filled(1, 0), true)]) }
+}
+
+// Returns the calendar for the rules at these positions.
+pub fn CalendarWriter.add(edit self, rules: [Pattern], positions: [Int]) -> Calendar
     fails Unsuited {
-  first = matching.first() else return Row { shape: 0, first: u16(rules.size) }
-  if rules[first].days == Field.date.whole() { return Row { shape: 0, first: u16(first) } }
-
-  budget.spend_steps(2 * matching.size * matching.size)
-  var edges: List<Int> = [0]
-  for rule in matching { edges.extend([rules[rule].days.start, rules[rule].days.end]) }
-  edges.sort()
-
-  var changes = List<Int>(), winners = List<u16>()
-  for day in edges {
-    if day == Field.date.key_count { break }
-    winner = matching.first_where(rule => rules[rule].days.has(day)) else rules.size
-    if winners.last() == u16(winner) { continue }
-    if day > 0 { changes.push(day) }
-    winners.push(u16(winner))
+  var starts: List<Int> = [0]
+  for position in positions {
+    days = rules[position].days
+    if days.start > 0 { starts.push(days.start) }
+    if days.end < Field.date.key_count { starts.push(days.end) }
   }
 
-  if not @firsts.has(winners) {
-    @firsts[winners] = narrow(@winners.size)
-    @winners.extend(winners)
-  }
-
-  Row { shape: narrow(@shapes.position_or_insert(changes, true)), first: @firsts[winners] }
+  starts.sort()
+  starts.dedup()
+  Calendar { number: narrow(@known.position_or_insert(starts, true)), starts }
 }
 
-pub fn RowWriter.finish(take self, edit budget: Budget) -> DateRows fails Unsuited {
-  shapes = @shapes.map((days, _) => days.map(fields.date_of_key))
+pub fn CalendarWriter.finish(self, edit budget: Budget) -> Calendars fails Unsuited {
+  calendars = @known.map((starts, _) => starts[1..].map(fields.date_of_key))
   var busy = Set<Int>()
-  for dates in shapes {
+  for dates in calendars {
     for date in dates { busy.add(month_number(date)) }
   }
 
   // A run of months in which nothing changes is stored once, and so is a run of such years.
   busy_years = Set.of(busy.keys().map(number => number / 12))
   var year_starts = Box.of([u16(0); year_count]), month_starts = List<u32>(), months = List<Month>()
-  var so_far = List.filled(shapes.size, u32(0))
+  var so_far = List.filled(calendars.size, u32(0))
   for year in 0..year_count {
     if needs_own_entry(year, busy_years) {
       budget.spend_bytes(4 * 12)
       for number in 12 * year..12 * (year + 1) {
         if needs_own_entry(number, busy) {
-          budget.spend_bytes(month_bytes * shapes.size)
-          for shape, dates in shapes { months.push(month_of(dates, number, edit so_far[shape])) }
+          budget.spend_bytes(month_bytes * calendars.size)
+          for calendar, dates in calendars {
+            months.push(month_of(dates, number, edit so_far[calendar]))
+          }
         }
 
-        month_starts.push(u32(months.size - shapes.size))
+        month_starts.push(u32(months.size - calendars.size))
       }
     }
 
     year_starts.value[year] = narrow(month_starts.size - 12)
   }
 
-  reach = (so_far.max() else 0) + 32
-  var winners = take @winners
-  winners.grow_by(reach, 0)
-  budget.spend_bytes(2 * year_count + 2 * winners.size)
-  winners.shrink_to_fit()
+  budget.spend_bytes(2 * year_count)
   months.shrink_to_fit()
   month_starts.shrink_to_fit()
+  class_limit = (so_far.max() else 0) + 33
 
   // allow(slow-guard): it's one pass over the finished tables.
-  DateRows { year_starts, month_starts, months, winners, shape_count: u32(shapes.size), reach }
+  Calendars { year_starts, month_starts, months, count: u32(calendars.size), class_limit }
 }
 
 // Says whether a year or a month can differ from the one before it.

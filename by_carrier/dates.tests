@@ -18,7 +18,7 @@ fn applies(rule: Rule, day: Date) -> Bool {
     and not (rule.last_date is some(last) and day > last)
 }
 
-test "each row gives the first of its rules that applies on a date" (seed: u32) {
+test "a date's class is among a rule's classes exactly when the rule applies on it" (seed: u32) {
   var rng = random.new(seed)
   dates = awkward_dates()
   rules = List.filled_by(rng.below(8), _ => {
@@ -30,22 +30,20 @@ test "each row gives the first of its rules that applies on a date" (seed: u32) 
     }
   })
 
-  classes =
-    List.filled_by(5, _ => List.filled_by(rules.size, at => at).filter(_ => rng.chance(0.6)))
-  var budget = Budget { bytes: 1 << 30, steps: 1 << 30 }, writer = RowWriter(rules.size)
-  rows = classes.map(matching => writer.row(Patterns(rules).list, matching, edit budget))
-  table = writer.finish(edit budget)
-  expect table.size() == (1 << 30) - budget.bytes
+  patterns = Patterns(rules).list
+  groups = List.filled_by(5, _ => List.filled_by(rules.size, at => at).filter(_ => rng.chance(0.6)))
+  var budget = Budget { bytes: 1 << 30, steps: 1 << 30 }, writer = CalendarWriter()
+  written = groups.map(positions => writer.add(patterns, positions))
+  calendars = writer.finish(edit budget)
+  expect calendars.size() == (1 << 30) - budget.bytes
 
   for day in dates.flat_map(day => [-40, -1, 0, 1, 40].filter_map(days => day.plus_days(days))) {
-    for at, matching in classes {
-      expected = matching.first_where(rule => applies(rules[rule], day)) else rules.size
-      expect table.winner(rows[at], table.day(day)) == expected
+    for at, calendar in written {
+      class = calendars.class(calendar.number, calendars.day(day))
+      expect class < calendar.starts.size
+      for rule in groups[at] {
+        expect calendar.classes_of(patterns[rule].days).has(class) == applies(rules[rule], day)
+      }
     }
   }
-}
-
-test "a list with too many rules for a winner's two bytes is unsuited" {
-  _ = RowWriter(0xffff)
-  expect RowWriter(0x1_0000) fails Unsuited {}
 }

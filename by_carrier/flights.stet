@@ -7,8 +7,7 @@
 import ../codes
 import ../compiler/fields { Span }
 import ../rules { Flight, max_flight_number }
-import ./budgets { Budget, Unsuited }
-import ./dates { narrow }
+import ./budgets { Budget, Unsuited, narrow }
 import ./patterns { FlightPattern, Patterns, Side }
 
 // A flight of a known carrier: its number's key and its terminal's class.

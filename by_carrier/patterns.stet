@@ -25,6 +25,14 @@ pub data Pattern { sides: [FlightPattern; 2], days: Span }
 
 pub fn Pattern.on(self, side: Side) -> read FlightPattern { @sides[Int(side)] }
 
+pub fn Pattern.is_undated(self) -> Bool { @days == Field.date.whole() }
+
+// Says whether the rule asks for nothing but its carriers, so that it hides later ones with the
+// same.
+pub fn Pattern.is_catch_all(self) -> Bool {
+  @is_undated() and @sides.all(flights => flights.is_every_flight())
+}
+
 // Each code's class, and how many classes there are.
 pub data CodeClasses { of: List<u16>, count: Size = 1 }
 
@@ -44,7 +52,8 @@ pub type Patterns {
   pub readonly carriers: CodeClasses,
   pub readonly terminals: CodeClasses,
 
-  // The positions, in order, of the rules that name an arrival's and a departure's carrier.
+  // The positions, in order, of the rules that name an arrival's and a departure's carrier. A
+  // bucket ends at its first catch-all.
   pub readonly buckets: Map<(u16, u16), List<Int>>,
 }
 
@@ -52,8 +61,8 @@ pub fn Patterns.new(rules: [Rule]) -> Patterns {
   var carriers = CodeClasses { of: List.filled(codes.carrier_count, u16(0)) }
   var terminals = CodeClasses { of: List.filled(codes.terminal_count + 1, u16(0)) }
   var buckets = Map<(u16, u16), List<Int>>()
-  list = List.filled_by(rules.size, position => {
-    rule = rules[position]
+  var list = List<Pattern>()
+  for position, rule in rules {
     arrival = FlightPattern {
       carrier: carriers.name(rule.arrival.carrier?.number),
       terminal: terminals.name(rule.arrival.terminal?.number),
@@ -66,13 +75,20 @@ pub fn Patterns.new(rules: [Rule]) -> Patterns {
       numbers: Field.departure_number.span(rule),
     }
 
-    buckets.get_or_insert((arrival.carrier, departure.carrier), []).push(position)
-    Pattern { sides: [arrival, departure], days: Field.date.span(rule) }
-  })
+    list.push(Pattern { sides: [arrival, departure], days: Field.date.span(rule) })
+    edit bucket = buckets.get_or_insert((arrival.carrier, departure.carrier), [])
+    if not (bucket.last() is some(last) and list[last].is_catch_all()) { bucket.push(position) }
+  }
 
   Patterns { list, carriers, terminals, buckets }
 }
 
 pub fn Patterns.bucket(self, arrival: u16, departure: u16) -> [Int] {
   if @buckets.get((arrival, departure)) is some(positions) { positions } else { [] }
+}
+
+// Returns the rules that name this carrier on this side, and leave the other side's open.
+pub fn Patterns.naming_only(self, side: Side, carrier: u16) -> [Int] {
+  if carrier == 0 { return [] }
+  if side is :arrival { @bucket(carrier, 0) } else { @bucket(0, carrier) }
 }

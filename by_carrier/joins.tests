@@ -1,3 +1,4 @@
+import ../rules { Connection }
 import ../tests/plain
 import ../tests/samples
 import ../tests/small_world
@@ -41,4 +42,10 @@ test "the budget is charged for exactly the tables' size" {
   size = build(rules, ample()).0.size()
   expect build(rules, Budget { ..ample(), bytes: size }).0.size() == size
   expect build(rules, Budget { ..ample(), bytes: size - 1 }) fails Unsuited {}
+}
+
+test "a list with too many rules for a winner's two bytes is unsuited" {
+  rules = List.filled(0x1_0000, Rule { minutes: 60 })
+  expect build(rules, ample()) fails Unsuited {}
+  expect build(rules[1..], ample()).1.size == 0xfffe
 }

@@ -1,0 +1,251 @@
+// Joins the arrival with the departure, and then with the date, for the three tables that
+// tables.stet describes.
+
+import ../rules { Rule }
+import ./budgets { Budget, Unsuited, narrow }
+import ./dates { Calendar, CalendarWriter }
+import ./flights { Classes, FlightTables, Kinds, Sample, classify }
+import ./patterns { Patterns, Side }
+import ./shadows
+import ./tables { Block, OwnCalendars, Place, Tables, block_bytes, place_bytes }
+
+// Returns the tables, and the rules that never win.
+pub fn build(list: [Rule], take budget: Budget) -> (Tables, List<Size>) fails Unsuited {
+  no_rule = narrow(list.size)
+  rules = Patterns(list)
+  kinds = Kinds(rules)
+  flight_tables = FlightTables(rules, kinds, edit budget)
+  carrier_count = rules.carriers.count
+  budget.spend_bytes(2 * place_bytes * flight_tables.kind_limit)
+  budget.spend_bytes(4 * carrier_count + 2 * carrier_count * carrier_count)
+
+  var writer = Writer { rules, kinds, no_rule, budget }
+  arrival_pairs = writer.pair_classes(:arrival)
+  departure_pairs = writer.pair_classes(:departure)
+  pair_class_count = max(most_classes(arrival_pairs), most_classes(departure_pairs))
+  (pairs, blocks) = writer.write_blocks(arrival_pairs, departure_pairs, pair_class_count)
+  by_arrival = writer.write_one_sided(:arrival)
+  by_departure = writer.write_one_sided(:departure)
+  calendars = writer.calendars.finish(edit writer.budget)
+  never_winning = shadows.never_winning(rules, edit writer.budget)
+
+  column_count = max(by_arrival.columns.examples.size, by_departure.columns.examples.size)
+  edit left = writer.budget
+
+  // allow(slow-guard): it's one pass over the finished tables.
+  tables = Tables {
+    arrivals: places(kinds, arrival_pairs, by_arrival, by_departure, flight_tables.kind_limit),
+    departures: places(kinds, departure_pairs, by_departure, by_arrival, flight_tables.kind_limit),
+    own_calendars: List.filled_by(carrier_count, carrier => {
+      OwnCalendars {
+        arriving: by_arrival.calendars[carrier],
+        departing: by_departure.calendars[carrier],
+      }
+    }),
+    pairs,
+    blocks,
+    block_classes: (take writer.block_classes).finish(pair_class_count, edit left),
+    cells: (take writer.cells).finish(column_count, edit left),
+    winners: (take writer.winners).finish(calendars.class_limit, edit left),
+    pair_class_count: u32(pair_class_count),
+    column_count: u32(column_count),
+    flights: flight_tables,
+    dates: calendars,
+  }
+
+  (tables, never_winning)
+}
+
+fn most_classes(carriers: [Classes]) -> Size {
+  carriers.map(classes => classes.examples.size).max() else 0
+}
+
+// Returns each kind's place on one side, which gives the rows of one table and the columns of
+// another.
+fn places(
+  kinds: Kinds,
+  pairs: [Classes],
+  own: OneSided,
+  other: OneSided,
+  size: Size,
+) -> List<Place> {
+  var all = kinds.map((carrier, kind, open_kind) => {
+    Place {
+      pair_class: pairs[carrier].of[kind],
+      column: other.columns.of[open_kind],
+      row: own.rows[carrier][kind],
+    }
+  })
+
+  all.reserve_exact(size - all.size)
+  all.grow_to(size, Place {})
+  all
+}
+
+type Writer {
+  rules: read Patterns,
+  kinds: read Kinds,
+  no_rule: u16,
+  budget: Budget,
+  calendars: CalendarWriter = CalendarWriter(),
+  block_classes: Pool<u16> = Pool(2),
+  cells: Pool<u32> = Pool(4),
+  winners: Pool<u16> = Pool(2),
+}
+
+// Returns, for each carrier, the classes of its kinds under the rules that name both carriers.
+fn Writer.pair_classes(edit self, side: Side) -> List<Classes> fails Unsuited {
+  var positions = List.filled(@rules.carriers.count, List<Int>())
+  for (from, to), bucket in @rules.buckets {
+    if from == 0 or to == 0 { continue }
+    positions[if side is :arrival { from } else { to }].extend(bucket)
+  }
+
+  List.filled_by(positions.size, carrier => {
+    classify(@kinds.samples(carrier), @rules, positions[carrier], side, edit @budget)
+  })
+}
+
+// Returns the number of each pair's block, and the blocks.
+fn Writer.write_blocks(
+  edit self,
+  arrivals: [Classes],
+  departures: [Classes],
+  pair_class_count: Size,
+) -> (List<u16>, List<Block>) fails Unsuited {
+  // The pairs that have no rules share block 0, which has the first item of each list.
+  _ = @block_classes.add(List.filled(pair_class_count, u16(0)), edit @budget)
+  _ = @cells.add([@winners.add([@no_rule], edit @budget)], edit @budget)
+  var pairs = List.filled(arrivals.size * departures.size, u16(0)), blocks: List<Block> = [Block {}]
+  for (from, to), bucket in @rules.buckets {
+    if from == 0 or to == 0 { continue }
+    pairs[Int(from) * departures.size + to] = narrow(blocks.size)
+    blocks.push(@write_block(bucket, arrivals[from], departures[to]))
+  }
+
+  @budget.spend_bytes(block_bytes * blocks.size)
+  blocks.shrink_to_fit()
+  (pairs, blocks)
+}
+
+fn Writer.write_block(edit self, positions: [Int], arrival: Classes, departure: Classes) -> Block
+    fails Unsuited {
+  rows = classify(arrival.examples, @rules, positions, :arrival, edit @budget)
+  columns = classify(departure.examples, @rules, positions, :departure, edit @budget)
+  calendar = @calendars.add(@rules.list, positions)
+  first_winner = @winners.next_start()
+  var cells = List<u32>()
+  for sample in rows.examples {
+    @join_row(positions, :arrival, sample, columns.examples, calendar, edit cells)
+  }
+
+  Block {
+    rows: @block_classes.add(rows.of, edit @budget),
+    columns: @block_classes.add(columns.of, edit @budget),
+    first_cell: @cells.add(cells, edit @budget),
+    first_winner,
+    column_count: u16(columns.examples.size),
+    calendar: calendar.number,
+  }
+}
+
+// A table for rules that leave one side's carrier open, which is the side that gives the column.
+type OneSided {
+  rows: List<List<u32>> = [],  // For each carrier and each of its kinds, where its row starts.
+  calendars: List<u16> = [],   // For each carrier.
+  columns: Classes,            // Of the kinds of carrier 0.
+}
+
+// Writes the table whose rows are for the flights on this side.
+fn Writer.write_one_sided(edit self, side: Side) -> OneSided fails Unsuited {
+  // The rules that name neither carrier go with every arrival.
+  shared = if side is :arrival { @rules.bucket(0, 0) } else { [] }
+  own = List.filled_by(@rules.carriers.count, carrier => @rules.naming_only(side, u16(carrier)))
+  everyone = own.flat_map(positions => positions.list()) + shared.list()
+  var table = OneSided {
+    columns: classify(@kinds.samples(0), @rules, everyone, side.other(), edit @budget),
+  }
+
+  for carrier in 0..own.size {
+    @budget.spend_steps(shared.size)
+    var positions = (own[carrier].list() + shared.list()).sorted()
+    if positions.find_where(rule => @rules.list[rule].is_catch_all()) is some(last) {
+      positions.truncate(last + 1)
+    }
+
+    classes = classify(@kinds.samples(carrier), @rules, positions, side, edit @budget)
+    calendar = @calendars.add(@rules.list, positions)
+    starts = classes.examples.map(sample => {
+      var cells = List<u32>()
+      @join_row(positions, side, sample, table.columns.examples, calendar, edit cells)
+      @cells.add(cells, edit @budget)
+    })
+
+    table.rows.push(classes.of.map(class => starts[class]))
+    table.calendars.push(calendar.number)
+  }
+
+  table
+}
+
+// Adds a cell for the sample, which is on this side, with each of the other side's.
+fn Writer.join_row(
+  edit self,
+  positions: [Int],
+  side: Side,
+  sample: Sample,
+  columns: [Sample],
+  calendar: Calendar,
+  edit cells: List<u32>,
+) fails Unsuited {
+  in_row = positions.filter(rule => flights.includes(@rules.list[rule].on(side), sample))
+  @budget.spend_steps(positions.size)
+  var matching = List<Int>(), winners = List.filled(calendar.starts.size, @no_rule)
+  for column in columns {
+    matching.clear()
+    for position in in_row {
+      rule = @rules.list[position]
+      if not flights.includes(rule.on(side.other()), column) { continue }
+      matching.push(position)
+      if rule.is_undated() { break }
+    }
+
+    @budget.spend_steps(in_row.size + (matching.size + 1) * winners.size)
+
+    // Each rule is written over the later ones.
+    winners.fill(@no_rule)
+    for position in reverse matching {
+      classes = calendar.classes_of(@rules.list[position].days)
+      winners[classes.start..classes.end].fill(u16(position))
+    }
+
+    cells.push(@winners.add(winners, edit @budget))
+  }
+}
+
+// Lists that are stored end to end. Many are the same, and each of those is stored once.
+type Pool<T: Key + Plain> { item_bytes: Size, items: List<T>, starts: Map<List<T>, u32> }
+
+fn Pool.new(item_bytes: Size) -> Pool<T> { Pool { item_bytes, items: [], starts: Map() } }
+
+fn Pool.next_start(self) -> u32 fails Unsuited { u32.of(@items.size) else fail Unsuited {} }
+
+// Returns where the list starts.
+fn Pool.add(edit self, list: [T], edit budget: Budget) -> u32 fails Unsuited {
+  if @starts.get(list) is some(start) { return start }
+  budget.spend_bytes(@item_bytes * list.size)
+  start = @next_start()
+  @items.extend(list)
+  @starts[list] = start
+  start
+}
+
+// Returns the items, with this many spare ones after them.
+fn Pool.finish(take self, spare: Size, edit budget: Budget) -> List<T> fails Unsuited {
+  budget.spend_bytes(@item_bytes * spare)
+  var items = take @items
+  filler = items[0]
+  items.grow_by(spare, filler)
+  items.shrink_to_fit()
+  items
+}
