@@ -126,9 +126,7 @@ pub fn Table.lookup_all(self, connections: [Connection]) -> List<Decision?> {
   var decisions = List<Decision?>()
   decisions.reserve_exact(connections.size)
   match @layout {
-    :by_carrier(split) => {
-      for connection in connections { decisions.push(@decision(split.winner(connection))) }
-    }
+    :by_carrier(split) => split.each_winner(connections, rule => decisions.push(@decision(rule)))
     :searched(chain) => chain.each_winner(connections, rule => decisions.push(@decision(rule)))
   }
 

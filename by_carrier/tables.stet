@@ -86,39 +86,94 @@ pub fn Tables.size(self) -> Int {
     + 2 * (@pairs.size + @block_classes.size + @winners.size)
 }
 
+// A number for each of the three tables.
+type Triple { both: u32 = 0, arrival: u32 = 0, departure: u32 = 0 }
+
+// What the first stage of a query finds.
+type Keys {
+  arrival_kind: u32 = 0,
+  departure_kind: u32 = 0,
+  block: u16 = 0,
+  date_classes: Triple = Triple {},
+}
+
 // Returns the position of the first rule that matches, or the number of rules if none does.
 pub inline fn Tables.winner(self, connection: Connection) -> u32 {
+  // The block is known well before the places are, and most blocks are only a few cache lines.
+  keys = @keys(connection, block => {
+    @block_classes.prefetch(block.rows)
+    @block_classes.prefetch(block.columns)
+    @cells.prefetch(block.first_cell)
+    @winners.prefetch(block.first_winner)
+  })
+
+  @earliest(@winner_rows(keys), keys.date_classes)
+}
+
+inline fn Tables.keys(self, connection: Connection, on_block: fn(Block)) -> Keys {
   (from, arrival_kind) = @flights.find(connection.arrival)
   (to, departure_kind) = @flights.find(connection.departure)
-  arrival = @arrivals[arrival_kind]
-  departure = @departures[departure_kind]
-
-  // The block is known well before the places are, and most blocks are only a few cache lines.
-  block = @blocks[@pairs[from * @flights.carrier_count + to]]
-  @block_classes.prefetch(block.rows)
-  @block_classes.prefetch(block.columns)
-  @cells.prefetch(block.first_cell)
-  @winners.prefetch(block.first_winner)
-
+  block = @pairs[from * @flights.carrier_count + to]
+  on_block(@blocks[block])
   day = @dates.day(connection.date)
-  both_day = @dates.class(block.calendar, day)
-  arrival_day = @dates.class(@own_calendars[from].arriving, day)
-  departure_day = @dates.class(@own_calendars[to].departing, day)
-  min(
-    @winner_at(@block_cell(block, arrival, departure), both_day),
-    min(
-      @winner_at(Int(arrival.row) + departure.column, arrival_day),
-      @winner_at(Int(departure.row) + arrival.column, departure_day),
-    ),
-  )
+  Keys {
+    arrival_kind: u32(arrival_kind),
+    departure_kind: u32(departure_kind),
+    block,
+    date_classes: Triple {
+      both: u32(@dates.class(@blocks[block].calendar, day)),
+      arrival: u32(@dates.class(@own_calendars[from].arriving, day)),
+      departure: u32(@dates.class(@own_calendars[to].departing, day)),
+    },
+  }
 }
 
-inline fn Tables.block_cell(self, block: Block, arrival: Place, departure: Place) -> Int {
+// Joins the two flights, and returns where their three rows of winners start.
+inline fn Tables.winner_rows(self, keys: Keys) -> Triple {
+  arrival = @arrivals[keys.arrival_kind]
+  departure = @departures[keys.departure_kind]
+  block = @blocks[keys.block]
   row = @block_classes[Int(block.rows) + arrival.pair_class]
   column = @block_classes[Int(block.columns) + departure.pair_class]
-  Int(block.first_cell) + column + Int(row) * block.column_count
+  Triple {
+    both: @cells[Int(block.first_cell) + column + Int(row) * block.column_count],
+    arrival: @cells[Int(arrival.row) + departure.column],
+    departure: @cells[Int(departure.row) + arrival.column],
+  }
 }
 
-inline fn Tables.winner_at(self, cell: Int, date_class: Int) -> u16 {
-  @winners[Int(@cells[cell]) + date_class]
+inline fn Tables.earliest(self, rows: Triple, date_classes: Triple) -> u32 {
+  by_both = @winners[Int(rows.both) + date_classes.both]
+  by_arrival = @winners[Int(rows.arrival) + date_classes.arrival]
+  by_departure = @winners[Int(rows.departure) + date_classes.departure]
+  min(by_both, min(by_arrival, by_departure))
+}
+
+const group_size = 128
+
+type Query { keys: Keys = Keys {}, rows: Triple = Triple {} }
+
+// Calls visit with each connection's winner, in order. One query's reads wait for each other, so
+// this takes a group of queries through one stage at a time, and many reads are under way at once.
+pub inline fn Tables.each_winner(self, connections: [Connection], visit: fn(u32)) {
+  var scratch = List.filled(min(group_size, connections.size), Query {})
+  for group in connections.chunks(group_size) {
+    edit queries = scratch[..group.size]
+    @find_keys(group, edit queries)
+    @find_rows(edit queries)
+    for query in queries { visit(@earliest(query.rows, query.keys.date_classes)) }
+  }
+}
+
+// These two aren't vectorized, but `simd` gives each its own registers and the newer shifts.
+simd fn Tables.find_keys(self, connections: [Connection], edit queries: [Query]) {
+  require queries.size == connections.size
+
+  for at, connection in connections {
+    queries[at].keys = @keys(connection, _ => {})
+  }
+}
+
+simd fn Tables.find_rows(self, edit queries: [Query]) {
+  for edit query in queries { query.rows = @winner_rows(query.keys) }
 }
