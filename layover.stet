@@ -123,14 +123,29 @@ pub fn Table.lookup(self, connection: Connection) -> Decision? {
 
 // Returns what lookup would for each connection. That's faster when there are dozens or more.
 pub fn Table.lookup_all(self, connections: [Connection]) -> List<Decision?> {
-  var decisions = List<Decision?>()
-  decisions.reserve_exact(connections.size)
-  match @layout {
-    :by_carrier(split) => split.each_winner(connections, rule => decisions.push(@decision(rule)))
-    :searched(chain) => chain.each_winner(connections, rule => decisions.push(@decision(rule)))
-  }
+  var decisions = List<Decision?>.filled(connections.size, none)
+  decisions.parallel_chunks(part_size, (start, edit part) => {
+    @decide(connections[start..start + part.size], edit part)
+  })
 
   decisions
+}
+
+// A part of this many connections takes a few microseconds, which is worth handing to another core.
+const part_size = 128
+
+fn Table.decide(self, connections: [Connection], edit decisions: [Decision?]) {
+  var at = 0
+  match @layout {
+    :by_carrier(split) => split.each_winner(connections, rule => {
+      decisions[at] = @decision(rule)
+      at += 1
+    })
+    :searched(chain) => chain.each_winner(connections, rule => {
+      decisions[at] = @decision(rule)
+      at += 1
+    })
+  }
 }
 
 fn Table.decision(self, rule: u32) -> Decision? {
