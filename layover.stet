@@ -79,10 +79,10 @@ pub fn build(list: [Rule], memory_limit: Size = default_memory_limit) -> Table f
   Table { layout, minutes: list.map(rule => rule.minutes), never_winning }
 }
 
-// Tables that are split by carrier take about 200 bytes and 500 steps for each of a hub's rules. If
+// Tables that are split by carrier take about 140 bytes and 700 steps for each of a hub's rules. If
 // they need far more, the rules have some other shape, and the search is likely to do better.
 const max_bytes_per_rule = 2000
-const max_steps_per_rule = 20_000
+const max_steps_per_rule = 100_000
 
 fn split_by_carrier(list: [Rule], room: Int) -> (Layout, List<Size>)? {
   budget = Budget {

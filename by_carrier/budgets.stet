@@ -7,8 +7,12 @@ pub data Unsuited {}
 // What's left to spend. A step is about one test of a rule.
 pub data Budget { bytes: Int, steps: Int }
 
-pub fn Budget.spend_bytes(edit self, count: Size) fails Unsuited {
+pub fn Budget.expect_bytes(self, count: Size) fails Unsuited {
   if count > @bytes { fail Unsuited {} }
+}
+
+pub fn Budget.spend_bytes(edit self, count: Size) fails Unsuited {
+  @expect_bytes(count)
   @bytes -= count
 }
 

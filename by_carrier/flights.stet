@@ -100,6 +100,9 @@ fn in_order(edges: [Int]) -> List<Int> {
 
 pub fn Kinds.count(self) -> Size { @run_count * @terminal_count }
 
+// Returns the number of kinds that a carrier has if no rule names it.
+pub fn Kinds.open_count(self) -> Size { @run_starts[0].size * @terminal_count }
+
 // Returns a flight of each of the carrier's kinds.
 pub fn Kinds.samples(self, carrier: Int) -> List<Sample> {
   var samples = List<Sample>()

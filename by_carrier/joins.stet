@@ -9,11 +9,19 @@ import ./patterns { Patterns, Side }
 import ./shadows
 import ./tables { Block, OwnCalendars, Place, Tables, block_bytes, place_bytes }
 
+// Looking a cell's winners up in their pool takes about this many steps.
+const cell_steps = 16
+
 // Returns the tables, and the rules that never win.
 pub fn build(list: [Rule], take budget: Budget) -> (Tables, List<Size>) fails Unsuited {
   no_rule = narrow(list.size)
   rules = Patterns(list)
   kinds = Kinds(rules)
+
+  // Ranges with no carrier meet each other in every carrier's rows, so many of them are hopeless.
+  open_kinds = kinds.open_count()
+  budget.spend_steps(cell_steps * open_kinds * open_kinds)
+
   flight_tables = FlightTables(rules, kinds, edit budget)
   carrier_count = rules.carriers.count
   budget.spend_bytes(2 * place_bytes * flight_tables.kind_limit)
@@ -134,6 +142,9 @@ fn Writer.write_block(edit self, positions: [Int], arrival: Classes, departure: 
   columns = classify(departure.examples, @rules, positions, :departure, edit @budget)
   calendar = @calendars.add(@rules.list, positions)
   first_winner = @winners.next_start()
+
+  // No two blocks have the same cells, so one that won't fit can be given up before it's made.
+  @budget.expect_bytes(4 * rows.examples.size * columns.examples.size)
   var cells = List<u32>()
   for sample in rows.examples {
     @join_row(positions, :arrival, sample, columns.examples, calendar, edit cells)
@@ -210,7 +221,7 @@ fn Writer.join_row(
       if rule.is_undated() { break }
     }
 
-    @budget.spend_steps(in_row.size + (matching.size + 1) * winners.size)
+    @budget.spend_steps(cell_steps + in_row.size + (matching.size + 1) * winners.size)
 
     // Each rule is written over the later ones.
     winners.fill(@no_rule)
