@@ -110,8 +110,9 @@ fn has_backwards_range(rule: Rule) -> Bool {
 // minutes.
 pub fn Table.memory_size(self) -> Int { @layout.size() + bytes_per_rule * @minutes.size }
 
-// Returns the first rule that matches the connection, and its minutes.
-pub fn Table.lookup(self, connection: Connection) -> Decision? {
+// Returns the first rule that matches the connection, and its minutes. This and `check` are inline
+// because a caller's loop takes a third longer with a call in it.
+pub inline fn Table.lookup(self, connection: Connection) -> Decision? {
   claim never allocates
   claim terminates
 
@@ -123,6 +124,8 @@ pub fn Table.lookup(self, connection: Connection) -> Decision? {
 
 // Returns what lookup would for each connection. That's faster when there are dozens or more.
 pub fn Table.lookup_all(self, connections: [Connection]) -> List<Decision?> {
+  if connections.size < small_batch { return connections.map(connection => @lookup(connection)) }
+
   var decisions = List<Decision?>.filled(connections.size, none)
   decisions.parallel_chunks(part_size, (start, edit part) => {
     @decide(connections[start..start + part.size], edit part)
@@ -130,6 +133,9 @@ pub fn Table.lookup_all(self, connections: [Connection]) -> List<Decision?> {
 
   decisions
 }
+
+// Fewer connections than this don't repay the setting up of a batch.
+const small_batch = 16
 
 // A part of this many connections takes a few microseconds, which is worth handing to another core.
 const part_size = 128
@@ -154,7 +160,7 @@ fn Table.decision(self, rule: u32) -> Decision? {
 }
 
 // Says whether the minutes between the arrival and the departure are enough.
-pub fn Table.check(self, connection: Connection, available_minutes: Int) -> Verdict {
+pub inline fn Table.check(self, connection: Connection, available_minutes: Int) -> Verdict {
   claim (result is :no_rule) == (@lookup(connection) is none)
   claim if @lookup(connection) is some(needed) {
     if available_minutes >= needed.minutes {

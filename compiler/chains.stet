@@ -48,7 +48,7 @@ pub type Chain {
 }
 
 // Returns the position of the first rule that matches, or the number of rules if none does.
-pub inline fn Chain.winner(self, connection: Connection) -> u32 {
+pub fn Chain.winner(self, connection: Connection) -> u32 {
   var found = [u32(0); table_count]
   @read_leaves(connection, (slot, class) => { found[slot] = class })
   for step in 0..link_count {

@@ -51,7 +51,16 @@ pub inline fn Field.key(self, connection: Connection) -> Int {
 
 fn terminal_key(terminal: Terminal?) -> Int { terminal?.number else codes.terminal_count }
 
-fn date_key(date: Date) -> Int { date.day_number() - first_day }
+// For each month, the days since the 1st of March.
+const days_since_march: [u16; 12] = [306, 337, 0, 31, 61, 92, 122, 153, 184, 214, 245, 275]
+
+// This is the date's day_number less first_day, in a third of the instructions. Its years start in
+// March, so that a leap day comes last, and 400 years early, so that none is negative.
+inline fn date_key(date: Date) -> Int {
+  years = u32(date.year + 400 - Int(date.month < 3))
+  leap_days = years / 4 - years / 100 + years / 400
+  Int(years) * 365 + leap_days + days_since_march[date.month - 1] + date.day - 146_038
+}
 
 pub fn date_of_key(key: Int) -> Date { Date.from_day_number(first_day + key) }
 

@@ -25,3 +25,12 @@ test "a key is one that its field has" (connection: Connection) {
   expect Field.all.size == field_count
   for field in Field.all { expect 0 <= field.key(connection) < field.key_count }
 }
+
+test "a date's key counts the days since the year 0 began" {
+  for year in 0..=9999 {
+    for month in 1..=12 {
+      date = Date { year, month, day: 1 + year % 28 }
+      expect date_key(date) == date.day_number() - first_day
+    }
+  }
+}

@@ -13,7 +13,7 @@ test "the tables agree with the plain version on a few hundred rules" (seed: u16
 test "a batch gets the plain version's answers, however it falls into blocks" {
   rules = each(hub(1, 100), hub(1, 500), tangle(1, 40))
   table = layover.build(rules)
-  for count in [0, 1, 127, 128, 129, 255, 256, 257, 512, 700] {
+  for count in [0, 1, 15, 16, 127, 128, 129, 255, 256, 257, 512, 700] {
     batch = connections(count, rules, count)
     expect table.lookup_all(batch) == batch.map(connection => plain.lookup(rules, connection))
   }
