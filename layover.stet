@@ -85,16 +85,21 @@ const max_bytes_per_rule = 2000
 const max_steps_per_rule = 100_000
 
 fn split_by_carrier(list: [Rule], room: Int) -> (Layout, List<Size>)? {
+  claim if result is some((layout, _)) { layout.size() <= room }
+
   budget = Budget {
     bytes: min(room, max_bytes_per_rule * list.size),
     steps: max_steps_per_rule * list.size,
   }
 
   (split, never_winning) = joins.build(list, budget) catch _ { return none }
+  if split.size() > room { panic("the budget is charged for every byte") }
   (:by_carrier(split), never_winning)
 }
 
 fn search_for_pairing(list: [Rule], room: Int) -> (Layout, List<Size>)? {
+  claim if result is some((layout, _)) { layout.size() <= room }
+
   var known = Groups(list)
   plan = try pairing.choose(edit known, list, room)
   chain = Chain(known, list, plan)
