@@ -53,7 +53,11 @@ fn check_wide_cells() {
 
 fn main() {
   check_answers(workloads.hub(1, 5000), 16 << 20)
-  check_answers(workloads.booking_hub(1, 5000), 2 << 20)
+  check_answers(workloads.hub(1, 20_000), 24 << 20)
+  check_answers(workloads.booking_hub(1, 5000), 1 << 20)
+
+  // In this order, rules for one carrier often come before those for a pair.
+  check_answers(workloads.booking_hub(2, 5000, 40).sorted_by(rule => rule.minutes), 2 << 20)
   check_answers(workloads.tangle(1, 300), layover.default_memory_limit)
   check_refusal()
   check_wide_cells()
