@@ -7,6 +7,10 @@
   gives. README.md suggests the local date of the arrival.
 - **What if no rule matches?** The answer says so, and the connection is neither allowed nor too
   short. A caller who wants a default ends the list with a rule that leaves every field open.
+- **Does the builder have to pick the smallest pairing?** The spec says one that keeps the tables
+  small. It takes the pairing by carrier whenever that fits in 2,000 bytes for a rule, since it's
+  far quicker to build, and only otherwise searches. For a short list the search would be smaller,
+  as with 42 KB against 101 KB for 100 rules.
 
 ## Rules that must always hold
 1. The answer comes from the first rule in the list that matches, and names that rule. If none
@@ -14,12 +18,14 @@
 2. A connection with exactly the required minutes is allowed, and one with fewer never is.
 3. A rule is listed as never winning exactly when no possible connection is decided by it.
 4. I never get tables that are larger than my memory limit.
-5. A query takes the same number of reads, however many rules there are.
+5. A query takes a fixed number of reads, however many rules there are. The number depends only on
+   which of the two pairings the table has.
 
 ## Other rules
-- Priority is the position in the list, so there are no ties. A more specific rule gets no preference.
-- A carrier's code is two letters or digits, and a terminal's is one or two. Case is ignored, and any
-  other code is refused, including a three-letter ICAO code.
+- Priority is the position in the list, so there are no ties. A more specific rule gets no
+  preference.
+- A carrier's code is two letters or digits, and a terminal's is one or two. Case is ignored, and
+  any other code is refused, including a three-letter ICAO code.
 - Flight numbers run from 1 to 9999, and dates from the year 0 to 9999. A rule isn't listed as never
   winning just because its dates have passed.
 - A flight with no terminal matches only the rules that leave that terminal open.
@@ -30,5 +36,7 @@
 - The memory limit counts the tables' cells and 8 bytes for each rule. It leaves out the list of
   rules that never win, a fixed header of a few hundred bytes, and the build's working memory. Even
   an empty list takes about 25 KB.
+- A lower memory limit can give smaller tables that are slower to build, since rules are only
+  refused once the search has failed too.
 - The search gives up on a pairing that it estimates at over twice the limit, so it could refuse
   rules that some pairing would have fitted.

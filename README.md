@@ -1,7 +1,7 @@
 # layover
 A Stet package that says whether two flights leave enough time to change planes. It compiles an
-airport's connection rules into 13 chained tables, by recursive flow classification. A query reads
-one cell of each and then the winning rule's minutes, however many rules there are.
+airport's connection rules into small chained tables, by recursive flow classification. A query
+makes a fixed number of reads, however many rules there are.
 
 Add it to a project with `stet add PATH_TO_THIS_FOLDER air/layover`, and then:
 
@@ -38,54 +38,78 @@ fn main() {
 |-|-|
 | `build(rules, memory_limit)` | Makes a `Table`. It fails with `:over_memory_limit` or `:backwards_range`. The limit is in bytes, and is 64 MiB if left out. |
 | `table.lookup(connection)` | Returns the minutes and the deciding rule's position, from 0, or none if no rule matches. |
-| `table.lookup_all(connections)` | Does the same for a batch, in less time for each. |
+| `table.lookup_all(connections)` | Does the same for a batch, in less time for each. It shares a batch of over 128 among any idle cores. |
 | `table.check(connection, minutes)` | Returns `:allowed`, `:too_short` or `:no_rule`. Exactly the required minutes are enough. |
 | `table.never_winning` | Lists the rules that earlier ones cover completely, alone or between them. |
 | `table.memory_size()` | Returns the bytes that count against the limit. |
 
 A rule can name a carrier, a range of flight numbers and a terminal for each of the two flights, and
-a `first_date` and a `last_date`. Ranges include both ends. demo/main.stet is a longer example, which
-`stet build demo/main.stet -o tmp/demo && tmp/demo` builds and runs.
+a `first_date` and a `last_date`. Ranges include both ends. demo/main.stet is a longer example,
+which `stet build demo/main.stet -o tmp/demo && tmp/demo` builds and runs.
 
 ## How it works
-1. Each of the seven fields' values are sorted into classes that no rule tells apart
-   (compiler/fields.stet).
-2. Two groups of fields are joined by a table from a pair of classes to a new class
-   (compiler/groups.stet).
-3. A best-first search picks which groups to join, and counts their classes before any table is
-   allocated (compiler/pairing.stet). It goes by estimates, so it can miss the smallest pairing.
-4. The tables are written with one to four bytes for a cell (compiler/chains.stet).
+Each field's values are sorted into classes that no rule tells apart, and groups of fields are
+joined two at a time, by a table from a pair of classes to a new class. There are two ways to pair
+them.
+
+**By carrier** (by_carrier/), which `build` tries first, and which suits a real hub's rules.
+1. A flight's carrier is joined with its number, and then with its terminal (flights.stet).
+2. The arrival is joined with the departure, and then with the date (joins.stet, dates.stet). That's
+   done apart for the rules that name both carriers, those that leave the departure's open, and the
+   rest, and the earliest of the three winners decides (tables.stet). Each carrier or pair has only
+   the classes that its own rules need.
+3. A rule never wins if earlier ones cover its flight numbers and dates (shadows.stet).
+
+**By a search** (compiler/), if that would take over 2,000 bytes for a rule, too long, or more than
+the limit. It gets lists of under about 40 rules or over 65,535, and those with many ranges that
+have no carrier.
+1. Each of the seven fields gets its classes (fields.stet), and any two groups can be joined
+   (groups.stet).
+2. A best-first search picks which, and counts their classes before any table is allocated
+   (pairing.stet). It goes by estimates, so it can miss the smallest pairing.
+3. The 13 tables are written with one to four bytes for a cell (chains.stet).
 
 ## Speed and size
-These are from bench/main.stet, on one core of a server, with made-up rules for a hub.
+bench/booking.stet is a booking site's load: one build of 5,000 rules, 25 million calls of `check`,
+and as many lookups in batches of 500. On a server with four cores, the build takes 11 ms and makes
+0.7 MB of tables, a check takes 23 ns, and a lookup in a batch takes 10 ns, or 19 ns on one core.
 
-| Rules | Tables | Build | `lookup` | `lookup_all` | Reading the list in order |
-|-:|-:|-:|-:|-:|-:|
-| 1,000 | 0.8 MB | 0.1 s | 25 ns | 17 ns | 490 ns |
-| 2,000 | 2.6 MB | 0.4 s | 32 ns | 19 ns | 990 ns |
-| 5,000 | 13 MB | 3 s | 55 ns | 24 ns | 2,600 ns |
-| 10,000 | 51 MB | 15 s | 100 ns | 33 ns | 6,000 ns |
+These are from bench/main.stet, whose made-up hub has more carriers and many more ranges.
+
+| Rules | Tables | Build | `lookup` | `lookup_all` | On one core | Reading the list in order |
+|-:|-:|-:|-:|-:|-:|-:|
+| 1,000 | 0.4 MB | 3 ms | 18 ns | 9 ns | 17 ns | 770 ns |
+| 2,000 | 0.8 MB | 6 ms | 21 ns | 9 ns | 19 ns | 1,600 ns |
+| 5,000 | 2.3 MB | 27 ms | 29 ns | 12 ns | 23 ns | 3,900 ns |
+| 10,000 | 5.6 MB | 90 ms | 43 ns | 13 ns | 29 ns | 7,900 ns |
+| 20,000 | 17 MB | 400 ms | 60 ns | 13 ns | 37 ns | 15,000 ns |
 
 Size depends on how the rules overlap. If each has its own wide ranges of flights and dates, and no
-carrier, 300 rules take 32 MB and 1,000 are refused.
+carrier, 300 rules take 32 MB and 2.5 s, and 1,000 are refused.
 
-**The limit is for the finished tables, and the build needs more while it runs.** It peaked at 165 MB
-for those 5,000 rules, and at about 1 GB before refusing 20,000 at the default limit.
+While large batches keep coming, the other cores stay busy waiting for the next, so `lookup_all`
+uses about twice the processor time. `STET_CORES=1` keeps the whole program on one.
+
+**The limit is for the finished tables, and the build needs more while it runs.** That's about 3 MB
+for the booking site's rules, but the search can need about 1 GB at the default limit.
 
 ## What's proved
 - Given the rule that `lookup` finds, `check` allows a connection exactly when it has at least that
   rule's minutes, and says `:no_rule` exactly when none was found. Finding the rule is only tested.
 - `lookup` can't loop forever, and allocates nothing.
-- A table that `build` returns has a `memory_size()` within the limit. The plan is proved to fit, and
-  that the tables have the planned size is checked on every build.
+- A table that `build` returns has a `memory_size()` within the limit. Tables that are split by
+  carrier are measured on every build. The search's plan is proved to fit, and that the tables have
+  the planned size is checked on every build.
 
 ## What's only tested
-- That the first matching rule decides. The tables are compared with reading the list in order
-  (tests/plain.stet): on every kind of connection for random lists of up to 255 rules, and on 100,000
-  connections for 5,000 rules.
+- That the first matching rule decides. Both kinds of tables are compared with reading the list in
+  order (tests/plain.stet): on every kind of connection for random lists of up to 255 rules, and on
+  100,000 connections for each of five lists of 300 to 20,000 rules.
+- That `lookup_all` gives the same answers, on one core and on several.
 - That `never_winning` lists exactly the rules that decide no connection, on the same random lists.
 - That the search finds the smallest pairing for six sample lists, and that a limit of exactly the
   tables' size is enough.
 
-The number of reads isn't claimed or tested, but follows from the code, whose only loop for a query
-is over the six joins. Indexes and sums that aren't proved safe are checked at run time.
+The number of reads isn't claimed or tested, but follows from the code. A query reads 28 items of
+tables that are split by carrier, with no loop, or 13 of the search's, and then the rule's minutes.
+Indexes and sums that aren't proved safe are checked at run time.
