@@ -124,3 +124,32 @@ test "a refusal says what to change" {
   expect "{BuildError.over_memory_limit(2000)}"
     == "the tables don't fit in the memory_limit of 2,000 bytes"
 }
+
+// The rest is for test/costs.py, which runs these and compares their costs.
+
+type Query = lookup | check | lookup_all
+
+// Makes a table and 1,000 connections, and asks about the first `count`. Returns the layout's name.
+fn ask(list: [Rule], query: Query, count: Size) -> Text {
+  table = build(list)
+  connections = workloads.connections(1, list, 1000)
+  match query {
+    :lookup => for asked in connections[..count] { _ = table.lookup(asked) }
+    :check => for asked in connections[..count] { _ = table.check(asked, 60) }
+    :lookup_all => _ = table.lookup_all(connections[..count])
+  }
+
+  if table.layout is :by_carrier(_) { "by_carrier" } else { "searched" }
+}
+
+// This is more than those builds need, so the heap is at its fullest while it's held.
+const ballast_bytes = 64 << 20
+
+// Builds a table, and either keeps it or drops it while it fills the heap. Returns its memory_size.
+fn hold(list: [Rule], keeps: Bool) -> Int {
+  var table: Table? = build(list)
+  if edit table is some(built) { built.never_winning = [] }  // The limit leaves this list out.
+  if not keeps { table = none }
+  ballast = List.filled(ballast_bytes, u8(0))
+  (table?.memory_size() else 0) + ballast[ballast_bytes - 1]
+}
