@@ -8,8 +8,8 @@
 - **What if no rule matches?** The answer says so, and the connection is neither allowed nor too
   short. A caller who wants a default ends the list with a rule that leaves every field open.
 - **Does the builder have to pick the smallest pairing?** The spec says one that keeps the tables
-  small. It takes the pairing by carrier whenever that fits in 2,000 bytes for a rule, since it's
-  far quicker to build, and only otherwise searches. For a short list the search would be smaller,
+  small. It takes the pairing by carrier whenever that's quick and fits in 2,000 bytes for a rule,
+  and only otherwise searches. For a short list the search would be smaller,
   as with 42 KB against 101 KB for 100 rules.
 
 ## Rules that must always hold
@@ -37,6 +37,8 @@
   rules that never win, a fixed header of a few hundred bytes, and the build's working memory. Even
   an empty list takes about 25 KB.
 - A lower memory limit can give smaller tables that are slower to build, since rules are only
-  refused once the search has failed too.
-- The search gives up on a pairing that it estimates at over twice the limit, so it could refuse
-  rules that some pairing would have fitted.
+  refused once the search has failed too, and then a longer try at the pairing by carrier.
+- A refusal means that no pairing was found, and not that none exists. The search gives up on one
+  that it estimates at over twice the limit. The pairing by carrier gives up after some ten seconds
+  for each 64 MiB of the limit, or at 65,536 rules or runs of flight numbers. A range with no carrier
+  makes two runs for every carrier, so with 120 carriers that's about 250 such ranges.

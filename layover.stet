@@ -73,27 +73,32 @@ pub fn build(list: [Rule], memory_limit: Size = default_memory_limit) -> Table f
   if list.find_where(has_backwards_range) is some(rule) { fail :backwards_range(rule) }
 
   room = memory_limit - bytes_per_rule * list.size
-  (layout, never_winning) = split_by_carrier(list, room)
+  (layout, never_winning) = split_by_carrier(list, first_budget(list.size, room))
     else search_for_pairing(list, room)
+    else split_by_carrier(list, last_budget(room))
     else fail :over_memory_limit(memory_limit)
   Table { layout, minutes: list.map(rule => rule.minutes), never_winning }
 }
 
 // Tables that are split by carrier take about 140 bytes and 700 steps for each of a hub's rules. If
-// they need far more, the rules have some other shape, and the search is likely to do better.
-const max_bytes_per_rule = 2000
-const max_steps_per_rule = 100_000
+// they need far more, the rules have some other shape, and the search is likely to do better. The
+// search is far slower on a long list, so that's worth more steps for each rule.
+fn first_budget(rule_count: Size, room: Int) -> Budget {
+  steps_per_rule = (100 * rule_count).clamp(100_000, 1_000_000)
+  Budget { bytes: min(room, 2000 * rule_count), steps: steps_per_rule * rule_count }
+}
 
-fn split_by_carrier(list: [Rule], room: Int) -> (Layout, List<Size>)? {
-  claim if result is some((layout, _)) { layout.size() <= room }
+// Before the rules are refused, they get all of the room, and some ten seconds of steps for each 64
+// MiB of it. A lower limit doesn't get fewer, or it could refuse tables that it has room for.
+fn last_budget(room: Int) -> Budget {
+  Budget { bytes: room, steps: room.clamp(default_memory_limit, 1 << 48) * 512 }
+}
 
-  budget = Budget {
-    bytes: min(room, max_bytes_per_rule * list.size),
-    steps: max_steps_per_rule * list.size,
-  }
+fn split_by_carrier(list: [Rule], budget: Budget) -> (Layout, List<Size>)? {
+  claim if result is some((layout, _)) { layout.size() <= budget.bytes }
 
   (split, never_winning) = joins.build(list, budget) catch _ { return none }
-  if split.size() > room { panic("the budget is charged for every byte") }
+  if split.size() > budget.bytes { panic("the budget is charged for every byte") }
   (:by_carrier(split), never_winning)
 }
 

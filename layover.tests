@@ -79,6 +79,28 @@ test "tables of exactly the memory limit are built, and larger ones are refused"
   expect build(list, smallest - 1) fails :over_memory_limit(_)
 }
 
+// Returns the memory_size of tables that are split by carrier, however poorly that suits the rules.
+fn size_by_carrier(list: [Rule]) -> Int {
+  (split, _) = joins.build(list, Budget { bytes: 1 << 30, steps: 1 << 40 })
+  split.size() + bytes_per_rule * list.size
+}
+
+test "rules that only fit if they're split by carrier are accepted, though that suits them poorly" {
+  set_time_limit(120s)
+  list = workloads.tangle(1, 20) + workloads.hub(1, 100)
+  size = size_by_carrier(list)
+  expect split_by_carrier(list, first_budget(list.size, size)) is none
+  expect build(list, size).layout is :by_carrier(_)
+}
+
+test "no rules are refused if either pairing fits" (seed: u32, count: u8) {
+  set_time_limit(120s)
+  list = small_world.random_rules(seed, count)
+  for limit in [size_by_carrier(list), searched_table(list).memory_size()] {
+    expect build(list, limit) succeeds
+  }
+}
+
 test "a hub's tables are split by carrier, and tiny or tangled lists are left to the search" {
   expect build(workloads.hub(1, 500)).layout is :by_carrier(_)
   expect build(workloads.booking_hub(1, 500)).layout is :by_carrier(_)

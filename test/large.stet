@@ -58,6 +58,10 @@ fn main() {
 
   // In this order, rules for one carrier often come before those for a pair.
   check_answers(workloads.booking_hub(2, 5000, 40).sorted_by(rule => rule.minutes), 2 << 20)
+
+  // These take far more steps than a plain hub's rules do, and the search can't fit them.
+  check_answers(workloads.open_ranges(1, 100) + workloads.hub(1, 10_000), 12 << 20)
+  check_answers(workloads.tangle(1, 20) + workloads.hub(1, 2000), 5 << 20)
   check_answers(workloads.tangle(1, 300), layover.default_memory_limit)
   check_refusal()
   check_wide_cells()

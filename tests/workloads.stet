@@ -141,6 +141,21 @@ fn tangled_flights(edit rng: Rng) -> Flights {
   }
 }
 
+// Rules for a short range of any carrier's flight numbers, on one side or the other.
+pub fn open_ranges(seed: Int, count: Size) -> List<Rule> {
+  var rng = random.new(seed)
+  List.filled_by(count, _ => {
+    first = rng.between(1, 9900)
+    flights = Flights { numbers: (first, first + rng.below(100)) }
+    minutes = rng.between(20, 240)
+    if rng.chance(0.5) {
+      Rule { arrival: flights, minutes }
+    } else {
+      Rule { departure: flights, minutes }
+    }
+  })
+}
+
 // Each connection is made to match one of the rules, and is often at the edge of a range or just
 // past it.
 pub fn connections(seed: Int, rules: [Rule], count: Size) -> List<Connection> {
