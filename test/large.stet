@@ -4,10 +4,15 @@ import time { Date }
 
 import layover { Carrier, Connection, Decision, Flight, Flights, Rule }
 import ../tests/plain
+import ../tests/plain_losers
 import ../tests/workloads
 
 fn check_answers(rules: [Rule], memory_limit: Size) {
   table = layover.build(rules, memory_limit)
+  if table.never_winning != plain_losers.never_winning(rules) {
+    panic("the wrong rules are listed as never winning")
+  }
+
   losers = Set.of(table.never_winning)
   connections = workloads.connections(1, rules, 100_000)
   batch = table.lookup_all(connections)

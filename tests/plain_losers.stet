@@ -1,0 +1,90 @@
+// A plain way to find the rules that never win, which is quick enough for a hub's list. Like
+// plain.stet, it shares only its types with the package.
+//
+// Each field's values are numbered with no gaps, so a rule is a box with seven sides. It can win if
+// its box has a point that's in no earlier one.
+
+import time { Date }
+
+import layover { Carrier, Flights, Rule, Terminal }
+
+type Range { first: Int, last: Int }
+
+pub fn never_winning(rules: [Rule]) -> List<Size> {
+  boxes = rules.map(box_of)
+  List<Size>.filled_by(rules.size, rule => rule).filter(rule => {
+    not has_free_point(boxes[rule], boxes[..rule].filter(other => meet(other, boxes[rule])), 0)
+  })
+}
+
+// Tries values for this field and those after it. The rivals hold the values chosen so far.
+// allow(may-not-terminate): each call is for the next of seven fields.
+fn has_free_point(box: [Range; 7], rivals: [[Range; 7]], field: Int) -> Bool {
+  if rivals.is_empty() { return true }
+  if rivals.any(rival => holds_rest(rival, box, field)) { return false }
+
+  // A free point stays free as it moves down, until it's at the box's side or just past a rival.
+  values = Set.of(rivals.map(rival => rival[field].last + 1) + [box[field].first])
+  choices = values
+    .filter(value => box[field].has(value))
+    .map(value => { rivals.filter(rival => rival[field].has(value)) })
+
+  // A value has no chance if it has all the rivals of one that has failed.
+  var failed = List<List<[Range; 7]>>()
+  for choice in choices.sorted_by(choice => choice.size) {
+    if failed.any(fewer => fewer.all(rival => choice.has(rival))) { continue }
+    if has_free_point(box, choice, field + 1) { return true }
+    failed.push(choice)
+  }
+
+  false
+}
+
+fn Range.has(self, value: Int) -> Bool { @first <= value <= @last }
+
+fn meet(a: [Range; 7], b: [Range; 7]) -> Bool {
+  every field in 0..7 {
+    a[field].first <= b[field].last and b[field].first <= a[field].last
+  }
+}
+
+fn holds_rest(rival: [Range; 7], box: [Range; 7], from: Int) -> Bool {
+  every field in from..7 {
+    rival[field].has(box[field].first) and rival[field].has(box[field].last)
+  }
+}
+
+fn box_of(rule: Rule) -> [Range; 7] {
+  first = rule.first_date else Date { year: 0, month: 1, day: 1 }
+  last = rule.last_date else Date { year: 9999, month: 12, day: 31 }
+  [
+    carriers(rule.arrival.carrier),
+    carriers(rule.departure.carrier),
+    terminals(rule.arrival.terminal),
+    terminals(rule.departure.terminal),
+    numbers(rule.arrival),
+    numbers(rule.departure),
+    Range { first: first.day_number(), last: last.day_number() },
+  ]
+}
+
+fn numbers(flights: Flights) -> Range {
+  Range { first: flights.numbers.0, last: flights.numbers.1 }
+}
+
+fn carriers(named: Carrier?) -> Range {
+  carrier = named else return Range { first: 0, last: 36 * 36 - 1 }
+  only("{carrier}", 0)
+}
+
+// A flight with no terminal is -1, and codes of one character come before those of two.
+fn terminals(named: Terminal?) -> Range {
+  terminal = named else return Range { first: -1, last: 36 + 36 * 36 - 1 }
+  code = "{terminal}"
+  only(code, if code.size == 1 { 0 } else { 36 })
+}
+
+fn only(code: Str, offset: Int) -> Range {
+  number = offset + Int(code.parse_digits(36) else panic("a code is letters and digits"))
+  Range { first: number, last: number }
+}
