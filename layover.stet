@@ -69,6 +69,12 @@ pub type Table {
 pub fn build(list: [Rule], memory_limit: Size = default_memory_limit) -> Table fails BuildError {
   claim if succeeds { result.memory_size() <= memory_limit }
 
+  // The first backwards range is refused, and no other list is refused for one.
+  claim (fails :backwards_range(_)) == any rule in list { rules.is_backwards(rule) }
+  claim if fails :backwards_range(position) {
+    position == list.find_where(rule => rules.is_backwards(rule))
+  }
+
   // Such a rule is a typing mistake, and to skip it could allow a connection that it should forbid.
   if list.find_where(has_backwards_range) is some(rule) { fail :backwards_range(rule) }
 
@@ -113,6 +119,8 @@ fn search_for_pairing(list: [Rule], room: Int) -> (Layout, List<Size>)? {
 }
 
 fn has_backwards_range(rule: Rule) -> Bool {
+  claim result == rules.is_backwards(rule)
+
   Field.all.any(field => field.span(rule).start >= field.span(rule).end)
 }
 

@@ -1,6 +1,6 @@
 // What a caller gives the package, which is rules and connections, and what it gets back.
 
-import time { Date }
+import time { Date, epoch_day }
 
 import ./codes { Carrier, Terminal }
 
@@ -49,4 +49,36 @@ pub fn verdict(decision: Decision?, available_minutes: Int) -> Verdict {
 
   needed = decision else return :no_rule
   if available_minutes < needed.minutes { :too_short(needed) } else { :allowed(needed) }
+}
+
+// What a list of rules means. The package's claims are in these words.
+
+// A rule matches if each of its fields is open or agrees with the connection.
+pub spec fn matches(rule: Rule, connection: Connection) -> Bool {
+  takes_in(rule.arrival, connection.arrival)
+    and takes_in(rule.departure, connection.departure)
+    and not (rule.first_date is some(first) and epoch_day(connection.date) < epoch_day(first))
+    and not (rule.last_date is some(last) and epoch_day(connection.date) > epoch_day(last))
+}
+
+pub spec fn takes_in(flights: Flights, flight: Flight) -> Bool {
+  (flights.carrier is none or flights.carrier == flight.carrier)
+    and flights.numbers.0 <= flight.number <= flights.numbers.1
+    and (flights.terminal is none or flights.terminal == flight.terminal)
+}
+
+// The winner is the position of the first rule that matches, or the number of rules if none does.
+pub spec fn is_winner(rules: [Rule], connection: Connection, winner: Int) -> Bool {
+  0 <= winner <= rules.size
+    and (winner == rules.size or matches(rules[winner], connection))
+    and every earlier in 0..winner { not matches(rules[earlier], connection) }
+}
+
+// One of the rule's ranges ends before it starts.
+pub spec fn is_backwards(rule: Rule) -> Bool {
+  rule.arrival.numbers.0 > rule.arrival.numbers.1
+    or rule.departure.numbers.0 > rule.departure.numbers.1
+    or (rule.first_date is some(first)
+      and rule.last_date is some(last)
+      and epoch_day(first) > epoch_day(last))
 }

@@ -4,14 +4,14 @@
 // A field's values are numbered from 0 with no gaps, and those numbers are its *keys*. So each rule
 // matches one span of keys, and each class holds a value that a connection could really have.
 
-import time { Date }
+import time { Date, epoch_day }
 
 import ../codes { Carrier, Terminal }
-import ../rules { Connection, Rule, max_flight_number }
+import ../rules { Connection, Rule, is_backwards, matches, max_flight_number }
 import ./bit_sets
 
 const first_day = Date { year: 0, month: 1, day: 1 }.day_number()
-const day_count = Date { year: 9999, month: 12, day: 31 }.day_number() - first_day + 1
+pub const day_count = Date { year: 9999, month: 12, day: 31 }.day_number() - first_day + 1
 
 // A terminal has one more key than there are codes, for a flight that has none.
 pub table Field      | key_count: Int {
@@ -38,6 +38,9 @@ pub fn outside(fields: FieldSet) -> List<Field> {
 }
 
 pub inline fn Field.key(self, connection: Connection) -> Int {
+  claim never panics
+  claim 0 <= result < @key_count
+
   match self {
     :arrival_terminal => terminal_key(connection.arrival.terminal)
     :arrival_carrier => connection.arrival.carrier.number
@@ -54,15 +57,36 @@ fn terminal_key(terminal: Terminal?) -> Int { terminal?.number else codes.termin
 // For each month, the days since the 1st of March.
 const days_since_march: [u16; 12] = [306, 337, 0, 31, 61, 92, 122, 153, 184, 214, 245, 275]
 
-// This is the date's day_number less first_day, in a third of the instructions. Its years start in
-// March, so that a leap day comes last, and 400 years early, so that none is negative.
+// A date's key is the number of days since the year 0 began.
+pub spec fn key_of_date(date: Date) -> Int {
+  opaque
+
+  claim result == epoch_day(date) - first_day
+  claim 0 <= result < day_count by { time.epoch_day_round_trip(date) }
+
+  epoch_day(date) - first_day
+}
+
+// This takes a third of the instructions that day_number does. Its years start in March, so that a
+// leap day comes last, and 400 years early, so that none is negative.
 inline fn date_key(date: Date) -> Int {
+  claim never panics
+  claim result == key_of_date(date)
+
+  proof time.day_number_matches_epoch_day(date)
   years = u32(date.year + 400 - Int(date.month < 3))
   leap_days = years / 4 - years / 100 + years / 400
   Int(years) * 365 + leap_days + days_since_march[date.month - 1] + date.day - 146_038
 }
 
-pub fn date_of_key(key: Int) -> Date { Date.from_day_number(first_day + key) }
+pub fn date_of_key(key: Int) -> Date {
+  require 0 <= key < day_count
+  claim never panics
+  claim key_of_date(result) == key
+
+  proof time.date_round_trip_from_day(first_day + key)
+  Date.from_day_number(first_day + key)
+}
 
 // The keys from start up to end, which is left out.
 pub data Span { start: Int, end: Int }
@@ -71,6 +95,9 @@ pub fn Span.has(self, key: Int) -> Bool { (@start <= key) & (key < @end) }
 
 // Returns the keys that the rule matches.
 pub fn Field.span(self, rule: Rule) -> Span {
+  claim never panics
+  claim 0 <= result.start < @key_count and 0 < result.end <= @key_count
+
   match self {
     :arrival_terminal => @code_span(rule.arrival.terminal?.number)
     :arrival_carrier => @code_span(rule.arrival.carrier?.number)
@@ -90,6 +117,12 @@ fn Field.code_span(self, code: u16?) -> Span {
 }
 
 pub fn Field.whole(self) -> Span { Span { start: 0, end: @key_count } }
+
+// Keys and spans say the same as the rules do.
+pub proof fn spans_match(rule: Rule, connection: Connection) {
+  claim matches(rule, connection)
+    == every field in Field.all { field.span(rule).has(field.key(connection)) }
+}
 
 // Returns the rules that leave every other field open. Once such a rule has matched on these
 // fields, no later rule can win, so a class can forget them. That merges many classes.
