@@ -8,15 +8,7 @@ import ../codes
 import ../compiler/fields { Span }
 import ../rules { Flight, max_flight_number }
 import ./budgets { Budget, Unsuited, narrow }
-import ./patterns { FlightPattern, Patterns, Side }
-
-// A flight of a known carrier: its number's key and its terminal's class.
-pub data Sample { number: Int, terminal: u16 }
-
-pub fn includes(flights: FlightPattern, sample: Sample) -> Bool {
-  flights.numbers.has(sample.number)
-    & ((flights.terminal == 0) | (flights.terminal == sample.terminal))
-}
+import ./patterns { Patterns, Sample, Side }
 
 // Each sample's class, and one sample from each class.
 pub data Classes { of: List<u16>, examples: List<Sample> }
@@ -42,7 +34,7 @@ pub fn classify(
     halves.grow_to(2 * count, -1)
     count = 0
     for at, sample in samples {
-      edit half = halves[2 * Int(of[at]) + Int(includes(flights, sample))]
+      edit half = halves[2 * Int(of[at]) + Int(flights.includes(sample))]
       if half < 0 {
         half = count
         count += 1

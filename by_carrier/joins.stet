@@ -4,8 +4,8 @@
 import ../rules { Rule }
 import ./budgets { Budget, Unsuited, narrow }
 import ./dates { Calendar, CalendarWriter }
-import ./flights { Classes, FlightTables, Kinds, Sample, classify }
-import ./patterns { Patterns, Side }
+import ./flights { Classes, FlightTables, Kinds, classify }
+import ./patterns { Patterns, Sample, Side }
 import ./shadows
 import ./tables { Block, OwnCalendars, Place, Tables, block_bytes, place_bytes }
 
@@ -209,14 +209,14 @@ fn Writer.join_row(
   calendar: Calendar,
   edit cells: List<u32>,
 ) fails Unsuited {
-  in_row = positions.filter(rule => flights.includes(@rules.list[rule].on(side), sample))
+  in_row = positions.filter(rule => @rules.list[rule].on(side).includes(sample))
   @budget.spend_steps(positions.size)
   var matching = List<Int>(), winners = List.filled(calendar.starts.size, @no_rule)
   for column in columns {
     matching.clear()
     for position in in_row {
       rule = @rules.list[position]
-      if not flights.includes(rule.on(side.other()), column) { continue }
+      if not rule.on(side.other()).includes(column) { continue }
       matching.push(position)
       if rule.is_undated() { break }
     }

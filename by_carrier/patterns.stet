@@ -3,9 +3,11 @@
 // Each carrier or terminal that some rule names, on either side, is a class of its own, numbered
 // from 1. Class 0 has all the others, and in a rule it means that the field is open.
 
+part proofs/patterns
+
 import ../codes
-import ../compiler/fields { Field, Span }
-import ../rules { Rule }
+import ../compiler/fields { Field, Span, day_count, key_of_date }
+import ../rules { Connection, Flight, Flights, Rule, is_winner, matches, max_flight_number }
 
 pub type Side = arrival | departure
 
@@ -16,6 +18,13 @@ pub fn Side.other(self) -> Side {
 // The flights that one side of a rule applies to.
 pub data FlightPattern { carrier: u16, terminal: u16, numbers: Span }
 
+// A flight of a known carrier: its number's key and its terminal's class.
+pub data Sample { number: Int, terminal: u16 }
+
+pub fn FlightPattern.includes(self, sample: Sample) -> Bool {
+  @numbers.has(sample.number) & ((@terminal == 0) | (@terminal == sample.terminal))
+}
+
 // Says whether the pattern takes in all of its carrier's flights.
 pub fn FlightPattern.is_every_flight(self) -> Bool {
   @terminal == 0 and @numbers == Field.arrival_number.whole()
@@ -24,6 +33,9 @@ pub fn FlightPattern.is_every_flight(self) -> Bool {
 pub data Pattern { sides: [FlightPattern; 2], days: Span }
 
 pub fn Pattern.on(self, side: Side) -> read FlightPattern { @sides[Int(side)] }
+
+// Returns the classes of the arrival's carrier and the departure's.
+pub fn Pattern.carriers(self) -> (u16, u16) { (@sides[0].carrier, @sides[1].carrier) }
 
 pub fn Pattern.is_undated(self) -> Bool { @days == Field.date.whole() }
 
@@ -34,10 +46,17 @@ pub fn Pattern.is_catch_all(self) -> Bool {
 }
 
 // Each code's class, and how many classes there are.
-pub data CodeClasses { of: List<u16>, count: Size = 1 }
+pub type CodeClasses { pub readonly of: List<u16>, pub readonly count: Size = 1 }
+  claim @count == 1 + @of.count(class => class != 0)
+  claim every class in @of { class < @count }
+  claim are_distinct(@of)
 
 // Returns the class that a rule names, and makes it if it's new.
 fn CodeClasses.name(edit self, named: u16?) -> u16 {
+  claim @of.size == old @of.size and old @count <= @count and result < @count
+  claim @names(named, result)
+  claim every code, class in old @of { class == 0 or @of[code] == class }
+
   code = named else return 0
   if @of[code] == 0 {
     @of[code] = u16(@count)
@@ -48,6 +67,7 @@ fn CodeClasses.name(edit self, named: u16?) -> u16 {
 }
 
 pub type Patterns {
+  pub readonly source: ProofOnly<List<Rule>>,
   pub readonly list: List<Pattern>,
   pub readonly carriers: CodeClasses,
   pub readonly terminals: CodeClasses,
@@ -56,13 +76,25 @@ pub type Patterns {
   // bucket ends at its first catch-all.
   pub readonly buckets: Map<(u16, u16), List<Int>>,
 }
+  claim @carriers.of.size == codes.carrier_count and @terminals.of.size == codes.terminal_count + 1
+  claim every rule in @list { rule.is_in_range(@carriers.count) }
+  claim are_buckets(@buckets, @list)
+  claim @list.size == @source.size and stand_for(@list, @source, @carriers, @terminals)
 
 pub fn Patterns.new(rules: [Rule]) -> Patterns {
+  claim result.source == rules
+
   var carriers = CodeClasses { of: List.filled(codes.carrier_count, u16(0)) }
   var terminals = CodeClasses { of: List.filled(codes.terminal_count + 1, u16(0)) }
   var buckets = Map<(u16, u16), List<Int>>()
   var list = List<Pattern>()
   for position, rule in rules {
+    invariant carriers.of.size == codes.carrier_count
+      and terminals.of.size == codes.terminal_count + 1
+    invariant list.size == position and are_buckets(buckets, list)
+    invariant every done in list { done.is_in_range(carriers.count) }
+    invariant stand_for(list, rules, carriers, terminals)
+
     arrival = FlightPattern {
       carrier: carriers.name(rule.arrival.carrier?.number),
       terminal: terminals.name(rule.arrival.terminal?.number),
@@ -76,14 +108,26 @@ pub fn Patterns.new(rules: [Rule]) -> Patterns {
     }
 
     list.push(Pattern { sides: [arrival, departure], days: Field.date.span(rule) })
-    edit bucket = buckets.get_or_insert((arrival.carrier, departure.carrier), [])
-    if not (bucket.last() is some(last) and list[last].is_catch_all()) { bucket.push(position) }
+    add_last(edit buckets, list)
   }
 
-  Patterns { list, carriers, terminals, buckets }
+  Patterns { source: proof_only(rules), list, carriers, terminals, buckets }
+}
+
+// Puts the last rule in its bucket, unless a catch-all there hides it.
+fn add_last(edit buckets: Map<(u16, u16), List<Int>>, list: [Pattern]) {
+  proved require list.size > 0 and are_buckets(buckets, list[..list.size - 1])
+  claim are_buckets(buckets, list)
+
+  position = list.size - 1
+  edit bucket = buckets.get_or_insert(list[position].carriers(), [])
+  if not (bucket.last() is some(last) and list[last].is_catch_all()) { bucket.push(position) }
 }
 
 pub fn Patterns.bucket(self, arrival: u16, departure: u16) -> [Int] {
+  claim never panics
+  claim is_bucket(result, @list, (arrival, departure))
+
   if @buckets.get((arrival, departure)) is some(positions) { positions } else { [] }
 }
 
