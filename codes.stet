@@ -39,6 +39,12 @@ pub fn Carrier.new(code: Str) -> Carrier fails BadCode {
   Carrier { number: u16(first * radix + second) }
 }
 
+internal spec fn numbered_carrier(number: Int) -> Carrier {
+  require 0 <= number < carrier_count
+
+  Carrier { number: u16(number) }
+}
+
 // Reads one or two letters or digits, in either case.
 pub fn Terminal.new(code: Str) -> Terminal fails BadCode {
   if not 1 <= code.size <= 2 { fail :terminal(code) }

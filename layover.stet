@@ -101,6 +101,8 @@ fn last_budget(room: Int) -> Budget {
 }
 
 fn split_by_carrier(list: [Rule], budget: Budget) -> (Layout, List<Size>)? {
+  proved require every rule in list { not rules.is_backwards(rule) }
+  claim if result is some((_, never_winning)) { rules.are_losers(list, never_winning) }
   claim if result is some((layout, _)) { layout.size() <= budget.bytes }
 
   (split, never_winning) = joins.build(list, budget) catch _ { return none }

@@ -74,6 +74,20 @@ pub spec fn is_winner(rules: [Rule], connection: Connection, winner: Int) -> Boo
     and every earlier in 0..winner { not matches(rules[earlier], connection) }
 }
 
+// Some possible connection is decided by the rule at this position.
+pub spec fn can_win(rules: [Rule], position: Int) -> Bool {
+  opaque
+
+  any connection: Connection { is_winner(rules, connection, position) }
+}
+
+// The losers are the positions, in order, of exactly the rules that can't win.
+pub spec fn are_losers(rules: [Rule], losers: [Size]) -> Bool {
+  (every at in 1..losers.size { losers[at - 1] < losers[at] })
+    and (every loser in losers { loser < rules.size })
+    and every position in 0..rules.size { losers.has(position) == not can_win(rules, position) }
+}
+
 // One of the rule's ranges ends before it starts.
 pub spec fn is_backwards(rule: Rule) -> Bool {
   rule.arrival.numbers.0 > rule.arrival.numbers.1

@@ -1,7 +1,7 @@
 // Joins the arrival with the departure, and then with the date, for the three tables that
 // tables.stet describes.
 
-import ../rules { Rule }
+import ../rules { Rule, are_losers, is_backwards }
 import ./budgets { Budget, Unsuited, narrow }
 import ./dates { Calendar, CalendarWriter }
 import ./flights { Classes, FlightTables, Kinds, classify }
@@ -14,6 +14,9 @@ const cell_steps = 16
 
 // Returns the tables, and the rules that never win.
 pub fn build(list: [Rule], take budget: Budget) -> (Tables, List<Size>) fails Unsuited {
+  proved require every rule in list { not is_backwards(rule) }
+  claim if succeeds { are_losers(list, result.1) }
+
   no_rule = narrow(list.size)
   rules = Patterns(list)
   kinds = Kinds(rules)
