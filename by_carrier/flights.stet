@@ -4,11 +4,13 @@
 // The ranges that can apply to a carrier cut its flight numbers into runs. A run and a class of
 // terminals make a *kind* of flight, and no rule tells two flights of one kind apart.
 
+part proofs/flights
+
 import ../codes
 import ../compiler/fields { Span }
 import ../rules { Flight, max_flight_number }
 import ./budgets { Budget, Unsuited, narrow }
-import ./patterns { Patterns, Sample, Side }
+import ./patterns { FlightPattern, Pattern, Patterns, Sample, Side }
 
 // Each sample's class, and one sample from each class.
 pub data Classes { of: List<u16>, examples: List<Sample> }
@@ -22,34 +24,88 @@ pub fn classify(
   side: Side,
   edit budget: Budget,
 ) -> Classes fails Unsuited {
+  claim if succeeds { result.stand_in_for(samples, rules.list, positions, side) }
+  claim budget.bytes == old budget.bytes
+
   _ = narrow(samples.size)
   budget.spend_steps(samples.size * (positions.size + 1))
   var of = List.filled(samples.size, u16(0)), count = 1, halves = List<Int>()
-  for position in positions {
+  for done, position in positions {
+    invariant of.size == samples.size and appear_in_order(of)
+    invariant every i in 0..of.size {
+      every j in 0..of.size {
+        if of[i] == of[j] {
+          are_alike(samples[i], samples[j], rules.list, positions[..done], side)
+        }
+      }
+    }
+
     flights = rules.list[position].on(side)
     if flights.is_every_flight() { continue }
 
-    // The rule splits each class in two, and a half gets a number when a sample falls in it.
     halves.clear()
     halves.grow_to(2 * count, -1)
-    count = 0
-    for at, sample in samples {
-      edit half = halves[2 * Int(of[at]) + Int(flights.includes(sample))]
-      if half < 0 {
-        half = count
-        count += 1
-      }
-
-      of[at] = u16(half)
-    }
+    count = split_classes(edit of, samples, flights, edit halves)
   }
 
   var examples = List<Sample>()
   for at, class in of {
+    invariant every done in 0..at { of[done] < examples.size }
+    invariant every own, example in examples {
+      any done in 0..at { of[done] == own and samples[done] == example }
+    }
+
     if class == examples.size { examples.push(samples[at]) }
   }
 
   Classes { of, examples }
+}
+
+// Splits each class in two, and returns how many there are now. A half gets a number when a sample
+// falls in it.
+inline fn split_classes(
+  edit of: [u16],
+  samples: [Sample],
+  flights: FlightPattern,
+  edit halves: [Int],
+) -> Int {
+  proved require of.size == samples.size and every half in halves { half == -1 }
+  claim appear_in_order(of)
+  claim every i in 0..of.size {
+    every j in 0..of.size {
+      if of[i] == of[j] {
+        (old of)[i] == (old of)[j] and flights.includes(samples[i]) == flights.includes(samples[j])
+      }
+    }
+  }
+
+  // For each new class, the half that it is, and the first sample that fell in it.
+  spec var owners = List<Int>()
+  spec var firsts = List<Int>()
+  var count = 0
+  for at, sample in samples {
+    invariant every i in at..of.size { of[i] == (old of)[i] }
+    invariant firsts.size == count
+      and every class, first in firsts { 0 <= first < at and of[first] == class }
+    invariant every i in 0..at { of[i] == 0 or (of[i] < count and firsts[of[i] - 1] < i) }
+    invariant owners.size == count
+      and every i, half in halves { half < 0 or (half < count and owners[half] == i) }
+    invariant every i in 0..at {
+      of[i] < count and owners[of[i]] == 2 * (old of)[i] + Int(flights.includes(samples[i]))
+    }
+
+    edit half = halves[2 * Int(of[at]) + Int(flights.includes(sample))]
+    if half < 0 {
+      spec owners = owners + [2 * (old of)[at] + Int(flights.includes(sample))]
+      spec firsts = firsts + [at]
+      half = count
+      count += 1
+    }
+
+    of[at] = u16(half)
+  }
+
+  count
 }
 
 // The kinds of flight. They're numbered by terminal, then by carrier and then by run.

@@ -18,8 +18,10 @@ pub fn Side.other(self) -> Side {
 // The flights that one side of a rule applies to.
 pub data FlightPattern { carrier: u16, terminal: u16, numbers: Span }
 
+pub type NumberKey = Int where 0 <= it < max_flight_number
+
 // A flight of a known carrier: its number's key and its terminal's class.
-pub data Sample { number: Int, terminal: u16 }
+pub data Sample { number: NumberKey, terminal: u16 }
 
 pub fn FlightPattern.includes(self, sample: Sample) -> Bool {
   @numbers.has(sample.number) & ((@terminal == 0) | (@terminal == sample.terminal))
