@@ -10,7 +10,8 @@ import ../codes
 import ../compiler/fields { Span }
 import ../rules { Flight, max_flight_number }
 import ./budgets { Budget, Unsuited, narrow }
-import ./patterns { FlightPattern, Pattern, Patterns, Sample, Side }
+import ./patterns { FlightPattern, Pattern, Patterns, Sample, Side, is_ascending }
+import ./proofs/runs { are_starts, first_key_will_do, is_cut_at, run_of }
 
 // Each sample's class, and one sample from each class.
 pub data Classes { of: List<u16>, examples: List<Sample> }
@@ -114,24 +115,29 @@ pub type Kinds {
   run_count: u16,
   terminal_count: Size,
 }
+  claim @run_starts.size > 0
+    and every starts in @run_starts { are_starts(starts, max_flight_number) }
+  claim @run_count == @run_starts.sum(starts => starts.size)
 
 pub fn Kinds.new(rules: Patterns) -> Kinds fails Unsuited {
-  var edges = List.filled(rules.carriers.count, List<Int>())
-  edges[0].push(0)
-  for rule in rules.list {
-    for flights in rule.sides {
-      Span { start, end } = flights.numbers
-      if start > 0 { edges[flights.carrier].push(start) }
-      if end < max_flight_number { edges[flights.carrier].push(end) }
-    }
-  }
+  claim if succeeds { result.suit(rules) }
+
+  edges = edges_by_carrier(rules)
 
   // The ranges of rules that name no carrier apply to them all.
   shared = in_order(edges[0])
   var run_starts = List<List<Int>>(), run_count = u16(0)
-  for edit own in edges {
-    own.extend(shared)
-    starts = in_order(own)
+  for carrier, own in edges {
+    invariant run_starts.size == carrier and run_count == run_starts.sum(starts => starts.size)
+    invariant every done, starts in run_starts {
+      are_starts(starts, max_flight_number)
+        and has_all(starts, edges[done])
+        and has_all(starts, edges[0])
+    }
+
+    var both = copy own
+    both.extend(shared)
+    starts = in_order(both)
     run_count = narrow(run_count + starts.size)
     run_starts.push(starts)
   }
@@ -139,7 +145,43 @@ pub fn Kinds.new(rules: Patterns) -> Kinds fails Unsuited {
   Kinds { run_starts, run_count, terminal_count: rules.terminals.count }
 }
 
+// Returns the keys at which each carrier's own ranges start or stop.
+fn edges_by_carrier(rules: Patterns) -> List<List<Int>> {
+  claim result.size == rules.carriers.count and are_edges(result)
+  claim every rule in rules.list {
+    has_edges(result, rule.sides[0]) and has_edges(result, rule.sides[1])
+  }
+
+  var edges = List.filled(rules.carriers.count, List<Int>())
+  edges[0].push(0)
+  for at, rule in rules.list {
+    invariant edges.size == rules.carriers.count and are_edges(edges)
+    invariant every done in rules.list[..at] {
+      has_edges(edges, done.sides[0]) and has_edges(edges, done.sides[1])
+    }
+
+    add_edges(edit edges, rule.sides[0])
+    add_edges(edit edges, rule.sides[1])
+  }
+
+  edges
+}
+
+fn add_edges(edit edges: [List<Int>], flights: FlightPattern) {
+  proved require are_edges(edges) and flights.is_in_range(edges.size)
+  claim are_edges(edges) and has_edges(edges, flights)
+  claim every other: FlightPattern {
+    if has_edges(old edges, other) { has_edges(edges, other) }
+  }
+
+  Span { start, end } = flights.numbers
+  if start > 0 { edges[flights.carrier].push(start) }
+  if end < max_flight_number { edges[flights.carrier].push(end) }
+}
+
 fn in_order(edges: [Int]) -> List<Int> {
+  claim is_ascending(result) and has_all(result, edges) and has_all(edges, result)
+
   var sorted = edges.list()
   sorted.sort_by_int(edge => edge)
   sorted.dedup()
@@ -153,30 +195,65 @@ pub fn Kinds.open_count(self) -> Size { @run_starts[0].size * @terminal_count }
 
 // Returns a flight of each of the carrier's kinds.
 pub fn Kinds.samples(self, carrier: Int) -> List<Sample> {
+  claim result == @samples_of(carrier)
+
+  starts = @run_starts[carrier]
   var samples = List<Sample>()
   for terminal in 0..@terminal_count {
-    for number in @run_starts[carrier] { samples.push(Sample { number, terminal: u16(terminal) }) }
+    invariant samples.size == terminal * starts.size
+    invariant every at, sample in samples { sample == sample_at(starts, at) }
+
+    for run, number in starts {
+      invariant samples.size == terminal * starts.size + run
+      invariant every at, sample in samples { sample == sample_at(starts, at) }
+
+      proof sample_is_at(starts, terminal, run)
+      samples.push(Sample { number, terminal: u16(terminal) })
+    }
   }
 
   samples
 }
 
-// Returns an item for each kind. `item` is given the kind's carrier, and its position among the
-// samples of that carrier and among those of carrier 0, which stands for any.
-pub fn Kinds.map<T>(self, item: fn(Int, Int, Int) -> T) -> List<T> {
+// A kind's carrier, and its position among the samples of that carrier and among those of carrier
+// 0, which stands for any.
+pub data Kind { carrier: u16, sample: u32, open_sample: u32 }
+
+// Returns the kinds in the order of their numbers.
+pub fn Kinds.list(self) -> List<Kind> {
+  claim @are_listed(result)
+
   open = @run_starts[0]
-  var items = List<T>()
-  items.reserve_exact(@count())
+  var kinds = List<Kind>()
+  kinds.reserve_exact(@count())
   for terminal in 0..@terminal_count {
+    invariant kinds.size == terminal * @run_count
+    invariant every done in 0..terminal { @lists_carriers(kinds, done, @run_starts.size) }
+
+    spec earlier_terminals = kinds
     for carrier, starts in @run_starts {
+      invariant kinds.size == @number(terminal, carrier, 0)
+        and earlier_terminals.is_prefix_of(kinds)
+      invariant @lists_carriers(kinds, terminal, carrier)
+
+      spec earlier_carriers = kinds
       for run, start in starts {
+        invariant kinds.size == @number(terminal, carrier, run)
+          and earlier_carriers.is_prefix_of(kinds)
+        invariant @lists_runs(kinds, terminal, carrier, run)
+
         open_run = open.partition_point(open_start => open_start <= start) - 1
-        items.push(item(carrier, terminal * starts.size + run, terminal * open.size + open_run))
+        prove open_run == run_of(open, start)
+        kinds.push(Kind {
+          carrier: u16(carrier),
+          sample: u32(terminal * starts.size + run),
+          open_sample: u32(terminal * open.size + open_run),
+        })
       }
     }
   }
 
-  items
+  kinds
 }
 
 // A carrier's flight numbers are taken 64 at a time. A stretch has the run that leads into it, and

@@ -4,7 +4,7 @@
 import ../rules { Rule, are_losers, is_backwards }
 import ./budgets { Budget, Unsuited, narrow }
 import ./dates { Calendar, CalendarWriter }
-import ./flights { Classes, FlightTables, Kinds, classify }
+import ./flights { Classes, FlightTables, Kind, Kinds, classify }
 import ./patterns { Patterns, Sample, Side }
 import ./shadows
 import ./tables { Block, OwnCalendars, Place, Tables, block_bytes, place_bytes }
@@ -41,12 +41,13 @@ pub fn build(list: [Rule], take budget: Budget) -> (Tables, List<Size>) fails Un
   never_winning = shadows.never_winning(rules, edit writer.budget)
 
   column_count = max(by_arrival.columns.examples.size, by_departure.columns.examples.size)
+  listed = kinds.list()
   edit left = writer.budget
 
   // allow(slow-guard): it's one pass over the finished tables.
   tables = Tables {
-    arrivals: places(kinds, arrival_pairs, by_arrival, by_departure, flight_tables.kind_limit),
-    departures: places(kinds, departure_pairs, by_departure, by_arrival, flight_tables.kind_limit),
+    arrivals: places(listed, arrival_pairs, by_arrival, by_departure, flight_tables.kind_limit),
+    departures: places(listed, departure_pairs, by_departure, by_arrival, flight_tables.kind_limit),
     own_calendars: List.filled_by(carrier_count, carrier => {
       OwnCalendars {
         arriving: by_arrival.calendars[carrier],
@@ -74,21 +75,22 @@ fn most_classes(carriers: [Classes]) -> Size {
 // Returns each kind's place on one side, which gives the rows of one table and the columns of
 // another.
 fn places(
-  kinds: Kinds,
+  kinds: [Kind],
   pairs: [Classes],
   own: OneSided,
   other: OneSided,
   size: Size,
 ) -> List<Place> {
-  var all = kinds.map((carrier, kind, open_kind) => {
-    Place {
-      pair_class: pairs[carrier].of[kind],
-      column: other.columns.of[open_kind],
-      row: own.rows[carrier][kind],
-    }
-  })
+  var all = List<Place>()
+  all.reserve_exact(size)
+  for kind in kinds {
+    all.push(Place {
+      pair_class: pairs[kind.carrier].of[kind.sample],
+      column: other.columns.of[kind.open_sample],
+      row: own.rows[kind.carrier][kind.sample],
+    })
+  }
 
-  all.reserve_exact(size - all.size)
   all.grow_to(size, Place {})
   all
 }
