@@ -289,25 +289,41 @@ pub type FlightTables {
 
 pub fn FlightTables.new(rules: Patterns, kinds: Kinds, edit budget: Budget) -> FlightTables
     fails Unsuited {
+  proved require kinds.suit(rules)
+  claim if succeeds { result.find_kinds(rules, kinds) }
+  claim if succeeds {
+    result.carrier_count == rules.carriers.count and result.kind_limit >= kinds.count()
+  }
+
+  claim if succeeds { budget.bytes == old budget.bytes - result.size() }
+
   budget.spend_bytes(leaf_bytes + stretch_bytes * stretch_count * rules.carriers.count)
   var leaves = Box.of(Leaves {})
   leaves.carriers[..].copy_from(rules.carriers.of)
-  for code, class in rules.terminals.of { leaves.terminals[code] = u32(class) * kinds.run_count }
+  for code, class in rules.terminals.of {
+    invariant leaves.carriers == rules.carriers.of
+    invariant every done in 0..code {
+      leaves.terminals[done] == rules.terminals.of[done] * kinds.run_count
+    }
+
+    leaves.terminals[code] = u32(class) * kinds.run_count
+  }
 
   var stretches = List<Stretch>(), words = Map<u64, Bool>(), runs_before = 0
   stretches.reserve_exact(stretch_count * rules.carriers.count)
-  for starts in kinds.run_starts {
-    var run = 0
+  for carrier, starts in kinds.run_starts {
+    invariant stretches.size == carrier * stretch_count
+      and runs_before == kinds.number(0, carrier, 0)
+    invariant kinds.count_runs(stretches, words.keys())
+
+    var run: Size = 0
     for stretch in 0..stretch_count {
+      invariant stretches.size == carrier * stretch_count + stretch
+      invariant kinds.count_runs(stretches, words.keys())
+      invariant leads_into(starts, run, stretch)
+
       first_run = u16(runs_before + run)
-      var word = u64(0)
-
-      // A number's key is one less than the number.
-      while starts.get(run + 1) is some(key) and (key + 1) / 64 == stretch {
-        word |= u64(1) << (63 - (key + 1) % 64)
-        run += 1
-      }
-
+      word = edges_of(starts, stretch, edit run)
       stretches.push(Stretch { first_run, edges: u16(words.position_or_insert(word, true)) })
     }
 
@@ -317,7 +333,7 @@ pub fn FlightTables.new(rules: Patterns, kinds: Kinds, edit budget: Budget) -> F
   budget.spend_bytes(8 * words.size)
 
   // allow(slow-guard): it's one pass over the finished tables.
-  FlightTables {
+  tables = FlightTables {
     leaves,
     stretches,
     edges: words.keys(),
@@ -325,10 +341,52 @@ pub fn FlightTables.new(rules: Patterns, kinds: Kinds, edit budget: Budget) -> F
     carrier_count: u16(rules.carriers.count),
     kind_limit: u32(kinds.count() + 64),
   }
+
+  prove every flight: Flight {
+    tables.find(flight) == (rules.carrier_of(flight), kinds.of(rules, flight))
+  } by {
+    finds_kind(tables, rules, kinds, flight)
+  }
+
+  tables
+}
+
+// Returns a stretch's word of edges, and moves `run` on to the one that leads into the next.
+inline fn edges_of(starts: [Int], stretch: Size, edit run: Size) -> u64 {
+  proved require are_starts(starts, max_flight_number) and leads_into(starts, run, stretch)
+  claim leads_into(starts, run, stretch + 1)
+  claim every at in 0..64 {
+    old run + bits_through(result, at) == max(0, run_of(starts, 64 * stretch + at - 1))
+  }
+
+  var word = u64(0)
+
+  // A number's key is one less than the number.
+  while starts.get(run + 1) is some(key) and (key + 1) / 64 == stretch {
+    invariant old run <= run < starts.size
+    invariant if run == old run {
+      word == 0
+    } else {
+      (starts[run] + 1) / 64 == stretch and ends_at(word, (starts[run] + 1) % 64)
+    }
+
+    invariant every at in 0..64 {
+      old run + bits_through(word, at) == min(run, max(0, run_of(starts, 64 * stretch + at - 1)))
+    }
+
+    spec bit = (key + 1) % 64
+    proof adds_a_bit(word, if run == old run { -1 } else { (starts[run] + 1) % 64 }, bit)
+    word |= u64(1) << (63 - (key + 1) % 64)
+    run += 1
+  }
+
+  word
 }
 
 // Returns the class of the flight's carrier, and the flight's kind.
 pub inline fn FlightTables.find(self, flight: Flight) -> (Int, Int) {
+  claim never panics
+
   carrier = Int(@leaves.carriers[flight.carrier.number])
   stretch = @stretches[carrier * stretch_count + (flight.number >> 6)]
   edges_so_far = @edges[stretch.edges] >> (~flight.number & 63)

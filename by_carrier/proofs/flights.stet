@@ -183,3 +183,113 @@ pub proof fn kind_stands_for_flight(kinds: Kinds, rules: Patterns, listed: [Kind
     0,
   )
 }
+
+// How many bits are set, from the highest down to the one that's `at` places below it.
+spec fn bits_through(word: u64, at: Int) -> Int {
+  opaque
+
+  require 0 <= at < 64
+  claim if word == 0 { result == 0 }
+
+  (word >> (63 - at)).count_ones()
+}
+
+// No bit is set that's more than `at` places below the highest.
+spec fn ends_at(word: u64, at: Int) -> Bool {
+  opaque
+
+  require 0 <= at < 64
+
+  word <<% 1 <<% at == 0
+}
+
+proof fn counts_a_bit(word: u64, bit: Int, at: Int) {
+  require 0 <= bit < 64, 0 <= at < 64, word <<% bit == 0
+  claim bits_through(word | (u64(1) << (63 - bit)), at) == bits_through(word, at) + Int(bit <= at)
+
+  new = word | (u64(1) << (63 - bit))
+  if bit <= at {
+    prove new >> (63 - at) == (word >> (63 - at)) | (u64(1) << (at - bit)) by bits
+    prove (word >> (63 - at)) & (u64(1) << (at - bit)) == 0 by bits
+    one_more_bit(word >> (63 - at), at - bit)
+  } else {
+    prove new >> (63 - at) == word >> (63 - at) by bits
+  }
+}
+
+proof fn one_more_bit(word: u64, bit: Int) {
+  require 0 <= bit < 64, word & (u64(1) << bit) == 0
+  claim (word | (u64(1) << bit)).count_ones() == word.count_ones() + 1
+}
+
+proof fn is_clear_below(word: u64, last: Int, bit: Int) {
+  require 0 <= last < bit < 64, word <<% 1 <<% last == 0
+  claim word <<% bit == 0 by bits
+}
+
+proof fn adds_a_bit(word: u64, last: Int, bit: Int) {
+  require -1 <= last < bit < 64, if last < 0 { word == 0 } else { ends_at(word, last) }
+
+  spec new = word | (u64(1) << (63 - bit))
+  claim ends_at(new, bit)
+  claim every at in 0..64 {
+    bits_through(new, at) == bits_through(word, at) + Int(bit <= at)
+  }
+
+  if last >= 0 { is_clear_below(word, last, bit) }
+  prove word <<% bit == 0
+  prove every at in 0..64 {
+    bits_through(word | (u64(1) << (63 - bit)), at) == bits_through(word, at) + Int(bit <= at)
+  } by {
+    counts_a_bit(word, bit, at)
+  }
+}
+
+// The run is the last one that starts before this stretch, or else the first of all.
+spec fn leads_into(starts: [Int], run: Int, stretch: Int) -> Bool {
+  run == max(0, run_of(starts, 64 * stretch - 2))
+}
+
+spec fn Kinds.counts_runs(self, first_run: Int, word: u64, at: Int) -> Bool {
+  opaque
+
+  (carrier, stretch) = (at / stretch_count, at % stretch_count)
+  0 <= at and carrier < @run_starts.size and every bit in 0..64 {
+    first_run + bits_through(word, bit)
+      == @number(0, carrier, max(0, run_of(@run_starts[carrier], 64 * stretch + bit - 1)))
+  }
+}
+
+// Each stretch gives the right run for each of its numbers.
+spec fn Kinds.count_runs(self, stretches: [Stretch], words: [u64]) -> Bool {
+  every at, stretch in stretches {
+    stretch.edges < words.size and @counts_runs(stretch.first_run, words[stretch.edges], at)
+  }
+}
+
+pub spec fn FlightTables.find_kinds(self, rules: Patterns, kinds: Kinds) -> Bool {
+  opaque
+
+  every flight: Flight {
+    @find(flight) == (rules.carrier_of(flight), kinds.of(rules, flight))
+  }
+}
+
+proof fn finds_kind(tables: FlightTables, rules: Patterns, kinds: Kinds, flight: Flight) {
+  require kinds.suit(rules), kinds.count_runs(tables.stretches, tables.edges)
+  require tables.leaves.carriers == rules.carriers.of
+  require every code, class in rules.terminals.of {
+    tables.leaves.terminals[code] == class * kinds.run_count
+  }
+
+  claim tables.find(flight) == (rules.carrier_of(flight), kinds.of(rules, flight))
+
+  carrier = rules.carrier_of(flight)
+  prove flight.number >> 6 == flight.number / 64 and ~flight.number & 63 == 63 - flight.number % 64
+  at = carrier * stretch_count + flight.number / 64
+  stretch = tables.stretches[at]
+  word = tables.edges[stretch.edges]
+  prove kinds.counts_runs(stretch.first_run, word, at)
+  prove stretch.first_run + bits_through(word, flight.number % 64)
+    == kinds.number(0, carrier, run_of(kinds.run_starts[carrier], flight.number - 1))
+}
