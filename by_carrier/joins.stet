@@ -1,11 +1,15 @@
 // Joins the arrival with the departure, and then with the date, for the three tables that
 // tables.stet describes.
 
+part proofs/cells
+
+import ../compiler/fields { day_count }
 import ../rules { Rule, are_losers, is_backwards }
 import ./budgets { Budget, Unsuited, narrow }
 import ./dates { Calendar, CalendarWriter }
 import ./flights { Classes, FlightTables, Kind, Kinds, classify }
-import ./patterns { Patterns, Sample, Side }
+import ./patterns { Pattern, Patterns, Sample, Side }
+import ./proofs/runs { are_starts }
 import ./shadows
 import ./tables { Block, OwnCalendars, Place, Tables, block_bytes, place_bytes }
 
@@ -105,6 +109,8 @@ type Writer {
   cells: Pool<u32> = Pool(4),
   winners: Pool<u16> = Pool(2),
 }
+  claim @no_rule == @rules.list.size and @kinds.suit(@rules)
+  claim @block_classes.item_bytes == 2 and @cells.item_bytes == 4 and @winners.item_bytes == 2
 
 // Returns, for each carrier, the classes of its kinds under the rules that name both carriers.
 fn Writer.pair_classes(edit self, side: Side) -> List<Classes> fails Unsuited {
@@ -143,6 +149,8 @@ fn Writer.write_blocks(
 
 fn Writer.write_block(edit self, positions: [Int], arrival: Classes, departure: Classes) -> Block
     fails Unsuited {
+  proved require @scope(positions, :arrival).is_sorted()
+
   rows = classify(arrival.examples, @rules, positions, :arrival, edit @budget)
   columns = classify(departure.examples, @rules, positions, :departure, edit @budget)
   calendar = @calendars.add(@rules.list, positions)
@@ -214,33 +222,101 @@ fn Writer.join_row(
   calendar: Calendar,
   edit cells: List<u32>,
 ) fails Unsuited {
+  spec scope = (old self).scope(positions, side)
+  proved require scope.is_sorted() and are_starts(calendar.starts, day_count)
+  claim if succeeds { @follows(old self) }
+  claim if succeeds {
+    (old cells).is_prefix_of(cells) and cells.size == old cells.size + columns.size
+  }
+
+  claim if succeeds {
+    every at, column in columns {
+      is_row(@winners.items, cells[old cells.size + at], calendar.starts, scope, sample, column)
+    }
+  }
+
   in_row = positions.filter(rule => @rules.list[rule].on(side).includes(sample))
   @budget.spend_steps(positions.size)
   var matching = List<Int>(), winners = List.filled(calendar.starts.size, @no_rule)
-  for column in columns {
-    matching.clear()
-    for position in in_row {
-      rule = @rules.list[position]
-      if not rule.on(side.other()).includes(column) { continue }
-      matching.push(position)
-      if rule.is_undated() { break }
+  for at, column in columns {
+    invariant @follows(old self) and winners.size == calendar.starts.size
+    invariant (old cells).is_prefix_of(cells) and cells.size == old cells.size + at
+    invariant every done in 0..at {
+      is_row(
+        @winners.items,
+        cells[old cells.size + done],
+        calendar.starts,
+        @scope(positions, side),
+        sample,
+        columns[done],
+      )
     }
 
+    find_matching(@rules.list, in_row, side.other(), column, edit matching)
     @budget.spend_steps(cell_steps + in_row.size + (matching.size + 1) * winners.size)
+    fill_winners(edit winners, @rules.list, matching, calendar)
+    proof row_is_right(winners, calendar.starts, @scope(positions, side), sample, column, matching)
+    cells.push(@winners.add(winners, edit @budget))
+  }
+}
 
-    // Each rule is written over the later ones.
-    winners.fill(@no_rule)
-    for position in reverse matching {
-      classes = calendar.classes_of(@rules.list[position].days)
-      winners[classes.start..classes.end].fill(u16(position))
+// Sets `matching` to the rules that include the sample, up to the first that has no dates.
+inline fn find_matching(
+  rules: [Pattern],
+  positions: [Int],
+  side: Side,
+  sample: Sample,
+  edit matching: List<Int>,
+) {
+  proved require Scope { rules, positions, side }.is_sorted()
+  claim Scope { rules, positions: matching, side }.is_sorted()
+  claim every rule in matching {
+    positions.has(rule) and rules[rule].on(side).includes(sample)
+  }
+
+  claim every rule in positions {
+    if rules[rule].on(side).includes(sample) {
+      matching.has(rule) or any first in matching { first <= rule and rules[first].is_undated() }
+    }
+  }
+
+  matching.clear()
+  for at, position in positions {
+    invariant matching == positions[..at].filter(rule => rules[rule].on(side).includes(sample))
+
+    rule = rules[position]
+    if not rule.on(side).includes(sample) { continue }
+    matching.push(position)
+    if rule.is_undated() { break }
+  }
+}
+
+// Gives each class of dates the first of these rules that applies then.
+inline fn fill_winners(
+  edit winners: [u16],
+  rules: [Pattern],
+  positions: [Int],
+  calendar: Calendar,
+) {
+  proved require winners.size == calendar.starts.size and are_starts(calendar.starts, day_count)
+  proved require Scope { rules, positions, side: :arrival }.is_sorted()
+  claim every class, day in calendar.starts { is_first_on(day, winners[class], rules, positions) }
+
+  // Each rule is written over the later ones.
+  winners.fill(u16(rules.size))
+  for at, position in reverse positions {
+    invariant every class, day in calendar.starts {
+      is_first_on(day, winners[class], rules, positions[at..])
     }
 
-    cells.push(@winners.add(winners, edit @budget))
+    classes = calendar.classes_of(rules[position].days)
+    winners[classes.start..classes.end].fill(u16(position))
   }
 }
 
 // Lists that are stored end to end. Many are the same, and each of those is stored once.
 type Pool<T: Key + Plain> { item_bytes: Size, items: List<T>, starts: Map<List<T>, u32> }
+  claim every list, start in @starts { @has_at(start, list) }
 
 fn Pool.new(item_bytes: Size) -> Pool<T> { Pool { item_bytes, items: [], starts: Map() } }
 
@@ -248,6 +324,12 @@ fn Pool.next_start(self) -> u32 fails Unsuited { u32.of(@items.size) else fail U
 
 // Returns where the list starts.
 fn Pool.add(edit self, list: [T], edit budget: Budget) -> u32 fails Unsuited {
+  claim (old @items).is_prefix_of(@items) and @items.size <= old @items.size + list.size
+  claim if succeeds { @has_at(result, list) }
+  claim if succeeds {
+    budget.bytes == old budget.bytes - @item_bytes * (@items.size - old @items.size)
+  }
+
   if @starts.get(list) is some(start) { return start }
   budget.spend_bytes(@item_bytes * list.size)
   start = @next_start()
@@ -258,6 +340,12 @@ fn Pool.add(edit self, list: [T], edit budget: Budget) -> u32 fails Unsuited {
 
 // Returns the items, with this many spare ones after them.
 fn Pool.finish(take self, spare: Size, edit budget: Budget) -> List<T> fails Unsuited {
+  claim if succeeds {
+    @items.is_prefix_of(result) and result.size == @items.size + spare
+  }
+
+  claim if succeeds { 0 <= budget.bytes == old budget.bytes - @item_bytes * spare }
+
   budget.spend_bytes(@item_bytes * spare)
   var items = take @items
   filler = items[0]
