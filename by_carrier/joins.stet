@@ -1,15 +1,15 @@
 // Joins the arrival with the departure, and then with the date, for the three tables that
 // tables.stet describes.
 
-part proofs/cells
+part proofs/cells, proofs/blocks
 
 import ../compiler/fields { day_count }
 import ../rules { Rule, are_losers, is_backwards }
 import ./budgets { Budget, Unsuited, narrow }
 import ./dates { Calendar, CalendarWriter }
-import ./flights { Classes, FlightTables, Kind, Kinds, classify }
+import ./flights { Classes, FlightTables, Kind, Kinds, are_alike, classify }
 import ./patterns { Pattern, Patterns, Sample, Side }
-import ./proofs/runs { are_starts }
+import ./proofs/runs { are_starts, first_key_will_do, run_of }
 import ./shadows
 import ./tables { Block, OwnCalendars, Place, Tables, block_bytes, place_bytes }
 
@@ -73,6 +73,8 @@ pub fn build(list: [Rule], take budget: Budget) -> (Tables, List<Size>) fails Un
 }
 
 fn most_classes(carriers: [Classes]) -> Size {
+  claim every classes in carriers { classes.examples.size <= result }
+
   carriers.map(classes => classes.examples.size).max() else 0
 }
 
@@ -114,15 +116,39 @@ type Writer {
 
 // Returns, for each carrier, the classes of its kinds under the rules that name both carriers.
 fn Writer.pair_classes(edit self, side: Side) -> List<Classes> fails Unsuited {
-  var positions = List.filled(@rules.carriers.count, List<Int>())
-  for (from, to), bucket in @rules.buckets {
+  claim if succeeds {
+    @follows(old self) and are_pair_classes(result, @rules, @kinds, side)
+  }
+
+  var classes = List<Classes>()
+  by_carrier = pair_rules(@rules, side)
+  for carrier, positions in by_carrier {
+    invariant @follows(old self) and classes.size == carrier
+    invariant every done, own in classes {
+      own.stand_in_for(@kinds.samples_of(done), @rules.list, by_carrier[done], side)
+    }
+
+    classes.push(classify(@kinds.samples(carrier), @rules, positions, side, edit @budget))
+  }
+
+  classes
+}
+
+// Returns, for each carrier, the rules that name it on this side and any carrier on the other.
+fn pair_rules(rules: Patterns, side: Side) -> List<List<Int>> {
+  claim result.size == rules.carriers.count
+  claim every pair: (u16, u16) { has_pair(result, rules, side, pair) }
+
+  var positions = List.filled(rules.carriers.count, List<Int>())
+  for (from, to), bucket in rules.buckets {
+    invariant positions.size == rules.carriers.count
+    invariant every pair: (u16, u16) { _rest.has(pair) or has_pair(positions, rules, side, pair) }
+
     if from == 0 or to == 0 { continue }
     positions[if side is :arrival { from } else { to }].extend(bucket)
   }
 
-  List.filled_by(positions.size, carrier => {
-    classify(@kinds.samples(carrier), @rules, positions[carrier], side, edit @budget)
-  })
+  positions
 }
 
 // Returns the number of each pair's block, and the blocks.
@@ -132,16 +158,67 @@ fn Writer.write_blocks(
   departures: [Classes],
   pair_class_count: Size,
 ) -> (List<u16>, List<Block>) fails Unsuited {
+  proved require arrivals.size == departures.size
+    and @block_classes.items.is_empty()
+    and @cells.items.is_empty()
+  proved require every classes in arrivals + departures {
+    classes.examples.size <= pair_class_count
+  }
+
+  claim if succeeds {
+    (old self).store().leads_to(@store())
+      and @room() == (old self).room() - block_bytes * result.1.size
+  }
+
+  claim if succeeds {
+    @store().has_blocks(result.0, result.1, @rules, arrivals, departures)
+  }
+
   // The pairs that have no rules share block 0, which has the first item of each list.
   _ = @block_classes.add(List.filled(pair_class_count, u16(0)), edit @budget)
   _ = @cells.add([@winners.add([@no_rule], edit @budget)], edit @budget)
+  spec first = @store()
+  prove first.has_empty_block(@rules.list, pair_class_count)
+
   var pairs = List.filled(arrivals.size * departures.size, u16(0)), blocks: List<Block> = [Block {}]
   for (from, to), bucket in @rules.buckets {
+    invariant @follows(old self) and first.leads_to(@store())
+    invariant pairs.size == arrivals.size * departures.size
+      and blocks.size > 0
+      and blocks[0] == Block {}
+    invariant every pair: (u16, u16) {
+      @store().has_block_for(pair, not _rest.has(pair), pairs, blocks, @rules, arrivals, departures)
+    }
+
     if from == 0 or to == 0 { continue }
-    pairs[Int(from) * departures.size + to] = narrow(blocks.size)
-    blocks.push(@write_block(bucket, arrivals[from], departures[to]))
+    spec before = (@store(), pairs, blocks)
+    number = narrow(blocks.size)
+    block = @write_block(bucket, arrivals[from], departures[to])
+    pairs[Int(from) * departures.size + to] = number
+    blocks.push(block)
+    proof block_is_added(
+      before.0,
+      @store(),
+      before.1,
+      before.2,
+      block,
+      (from, to),
+      @rules,
+      arrivals,
+      departures,
+    )
   }
 
+  proof blocks_are_done(
+    first,
+    @store(),
+    pairs,
+    blocks,
+    @rules,
+    arrivals,
+    departures,
+    pair_class_count,
+  )
   @budget.spend_bytes(block_bytes * blocks.size)
   blocks.shrink_to_fit()
   (pairs, blocks)
@@ -149,7 +226,11 @@ fn Writer.write_blocks(
 
 fn Writer.write_block(edit self, positions: [Int], arrival: Classes, departure: Classes) -> Block
     fails Unsuited {
-  proved require @scope(positions, :arrival).is_sorted()
+  spec scope = (old self).scope(positions, :arrival)
+  proved require scope.is_sorted()
+  claim if succeeds {
+    @follows(old self) and @store().has_block(result, scope, arrival.examples, departure.examples)
+  }
 
   rows = classify(arrival.examples, @rules, positions, :arrival, edit @budget)
   columns = classify(departure.examples, @rules, positions, :departure, edit @budget)
@@ -159,11 +240,34 @@ fn Writer.write_block(edit self, positions: [Int], arrival: Classes, departure: 
   // No two blocks have the same cells, so one that won't fit can be given up before it's made.
   @budget.expect_bytes(4 * rows.examples.size * columns.examples.size)
   var cells = List<u32>()
-  for sample in rows.examples {
+  for row, sample in rows.examples {
+    invariant @follows(old self)
+      and calendar.is_in(@store().calendars)
+      and cells.size == row * columns.examples.size
+    invariant is_grid(
+      @winners.items,
+      cells,
+      calendar.starts,
+      scope,
+      rows.examples[..row],
+      columns.examples,
+    )
+
+    spec before = (@winners.items, cells)
     @join_row(positions, :arrival, sample, columns.examples, calendar, edit cells)
+    proof grid_grows(
+      before.0,
+      before.1,
+      @winners.items,
+      cells,
+      calendar.starts,
+      scope,
+      rows.examples[..row + 1],
+      columns.examples,
+    )
   }
 
-  Block {
+  block = Block {
     rows: @block_classes.add(rows.of, edit @budget),
     columns: @block_classes.add(columns.of, edit @budget),
     first_cell: @cells.add(cells, edit @budget),
@@ -171,6 +275,19 @@ fn Writer.write_block(edit self, positions: [Int], arrival: Classes, departure: 
     column_count: u16(columns.examples.size),
     calendar: calendar.number,
   }
+
+  proof block_is_right(
+    @store(),
+    block,
+    cells,
+    calendar,
+    scope,
+    arrival.examples,
+    departure.examples,
+    rows,
+    columns,
+  )
+  block
 }
 
 // A table for rules that leave one side's carrier open, which is the side that gives the column.

@@ -2,10 +2,12 @@
 
 part of joins
 
-spec fn Pool.has_at(self, start: Int, list: [T]) -> Bool {
+spec fn Pool.has_at(self, start: Int, list: [T]) -> Bool { is_stored(@items, start, list) }
+
+spec fn is_stored<T: Exact>(items: [T], start: Int, list: [T]) -> Bool {
   0 <= start
-    and start + list.size <= @items.size
-    and every at, item in list { identical(@items[start + at], item) }
+    and start + list.size <= items.size
+    and every at, item in list { identical(items[start + at], item) }
 }
 
 // What's been written so far.
@@ -115,4 +117,91 @@ spec fn Scope.takes_in(self, rule: Int, sample: Sample, other: Sample) -> Bool {
   0 <= rule < @rules.size
     and @rules[rule].on(@side).includes(sample)
     and @rules[rule].on(@side.other()).includes(other)
+}
+
+// With this calendar, the cell leads to the right winner for the two samples on every day.
+spec fn Store.answers(
+  self,
+  cell: Int,
+  calendar: Int,
+  scope: Scope,
+  sample: Sample,
+  other: Sample,
+) -> Bool {
+  opaque
+
+  0 <= cell < @cells.size and 0 <= calendar < @calendars.size and every day in 0..day_count {
+    at = @cells[cell] + run_of(@calendars[calendar], day)
+    0 <= at < @winners.size and scope.is_first(@winners[at], sample, other, day)
+  }
+}
+
+proof fn row_answers(
+  store: Store,
+  cell: Int,
+  calendar: Calendar,
+  scope: Scope,
+  sample: Sample,
+  other: Sample,
+) {
+  require 0 <= cell < store.cells.size,
+    calendar.is_in(store.calendars),
+    calendar.suits(scope.rules, scope.positions)
+  require is_row(store.winners, store.cells[cell], calendar.starts, scope, sample, other)
+  claim store.answers(cell, calendar.number, scope, sample, other)
+
+  prove every day in 0..day_count {
+    class = run_of(calendar.starts, day)
+    0 <= class and scope.is_first(store.winners[store.cells[cell] + class], sample, other, day)
+  } by {
+    own = run_of(calendar.starts, day)
+    prove 0 <= own
+    prove scope.is_first(
+      store.winners[store.cells[cell] + own],
+      sample,
+      other,
+      calendar.starts[own],
+    )
+    prove every rule in scope.positions {
+      scope.rules[rule].days.has(day) == scope.rules[rule].days.has(calendar.starts[own])
+    } by {
+      first_key_will_do(calendar.starts, scope.rules[rule].days, day_count, day)
+    }
+  }
+}
+
+proof fn still_answers(
+  store: Store,
+  later: Store,
+  cell: Int,
+  calendar: Int,
+  scope: Scope,
+  sample: Sample,
+  other: Sample,
+) {
+  require store.leads_to(later), store.answers(cell, calendar, scope, sample, other)
+  claim later.answers(cell, calendar, scope, sample, other)
+}
+
+proof fn answers_alike(
+  store: Store,
+  cell: Int,
+  calendar: Int,
+  scope: Scope,
+  examples: (Sample, Sample),
+  sample: Sample,
+  other: Sample,
+) {
+  require store.answers(cell, calendar, scope, examples.0, examples.1)
+  require are_alike(sample, examples.0, scope.rules, scope.positions, scope.side)
+  require are_alike(other, examples.1, scope.rules, scope.positions, scope.side.other())
+  claim store.answers(cell, calendar, scope, sample, other)
+
+  prove every day in 0..day_count {
+    every winner: u16 {
+      if scope.is_first(winner, examples.0, examples.1, day) {
+        scope.is_first(winner, sample, other, day)
+      }
+    }
+  }
 }
