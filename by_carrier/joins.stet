@@ -1,7 +1,7 @@
 // Joins the arrival with the departure, and then with the date, for the three tables that
 // tables.stet describes.
 
-part proofs/cells, proofs/blocks
+part proofs/cells, proofs/blocks, proofs/one_sided
 
 import ../compiler/fields { day_count }
 import ../rules { Rule, are_losers, is_backwards }
@@ -292,41 +292,111 @@ fn Writer.write_block(edit self, positions: [Int], arrival: Classes, departure: 
 
 // A table for rules that leave one side's carrier open, which is the side that gives the column.
 type OneSided {
-  rows: List<List<u32>> = [],  // For each carrier and each of its kinds, where its row starts.
-  calendars: List<u16> = [],   // For each carrier.
-  columns: Classes,            // Of the kinds of carrier 0.
+  rows: List<List<u32>>,  // For each carrier and each of its kinds, where its row starts.
+  calendars: List<u16>,   // For each carrier.
+  columns: Classes,       // Of the kinds of carrier 0.
 }
 
 // Writes the table whose rows are for the flights on this side.
 fn Writer.write_one_sided(edit self, side: Side) -> OneSided fails Unsuited {
+  claim if succeeds {
+    @follows(old self) and @store().has_one_sided(result, @rules, @kinds, side)
+  }
+
   // The rules that name neither carrier go with every arrival.
   shared = if side is :arrival { @rules.bucket(0, 0) } else { [] }
   own = List.filled_by(@rules.carriers.count, carrier => @rules.naming_only(side, u16(carrier)))
   everyone = own.flat_map(positions => positions.list()) + shared.list()
-  var table = OneSided {
-    columns: classify(@kinds.samples(0), @rules, everyone, side.other(), edit @budget),
+  prove every carrier, positions in own {
+    own_scope(@rules, side, carrier).positions == positions + shared
   }
 
+  prove every positions in own {
+    every rule in positions + shared { everyone.has(rule) }
+  }
+
+  columns = classify(@kinds.samples(0), @rules, everyone, side.other(), edit @budget)
+
+  var rows = List<List<u32>>(), calendars = List<u16>()
   for carrier in 0..own.size {
+    invariant @follows(old self) and rows.size == calendars.size == carrier
+    invariant @store().has_carriers(rows, calendars, columns.examples, @rules, @kinds, side)
+
+    spec before = @store()
     @budget.spend_steps(shared.size)
-    var positions = (own[carrier].list() + shared.list()).sorted()
-    if positions.find_where(rule => @rules.list[rule].is_catch_all()) is some(last) {
-      positions.truncate(last + 1)
+    positions = through_catch_all(@rules.list, own[carrier].list() + shared.list())
+    (starts, calendar) = @write_rows(positions, side, @kinds.samples(carrier), columns.examples)
+    proof rows_for_more_rules(
+      @store(),
+      starts,
+      calendar,
+      @scope(positions, side),
+      own_scope(@rules, side, carrier),
+      @kinds.samples_of(carrier),
+      columns.examples,
+    )
+    proof still_has_carriers(
+      before,
+      @store(),
+      rows,
+      calendars,
+      columns.examples,
+      @rules,
+      @kinds,
+      side,
+    )
+    rows.push(starts)
+    calendars.push(calendar)
+  }
+
+  OneSided { rows, calendars, columns }
+}
+
+// Sorts the positions, and leaves out those that a catch-all hides.
+fn through_catch_all(rules: [Pattern], positions: [Int]) -> List<Int> {
+  proved require every rule in positions { 0 <= rule < rules.size }
+  claim Scope { rules, positions: result, side: :arrival }.is_sorted()
+  claim hide_the_rest(result, positions, rules)
+
+  var sorted = positions.sorted()
+  if sorted.find_where(rule => rules[rule].is_catch_all()) is some(last) {
+    sorted.truncate(last + 1)
+  }
+
+  sorted
+}
+
+// Writes one carrier's rows. Returns where each sample's row starts, and the carrier's calendar.
+fn Writer.write_rows(
+  edit self,
+  positions: [Int],
+  side: Side,
+  samples: [Sample],
+  columns: [Sample],
+) -> (List<u32>, u16) fails Unsuited {
+  spec scope = (old self).scope(positions, side)
+  proved require scope.is_sorted()
+  claim if succeeds {
+    @follows(old self) and @store().has_rows(result.0, result.1, scope, samples, columns)
+  }
+
+  classes = classify(samples, @rules, positions, side, edit @budget)
+  calendar = @calendars.add(@rules.list, positions)
+  var starts = List<u32>()
+  for class, sample in classes.examples {
+    invariant @follows(old self) and calendar.is_in(@store().calendars) and starts.size == class
+    invariant every done, start in starts {
+      @store().has_cells(start, calendar.starts, scope, classes.examples[done], columns)
     }
 
-    classes = classify(@kinds.samples(carrier), @rules, positions, side, edit @budget)
-    calendar = @calendars.add(@rules.list, positions)
-    starts = classes.examples.map(sample => {
-      var cells = List<u32>()
-      @join_row(positions, side, sample, table.columns.examples, calendar, edit cells)
-      @cells.add(cells, edit @budget)
-    })
-
-    table.rows.push(classes.of.map(class => starts[class]))
-    table.calendars.push(calendar.number)
+    var cells = List<u32>()
+    @join_row(positions, side, sample, columns, calendar, edit cells)
+    starts.push(@cells.add(cells, edit @budget))
   }
 
-  table
+  rows = classes.of.map(class => starts[class])
+  proof rows_are_right(@store(), starts, rows, calendar, scope, classes, samples, columns)
+  (rows, calendar.number)
 }
 
 // Adds a cell for the sample, which is on this side, with each of the other side's.
