@@ -106,7 +106,6 @@ fn split_by_carrier(list: [Rule], budget: Budget) -> (Layout, List<Size>)? {
   claim if result is some((layout, _)) { layout.size() <= budget.bytes }
 
   (split, never_winning) = joins.build(list, budget) catch _ { return none }
-  if split.size() > budget.bytes { panic("the budget is charged for every byte") }
   (:by_carrier(split), never_winning)
 }
 

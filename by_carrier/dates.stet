@@ -35,6 +35,9 @@ pub data Day { month_start: u32, days_so_far: u32 }
 const days_through = List.filled_by(32, day => (u32(1) << day) - 1)
 
 pub inline fn Calendars.day(self, date: Date) -> Day {
+  claim never panics
+  claim result.month_start + @count <= @months.size
+
   Day {
     month_start: @month_starts[Int(@year_starts.value[date.year]) + date.month - 1],
     days_so_far: days_through[date.day],
@@ -42,6 +45,9 @@ pub inline fn Calendars.day(self, date: Date) -> Day {
 }
 
 pub inline fn Calendars.class(self, calendar: u16, day: Day) -> Int {
+  proved require day.month_start + calendar < @months.size
+  claim never panics
+
   month = @months[Int(day.month_start) + calendar]
   Int(month.earlier_changes) + (month.changes & day.days_so_far).count_ones()
 }

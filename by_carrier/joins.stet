@@ -1,14 +1,14 @@
 // Joins the arrival with the departure, and then with the date, for the three tables that
 // tables.stet describes.
 
-part proofs/cells, proofs/blocks, proofs/one_sided
+part proofs/cells, proofs/blocks, proofs/one_sided, proofs/winners
 
-import ../compiler/fields { day_count }
-import ../rules { Rule, are_losers, is_backwards }
+import ../compiler/fields { day_count, key_of_date }
+import ../rules { Connection, Flight, Rule, are_losers, is_backwards, is_winner, matches }
 import ./budgets { Budget, Unsuited, narrow }
 import ./dates { Calendar, CalendarWriter }
-import ./flights { Classes, FlightTables, Kind, Kinds, are_alike, classify }
-import ./patterns { Pattern, Patterns, Sample, Side }
+import ./flights { Classes, FlightTables, Kind, Kinds, are_alike, classify, kind_stands_for_flight }
+import ./patterns { Pattern, Patterns, Sample, Side, matches_as_rule }
 import ./proofs/runs { are_starts, first_key_will_do, run_of }
 import ./shadows
 import ./tables { Block, OwnCalendars, Place, Tables, block_bytes, place_bytes }
@@ -19,7 +19,8 @@ const cell_steps = 16
 // Returns the tables, and the rules that never win.
 pub fn build(list: [Rule], take budget: Budget) -> (Tables, List<Size>) fails Unsuited {
   proved require every rule in list { not is_backwards(rule) }
-  claim if succeeds { are_losers(list, result.1) }
+  claim if succeeds { result.0.follow(list) and are_losers(list, result.1) }
+  claim if succeeds { result.0.size() <= budget.bytes }
 
   no_rule = narrow(list.size)
   rules = Patterns(list)
@@ -39,8 +40,11 @@ pub fn build(list: [Rule], take budget: Budget) -> (Tables, List<Size>) fails Un
   departure_pairs = writer.pair_classes(:departure)
   pair_class_count = max(most_classes(arrival_pairs), most_classes(departure_pairs))
   (pairs, blocks) = writer.write_blocks(arrival_pairs, departure_pairs, pair_class_count)
+  spec after_blocks = writer.store()
   by_arrival = writer.write_one_sided(:arrival)
+  spec after_arrivals = writer.store()
   by_departure = writer.write_one_sided(:departure)
+  spec written = writer.store()
   calendars = writer.calendars.finish(edit writer.budget)
   never_winning = shadows.never_winning(rules, edit writer.budget)
 
@@ -69,6 +73,31 @@ pub fn build(list: [Rule], take budget: Budget) -> (Tables, List<Size>) fails Un
     dates: calendars,
   }
 
+  proof {
+    store = Store {
+      ..written,
+      block_classes: tables.block_classes,
+      cells: tables.cells,
+      winners: tables.winners,
+    }
+
+    still_has_blocks(
+      after_blocks, store, tables.pairs, tables.blocks, rules, arrival_pairs, departure_pairs,
+    )
+    still_has_one_sided(after_arrivals, store, by_arrival, rules, kinds, :arrival)
+    still_has_one_sided(written, store, by_departure, rules, kinds, :departure)
+    follow_rules(tables, Parts {
+      rules,
+      kinds,
+      listed,
+      store,
+      arrival_pairs,
+      departure_pairs,
+      by_arrival,
+      by_departure,
+    })
+  }
+
   (tables, never_winning)
 }
 
@@ -87,9 +116,13 @@ fn places(
   other: OneSided,
   size: Size,
 ) -> List<Place> {
+  claim are_places(result, kinds, pairs, own, other)
+
   var all = List<Place>()
   all.reserve_exact(size)
-  for kind in kinds {
+  for at, kind in kinds {
+    invariant all.size == at and are_places(all, kinds[..at], pairs, own, other)
+
     all.push(Place {
       pair_class: pairs[kind.carrier].of[kind.sample],
       column: other.columns.of[kind.open_sample],

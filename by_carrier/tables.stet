@@ -13,7 +13,7 @@
 // A cell of any of the three says where a row of winners starts, which has one for each class of
 // dates. A winner is a rule's position, or the number of rules if none matches.
 
-import ../rules { Connection }
+import ../rules { Connection, Rule, is_winner }
 import ./dates { Calendars }
 import ./flights { FlightTables }
 
@@ -86,6 +86,44 @@ pub fn Tables.size(self) -> Int {
     + 2 * (@pairs.size + @block_classes.size + @winners.size)
 }
 
+// Every query reads inside the tables, and finds the first of these rules that matches.
+pub spec fn Tables.follow(self, rules: [Rule]) -> Bool {
+  opaque
+
+  every connection: Connection {
+    @answer(connection) is some(winner) and is_winner(rules, connection, winner)
+  }
+}
+
+// What a query finds, or none if it would read outside the tables.
+pub spec fn Tables.answer(self, connection: Connection) -> Int? {
+  (from, arrival_kind) = @flights.find(connection.arrival)
+  (to, departure_kind) = @flights.find(connection.departure)
+  arrival = try @arrivals.get(arrival_kind)
+  departure = try @departures.get(departure_kind)
+  block = try @blocks.get(try @pairs.get(from * @flights.carrier_count + to))
+  row = try @block_classes.get(block.rows + arrival.pair_class)
+  column = try @block_classes.get(block.columns + departure.pair_class)
+  by_both =
+    try @winner_in(block.first_cell + row * block.column_count + column, block.calendar, connection)
+  by_arrival = try @winner_in(
+    arrival.row + departure.column,
+    (try @own_calendars.get(from)).arriving,
+    connection,
+  )
+  by_departure = try @winner_in(
+    departure.row + arrival.column,
+    (try @own_calendars.get(to)).departing,
+    connection,
+  )
+  min(by_both, min(by_arrival, by_departure))
+}
+
+pub spec fn Tables.winner_in(self, cell: Int, calendar: u16, connection: Connection) -> u16? {
+  if calendar >= @dates.count { return none }
+  @winners.get((try @cells.get(cell)) + @dates.class(calendar, @dates.day(connection.date)))
+}
+
 // A number for each of the three tables.
 type Triple { both: u32 = 0, arrival: u32 = 0, departure: u32 = 0 }
 
@@ -99,6 +137,8 @@ type Keys {
 
 // Returns the position of the first rule that matches, or the number of rules if none does.
 pub inline fn Tables.winner(self, connection: Connection) -> u32 {
+  claim if @answer(connection) is some(winner) { result == winner }
+
   // The block is known well before the places are, and most blocks are only a few cache lines.
   keys = @keys(connection, block => {
     @block_classes.prefetch(block.rows)
