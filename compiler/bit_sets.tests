@@ -9,12 +9,6 @@ fn set_of(rules: [Position]) -> List<u64> {
   set
 }
 
-fn members(set: [u64]) -> List<Int> {
-  var rules = List<Int>()
-  each_member(set, rule => rules.push(rule))
-  rules
-}
-
 test "a set's rules are visited in order" (rules: List<Position>) {
   expect members(set_of(rules)) == List.filled_by(rule_count, i => i).filter(i => rules.has(i))
 }

@@ -75,7 +75,7 @@ fn Groups.narrow_to_cell(self, edit set: [u64], split: Split, cell: Cell) {
 
 // Writes the class's rules to `set`.
 fn Groups.load(self, edit set: [u64], group: FieldSet, class: Int) {
-  set.fill(u64.max_value())
+  bit_sets.fill(edit set)
   @narrow(edit set, group, class)
   if @known[group] is some(:joined(classes)) { bit_sets.cut_after_first(edit set, classes.settled) }
 }
@@ -97,7 +97,7 @@ fn JoinedClasses.search(
 ) -> Search {
   var key = hash
   while @examples.position(key) is some(class) {
-    scratch.fill(u64.max_value())
+    bit_sets.fill(edit scratch)
     groups.narrow_to_cell(edit scratch, @split, @examples.value_at(class))
     bit_sets.cut_after_first(edit scratch, @settled)
     if scratch == set { return :found(class) }
@@ -120,13 +120,12 @@ pub type Grid {
 pub fn Grid.new(groups: Groups, rules: [Rule], split: Split) -> Grid {
   column_count = groups.class_count(split.columns)
   var column_rules = List.filled(column_count, bit_sets.empty(rules.size))
-  var changes = List.filled(rules.size, bit_sets.empty(column_count))
+  var changes = List.filled(rules.size, bit_sets.empty(column_count + 1))
   for column in 0..column_count {
     groups.load(edit column_rules[column], split.columns, column)
     if column == 0 { continue }
-    before = column_rules[column - 1]
-    changed = List.filled_by(before.size, at => before[at] ^ column_rules[column][at])
-    bit_sets.each_member(changed, rule => bit_sets.toggle(edit changes[rule], column))
+    changed = bit_sets.differences(column_rules[column - 1], column_rules[column])
+    for rule in bit_sets.members(changed) { bit_sets.toggle(edit changes[rule], column) }
   }
 
   Grid { split, settled: fields.settled_by(split.fields(), rules), column_rules, changes }
@@ -141,20 +140,18 @@ pub fn Grid.each_run(self, groups: Groups, row: Int, visit: fn(Span, [u64])) {
 
   column_count = @column_rules.size
   var ends = bit_sets.empty(column_count + 1)
-  bit_sets.each_member(row_rules, rule => {
-    bit_sets.unite(edit ends[..@changes[rule].size], @changes[rule])
-  })
+  for rule in bit_sets.members(row_rules) { bit_sets.unite(edit ends, @changes[rule]) }
 
   bit_sets.toggle(edit ends, column_count)
 
   var cell_rules = bit_sets.empty(groups.rule_count), start = 0
-  bit_sets.each_member(ends, end => {
+  for end in bit_sets.members(ends) {
     cell_rules.copy_from(row_rules)
     bit_sets.intersect(edit cell_rules, @column_rules[start])
     bit_sets.cut_after_first(edit cell_rules, @settled)
     visit(Span { start, end }, cell_rules)
     start = end
-  })
+  }
 }
 
 // A group whose classes are being found.

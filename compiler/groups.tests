@@ -14,10 +14,9 @@ fn join(edit known: Groups, rows: FieldSet, columns: FieldSet) {
 fn classes_of(known: Groups, group: FieldSet) -> List<List<Int>> {
   List
     .filled_by(known.class_count(group), class => {
-      var set = bit_sets.empty(known.rule_count), members = List<Int>()
+      var set = bit_sets.empty(known.rule_count)
       known.load(edit set, group, class)
-      bit_sets.each_member(set, rule => members.push(rule))
-      members
+      bit_sets.members(set)
     })
     .sorted()
 }
