@@ -4,11 +4,13 @@
 // A field's values are numbered from 0 with no gaps, and those numbers are its *keys*. So each rule
 // matches one span of keys, and each class holds a value that a connection could really have.
 
+part proofs/fields
+
 import time { Date, epoch_day }
 
 import ../codes { Carrier, Terminal }
-import ../rules { Connection, Rule, is_backwards, matches, max_flight_number }
-import ./bit_sets
+import ../rules { Connection, Rule, matches, max_flight_number }
+import ./bit_sets { has }
 
 const first_day = Date { year: 0, month: 1, day: 1 }.day_number()
 pub const day_count = Date { year: 9999, month: 12, day: 31 }.day_number() - first_day + 1
@@ -127,9 +129,13 @@ pub proof fn spans_match(rule: Rule, connection: Connection) {
 // Returns the rules that leave every other field open. Once such a rule has matched on these
 // fields, no later rule can win, so a class can forget them. That merges many classes.
 pub fn settled_by(fields: FieldSet, rules: [Rule]) -> List<u64> {
+  claim are_settled(result, fields, rules)
+
   others = outside(fields)
   var settled = bit_sets.empty(rules.size)
   for position, rule in rules {
+    invariant are_settled(settled, fields, rules[..position])
+
     if others.all(field => field.span(rule) == field.whole()) {
       bit_sets.toggle(edit settled, position)
     }
@@ -150,28 +156,43 @@ pub data FieldClasses {
 // Sweeps through the keys, and stops only where a rule's span starts or ends.
 pub fn Field.classify(self, rules: [Rule]) -> FieldClasses {
   require rules.all(rule => @span(rule).start < @span(rule).end)
+  claim result.are_right(self, rules)
 
-  var edges = List<(Int, Int)>()
-  for position, rule in rules {
-    span = @span(rule)
-    edges.extend([(span.start, position), (span.end, position)])
-  }
-
-  edges.sort_by_int(((key, _)) => key)
-
+  edges = @edges(rules)
   settled = settled_by(@alone(), rules)
   var classes = Map<List<u64>, Bool>(), runs = List<Run>()
-  var matching = bit_sets.empty(rules.size), start = 0, next_edge = 0
+  var matching = bit_sets.empty(rules.size), start = 0, next_edge: Size = 0
   while start < @key_count {
+    invariant 0 <= start <= @key_count and @has_swept(rules, edges, next_edge, start, matching)
+    invariant cover(runs, start) and @classifies(rules, runs, classes.keys())
+    invariant every class in 0..classes.size {
+      any run in runs { run.class == class }
+    }
+
     while edges.get(next_edge) is some((key, rule)) and key == start {
+      invariant next_edge <= edges.size and @has_toggled(rules, edges[..next_edge], matching)
+      invariant every at, edge in edges {
+        if at < next_edge { edge.0 <= start } else { edge.0 >= start }
+      }
+
       bit_sets.toggle(edit matching, rule)
       next_edge += 1
     }
 
     var contenders = copy matching
     bit_sets.cut_after_first(edit contenders, settled)
-    class = classes.position_or_insert(contenders, true)
     end = if edges.get(next_edge) is some((key, _)) { key } else { @key_count }
+    proof contend_in_run(
+      self,
+      rules,
+      edges,
+      next_edge,
+      Span { start, end },
+      matching,
+      settled,
+      contenders,
+    )
+    class = classes.position_or_insert(contenders, true)
     if edit runs.last() is some(last) and last.class == class {
       last.span.end = end
     } else {
@@ -182,4 +203,29 @@ pub fn Field.classify(self, rules: [Rule]) -> FieldClasses {
   }
 
   FieldClasses { rule_sets: classes.keys(), runs }
+}
+
+// Returns the keys at which a rule's span starts or ends, in order, each with the rule's position.
+fn Field.edges(self, rules: [Rule]) -> List<(Int, Int)> {
+  proved require every rule in rules { @span(rule).start < @span(rule).end }
+  claim @are_edges(rules, result)
+
+  var edges = List<(Int, Int)>()
+  for position, rule in rules {
+    invariant edges.size == 2 * position
+    invariant every at, edge in edges { edge == @edge(rules[at / 2], at / 2, at % 2 == 1) }
+
+    span = @span(rule)
+    edges.extend([(span.start, position), (span.end, position)])
+  }
+
+  spec unsorted = edges
+  prove every position, rule in rules {
+    unsorted[2 * position] == (@span(rule).start, position)
+      and unsorted[2 * position + 1] == (@span(rule).end, position)
+  }
+
+  edges.sort_by_int(((key, _)) => key)
+  proof permutation_distinct(unsorted, edges, edge => edge)
+  edges
 }
