@@ -6,9 +6,10 @@ part proofs/dates
 
 import time { Date }
 
+import ../compiler/bit_sets { is_ascending }
 import ../compiler/fields { Field, Span, day_count, key_of_date }
 import ./budgets { Budget, Unsuited, narrow }
-import ./patterns { Pattern, is_ascending }
+import ./patterns { Pattern }
 import ./proofs/runs { are_starts, is_cut_at, run_of }
 
 // One month of a calendar: the days that start a class, and how many earlier days have.

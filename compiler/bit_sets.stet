@@ -114,18 +114,24 @@ pub spec fn is_cut(set: [u64], whole: [u64], settled: [u64]) -> Bool {
   }
 }
 
+pub spec fn is_ascending(numbers: [Int]) -> Bool {
+  every j in 0..numbers.size {
+    every i in 0..j { numbers[i] < numbers[j] }
+  }
+}
+
 // Returns the members in order.
 pub fn members(set: [u64]) -> List<Int> {
-  claim result.is_sorted() and every member: Int { result.has(member) == has(set, member) }
+  claim is_ascending(result) and every member: Int { result.has(member) == has(set, member) }
 
   var found = List<Int>()
   for at, word in set {
-    invariant found.is_sorted()
+    invariant is_ascending(found)
     invariant every member: Int { found.has(member) == (member < 64 * at and has(set, member)) }
 
     var left = word
     while left != 0 {
-      invariant found.is_sorted()
+      invariant is_ascending(found)
         and every member in found { member < 64 * at + left.trailing_zeros() }
       invariant every bit in 0..64 {
         has_bit(left, bit) == (bit >= left.trailing_zeros() and has_bit(word, bit))

@@ -136,6 +136,7 @@ pub data Plan { splits: List<Split>, size: Int }
 // Writes the tables.
 pub fn Chain.new(groups: Groups, rules: [Rule], plan: Plan) -> Chain {
   require plan.splits.size == link_count
+  proved require groups.source == rules
   claim result.size() == plan.size
 
   var bytes = List<u8>(), slots = Map<FieldSet, Slot>()
@@ -201,21 +202,27 @@ fn stored_keys(groups: Groups, field: Field) -> Span {
 }
 
 fn write_join(edit bytes: List<u8>, groups: Groups, rules: [Rule], split: Split) -> Cells {
+  proved require groups.source == rules
+
   is_last = split.fields() == all_fields
   value_count = if is_last { rules.size + 1 } else { groups.class_count(split.fields()) }
   cells = Cells.starting_at(bytes.size, value_count)
   grid = Grid(groups, rules, split)
-  var scratch = bit_sets.empty(rules.size)
-  for row in 0..groups.class_count(split.rows) {
-    grid.each_run(groups, row, (span, set) => {
+  var set = bit_sets.empty(rules.size), scratch = bit_sets.empty(rules.size)
+  for number in 0..groups.class_count(split.rows) {
+    row = grid.row(groups, number)
+    var start = 0
+    for end in row.ends {
+      grid.load(edit set, row, start)
       value = if is_last {
         bit_sets.first(set) else rules.size
       } else {
         groups.class_of(split.fields(), set, edit scratch)
       }
 
-      cells.write(edit bytes, value, span.end - span.start)
-    })
+      cells.write(edit bytes, value, end - start)
+      start = end
+    }
   }
 
   cells

@@ -24,16 +24,21 @@ type Search {
   started: Map<FieldSet, Join> = Map(),
   recipes: List<Recipe?> = List.filled(all_fields + 1, none),  // Only known groups have one.
 }
+  claim every _, join in @started { join.is_for(@rules) }
 
 // Returns a plan whose chain takes at most max_size bytes, or none if it can't find one. It adds
 // the groups that the plan needs.
 pub fn choose(edit groups: Groups, rules: [Rule], max_size: Int) -> Plan? {
+  proved require groups.source == rules
+  claim groups.keep_fields_of(old groups)
   claim if result is some(plan) { plan.size <= max_size }
 
   fixed_size = chains.fixed_size(groups)
   room = max_size - fixed_size
   var search = Search { rules }
   loop {
+    invariant search.rules == rules and groups.keep_fields_of(old groups)
+
     candidates = search.candidates(groups).filter(candidate => {
       candidate.bytes <= room and candidate.estimate / estimate_margin <= max_size
     })
@@ -104,9 +109,17 @@ fn Search.bytes_to_come(self, groups: Groups, group: FieldSet) -> Int {
 
 // Goes on with the group until it's finished, or has grown by enough to change its estimate.
 fn Search.work_on(edit self, edit groups: Groups, split: Split) {
+  proved require groups.source == @rules
+  claim groups.keep_fields_of(old groups)
+
   var join = @started.swap_remove(split.fields()) else Join(groups, @rules, split)
   enough = join.classes_found() * 9 / 8 + 64
-  while not join.is_finished() and join.classes_found() < enough { join.advance(groups) }
+  while not join.is_finished() and join.classes_found() < enough {
+    invariant join.is_for(@rules)
+
+    join.advance(groups)
+  }
+
   if join.is_finished() { groups.add(join) } else { @started[split.fields()] = join }
 }
 

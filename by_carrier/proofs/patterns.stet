@@ -97,12 +97,6 @@ pub proof fn matches_as_rule(rules: Patterns, position: Int, connection: Connect
   claim rules.is_match(position, connection) == matches(rules.source[position], connection)
 }
 
-pub spec fn is_ascending(numbers: [Int]) -> Bool {
-  every j in 0..numbers.size {
-    every i in 0..j { numbers[i] < numbers[j] }
-  }
-}
-
 // The positions are those of the rules with these carriers, up to the first catch-all.
 pub spec fn is_bucket(positions: [Int], list: [Pattern], carriers: (u16, u16)) -> Bool {
   is_ascending(positions)

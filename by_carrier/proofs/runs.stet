@@ -1,7 +1,7 @@
 // Flight numbers and dates are both cut into runs, which are given by a list of their first keys.
 
+import ../../compiler/bit_sets { is_ascending }
 import ../../compiler/fields { Span }
-import ../patterns { is_ascending }
 
 pub spec fn are_starts(starts: [Int], key_count: Int) -> Bool {
   starts.size > 0
