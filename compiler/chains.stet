@@ -4,6 +4,8 @@
 // joined group, and the last takes two classes to the winning rule. They all share one list of
 // bytes, and each uses the fewest bytes for a cell that its values allow.
 
+part proofs/cells
+
 import ../rules { Connection, Rule }
 import ./bit_sets
 import ./fields { Field, FieldSet, Span, all_fields, field_count }
@@ -22,7 +24,8 @@ type Width = Int where 1 <= it <= 4
 // A table's number, in the order that a query reads them.
 type Slot = Int where 0 <= it < table_count
 
-type Cells { start: Size = 0, width: Width = 1, mask: u32 = 0 }
+type Cells { start: Size = 0, width: Width = 1, mask: u32 = 0xff }
+  claim @mask == largest_value(@width)
 
 // Columns are a table's shorter side, and its cells fit in a Size. Saying so saves a query its
 // tests for overflow.
@@ -126,6 +129,11 @@ pub fn Chain.never_winning(self, rule_count: Size) -> List<Size> {
 }
 
 inline fn Chain.read(self, cells: Cells, cell: Int) -> u32 {
+  claim if cells.get(@bytes[..max(0, @bytes.size - padding)], cell) is some(value) {
+    result == value
+  }
+
+  proof masks_to_width(@bytes, cells.start + cell * cells.width, cells.width)
   @bytes.load_le32(cells.start + cell * cells.width) & cells.mask
 }
 
@@ -171,14 +179,23 @@ pub fn Chain.new(groups: Groups, rules: [Rule], plan: Plan) -> Chain {
 }
 
 fn write_leaf(edit bytes: List<u8>, groups: Groups, field: Field) -> Cells {
+  claim (old bytes).is_prefix_of(bytes) and bytes.size == old bytes.size + leaf_size(groups, field)
+  claim result.are_leaf(bytes, groups, field)
+
   keys = stored_keys(groups, field)
   cells = Cells.starting_at(bytes.size, groups.class_count(field.alone()))
-  for run in groups.runs(field) {
+  runs = groups.runs(field)
+  for at, run in runs {
+    invariant (old bytes).is_prefix_of(bytes)
+    invariant cells.hold_keys(bytes, groups, field, if at == 0 { 0 } else { runs[at - 1].span.end })
+
+    spec before = bytes
     cells.write(
       edit bytes,
       run.class,
       min(run.span.end, keys.end) - max(run.span.start, keys.start),
     )
+    proof run_is_written(cells, before, bytes, groups, field, at)
   }
 
   cells
@@ -194,6 +211,8 @@ pub fn fixed_size(groups: Groups) -> Int {
 
 // Returns the keys that have a cell. Of the first and last runs of dates, only one key each does.
 fn stored_keys(groups: Groups, field: Field) -> Span {
+  claim result == keys_of(groups, field)
+
   if field is not :date { return field.whole() }
 
   runs = groups.runs(field)
@@ -231,6 +250,7 @@ fn write_join(edit bytes: List<u8>, groups: Groups, rules: [Rule], split: Split)
 // Returns the bytes that a cell needs to hold any number below value_count.
 pub fn width_for(value_count: Size) -> Width {
   require 1 <= value_count <= 1 << 32
+  claim result == width_of(value_count)
   claim value_count <= 1 << (8 * result)
   claim result == 1 or value_count > 1 << (8 * (result - 1))
 
@@ -250,10 +270,22 @@ fn Cells.starting_at(start: Size, value_count: Size) -> Cells {
 // Adds `count` cells that hold the value.
 fn Cells.write(self, edit bytes: List<u8>, value: Int, count: Size) {
   require 0 <= value <= @mask
+  claim (old bytes).is_prefix_of(bytes) and bytes.size == old bytes.size + count * @width
+  claim every done: Size {
+    if @fill(old bytes, done) {
+      @fill(bytes, done + count) and every cell in done..done + count { @get(bytes, cell) == value }
+    }
+  }
 
   start = bytes.size
   end = start + count * @width
   bytes.grow_to(end + padding, 0)
-  for cell in 0..count { bytes.store_le32(start + cell * @width, u32(value)) }
+  for cell in 0..count {
+    invariant (old bytes).is_prefix_of(bytes) and bytes.size == end + padding
+    invariant every done in 0..cell { value_at(bytes, start + done * @width, @width) == value }
+
+    bytes.store_le32(start + cell * @width, u32(value))
+  }
+
   bytes.truncate(end)
 }
