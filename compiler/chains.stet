@@ -4,12 +4,12 @@
 // joined group, and the last takes two classes to the winning rule. They all share one list of
 // bytes, and each uses the fewest bytes for a cell that its values allow.
 
-part proofs/cells
+part proofs/cells, proofs/joins
 
 import ../rules { Connection, Rule }
 import ./bit_sets
 import ./fields { Field, FieldSet, Span, all_fields, field_count }
-import ./groups { Grid, Groups, Split }
+import ./groups { Grid, Groups, Row, Split, cell_stands_in, is_value, is_value_of, value_stands_in }
 
 const link_count = field_count - 1
 const table_count = field_count + link_count
@@ -222,29 +222,59 @@ fn stored_keys(groups: Groups, field: Field) -> Span {
 
 fn write_join(edit bytes: List<u8>, groups: Groups, rules: [Rule], split: Split) -> Cells {
   proved require groups.source == rules
+  claim (old bytes).is_prefix_of(bytes) and bytes.size == old bytes.size + join_size(groups, split)
+  claim result.start == old bytes.size and result.width == join_width(groups, split.fields())
+  claim result.hold_rows(bytes, groups, split, groups.count_of(split.rows))
 
   is_last = split.fields() == all_fields
   value_count = if is_last { rules.size + 1 } else { groups.class_count(split.fields()) }
   cells = Cells.starting_at(bytes.size, value_count)
   grid = Grid(groups, rules, split)
-  var set = bit_sets.empty(rules.size), scratch = bit_sets.empty(rules.size)
-  for number in 0..groups.class_count(split.rows) {
-    row = grid.row(groups, number)
-    var start = 0
-    for end in row.ends {
-      grid.load(edit set, row, start)
-      value = if is_last {
-        bit_sets.first(set) else rules.size
-      } else {
-        groups.class_of(split.fields(), set, edit scratch)
-      }
+  for row in 0..groups.class_count(split.rows) {
+    invariant (old bytes).is_prefix_of(bytes)
+      and cells.fill(bytes, row * groups.count_of(split.columns))
+    invariant cells.hold_rows(bytes, groups, split, row)
 
-      cells.write(edit bytes, value, end - start)
-      start = end
-    }
+    write_row(edit bytes, cells, groups, grid, rules.size, row)
   }
 
   cells
+}
+
+fn write_row(
+  edit bytes: List<u8>,
+  cells: Cells,
+  groups: Groups,
+  grid: Grid,
+  rule_count: Size,
+  number: Size,
+) {
+  spec column_count = groups.count_of(grid.split.columns)
+  proved require grid.is_for(groups)
+    and rule_count == groups.source.size
+    and cells.fill(bytes, number * column_count)
+  claim (old bytes).is_prefix_of(bytes) and cells.fill(bytes, (number + 1) * column_count)
+  claim cells.hold_row(bytes, groups, grid.split, number, column_count)
+
+  group = grid.split.fields()
+  row = grid.row(groups, number)
+  var set = bit_sets.empty(rule_count), scratch = bit_sets.empty(rule_count), start = 0
+  for at, end in row.ends {
+    invariant start == if at == 0 { 0 } else { row.ends[at - 1] }
+    invariant (old bytes).is_prefix_of(bytes) and cells.fill(bytes, number * column_count + start)
+    invariant cells.hold_row(bytes, groups, grid.split, number, start)
+
+    grid.load(edit set, row, start)
+    value = if group == all_fields {
+      bit_sets.first(set) else rule_count
+    } else {
+      groups.class_of(group, set, edit scratch)
+    }
+
+    proof value_is_right(groups, grid, row, number, Span { start, end }, set, value)
+    cells.write(edit bytes, value, end - start)
+    start = end
+  }
 }
 
 // Returns the bytes that a cell needs to hold any number below value_count.

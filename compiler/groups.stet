@@ -5,11 +5,14 @@
 // cell's rules are those that its row and its column share. A group gets the same sets of rules
 // whichever way it's put together.
 
-part proofs/groups
+part proofs/groups, proofs/contenders
 
-import ../rules { Rule }
+import ../rules { Connection, Rule, is_winner, matches }
 import ./bit_sets { has }
-import ./fields { Field, FieldClasses, FieldSet, Run, Span, are_settled, field_count }
+import ./fields {
+  Field, FieldClasses, FieldSet, Run, Span, all_fields, are_settled, field_count, is_in, is_settled,
+  spans_match,
+}
 
 // Two groups that have no field in common.
 pub data Split { rows: FieldSet, columns: FieldSet }
