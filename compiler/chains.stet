@@ -4,12 +4,14 @@
 // joined group, and the last takes two classes to the winning rule. They all share one list of
 // bytes, and each uses the fewest bytes for a cell that its values allow.
 
-part proofs/cells, proofs/joins
+part proofs/cells, proofs/joins, proofs/chains
 
-import ../rules { Connection, Rule }
+import ../rules { Connection, Rule, is_winner }
 import ./bit_sets
 import ./fields { Field, FieldSet, Span, all_fields, field_count }
-import ./groups { Grid, Groups, Row, Split, cell_stands_in, is_value, is_value_of, value_stands_in }
+import ./groups {
+  Grid, Groups, Row, Split, cell_stands_in, is_value, is_value_of, leaf_stands_in, value_stands_in,
+}
 
 const link_count = field_count - 1
 const table_count = field_count + link_count
@@ -50,11 +52,26 @@ pub type Chain {
   last_date_key: u32,
 }
 
+// Every query reads inside the tables, and finds the first of these rules that matches.
+pub spec fn Chain.follows(self, rules: [Rule]) -> Bool {
+  opaque
+
+  every connection: Connection {
+    @can_read(connection) and is_winner(rules, connection, @answer(connection))
+  }
+}
+
 // Returns the position of the first rule that matches, or the number of rules if none does.
 pub fn Chain.winner(self, connection: Connection) -> u32 {
+  claim if @can_read(connection) { result == @answer(connection) }
+
   var found = [u32(0); table_count]
   @read_leaves(connection, (slot, class) => { found[slot] = class })
   for step in 0..link_count {
+    invariant if @can_read(connection) {
+      every slot in 0..field_count + step { found[slot] == @value_in(slot, connection) }
+    }
+
     link = @links[step]
     found[field_count + step] = @read_link(link, found[link.rows], found[link.columns])
   }
@@ -129,9 +146,7 @@ pub fn Chain.never_winning(self, rule_count: Size) -> List<Size> {
 }
 
 inline fn Chain.read(self, cells: Cells, cell: Int) -> u32 {
-  claim if cells.get(@bytes[..max(0, @bytes.size - padding)], cell) is some(value) {
-    result == value
-  }
+  claim if cells.get(@cell_bytes(), cell) is some(value) { result == value }
 
   proof masks_to_width(@bytes, cells.start + cell * cells.width, cells.width)
   @bytes.load_le32(cells.start + cell * cells.width) & cells.mask
@@ -144,18 +159,29 @@ pub data Plan { splits: List<Split>, size: Int }
 // Writes the tables.
 pub fn Chain.new(groups: Groups, rules: [Rule], plan: Plan) -> Chain {
   require plan.splits.size == link_count
-  proved require groups.source == rules
+  proved require groups.source == rules and plan.splits.last()?.fields() == all_fields
   claim result.size() == plan.size
+  claim result.follows(rules)
 
   var bytes = List<u8>(), slots = Map<FieldSet, Slot>()
   var leaves = [Cells {}; field_count], links = [Link {}; link_count]
   bytes.reserve_exact(plan.size)
   for slot, field in Field.all {
+    invariant every done in 0..slot { leaves[done].are_leaf(bytes, groups, Field.all[done]) }
+    invariant every group, own in slots { own < slot and plan.group_of(own) == group }
+
+    spec before = bytes
     leaves[slot] = write_leaf(edit bytes, groups, field)
     slots[field.alone()] = slot
+    proof leaves_stay(leaves[..slot], before, bytes, groups)
   }
 
+  spec leaf_bytes = bytes
   for step, split in plan.splits {
+    invariant leaf_bytes.is_prefix_of(bytes) and plan.has_links(links[..step], bytes, groups)
+    invariant every group, own in slots { own < field_count + step and plan.group_of(own) == group }
+
+    spec before = bytes
     links[step] = Link {
       cells: write_join(edit bytes, groups, rules, split),
       rows: slots[split.rows],
@@ -164,18 +190,25 @@ pub fn Chain.new(groups: Groups, rules: [Rule], plan: Plan) -> Chain {
     }
 
     slots[split.fields()] = field_count + step
+    proof links_stay(plan, links[..step], before, bytes, groups)
   }
 
+  proof leaves_stay(leaves, leaf_bytes, bytes, groups)
+  spec written = bytes
   bytes.grow_by(padding, 0)
   if bytes.size != plan.size { panic("a plan knows its exact size") }
   dates = stored_keys(groups, :date)
-  Chain {
+  chain = Chain {
     bytes,
     leaves,
     links,
     first_date_key: u32(dates.start),
     last_date_key: u32(dates.end - 1),
   }
+
+  prove chain.cell_bytes() == written
+  proof follows_rules(chain, groups, plan)
+  chain
 }
 
 fn write_leaf(edit bytes: List<u8>, groups: Groups, field: Field) -> Cells {

@@ -31,7 +31,9 @@ type Search {
 pub fn choose(edit groups: Groups, rules: [Rule], max_size: Int) -> Plan? {
   proved require groups.source == rules
   claim groups.keep_fields_of(old groups)
-  claim if result is some(plan) { plan.size <= max_size }
+  claim if result is some(plan) {
+    plan.size <= max_size and plan.splits.last()?.fields() == all_fields
+  }
 
   fixed_size = chains.fixed_size(groups)
   room = max_size - fixed_size
@@ -126,6 +128,8 @@ fn Search.work_on(edit self, edit groups: Groups, split: Split) {
 // Lists the joins that the split's two parts need, and then the split itself.
 // allow(may-not-terminate): a split's parts have fewer fields than it has, and there are seven.
 fn Search.list_splits(self, split: Split, edit splits: List<Split>) {
+  claim splits.last() == split
+
   for part in [split.rows, split.columns] {
     if @recipes[part] is some(Recipe { split: some(inner), .. }) {
       @list_splits(inner, edit splits)

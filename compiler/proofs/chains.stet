@@ -1,0 +1,114 @@
+// Why reading the tables in turn ends at the first rule that matches.
+
+part of chains
+
+spec fn Chain.cell_bytes(self) -> [u8] { @bytes[..max(0, @bytes.size - padding)] }
+
+// What a query finds in one of the tables, or none if it would read outside them.
+spec fn Chain.value_in(self, slot: Slot, connection: Connection) -> Int? {
+  decreases slot
+  claim if result is some(value) { 0 <= value <= 0xffff_ffff }
+
+  if slot < field_count {
+    field = Field.all[slot]
+    keys = if field is :date {
+      Span { start: @first_date_key, end: @last_date_key + 1 }
+    } else {
+      field.whole()
+    }
+
+    return @leaves[slot].get(@cell_bytes(), cell_for(keys, field.key(connection)))
+  }
+
+  link = @links[slot - field_count]
+  if link.rows >= slot or link.columns >= slot { return none }
+  (row, column) = (try @value_in(link.rows, connection), try @value_in(link.columns, connection))
+  link.cells.get(@cell_bytes(), row * link.column_count + column)
+}
+
+pub spec fn Chain.can_read(self, connection: Connection) -> Bool {
+  every slot in 0..table_count { @value_in(slot, connection) is not none }
+}
+
+pub spec fn Chain.answer(self, connection: Connection) -> Int {
+  @value_in(table_count - 1, connection) else -1
+}
+
+// Returns the group whose classes are in this table.
+spec fn Plan.group_of(self, slot: Slot) -> FieldSet {
+  if slot < field_count {
+    Field.all[slot].alone()
+  } else {
+    @splits.get(slot - field_count)?.fields() else 0
+  }
+}
+
+spec fn Plan.has_links(self, links: [Link], bytes: [u8], groups: Groups) -> Bool {
+  links.size <= @splits.size and every step, link in links {
+    split = @splits[step]
+    link.rows < field_count + step
+      and link.columns < field_count + step
+      and @group_of(link.rows) == split.rows
+      and @group_of(link.columns) == split.columns
+      and link.column_count == groups.count_of(split.columns)
+      and link.cells.hold_rows(bytes, groups, split, groups.count_of(split.rows))
+  }
+}
+
+proof fn leaves_stay(leaves: [Cells], bytes: [u8], more: [u8], groups: Groups) {
+  require bytes.is_prefix_of(more), leaves.size <= field_count
+  require every slot, cells in leaves { cells.are_leaf(bytes, groups, Field.all[slot]) }
+  claim every slot, cells in leaves { cells.are_leaf(more, groups, Field.all[slot]) }
+}
+
+proof fn links_stay(plan: Plan, links: [Link], bytes: [u8], more: [u8], groups: Groups) {
+  require bytes.is_prefix_of(more), plan.has_links(links, bytes, groups)
+  claim plan.has_links(links, more, groups)
+}
+
+spec fn Chain.is_made(self, groups: Groups, plan: Plan) -> Bool {
+  plan.splits.size == link_count
+    and plan.splits[link_count - 1].fields() == all_fields
+    and @first_date_key == keys_of(groups, :date).start
+    and @last_date_key == keys_of(groups, :date).end - 1
+    and (every slot, cells in @leaves { cells.are_leaf(@cell_bytes(), groups, Field.all[slot]) })
+    and plan.has_links(@links, @cell_bytes(), groups)
+}
+
+proof fn finds_value(chain: Chain, groups: Groups, plan: Plan, slot: Slot, connection: Connection) {
+  require chain.is_made(groups, plan)
+  decreases slot
+  claim chain.value_in(slot, connection) is some(value)
+    and is_value(groups, plan.group_of(slot), value, connection)
+
+  if slot < field_count {
+    field = Field.all[slot]
+    prove chain.leaves[slot].hold_key(chain.cell_bytes(), groups, field, field.key(connection))
+    leaf_stands_in(groups, field, chain.value_in(slot, connection) else never, connection)
+  } else {
+    (link, split) = (chain.links[slot - field_count], plan.splits[slot - field_count])
+    finds_value(chain, groups, plan, link.rows, connection)
+    finds_value(chain, groups, plan, link.columns, connection)
+    prove split.rows != all_fields and split.columns != all_fields
+    row = chain.value_in(link.rows, connection) else never
+    column = chain.value_in(link.columns, connection) else never
+    prove link.cells.hold_row(chain.cell_bytes(), groups, split, row, link.column_count)
+    prove chain.value_in(slot, connection) is some(value)
+      and is_cell(groups, split, row, column, value)
+  }
+}
+
+proof fn follows_rules(chain: Chain, groups: Groups, plan: Plan) {
+  require chain.is_made(groups, plan)
+  claim chain.follows(groups.source)
+
+  prove every connection: Connection {
+    chain.can_read(connection) and is_winner(groups.source, connection, chain.answer(connection))
+  } by {
+    prove every slot in 0..table_count { chain.value_in(slot, connection) is not none } by {
+      finds_value(chain, groups, plan, slot, connection)
+    }
+
+    finds_value(chain, groups, plan, table_count - 1, connection)
+  }
+}
