@@ -10,7 +10,7 @@ import ./compiler/chains { Chain }
 import ./compiler/fields { Field }
 import ./compiler/groups { Groups }
 import ./compiler/pairing
-import ./rules
+import ./rules { are_losers, is_backwards, is_decision, is_winner }
 
 pub type Carrier = codes.Carrier
 pub type Terminal = codes.Terminal
@@ -55,24 +55,37 @@ fn Layout.size(self) -> Int {
   }
 }
 
+spec fn Layout.follows(self, list: [Rule]) -> Bool {
+  match self {
+    :by_carrier(split) => split.follow(list)
+    :searched(chain) => chain.follows(list)
+  }
+}
+
 // One airport's rules, compiled.
 pub type Table {
+  // The rules that the table was built from. Only claims read them, and they take no memory.
+  pub readonly source: ProofOnly<List<Rule>>,
+
   layout: Layout,
   minutes: List<Minutes>,
 
   // The positions, in order, of the rules whose every connection is decided by some earlier rule.
   pub readonly never_winning: List<Size>,
 }
+  claim @layout.follows(@source)
+  claim @minutes.size == @source.size and every at, rule in @source { @minutes[at] == rule.minutes }
 
 // Compiles the rules, which are in order of priority, with the highest first. The memory limit is
 // in bytes, and is for the finished tables. The build needs more than that while it runs.
 pub fn build(list: [Rule], memory_limit: Size = default_memory_limit) -> Table fails BuildError {
+  claim if succeeds { result.source == list }
   claim if succeeds { result.memory_size() <= memory_limit }
 
   // The first backwards range is refused, and no other list is refused for one.
-  claim (fails :backwards_range(_)) == any rule in list { rules.is_backwards(rule) }
+  claim (fails :backwards_range(_)) == any rule in list { is_backwards(rule) }
   claim if fails :backwards_range(position) {
-    position == list.find_where(rule => rules.is_backwards(rule))
+    position == list.find_where(rule => is_backwards(rule))
   }
 
   // Such a rule is a typing mistake, and to skip it could allow a connection that it should forbid.
@@ -83,7 +96,7 @@ pub fn build(list: [Rule], memory_limit: Size = default_memory_limit) -> Table f
     else search_for_pairing(list, room)
     else split_by_carrier(list, last_budget(room))
     else fail :over_memory_limit(memory_limit)
-  Table { layout, minutes: list.map(rule => rule.minutes), never_winning }
+  Table { source: proof_only(list), layout, minutes: list.map(rule => rule.minutes), never_winning }
 }
 
 // Tables that are split by carrier take about 140 bytes and 700 steps for each of a hub's rules. If
@@ -101,16 +114,16 @@ fn last_budget(room: Int) -> Budget {
 }
 
 fn split_by_carrier(list: [Rule], budget: Budget) -> (Layout, List<Size>)? {
-  proved require every rule in list { not rules.is_backwards(rule) }
-  claim if result is some((_, never_winning)) { rules.are_losers(list, never_winning) }
-  claim if result is some((layout, _)) { layout.size() <= budget.bytes }
+  proved require every rule in list { not is_backwards(rule) }
+  claim if result is some((_, never_winning)) { are_losers(list, never_winning) }
+  claim if result is some((layout, _)) { layout.follows(list) and layout.size() <= budget.bytes }
 
   (split, never_winning) = joins.build(list, budget) catch _ { return none }
   (:by_carrier(split), never_winning)
 }
 
 fn search_for_pairing(list: [Rule], room: Int) -> (Layout, List<Size>)? {
-  claim if result is some((layout, _)) { layout.size() <= room }
+  claim if result is some((layout, _)) { layout.follows(list) and layout.size() <= room }
 
   var known = Groups(list)
   plan = try pairing.choose(edit known, list, room)
@@ -120,7 +133,7 @@ fn search_for_pairing(list: [Rule], room: Int) -> (Layout, List<Size>)? {
 }
 
 fn has_backwards_range(rule: Rule) -> Bool {
-  claim result == rules.is_backwards(rule)
+  claim result == is_backwards(rule)
 
   Field.all.any(field => field.span(rule).start >= field.span(rule).end)
 }
@@ -132,6 +145,8 @@ pub fn Table.memory_size(self) -> Int { @layout.size() + bytes_per_rule * @minut
 // Returns the first rule that matches the connection, and its minutes. This and `check` are inline
 // because a caller's loop takes a third longer with a call in it.
 pub inline fn Table.lookup(self, connection: Connection) -> Decision? {
+  claim is_decision(@source, connection, result)
+  claim never panics
   claim never allocates
   claim terminates
 
@@ -143,6 +158,9 @@ pub inline fn Table.lookup(self, connection: Connection) -> Decision? {
 
 // Returns what lookup would for each connection. That's faster when there are dozens or more.
 pub fn Table.lookup_all(self, connections: [Connection]) -> List<Decision?> {
+  claim result.size == connections.size
+  claim every at, connection in connections { is_decision(@source, connection, result[at]) }
+
   if connections.size < small_batch { return connections.map(connection => @lookup(connection)) }
 
   var decisions = List<Decision?>.filled(connections.size, none)
@@ -157,19 +175,24 @@ pub fn Table.lookup_all(self, connections: [Connection]) -> List<Decision?> {
 const small_batch = 16
 
 // A part of this many connections takes a few microseconds, which is worth handing to another core.
-const part_size = 128
+const part_size = chains.block_size
 
 fn Table.decide(self, connections: [Connection], edit decisions: [Decision?]) {
-  var at = 0
+  require decisions.size == connections.size <= part_size
+  claim every at, connection in connections { is_decision(@source, connection, decisions[at]) }
+
+  var scratch = [u32(0); part_size]
+  edit winners = scratch[..connections.size]
   match @layout {
-    :by_carrier(split) => split.each_winner(connections, rule => {
-      decisions[at] = @decision(rule)
-      at += 1
-    })
-    :searched(chain) => chain.each_winner(connections, rule => {
-      decisions[at] = @decision(rule)
-      at += 1
-    })
+    :by_carrier(split) => split.find_winners(connections, edit winners)
+    :searched(chain) => chain.find_winners(connections, edit winners)
+  }
+
+  prove every at, connection in connections { is_winner(@source, connection, winners[at]) }
+  for at, winner in winners {
+    invariant every done in 0..at { is_decision(@source, connections[done], decisions[done]) }
+
+    decisions[at] = @decision(winner)
   }
 }
 
@@ -180,6 +203,13 @@ fn Table.decision(self, rule: u32) -> Decision? {
 
 // Says whether the minutes between the arrival and the departure are enough.
 pub inline fn Table.check(self, connection: Connection, available_minutes: Int) -> Verdict {
+  // Nobody is booked with less time than the first matching rule asks for.
+  claim every at, rule in @source {
+    if is_winner(@source, connection, at) {
+      (result is :allowed(_)) == (available_minutes >= rule.minutes)
+    }
+  }
+
   claim (result is :no_rule) == (@lookup(connection) is none)
   claim if @lookup(connection) is some(needed) {
     if available_minutes >= needed.minutes {

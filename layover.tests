@@ -111,7 +111,7 @@ test "a hub's tables are split by carrier, and tiny or tangled lists are left to
 // Returns the table that the search makes, even if the rules suit being split by carrier.
 fn searched_table(list: [Rule]) -> Table {
   (layout, never_winning) = search_for_pairing(list, default_memory_limit) else panic("too large")
-  Table { layout, minutes: list.map(rule => rule.minutes), never_winning }
+  Table { source: proof_only(list), layout, minutes: list.map(rule => rule.minutes), never_winning }
 }
 
 test "the search's tables agree with the plain version on any list" (seed: u32, count: u8) {

@@ -74,6 +74,14 @@ pub spec fn is_winner(rules: [Rule], connection: Connection, winner: Int) -> Boo
     and every earlier in 0..winner { not matches(rules[earlier], connection) }
 }
 
+// What reading the list in order gives.
+pub spec fn is_decision(rules: [Rule], connection: Connection, decision: Decision?) -> Bool {
+  found = decision else return is_winner(rules, connection, rules.size)
+  found.rule < rules.size
+    and is_winner(rules, connection, found.rule)
+    and found.minutes == rules[found.rule].minutes
+}
+
 // Some possible connection is decided by the rule at this position.
 pub spec fn can_win(rules: [Rule], position: Int) -> Bool {
   opaque

@@ -135,9 +135,23 @@ type Keys {
   date_classes: Triple = Triple {},
 }
 
+spec fn Tables.are_keys(self, keys: Keys, connection: Connection) -> Bool {
+  (from, arrival_kind) = @flights.find(connection.arrival)
+  (to, departure_kind) = @flights.find(connection.departure)
+  day = @dates.day(connection.date)
+  keys.arrival_kind == arrival_kind
+    and keys.departure_kind == departure_kind
+    and @pairs.get(from * @flights.carrier_count + to) == keys.block
+    and keys.date_classes.both == @dates.class(@blocks[keys.block].calendar, day)
+    and keys.date_classes.arrival == @dates.class(@own_calendars[from].arriving, day)
+    and keys.date_classes.departure == @dates.class(@own_calendars[to].departing, day)
+}
+
 // Returns the position of the first rule that matches, or the number of rules if none does.
 pub inline fn Tables.winner(self, connection: Connection) -> u32 {
-  claim if @answer(connection) is some(winner) { result == winner }
+  proved require @answer(connection) is not none
+  claim never panics
+  claim result == @answer(connection)
 
   // The block is known well before the places are, and most blocks are only a few cache lines.
   keys = @keys(connection, block => {
@@ -189,31 +203,45 @@ inline fn Tables.earliest(self, rows: Triple, date_classes: Triple) -> u32 {
   min(by_both, min(by_arrival, by_departure))
 }
 
-const group_size = 128
-
 type Query { keys: Keys = Keys {}, rows: Triple = Triple {} }
 
-// Calls visit with each connection's winner, in order. One query's reads wait for each other, so
-// this takes a group of queries through one stage at a time, and many reads are under way at once.
-pub inline fn Tables.each_winner(self, connections: [Connection], visit: fn(u32)) {
-  var scratch = List.filled(min(group_size, connections.size), Query {})
-  for group in connections.chunks(group_size) {
-    edit queries = scratch[..group.size]
-    @find_keys(group, edit queries)
-    @find_rows(edit queries)
-    for query in queries { visit(@earliest(query.rows, query.keys.date_classes)) }
+// Writes each connection's winner. One query's reads wait for each other, so this takes them all
+// through one stage at a time, and many reads are under way at once.
+pub inline fn Tables.find_winners(self, connections: [Connection], edit winners: [u32]) {
+  require winners.size == connections.size
+  claim every at, connection in connections {
+    if @answer(connection) is some(winner) { winners[at] == winner }
+  }
+
+  var queries = List.filled(connections.size, Query {})
+  @find_keys(connections, edit queries)
+  @find_rows(edit queries)
+  for at, query in queries {
+    invariant every done in 0..at {
+      if @answer(connections[done]) is some(winner) { winners[done] == winner }
+    }
+
+    winners[at] = @earliest(query.rows, query.keys.date_classes)
   }
 }
 
 // These two aren't vectorized, but `simd` gives each its own registers and the newer shifts.
 simd fn Tables.find_keys(self, connections: [Connection], edit queries: [Query]) {
   require queries.size == connections.size
+  claim every at, connection in connections { @are_keys(queries[at].keys, connection) }
 
   for at, connection in connections {
+    invariant every done in 0..at { @are_keys(queries[done].keys, connections[done]) }
+
     queries[at].keys = @keys(connection, _ => {})
   }
 }
 
 simd fn Tables.find_rows(self, edit queries: [Query]) {
+  claim every at, query in old queries {
+    @winner_rows(query.keys) returns _
+      and queries[at] == Query { keys: query.keys, rows: @winner_rows(query.keys) }
+  }
+
   for edit query in queries { query.rows = @winner_rows(query.keys) }
 }

@@ -16,7 +16,8 @@ import ./groups {
 const link_count = field_count - 1
 const table_count = field_count + link_count
 
-const block_size = 256
+// The most connections that find_winners takes at once.
+pub const block_size = 128
 
 // Every cell is read as four bytes and then masked, so the list has spare bytes at its end.
 const padding = 3
@@ -63,42 +64,53 @@ pub spec fn Chain.follows(self, rules: [Rule]) -> Bool {
 
 // Returns the position of the first rule that matches, or the number of rules if none does.
 pub fn Chain.winner(self, connection: Connection) -> u32 {
-  claim if @can_read(connection) { result == @answer(connection) }
+  proved require @can_read(connection)
+  claim never panics
+  claim result == @answer(connection)
 
   var found = [u32(0); table_count]
   @read_leaves(connection, (slot, class) => { found[slot] = class })
   for step in 0..link_count {
-    invariant if @can_read(connection) {
-      every slot in 0..field_count + step { found[slot] == @value_in(slot, connection) }
-    }
+    invariant every slot in 0..field_count + step { found[slot] == @value_in(slot, connection) }
 
     link = @links[step]
+    prove @value_in(field_count + step, connection) is not none
+    prove link.cells.get(@cell_bytes(), found[link.rows] * link.column_count + found[link.columns])
+      is not none
     found[field_count + step] = @read_link(link, found[link.rows], found[link.columns])
   }
 
   found[table_count - 1]
 }
 
-// Calls visit with each connection's winner, in order. One query's reads wait for each other, so
-// this takes a block of queries through one table at a time, and their cache misses overlap.
-pub inline fn Chain.each_winner(self, connections: [Connection], visit: fn(u32)) {
+// Writes each connection's winner. One query's reads wait for each other, so this takes them all
+// through one table at a time, and their cache misses overlap.
+pub inline fn Chain.find_winners(self, connections: [Connection], edit winners: [u32]) {
+  require winners.size == connections.size <= block_size
+  proved require every connection in connections { @can_read(connection) }
+  claim every at, connection in connections { winners[at] == @answer(connection) }
+
   var found = [[u32(0); block_size]; table_count]
-  for start in 0..connections.size by block_size {
-    count = min(block_size, connections.size - start)
-    for at in 0..count {
-      @read_leaves(connections[start + at], (slot, class) => { found[slot][at] = class })
-    }
+  for at, connection in connections {
+    invariant every slot in 0..field_count { @are_values(found[slot], slot, connections[..at]) }
 
-    for step in 0..link_count {
-      link = @links[step]
-      for at in 0..count {
-        found[field_count + step][at] =
-          @read_link(link, found[link.rows][at], found[link.columns][at])
-      }
-    }
-
-    for at in 0..count { visit(found[table_count - 1][at]) }
+    @read_leaves(connection, (slot, class) => { found[slot][at] = class })
   }
+
+  for step in 0..link_count {
+    invariant every slot in 0..field_count + step { @are_values(found[slot], slot, connections) }
+
+    link = @links[step]
+    for at in 0..connections.size {
+      invariant every slot in 0..field_count + step { @are_values(found[slot], slot, connections) }
+      invariant @are_values(found[field_count + step], field_count + step, connections[..at])
+
+      found[field_count + step][at] =
+        @read_link(link, found[link.rows][at], found[link.columns][at])
+    }
+  }
+
+  winners.copy_from(found[table_count - 1][..connections.size])
 }
 
 // A loop over the fields would be shorter, but would choose each one's code by a jump.

@@ -26,6 +26,11 @@ spec fn Chain.value_in(self, slot: Slot, connection: Connection) -> Int? {
   link.cells.get(@cell_bytes(), row * link.column_count + column)
 }
 
+spec fn Chain.are_values(self, values: [u32], slot: Slot, connections: [Connection]) -> Bool {
+  connections.size <= values.size
+    and every at, connection in connections { values[at] == @value_in(slot, connection) }
+}
+
 pub spec fn Chain.can_read(self, connection: Connection) -> Bool {
   every slot in 0..table_count { @value_in(slot, connection) is not none }
 }
