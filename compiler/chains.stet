@@ -172,6 +172,7 @@ pub data Plan { splits: List<Split>, size: Int }
 pub fn Chain.new(groups: Groups, rules: [Rule], plan: Plan) -> Chain {
   require plan.splits.size == link_count
   proved require groups.source == rules and plan.splits.last()?.fields() == all_fields
+  proved require plan.is_sized(groups)
   claim result.size() == plan.size
   claim result.follows(rules)
 
@@ -179,6 +180,7 @@ pub fn Chain.new(groups: Groups, rules: [Rule], plan: Plan) -> Chain {
   var leaves = [Cells {}; field_count], links = [Link {}; link_count]
   bytes.reserve_exact(plan.size)
   for slot, field in Field.all {
+    invariant bytes.size == Field.all[..slot].sum(done => leaf_size(groups, done))
     invariant every done in 0..slot { leaves[done].are_leaf(bytes, groups, Field.all[done]) }
     invariant every group, own in slots { own < slot and plan.group_of(own) == group }
 
@@ -190,6 +192,7 @@ pub fn Chain.new(groups: Groups, rules: [Rule], plan: Plan) -> Chain {
 
   spec leaf_bytes = bytes
   for step, split in plan.splits {
+    invariant bytes.size == leaf_bytes.size + joins_size(groups, plan.splits[..step])
     invariant leaf_bytes.is_prefix_of(bytes) and plan.has_links(links[..step], bytes, groups)
     invariant every group, own in slots { own < field_count + step and plan.group_of(own) == group }
 
@@ -208,7 +211,6 @@ pub fn Chain.new(groups: Groups, rules: [Rule], plan: Plan) -> Chain {
   proof leaves_stay(leaves, leaf_bytes, bytes, groups)
   spec written = bytes
   bytes.grow_by(padding, 0)
-  if bytes.size != plan.size { panic("a plan knows its exact size") }
   dates = stored_keys(groups, :date)
   chain = Chain {
     bytes,
@@ -248,6 +250,8 @@ fn write_leaf(edit bytes: List<u8>, groups: Groups, field: Field) -> Cells {
 
 // Returns the bytes that a chain has apart from its joins' tables.
 pub fn fixed_size(groups: Groups) -> Int {
+  claim result == size_without_joins(groups)
+
   padding + Field.all.sum(field => {
     keys = stored_keys(groups, field)
     (keys.end - keys.start) * width_for(groups.class_count(field.alone()))

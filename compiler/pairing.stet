@@ -5,8 +5,10 @@
 // looks smallest, and leaves it for another once it has found enough classes to look worse. Most
 // groups are never finished.
 
+part proofs/pairing
+
 import ../rules { Rule }
-import ./chains { Plan, width_for }
+import ./chains { Plan, join_size, joins_size, width_for }
 import ./fields { Field, FieldSet, all_fields }
 import ./groups { Groups, Join, Split }
 
@@ -31,6 +33,7 @@ type Search {
 pub fn choose(edit groups: Groups, rules: [Rule], max_size: Int) -> Plan? {
   proved require groups.source == rules
   claim groups.keep_fields_of(old groups)
+  claim if result is some(plan) { plan.is_sized(groups) }
   claim if result is some(plan) {
     plan.size <= max_size and plan.splits.last()?.fields() == all_fields
   }
@@ -48,7 +51,8 @@ pub fn choose(edit groups: Groups, rules: [Rule], max_size: Int) -> Plan? {
     next = try candidates.min_by(candidate => candidate.estimate)
     if next.split.fields() == all_fields {
       var splits = List<Split>()
-      search.list_splits(next.split, edit splits)
+      search.list_splits(proof_only(groups), next.split, edit splits)
+      proof chains.joins_leave_the_rest(groups, old groups)
       return Plan { splits, size: fixed_size + next.bytes }
     }
 
@@ -59,9 +63,25 @@ pub fn choose(edit groups: Groups, rules: [Rule], max_size: Int) -> Plan? {
 // Lists the groups that could be worked on, and brings the recipes up to date on the way. A group's
 // parts have lower numbers than it has, so their recipes are ready.
 fn Search.candidates(edit self, groups: Groups) -> List<Candidate> {
+  proved require groups.source == @rules
+  claim are_priced(@recipes, groups)
+  claim every candidate in result {
+    is_price(@recipes, groups, candidate.split, candidate.bytes)
+      or candidate.split.fields() != all_fields
+  }
+
   var candidates = List<Candidate>()
+  @recipes = List.filled(all_fields + 1, none)
   for field in Field.all { @recipes[field.alone()] = Recipe { split: none, bytes: 0 } }
-  for group in 1..=all_fields {
+  for group in 1..all_fields + 1 {
+    invariant are_priced(@recipes, groups)
+    invariant every later in group..all_fields + 1 { @recipes[later] is none or is_single(later) }
+    invariant every candidate in candidates {
+      candidate.split.fields() < group
+        and (is_price(@recipes, groups, candidate.split, candidate.bytes)
+          or candidate.split.fields() != all_fields)
+    }
+
     (split, bytes) = @cheapest_split(groups, group) else continue
     if groups.has(group) {
       @recipes[group] = Recipe { split, bytes }
@@ -75,9 +95,14 @@ fn Search.candidates(edit self, groups: Groups) -> List<Candidate> {
 
 // Tries each way to make the group from two known ones.
 fn Search.cheapest_split(self, groups: Groups, group: FieldSet) -> (Split, Int)? {
+  proved require groups.source == @rules
+  claim if result is some((split, bytes)) { @is_option(groups, group, split, bytes) }
+
   width = width_for(@value_count(groups, group))
   var options = List<(Split, Int)>()
   for rows in 1..group {
+    invariant every option in options { @is_option(groups, group, option.0, option.1) }
+
     if rows & ~group != 0 { continue }
     columns = group ^ rows
     row_recipe = @recipes[rows] else continue
@@ -127,12 +152,19 @@ fn Search.work_on(edit self, edit groups: Groups, split: Split) {
 
 // Lists the joins that the split's two parts need, and then the split itself.
 // allow(may-not-terminate): a split's parts have fewer fields than it has, and there are seven.
-fn Search.list_splits(self, split: Split, edit splits: List<Split>) {
+fn Search.list_splits(self, groups: ProofOnly<Groups>, split: Split, edit splits: List<Split>) {
+  proved require are_priced(@recipes, groups)
   claim splits.last() == split
+  claim joins_size(groups, splits)
+    == joins_size(groups, old splits) + price(@recipes, groups, split)
 
-  for part in [split.rows, split.columns] {
+  for at, part in [split.rows, split.columns] {
+    invariant joins_size(groups, splits)
+      == joins_size(groups, old splits)
+        + [split.rows, split.columns][..at].sum(done => bytes_of(@recipes, done))
+
     if @recipes[part] is some(Recipe { split: some(inner), .. }) {
-      @list_splits(inner, edit splits)
+      @list_splits(groups, inner, edit splits)
     }
   }
 

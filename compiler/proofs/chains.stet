@@ -117,3 +117,22 @@ proof fn follows_rules(chain: Chain, groups: Groups, plan: Plan) {
     finds_value(chain, groups, plan, table_count - 1, connection)
   }
 }
+
+pub spec fn size_without_joins(groups: Groups) -> Int {
+  padding + Field.all.sum(field => leaf_size(groups, field))
+}
+
+pub proof fn joins_leave_the_rest(groups: Groups, earlier: Groups) {
+  require groups.keep_fields_of(earlier)
+  claim size_without_joins(groups) == size_without_joins(earlier)
+
+  prove every field in Field.all { leaf_size(groups, field) == leaf_size(earlier, field) }
+}
+
+pub spec fn joins_size(groups: Groups, splits: [Split]) -> Int {
+  splits.sum(split => join_size(groups, split))
+}
+
+pub spec fn Plan.is_sized(self, groups: Groups) -> Bool {
+  @size == size_without_joins(groups) + joins_size(groups, @splits)
+}
