@@ -45,6 +45,12 @@ internal spec fn numbered_carrier(number: Int) -> Carrier {
   Carrier { number: u16(number) }
 }
 
+internal spec fn numbered_terminal(number: Int) -> Terminal {
+  require 0 <= number < terminal_count
+
+  Terminal { number: u16(number) }
+}
+
 // Reads one or two letters or digits, in either case.
 pub fn Terminal.new(code: Str) -> Terminal fails BadCode {
   if not 1 <= code.size <= 2 { fail :terminal(code) }

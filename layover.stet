@@ -75,6 +75,7 @@ pub type Table {
 }
   claim @layout.follows(@source)
   claim @minutes.size == @source.size and every at, rule in @source { @minutes[at] == rule.minutes }
+  claim are_losers(@source, @never_winning)
 
 // Compiles the rules, which are in order of priority, with the highest first. The memory limit is
 // in bytes, and is for the finished tables. The build needs more than that while it runs.
@@ -123,6 +124,7 @@ fn split_by_carrier(list: [Rule], budget: Budget) -> (Layout, List<Size>)? {
 }
 
 fn search_for_pairing(list: [Rule], room: Int) -> (Layout, List<Size>)? {
+  claim if result is some((_, never_winning)) { are_losers(list, never_winning) }
   claim if result is some((layout, _)) { layout.follows(list) and layout.size() <= room }
 
   var known = Groups(list)

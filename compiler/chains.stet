@@ -6,7 +6,7 @@
 
 part proofs/cells, proofs/joins, proofs/chains
 
-import ../rules { Connection, Rule, is_winner }
+import ../rules { Connection, Rule, can_win, is_winner }
 import ./bit_sets
 import ./fields { Field, FieldSet, Span, all_fields, field_count }
 import ./groups {
@@ -143,14 +143,32 @@ pub fn Chain.size(self) -> Size { @bytes.size }
 
 // Returns the rules that aren't in the last table. Every cell there stands for a real connection.
 pub fn Chain.never_winning(self, rule_count: Size) -> List<Size> {
+  claim every at in 1..result.size { result[at - 1] < result[at] }
+  claim every loser in result { loser < rule_count }
+  claim every rule in 0..rule_count { result.has(rule) == not @names(rule) }
+
   last = @links[link_count - 1].cells
   var has_won = List.filled(rule_count + 1, false)
-  for cell in 0..(@bytes.size - padding - last.start) / last.width {
+  cell_count = (@bytes.size - padding - last.start) / last.width
+  prove every cell: Int {
+    (last.get(@cell_bytes(), cell) is not none) == (0 <= cell < cell_count)
+  }
+
+  for cell in 0..cell_count {
+    invariant has_won.size == rule_count + 1
+    invariant every rule, won in has_won {
+      won == any done in 0..cell { last.get(@cell_bytes(), done) == rule }
+    }
+
     has_won[@read(last, cell)] = true
   }
 
   var losers = List<Size>()
   for rule in 0..rule_count {
+    invariant (every at in 1..losers.size { losers[at - 1] < losers[at] })
+      and every loser in losers { loser < rule }
+    invariant every done in 0..rule { losers.has(done) == not has_won[done] }
+
     if not has_won[rule] { losers.push(rule) }
   }
 
@@ -175,6 +193,7 @@ pub fn Chain.new(groups: Groups, rules: [Rule], plan: Plan) -> Chain {
   proved require plan.is_sized(groups)
   claim result.size() == plan.size
   claim result.follows(rules)
+  claim every rule in 0..rules.size { result.names(rule) == can_win(rules, rule) }
 
   var bytes = List<u8>(), slots = Map<FieldSet, Slot>()
   var leaves = [Cells {}; field_count], links = [Link {}; link_count]
@@ -193,6 +212,8 @@ pub fn Chain.new(groups: Groups, rules: [Rule], plan: Plan) -> Chain {
   spec leaf_bytes = bytes
   for step, split in plan.splits {
     invariant bytes.size == leaf_bytes.size + joins_size(groups, plan.splits[..step])
+    invariant step == 0
+      or links[step - 1].cells.fill(bytes, cell_count(groups, plan.splits[step - 1]))
     invariant leaf_bytes.is_prefix_of(bytes) and plan.has_links(links[..step], bytes, groups)
     invariant every group, own in slots { own < field_count + step and plan.group_of(own) == group }
 
@@ -222,6 +243,10 @@ pub fn Chain.new(groups: Groups, rules: [Rule], plan: Plan) -> Chain {
 
   prove chain.cell_bytes() == written
   proof follows_rules(chain, groups, plan)
+  prove every rule in 0..rules.size { chain.names(rule) == can_win(rules, rule) } by {
+    names_winners(chain, groups, plan, rule)
+  }
+
   chain
 }
 

@@ -9,7 +9,7 @@ part proofs/fields
 import time { Date, epoch_day }
 
 import ../codes { Carrier, Terminal }
-import ../rules { Connection, Rule, matches, max_flight_number }
+import ../rules { Connection, Flight, Rule, matches, max_flight_number }
 import ./bit_sets { has }
 
 const first_day = Date { year: 0, month: 1, day: 1 }.day_number()

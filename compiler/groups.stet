@@ -5,13 +5,13 @@
 // cell's rules are those that its row and its column share. A group gets the same sets of rules
 // whichever way it's put together.
 
-part proofs/groups, proofs/contenders
+part proofs/groups, proofs/contenders, proofs/examples
 
 import ../rules { Connection, Rule, is_winner, matches }
 import ./bit_sets { has }
 import ./fields {
-  Field, FieldClasses, FieldSet, Run, Span, all_fields, are_settled, field_count, is_in, is_settled,
-  spans_match,
+  Field, FieldClasses, FieldSet, Run, Span, all_fields, are_settled, connection_with, field_count,
+  is_in, is_settled, spans_match,
 }
 
 // Two groups that have no field in common.

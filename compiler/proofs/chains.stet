@@ -136,3 +136,60 @@ pub spec fn joins_size(groups: Groups, splits: [Split]) -> Int {
 pub spec fn Plan.is_sized(self, groups: Groups) -> Bool {
   @size == size_without_joins(groups) + joins_size(groups, @splits)
 }
+
+// Some cell of the last table has this rule.
+pub spec fn Chain.names(self, rule: Int) -> Bool {
+  any cell in 0..@bytes.size {
+    @links[link_count - 1].cells.get(@cell_bytes(), cell) == rule
+  }
+}
+
+spec fn cell_count(groups: Groups, split: Split) -> Int {
+  groups.count_of(split.rows) * groups.count_of(split.columns)
+}
+
+proof fn cell_can_win(
+  groups: Groups,
+  split: Split,
+  cells: Cells,
+  bytes: [u8],
+  cell: Int,
+  rule: Int,
+) {
+  require split.fields() == all_fields,
+    cells.hold_rows(bytes, groups, split, groups.count_of(split.rows))
+  require cells.fill(bytes, cell_count(groups, split)), cells.get(bytes, cell) == rule
+  claim can_win(groups.source, rule)
+
+  column_count = groups.count_of(split.columns)
+  prove 0 <= cell < cell_count(groups, split)
+  prove column_count > 0
+  (row, column) = (cell / column_count, cell % column_count)
+  prove 0 <= row < groups.count_of(split.rows) and cell == row * column_count + column
+  prove cells.hold_row(bytes, groups, split, row, column_count)
+  prove is_cell(groups, split, row, column, rule)
+  prove is_winner(groups.source, groups.example_of(split, row, column), rule)
+}
+
+proof fn names_winners(chain: Chain, groups: Groups, plan: Plan, rule: Int) {
+  require chain.is_made(groups, plan), chain.follows(groups.source)
+  require chain.links[link_count - 1].cells.fill(
+    chain.cell_bytes(),
+    cell_count(groups, plan.splits[link_count - 1]),
+  )
+  claim chain.names(rule) == can_win(groups.source, rule)
+
+  last = chain.links[link_count - 1].cells
+  prove every cell in 0..chain.bytes.size {
+    if last.get(chain.cell_bytes(), cell) == rule { can_win(groups.source, rule) }
+  } by {
+    cell_can_win(groups, plan.splits[link_count - 1], last, chain.cell_bytes(), cell, rule)
+  }
+
+  prove every connection: Connection {
+    if is_winner(groups.source, connection, rule) { chain.names(rule) }
+  } by {
+    prove is_winner(groups.source, connection, chain.answer(connection))
+    prove chain.value_in(table_count - 1, connection) == rule
+  }
+}

@@ -126,3 +126,33 @@ proof fn contend_in_run(
     prove every rule: Int { has(matching, rule) == field.admits(rules, rule, key) }
   }
 }
+
+// Any key for each field makes a connection that could really be asked about.
+pub spec fn connection_with(keys: [Int]) -> Connection {
+  opaque
+
+  require keys.size == field_count, every at, field in Field.all { 0 <= keys[at] < field.key_count }
+  claim every at, field in Field.all { field.key(result) == keys[at] }
+
+  Connection {
+    arrival: flight_with(keys[0], keys[1], keys[2]),
+    departure: flight_with(keys[3], keys[4], keys[5]),
+    date: date_of_key(keys[6]),
+  }
+}
+
+spec fn flight_with(terminal: Int, carrier: Int, number: Int) -> Flight {
+  require 0 <= terminal <= codes.terminal_count,
+    0 <= carrier < codes.carrier_count,
+    0 <= number < max_flight_number
+
+  Flight {
+    carrier: codes.numbered_carrier(carrier),
+    number: number + 1,
+    terminal: if terminal < codes.terminal_count {
+      codes.numbered_terminal(terminal)
+    } else {
+      none
+    },
+  }
+}
