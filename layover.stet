@@ -191,11 +191,7 @@ fn Table.decide(self, connections: [Connection], edit decisions: [Decision?]) {
   }
 
   prove every at, connection in connections { is_winner(@source, connection, winners[at]) }
-  for at, winner in winners {
-    invariant every done in 0..at { is_decision(@source, connections[done], decisions[done]) }
-
-    decisions[at] = @decision(winner)
-  }
+  for at, winner in winners { decisions[at] = @decision(winner) }
 }
 
 fn Table.decision(self, rule: u32) -> Decision? {

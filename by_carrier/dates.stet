@@ -156,10 +156,6 @@ fn CalendarWriter.changes(self) -> List<List<Date>> {
   claim are_in_order(result)
 
   calendars = @known.keys().map(starts => starts[1..].map(fields.date_of_key))
-  prove every at, dates in calendars { are_changes(dates, @all()[at]) }
-  prove every at, dates in calendars { is_ascending(ranks(dates)) } by {
-    ranks_ascend(dates, @all()[at])
-  }
 
   calendars
 }
@@ -169,8 +165,6 @@ fn busy_months(calendars: [List<Date>]) -> Set<Int> {
 
   var busy = Set<Int>()
   for at, dates in calendars {
-    invariant has_months(busy, calendars[..at])
-
     for next, date in dates {
       invariant has_months(busy, calendars[..at])
         and every done in dates[..next] { busy.has(month_number(done)) }
@@ -204,11 +198,7 @@ fn write_year(
 
   budget.spend_bytes(4 * 12)
   for month in 0..12 {
-    invariant (old months).is_prefix_of(months) and (old month_starts).is_prefix_of(month_starts)
     invariant month_starts.size == old month_starts.size + month
-    invariant budget.bytes
-      == old budget.bytes - 4 * 12 - month_bytes * (months.size - old months.size)
-    invariant are_written(months, so_far, calendars, 12 * year + month)
     invariant every done in 0..month {
       is_month(months, month_starts[old month_starts.size + done], calendars, 12 * year + done)
     }
@@ -238,14 +228,6 @@ fn write_month(
 
   for calendar, dates in calendars {
     invariant (old months).is_prefix_of(months) and months.size == old months.size + calendar
-    invariant every done in 0..calendar {
-      months[old months.size + done].counts(calendars[done], number)
-        and so_far[done] == count_through(calendars[done], 32 * number + 32)
-    }
-
-    invariant every left in calendar..calendars.size {
-      so_far[left] == count_through(calendars[left], 32 * number)
-    }
 
     months.push(month_of(dates, number, edit so_far[calendar]))
   }
@@ -265,11 +247,6 @@ fn month_of(dates: [Date], number: Int, edit so_far: u32) -> Month {
 
   var month = Month { earlier_changes: so_far }
   while dates.get(so_far) is some(date) and month_number(date) == number {
-    invariant month.earlier_changes
-      == old so_far
-      <= so_far
-      <= count_through(dates, 32 * number + 32)
-    invariant ends_at(month.changes, if so_far == old so_far { 0 } else { dates[so_far - 1].day })
     invariant every day in 0..32 {
       old so_far + bits_through(month.changes, day)
         == min(so_far, count_through(dates, 32 * number + day))

@@ -86,10 +86,8 @@ inline fn split_classes(
   spec var firsts = List<Int>()
   var count = 0
   for at, sample in samples {
-    invariant every i in at..of.size { of[i] == (old of)[i] }
     invariant firsts.size == count
       and every class, first in firsts { 0 <= first < at and of[first] == class }
-    invariant every i in 0..at { of[i] == 0 or (of[i] < count and firsts[of[i] - 1] < i) }
     invariant owners.size == count
       and every i, half in halves { half < 0 or (half < count and owners[half] == i) }
     invariant every i in 0..at {
@@ -155,12 +153,7 @@ fn edges_by_carrier(rules: Patterns) -> List<List<Int>> {
 
   var edges = List.filled(rules.carriers.count, List<Int>())
   edges[0].push(0)
-  for at, rule in rules.list {
-    invariant edges.size == rules.carriers.count and are_edges(edges)
-    invariant every done in rules.list[..at] {
-      has_edges(edges, done.sides[0]) and has_edges(edges, done.sides[1])
-    }
-
+  for rule in rules.list {
     add_edges(edit edges, rule.sides[0])
     add_edges(edit edges, rule.sides[1])
   }
@@ -201,14 +194,10 @@ pub fn Kinds.samples(self, carrier: Int) -> List<Sample> {
   starts = @run_starts[carrier]
   var samples = List<Sample>()
   for terminal in 0..@terminal_count {
-    invariant samples.size == terminal * starts.size
-    invariant every at, sample in samples { sample == sample_at(starts, at) }
-
     for run, number in starts {
       invariant samples.size == terminal * starts.size + run
       invariant every at, sample in samples { sample == sample_at(starts, at) }
 
-      proof sample_is_at(starts, terminal, run)
       samples.push(Sample { number, terminal: u16(terminal) })
     }
   }
@@ -229,7 +218,6 @@ pub fn Kinds.list(self) -> List<Kind> {
   kinds.reserve_exact(@count())
   for terminal in 0..@terminal_count {
     invariant kinds.size == terminal * @run_count
-    invariant every done in 0..terminal { @lists_carriers(kinds, done, @run_starts.size) }
 
     spec earlier_terminals = kinds
     for carrier, starts in @run_starts {
@@ -301,14 +289,7 @@ pub fn FlightTables.new(rules: Patterns, kinds: Kinds, edit budget: Budget) -> F
   budget.spend_bytes(leaf_bytes + stretch_bytes * stretch_count * rules.carriers.count)
   var leaves = Box.of(Leaves {})
   leaves.carriers[..].copy_from(rules.carriers.of)
-  for code, class in rules.terminals.of {
-    invariant leaves.carriers == rules.carriers.of
-    invariant every done in 0..code {
-      leaves.terminals[done] == rules.terminals.of[done] * kinds.run_count
-    }
-
-    leaves.terminals[code] = u32(class) * kinds.run_count
-  }
+  for code, class in rules.terminals.of { leaves.terminals[code] = u32(class) * kinds.run_count }
 
   var stretches = List<Stretch>(), words = Map<u64, Bool>(), runs_before = 0
   stretches.reserve_exact(stretch_count * rules.carriers.count)
@@ -319,10 +300,6 @@ pub fn FlightTables.new(rules: Patterns, kinds: Kinds, edit budget: Budget) -> F
 
     var run: Size = 0
     for stretch in 0..stretch_count {
-      invariant stretches.size == carrier * stretch_count + stretch
-      invariant kinds.count_runs(stretches, words.keys())
-      invariant leads_into(starts, run, stretch)
-
       first_run = u16(runs_before + run)
       word = edges_of(starts, stretch, edit run)
       stretches.push(Stretch { first_run, edges: u16(words.position_or_insert(word, true)) })
@@ -364,13 +341,6 @@ inline fn edges_of(starts: [Int], stretch: Size, edit run: Size) -> u64 {
 
   // A number's key is one less than the number.
   while starts.get(run + 1) is some(key) and (key + 1) / 64 == stretch {
-    invariant old run <= run < starts.size
-    invariant if run == old run {
-      word == 0
-    } else {
-      (starts[run] + 1) / 64 == stretch and ends_at(word, (starts[run] + 1) % 64)
-    }
-
     invariant every at in 0..64 {
       old run + bits_through(word, at) == min(run, max(0, run_of(starts, 64 * stretch + at - 1)))
     }

@@ -120,9 +120,7 @@ fn places(
 
   var all = List<Place>()
   all.reserve_exact(size)
-  for at, kind in kinds {
-    invariant all.size == at and are_places(all, kinds[..at], pairs, own, other)
-
+  for kind in kinds {
     all.push(Place {
       pair_class: pairs[kind.carrier].of[kind.sample],
       column: other.columns.of[kind.open_sample],
@@ -174,7 +172,6 @@ fn pair_rules(rules: Patterns, side: Side) -> List<List<Int>> {
 
   var positions = List.filled(rules.carriers.count, List<Int>())
   for (from, to), bucket in rules.buckets {
-    invariant positions.size == rules.carriers.count
     invariant every pair: (u16, u16) { _rest.has(pair) or has_pair(positions, rules, side, pair) }
 
     if from == 0 or to == 0 { continue }
@@ -277,14 +274,6 @@ fn Writer.write_block(edit self, positions: [Int], arrival: Classes, departure: 
     invariant @follows(old self)
       and calendar.is_in(@store().calendars)
       and cells.size == row * columns.examples.size
-    invariant is_grid(
-      @winners.items,
-      cells,
-      calendar.starts,
-      scope,
-      rows.examples[..row],
-      columns.examples,
-    )
 
     spec before = (@winners.items, cells)
     @join_row(positions, :arrival, sample, columns.examples, calendar, edit cells)
@@ -418,9 +407,6 @@ fn Writer.write_rows(
   var starts = List<u32>()
   for class, sample in classes.examples {
     invariant @follows(old self) and calendar.is_in(@store().calendars) and starts.size == class
-    invariant every done, start in starts {
-      @store().has_cells(start, calendar.starts, scope, classes.examples[done], columns)
-    }
 
     var cells = List<u32>()
     @join_row(positions, side, sample, columns, calendar, edit cells)
@@ -459,7 +445,6 @@ fn Writer.join_row(
   @budget.spend_steps(positions.size)
   var matching = List<Int>(), winners = List.filled(calendar.starts.size, @no_rule)
   for at, column in columns {
-    invariant @follows(old self) and winners.size == calendar.starts.size
     invariant (old cells).is_prefix_of(cells) and cells.size == old cells.size + at
     invariant every done in 0..at {
       is_row(
@@ -501,9 +486,7 @@ inline fn find_matching(
   }
 
   matching.clear()
-  for at, position in positions {
-    invariant matching == positions[..at].filter(rule => rules[rule].on(side).includes(sample))
-
+  for position in positions {
     rule = rules[position]
     if not rule.on(side).includes(sample) { continue }
     matching.push(position)
@@ -524,11 +507,7 @@ inline fn fill_winners(
 
   // Each rule is written over the later ones.
   winners.fill(u16(rules.size))
-  for at, position in reverse positions {
-    invariant every class, day in calendar.starts {
-      is_first_on(day, winners[class], rules, positions[at..])
-    }
-
+  for position in reverse positions {
     classes = calendar.classes_of(rules[position].days)
     winners[classes.start..classes.end].fill(u16(position))
   }

@@ -92,10 +92,7 @@ pub fn Patterns.new(rules: [Rule]) -> Patterns {
   var buckets = Map<(u16, u16), List<Int>>()
   var list = List<Pattern>()
   for position, rule in rules {
-    invariant carriers.of.size == codes.carrier_count
-      and terminals.of.size == codes.terminal_count + 1
     invariant list.size == position and are_buckets(buckets, list)
-    invariant every done in list { done.is_in_range(carriers.count) }
     invariant stand_for(list, rules, carriers, terminals)
 
     arrival = FlightPattern {

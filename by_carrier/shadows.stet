@@ -43,7 +43,6 @@ pub fn never_winning(rules: Patterns, edit budget: Budget) -> List<Size> fails U
   proof regions_have_points(rules)
   var losers = List<Size>(), rivals = List<Region>()
   for position, rule in rules.list {
-    invariant every at in 1..losers.size { losers[at - 1] < losers[at] }
     invariant every loser in losers { loser < position }
     invariant every done in 0..position { losers.has(done) == not can_win(rules.source, done) }
 
@@ -126,6 +125,7 @@ fn is_covered(region: Region, rivals: [Region], edit budget: Budget) -> Bool fai
     }
 
     skipped = rivals[done..].find_where(rival => overlaps(rival, piece)) else {
+      // The rivals that were cut out miss this piece too, so any point of it is free.
       prove holds(region, corner(piece)) and not is_in(rivals, corner(piece))
       return false
     }
@@ -154,16 +154,6 @@ fn add_parts_outside(piece: Region, hole: Region, done: Int, edit pieces: List<(
 
   var rest = piece
   for axis in 0..3 {
-    invariant (old pieces).is_prefix_of(pieces)
-    invariant has_points(rest) and is_inside(rest, piece) and meet(rest, hole)
-    invariant every cut in 0..axis {
-      hole[cut].start <= rest[cut].start and rest[cut].end <= hole[cut].end
-    }
-
-    invariant every at in old pieces.size..pieces.size {
-      pieces[at].1 == done and is_part(pieces[at].0, piece, hole)
-    }
-
     invariant every point: Point {
       if holds(piece, point) {
         holds(rest, point) or any part in pieces { holds(part.0, point) }

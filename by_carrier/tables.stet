@@ -231,8 +231,6 @@ simd fn Tables.find_keys(self, connections: [Connection], edit queries: [Query])
   claim every at, connection in connections { @are_keys(queries[at].keys, connection) }
 
   for at, connection in connections {
-    invariant every done in 0..at { @are_keys(queries[done].keys, connections[done]) }
-
     queries[at].keys = @keys(connection, _ => {})
   }
 }

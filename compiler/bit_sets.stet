@@ -40,7 +40,6 @@ pub fn first(set: [u64]) -> Int? {
   }
 
   at = try set.find_where(word => word != 0)
-  proof lowest_bit(set[at])
   at * 64 + set[at].trailing_zeros()
 }
 
@@ -94,8 +93,6 @@ pub simd fn cut_after_first(edit set: [u64], settled: [u64]) {
   claim is_cut(set, old set, settled)
 
   for at in 0..set.size {
-    invariant set == old set and every done in 0..at { set[done] & settled[done] == 0 }
-
     common = set[at] & settled[at]
     if common != 0 {
       set[at] &= common ^ (common - 1)
@@ -126,7 +123,6 @@ pub fn members(set: [u64]) -> List<Int> {
 
   var found = List<Int>()
   for at, word in set {
-    invariant is_ascending(found)
     invariant every member: Int { found.has(member) == (member < 64 * at and has(set, member)) }
 
     var left = word

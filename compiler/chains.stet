@@ -150,12 +150,8 @@ pub fn Chain.never_winning(self, rule_count: Size) -> List<Size> {
   last = @links[link_count - 1].cells
   var has_won = List.filled(rule_count + 1, false)
   cell_count = (@bytes.size - padding - last.start) / last.width
-  prove every cell: Int {
-    (last.get(@cell_bytes(), cell) is not none) == (0 <= cell < cell_count)
-  }
 
   for cell in 0..cell_count {
-    invariant has_won.size == rule_count + 1
     invariant every rule, won in has_won {
       won == any done in 0..cell { last.get(@cell_bytes(), done) == rule }
     }
@@ -167,7 +163,6 @@ pub fn Chain.never_winning(self, rule_count: Size) -> List<Size> {
   for rule in 0..rule_count {
     invariant (every at in 1..losers.size { losers[at - 1] < losers[at] })
       and every loser in losers { loser < rule }
-    invariant every done in 0..rule { losers.has(done) == not has_won[done] }
 
     if not has_won[rule] { losers.push(rule) }
   }
@@ -201,7 +196,6 @@ pub fn Chain.new(groups: Groups, rules: [Rule], plan: Plan) -> Chain {
   for slot, field in Field.all {
     invariant bytes.size == Field.all[..slot].sum(done => leaf_size(groups, done))
     invariant every done in 0..slot { leaves[done].are_leaf(bytes, groups, Field.all[done]) }
-    invariant every group, own in slots { own < slot and plan.group_of(own) == group }
 
     spec before = bytes
     leaves[slot] = write_leaf(edit bytes, groups, field)
@@ -258,7 +252,6 @@ fn write_leaf(edit bytes: List<u8>, groups: Groups, field: Field) -> Cells {
   cells = Cells.starting_at(bytes.size, groups.class_count(field.alone()))
   runs = groups.runs(field)
   for at, run in runs {
-    invariant (old bytes).is_prefix_of(bytes)
     invariant cells.hold_keys(bytes, groups, field, if at == 0 { 0 } else { runs[at - 1].span.end })
 
     spec before = bytes
@@ -305,10 +298,6 @@ fn write_join(edit bytes: List<u8>, groups: Groups, rules: [Rule], split: Split)
   cells = Cells.starting_at(bytes.size, value_count)
   grid = Grid(groups, rules, split)
   for row in 0..groups.class_count(split.rows) {
-    invariant (old bytes).is_prefix_of(bytes)
-      and cells.fill(bytes, row * groups.count_of(split.columns))
-    invariant cells.hold_rows(bytes, groups, split, row)
-
     write_row(edit bytes, cells, groups, grid, rules.size, row)
   }
 
@@ -333,8 +322,7 @@ fn write_row(
   group = grid.split.fields()
   row = grid.row(groups, number)
   var set = bit_sets.empty(rule_count), scratch = bit_sets.empty(rule_count), start = 0
-  for at, end in row.ends {
-    invariant start == if at == 0 { 0 } else { row.ends[at - 1] }
+  for end in row.ends {
     invariant (old bytes).is_prefix_of(bytes) and cells.fill(bytes, number * column_count + start)
     invariant cells.hold_row(bytes, groups, grid.split, number, start)
 
@@ -384,12 +372,7 @@ fn Cells.write(self, edit bytes: List<u8>, value: Int, count: Size) {
   start = bytes.size
   end = start + count * @width
   bytes.grow_to(end + padding, 0)
-  for cell in 0..count {
-    invariant (old bytes).is_prefix_of(bytes) and bytes.size == end + padding
-    invariant every done in 0..cell { value_at(bytes, start + done * @width, @width) == value }
-
-    bytes.store_le32(start + cell * @width, u32(value))
-  }
+  for cell in 0..count { bytes.store_le32(start + cell * @width, u32(value)) }
 
   bytes.truncate(end)
 }

@@ -75,7 +75,6 @@ inline fn date_key(date: Date) -> Int {
   claim never panics
   claim result == key_of_date(date)
 
-  proof time.day_number_matches_epoch_day(date)
   years = u32(date.year + 400 - Int(date.month < 3))
   leap_days = years / 4 - years / 100 + years / 400
   Int(years) * 365 + leap_days + days_since_march[date.month - 1] + date.day - 146_038
@@ -86,7 +85,6 @@ pub fn date_of_key(key: Int) -> Date {
   claim never panics
   claim key_of_date(result) == key
 
-  proof time.date_round_trip_from_day(first_day + key)
   Date.from_day_number(first_day + key)
 }
 
@@ -165,12 +163,8 @@ pub fn Field.classify(self, rules: [Rule]) -> FieldClasses {
   while start < @key_count {
     invariant 0 <= start <= @key_count and @has_swept(rules, edges, next_edge, start, matching)
     invariant cover(runs, start) and @classifies(rules, runs, classes.keys())
-    invariant every class in 0..classes.size {
-      any run in runs { run.class == class }
-    }
 
     while edges.get(next_edge) is some((key, rule)) and key == start {
-      invariant next_edge <= edges.size and @has_toggled(rules, edges[..next_edge], matching)
       invariant every at, edge in edges {
         if at < next_edge { edge.0 <= start } else { edge.0 >= start }
       }
@@ -212,7 +206,6 @@ fn Field.edges(self, rules: [Rule]) -> List<(Int, Int)> {
 
   var edges = List<(Int, Int)>()
   for position, rule in rules {
-    invariant edges.size == 2 * position
     invariant every at, edge in edges { edge == @edge(rules[at / 2], at / 2, at % 2 == 1) }
 
     span = @span(rule)
@@ -226,6 +219,5 @@ fn Field.edges(self, rules: [Rule]) -> List<(Int, Int)> {
   }
 
   edges.sort_by_int(((key, _)) => key)
-  proof permutation_distinct(unsorted, edges, edge => edge)
   edges
 }

@@ -36,10 +36,9 @@ pub fn Groups.new(rules: [Rule]) -> Groups {
   claim result.source == rules
 
   var known = List<Group?>.filled_by(1 << field_count, _ => none)
-  for at, field in Field.all {
+  for field in Field.all {
     invariant known.size == 1 << field_count
       and every group in 0..known.size { is_right(known[group], group, rules) }
-    invariant every done in Field.all[..at] { known[done.alone()] is some(:single(_)) }
 
     known[field.alone()] = :single(field.classify(rules))
   }
@@ -199,7 +198,6 @@ fn add_changes(edit changes: [List<u64>], columns: [List<u64>]) {
   last = columns.size - 1
   changed = bit_sets.members(bit_sets.differences(columns[last - 1], columns[last]))
   for at, rule in changed {
-    invariant every done in changed[..at] { 0 <= done < changes.size }
     invariant every other, marks in changes {
       every column: Int {
         has(marks, column)

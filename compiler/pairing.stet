@@ -42,8 +42,6 @@ pub fn choose(edit groups: Groups, rules: [Rule], max_size: Int) -> Plan? {
   room = max_size - fixed_size
   var search = Search { rules }
   loop {
-    invariant search.rules == rules and groups.keep_fields_of(old groups)
-
     candidates = search.candidates(groups).filter(candidate => {
       candidate.bytes <= room and candidate.estimate / estimate_margin <= max_size
     })
@@ -75,12 +73,6 @@ fn Search.candidates(edit self, groups: Groups) -> List<Candidate> {
   for field in Field.all { @recipes[field.alone()] = Recipe { split: none, bytes: 0 } }
   for group in 1..all_fields + 1 {
     invariant are_priced(@recipes, groups)
-    invariant every later in group..all_fields + 1 { @recipes[later] is none or is_single(later) }
-    invariant every candidate in candidates {
-      candidate.split.fields() < group
-        and (is_price(@recipes, groups, candidate.split, candidate.bytes)
-          or candidate.split.fields() != all_fields)
-    }
 
     (split, bytes) = @cheapest_split(groups, group) else continue
     if groups.has(group) {

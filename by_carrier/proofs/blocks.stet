@@ -81,10 +81,6 @@ proof fn grid_grows(
   }
 
   claim is_grid(more_winners, more_cells, days, scope, rows, columns)
-
-  prove every column in 0..columns.size {
-    cell_at(rows.size - 1, column, columns.size) == cells.size + column
-  }
 }
 
 // Returns the block's cell for a pair class on each side.
@@ -144,39 +140,6 @@ proof fn block_is_right(
     at = cell_at(rows.of[i], columns.of[j], columns.examples.size)
     prove 0 <= at < cells.size
       and is_row(store.winners, cells[at], calendar.starts, scope, examples.0, examples.1)
-    prove store.cell_of(block, i, j) == block.first_cell + at
-    row_answers(store, block.first_cell + at, calendar, scope, examples.0, examples.1)
-    answers_alike(store, block.first_cell + at, block.calendar, scope, examples, arrival, departure)
-  }
-}
-
-proof fn still_has_block(
-  store: Store,
-  later: Store,
-  block: Block,
-  scope: Scope,
-  arrivals: [Sample],
-  departures: [Sample],
-) {
-  require store.leads_to(later), store.has_block(block, scope, arrivals, departures)
-  claim later.has_block(block, scope, arrivals, departures)
-
-  prove every i, arrival in arrivals {
-    every j, departure in departures {
-      0 <= later.cell_of(block, i, j)
-        and later.answers(later.cell_of(block, i, j), block.calendar, scope, arrival, departure)
-    }
-  } by {
-    prove 0 <= store.cell_of(block, i, j) == later.cell_of(block, i, j)
-    still_answers(
-      store,
-      later,
-      store.cell_of(block, i, j),
-      block.calendar,
-      scope,
-      arrival,
-      departure,
-    )
   }
 }
 
@@ -188,28 +151,6 @@ spec fn Store.has_empty_block(self, rules: [Pattern], class_count: Int) -> Bool 
     and @winners[@cells[0]] == rules.size
     and @calendars.size > 0
     and @calendars[0] == [0]
-}
-
-proof fn empty_block_is_right(
-  store: Store,
-  scope: Scope,
-  class_count: Int,
-  arrivals: [Sample],
-  departures: [Sample],
-) {
-  require store.has_empty_block(scope.rules, class_count), scope.positions.size == 0
-  require arrivals.size <= class_count, departures.size <= class_count
-  claim store.has_block(Block {}, scope, arrivals, departures)
-
-  prove every i, arrival in arrivals {
-    every j, departure in departures {
-      store.cell_of(Block {}, i, j) == 0 and store.answers(0, 0, scope, arrival, departure)
-    }
-  } by {
-    prove every day in 0..day_count {
-      run_of([0], day) == 0 and scope.is_first(scope.rules.size, arrival, departure, day)
-    }
-  }
 }
 
 // The pair has its own block if it needs one and that's been written, and otherwise has block 0.
@@ -236,11 +177,6 @@ spec fn Store.has_block_for(
       arrivals[pair.0].examples,
       departures[pair.1].examples,
     )
-}
-
-proof fn cells_differ(a: (u16, u16), b: (u16, u16), column_count: Int) {
-  require a != b, a.1 < column_count, b.1 < column_count
-  claim cell_at(a.0, a.1, column_count) != cell_at(b.0, b.1, column_count)
 }
 
 proof fn block_is_added(
@@ -281,20 +217,6 @@ proof fn block_is_added(
           departures,
         )
       }
-    }
-  } by {
-    prove cell_at(new.0, new.1, departures.size) == new.0 * departures.size + new.1
-    cells_differ(pair, new, departures.size)
-    number = pairs[cell_at(pair.0, pair.1, departures.size)]
-    if is_written and pair.0 != 0 and pair.1 != 0 and rules.buckets.has(pair) {
-      still_has_block(
-        store,
-        later,
-        blocks[number],
-        pair_scope(rules, pair),
-        arrivals[pair.0].examples,
-        departures[pair.1].examples,
-      )
     }
   }
 }
@@ -343,26 +265,4 @@ proof fn blocks_are_done(
   }
 
   claim store.has_blocks(pairs, blocks, rules, arrivals, departures)
-
-  prove store.has_empty_block(rules.list, class_count)
-  prove every pair: (u16, u16) {
-    if pair.0 < arrivals.size
-        and pair.1 < departures.size
-        and pair_scope(rules, pair).positions.size == 0 {
-      store.has_block(
-        Block {},
-        pair_scope(rules, pair),
-        arrivals[pair.0].examples,
-        departures[pair.1].examples,
-      )
-    }
-  } by {
-    empty_block_is_right(
-      store,
-      pair_scope(rules, pair),
-      class_count,
-      arrivals[pair.0].examples,
-      departures[pair.1].examples,
-    )
-  }
 }

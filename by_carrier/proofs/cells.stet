@@ -149,59 +149,4 @@ proof fn row_answers(
     calendar.suits(scope.rules, scope.positions)
   require is_row(store.winners, store.cells[cell], calendar.starts, scope, sample, other)
   claim store.answers(cell, calendar.number, scope, sample, other)
-
-  prove every day in 0..day_count {
-    class = run_of(calendar.starts, day)
-    0 <= class and scope.is_first(store.winners[store.cells[cell] + class], sample, other, day)
-  } by {
-    own = run_of(calendar.starts, day)
-    prove 0 <= own
-    prove scope.is_first(
-      store.winners[store.cells[cell] + own],
-      sample,
-      other,
-      calendar.starts[own],
-    )
-    prove every rule in scope.positions {
-      scope.rules[rule].days.has(day) == scope.rules[rule].days.has(calendar.starts[own])
-    } by {
-      first_key_will_do(calendar.starts, scope.rules[rule].days, day_count, day)
-    }
-  }
-}
-
-proof fn still_answers(
-  store: Store,
-  later: Store,
-  cell: Int,
-  calendar: Int,
-  scope: Scope,
-  sample: Sample,
-  other: Sample,
-) {
-  require store.leads_to(later), store.answers(cell, calendar, scope, sample, other)
-  claim later.answers(cell, calendar, scope, sample, other)
-}
-
-proof fn answers_alike(
-  store: Store,
-  cell: Int,
-  calendar: Int,
-  scope: Scope,
-  examples: (Sample, Sample),
-  sample: Sample,
-  other: Sample,
-) {
-  require store.answers(cell, calendar, scope, examples.0, examples.1)
-  require are_alike(sample, examples.0, scope.rules, scope.positions, scope.side)
-  require are_alike(other, examples.1, scope.rules, scope.positions, scope.side.other())
-  claim store.answers(cell, calendar, scope, sample, other)
-
-  prove every day in 0..day_count {
-    every winner: u16 {
-      if scope.is_first(winner, examples.0, examples.1, day) {
-        scope.is_first(winner, sample, other, day)
-      }
-    }
-  }
 }

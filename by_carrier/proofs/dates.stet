@@ -32,27 +32,10 @@ spec fn rank(date: Date) -> Int { 32 * month_number(date) + date.day }
 
 spec fn ranks(dates: [Date]) -> [Int] { dates.map(date => rank(date)) }
 
-proof fn ranks_follow_keys(a: Date, b: Date) {
-  claim (rank(a) < rank(b)) == (key_of_date(a) < key_of_date(b))
-
-  time.epoch_day_is_monotonic(a, b)
-}
-
 spec fn are_changes(dates: [Date], starts: [Int]) -> Bool {
   are_starts(starts, day_count)
     and dates.size == starts.size - 1
     and every at, date in dates { key_of_date(date) == starts[at + 1] }
-}
-
-proof fn ranks_ascend(dates: [Date], starts: [Int]) {
-  require are_changes(dates, starts)
-  claim is_ascending(ranks(dates))
-
-  prove every j in 0..dates.size {
-    every i in 0..j { rank(dates[i]) < rank(dates[j]) }
-  } by {
-    ranks_follow_keys(dates[i], dates[j])
-  }
 }
 
 spec fn are_in_order(calendars: [List<Date>]) -> Bool {
@@ -110,7 +93,6 @@ proof fn adds_a_bit(changes: u32, last: Int, new: Int) {
     bits_through(marked, day) == bits_through(changes, day) + Int(new <= day)
   }
 
-  prove changes >> (new - 1) == 0 by bits
   prove every day in 0..32 {
     bits_through(changes | (u32(1) << (new - 1)), day)
       == bits_through(changes, day) + Int(new <= day)
@@ -166,16 +148,6 @@ spec fn are_quiet(calendars: [List<Date>], first: Int, end: Int) -> Bool {
   }
 }
 
-proof fn count_stays(dates: [Date], first: Int, end: Int, limit: Int) {
-  require is_ascending(ranks(dates)), every date in dates { not first <= month_number(date) < end }
-  require 32 * first <= limit <= 32 * end
-  claim count_through(dates, limit) == count_through(dates, 32 * first)
-
-  (low, high) = (count_through(dates, 32 * first), count_through(dates, limit))
-  if low < high { prove rank(dates[low]) <= limit }
-  if high < low { prove rank(dates[high]) <= 32 * first }
-}
-
 proof fn month_repeats(
   months: [Month],
   start: Int,
@@ -191,9 +163,6 @@ proof fn month_repeats(
     prove months[start + at].counts(dates, number)
     prove every day in 0..32 {
       count_through(dates, 32 * later + day) == count_through(dates, 32 * number + day)
-    } by {
-      count_stays(dates, number, later + 1, 32 * later + day)
-      count_stays(dates, number, later + 1, 32 * number + day)
     }
   }
 }
@@ -210,9 +179,6 @@ proof fn months_repeat(
   claim are_written(months, so_far, calendars, end)
 
   month_repeats(months, months.size - calendars.size, calendars, number - 1, end - 1)
-  prove every at, dates in calendars { so_far[at] == count_through(dates, 32 * end) } by {
-    count_stays(dates, number, end, 32 * end)
-  }
 }
 
 proof fn year_repeats(
@@ -249,12 +215,6 @@ proof fn year_repeats(
 proof fn count_is_class(dates: [Date], starts: [Int], date: Date) {
   require are_changes(dates, starts)
   claim count_through(dates, rank(date)) == run_of(starts, key_of_date(date))
-
-  ranks_ascend(dates, starts)
-  (count, class) = (count_through(dates, rank(date)), run_of(starts, key_of_date(date)))
-  prove 0 <= class
-  if count < class { ranks_follow_keys(date, dates[count]) }
-  if class < count { ranks_follow_keys(date, dates[class]) }
 }
 
 proof fn finds_classes(tables: Calendars, calendars: [List<Date>], all: [List<Int>]) {
@@ -274,12 +234,9 @@ proof fn finds_classes(tables: Calendars, calendars: [List<Date>], all: [List<In
     }
   } by {
     start = tables.month_starts[tables.year_starts.value[date.year] + date.month - 1]
-    prove is_month(tables.months, start, calendars, month_number(date))
     month = tables.months[start + calendar]
     prove month.counts(calendars[calendar], month_number(date))
     prove days_through[date.day] == (u32(1) << date.day) - 1
-    prove month.earlier_changes + bits_through(month.changes, date.day)
-      == count_through(calendars[calendar], rank(date))
     count_is_class(calendars[calendar], all[calendar], date)
   }
 }

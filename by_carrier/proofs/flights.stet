@@ -211,20 +211,9 @@ proof fn counts_a_bit(word: u64, bit: Int, at: Int) {
   if bit <= at {
     prove new >> (63 - at) == (word >> (63 - at)) | (u64(1) << (at - bit)) by bits
     prove (word >> (63 - at)) & (u64(1) << (at - bit)) == 0 by bits
-    one_more_bit(word >> (63 - at), at - bit)
   } else {
     prove new >> (63 - at) == word >> (63 - at) by bits
   }
-}
-
-proof fn one_more_bit(word: u64, bit: Int) {
-  require 0 <= bit < 64, word & (u64(1) << bit) == 0
-  claim (word | (u64(1) << bit)).count_ones() == word.count_ones() + 1
-}
-
-proof fn is_clear_below(word: u64, last: Int, bit: Int) {
-  require 0 <= last < bit < 64, word <<% 1 <<% last == 0
-  claim word <<% bit == 0 by bits
 }
 
 proof fn adds_a_bit(word: u64, last: Int, bit: Int) {
@@ -236,7 +225,6 @@ proof fn adds_a_bit(word: u64, last: Int, bit: Int) {
     bits_through(new, at) == bits_through(word, at) + Int(bit <= at)
   }
 
-  if last >= 0 { is_clear_below(word, last, bit) }
   prove word <<% bit == 0
   prove every at in 0..64 {
     bits_through(word | (u64(1) << (63 - bit)), at) == bits_through(word, at) + Int(bit <= at)
@@ -289,7 +277,6 @@ proof fn finds_kind(tables: FlightTables, rules: Patterns, kinds: Kinds, flight:
   at = carrier * stretch_count + flight.number / 64
   stretch = tables.stretches[at]
   word = tables.edges[stretch.edges]
-  prove kinds.counts_runs(stretch.first_run, word, at)
   prove stretch.first_run + bits_through(word, flight.number % 64)
     == kinds.number(0, carrier, run_of(kinds.run_starts[carrier], flight.number - 1))
 }

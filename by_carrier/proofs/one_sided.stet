@@ -72,15 +72,6 @@ proof fn rows_are_right(
   } by {
     example = classes.examples[classes.of[row]]
     row_answers(store, rows[row] + column, calendar, scope, example, other)
-    answers_alike(
-      store,
-      rows[row] + column,
-      calendar.number,
-      scope,
-      (example, other),
-      sample,
-      other,
-    )
   }
 }
 
@@ -105,11 +96,6 @@ proof fn rows_for_more_rules(
     }
   } by {
     prove store.answers(rows[row] + column, calendar, kept, sample, other)
-    prove every day in 0..day_count {
-      every winner: u16 {
-        if kept.is_first(winner, sample, other, day) { all.is_first(winner, sample, other, day) }
-      }
-    }
   }
 }
 
@@ -133,27 +119,6 @@ spec fn Store.has_carriers(
   }
 }
 
-proof fn still_has_rows(
-  store: Store,
-  later: Store,
-  rows: [u32],
-  calendar: Int,
-  scope: Scope,
-  samples: [Sample],
-  columns: [Sample],
-) {
-  require store.leads_to(later), store.has_rows(rows, calendar, scope, samples, columns)
-  claim later.has_rows(rows, calendar, scope, samples, columns)
-
-  prove every row, sample in samples {
-    every column, other in columns {
-      later.answers(rows[row] + column, calendar, scope, sample, other)
-    }
-  } by {
-    still_answers(store, later, rows[row] + column, calendar, scope, sample, other)
-  }
-}
-
 proof fn still_has_carriers(
   store: Store,
   later: Store,
@@ -169,16 +134,6 @@ proof fn still_has_carriers(
 
   prove every carrier, own in rows {
     later.has_rows(
-      own,
-      calendars[carrier],
-      own_scope(rules, side, carrier),
-      kinds.samples_of(carrier),
-      columns,
-    )
-  } by {
-    still_has_rows(
-      store,
-      later,
       own,
       calendars[carrier],
       own_scope(rules, side, carrier),

@@ -101,14 +101,6 @@ proof fn loses_if_covered(
   matches_as_rule(rules, position, connection)
   if rules.is_match(position, connection) {
     prove holds(region_of(rules.list[position]), point_of(connection))
-    prove every other in 0..position {
-      if matters(rules, other, position)
-          and holds(region_of(rules.list[other]), point_of(connection)) {
-        not is_winner(rules.source, connection, position)
-      }
-    } by {
-      matches_as_rule(rules, other, connection)
-    }
   }
 }
 
@@ -156,17 +148,12 @@ proof fn wins_at_free_point(rules: Patterns, position: Int, rivals: [Region], po
   connection = best_chance(rules, position, point)
   prove every other in 0..position { not rules.is_match(other, connection) } by {
     rival = rules.in_bucket(other, connection)
-    prove rules.is_match(rival, connection) and matters(rules, rival, position)
-    prove holds(region_of(rules.list[rival]), point)
     prove rivals.has(region_of(rules.list[rival]))
   }
 
   prove every other in 0..position { not matches(rules.source[other], connection) } by {
     matches_as_rule(rules, other, connection)
   }
-
-  matches_as_rule(rules, position, connection)
-  prove is_winner(rules.source, connection, position)
 }
 
 proof fn wins_unless_covered(rules: Patterns, position: Int, rivals: [Region]) {

@@ -63,35 +63,6 @@ proof fn still_has_blocks(
 ) {
   require store.leads_to(later), store.has_blocks(pairs, blocks, rules, arrivals, departures)
   claim later.has_blocks(pairs, blocks, rules, arrivals, departures)
-
-  prove every pair: (u16, u16) {
-    every block in blocks {
-      if pair.0 < arrivals.size
-          and pair.1 < departures.size
-          and store.has_block(
-            block,
-            pair_scope(rules, pair),
-            arrivals[pair.0].examples,
-            departures[pair.1].examples,
-          ) {
-        later.has_block(
-          block,
-          pair_scope(rules, pair),
-          arrivals[pair.0].examples,
-          departures[pair.1].examples,
-        )
-      }
-    }
-  } by {
-    still_has_block(
-      store,
-      later,
-      block,
-      pair_scope(rules, pair),
-      arrivals[pair.0].examples,
-      departures[pair.1].examples,
-    )
-  }
 }
 
 proof fn still_has_one_sided(
@@ -168,11 +139,8 @@ proof fn cell_is_best(
   sample = rules.sample_of(flight_on(connection, scope.side))
   second = rules.sample_of(flight_on(connection, scope.side.other()))
   day = key_of_date(connection.date)
-  answers_alike(store, cell, calendar, scope, examples, sample, second)
-  prove 0 <= cell < store.cells.size and calendar < store.calendars.size == tables.dates.count
   at = store.cells[cell] + run_of(store.calendars[calendar], day)
   prove 0 <= at < store.winners.size and scope.is_first(store.winners[at], sample, second, day)
-  prove tables.winner_in(cell, calendar, connection) == store.winners[at]
   prove every rule in scope.positions {
     rules.is_match(rule, connection) == scope.applies(rule, sample, second, day)
   }
@@ -206,14 +174,6 @@ proof fn one_sided_is_best(
     and is_best(rules, own_scope(rules, side, own.carrier).positions, connection, winner)
 
   scope = own_scope(rules, side, own.carrier)
-  prove own.carrier < rules.carriers.count
-  prove store.has_rows(
-    table.rows[own.carrier],
-    table.calendars[own.carrier],
-    scope,
-    kinds.samples_of(own.carrier),
-    table.columns.examples,
-  )
   prove table.columns.stand_in_for(kinds.samples_of(0), rules.list, scope.positions, side.other())
   prove scope.is_for(side, own.carrier) and scope.is_for(side.other(), 0)
   column = table.columns.of[other.open_sample]
@@ -274,7 +234,6 @@ proof fn block_is_best(
     scope.positions,
     :departure,
   )
-  prove scope.is_for(:arrival, arrival.carrier) and scope.is_for(:departure, departure.carrier)
   (row, column) = (from.of[arrival.sample], to.of[departure.sample])
   cell_is_best(
     tables,
@@ -305,10 +264,10 @@ proof fn earliest_wins(
   claim is_winner(rules.source, connection, min(by_both, min(by_arrival, by_departure)))
 
   winner = min(by_both, min(by_arrival, by_departure))
-  prove 0 <= winner <= rules.list.size
-  if winner < rules.list.size { matches_as_rule(rules, winner, connection) }
   prove every earlier in 0..winner { not matches(rules.source[earlier], connection) } by {
     matches_as_rule(rules, earlier, connection)
+
+    // If an earlier rule matched, so would one that's in a bucket, and so in one of the tables.
     prove rules.is_match(rules.in_bucket(earlier, connection), connection)
   }
 }

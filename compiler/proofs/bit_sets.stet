@@ -37,6 +37,5 @@ proof fn cuts_at(set: [u64], whole: [u64], settled: [u64], at: Int) {
   lowest_bit(whole[at] & settled[at])
   last = 64 * at + (whole[at] & settled[at]).trailing_zeros()
   prove has(whole, last) and has(settled, last)
-  prove every earlier in 0..last { not (has(whole, earlier) and has(settled, earlier)) }
   prove every member: Int { has(set, member) == (has(whole, member) and member <= last) }
 }

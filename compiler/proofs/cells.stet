@@ -136,5 +136,4 @@ proof fn run_is_written(
 
   all = groups.classes_of(field).runs
   runs_are_in_order(all, field.key_count, 0, at)
-  runs_are_in_order(all, field.key_count, at, all.size - 1)
 }

@@ -96,10 +96,7 @@ proof fn finds_value(chain: Chain, groups: Groups, plan: Plan, slot: Slot, conne
     finds_value(chain, groups, plan, link.columns, connection)
     prove split.rows != all_fields and split.columns != all_fields
     row = chain.value_in(link.rows, connection) else never
-    column = chain.value_in(link.columns, connection) else never
     prove link.cells.hold_row(chain.cell_bytes(), groups, split, row, link.column_count)
-    prove chain.value_in(slot, connection) is some(value)
-      and is_cell(groups, split, row, column, value)
   }
 }
 
@@ -110,10 +107,6 @@ proof fn follows_rules(chain: Chain, groups: Groups, plan: Plan) {
   prove every connection: Connection {
     chain.can_read(connection) and is_winner(groups.source, connection, chain.answer(connection))
   } by {
-    prove every slot in 0..table_count { chain.value_in(slot, connection) is not none } by {
-      finds_value(chain, groups, plan, slot, connection)
-    }
-
     finds_value(chain, groups, plan, table_count - 1, connection)
   }
 }
@@ -162,12 +155,8 @@ proof fn cell_can_win(
   claim can_win(groups.source, rule)
 
   column_count = groups.count_of(split.columns)
-  prove 0 <= cell < cell_count(groups, split)
-  prove column_count > 0
   (row, column) = (cell / column_count, cell % column_count)
-  prove 0 <= row < groups.count_of(split.rows) and cell == row * column_count + column
   prove cells.hold_row(bytes, groups, split, row, column_count)
-  prove is_cell(groups, split, row, column, rule)
   prove is_winner(groups.source, groups.example_of(split, row, column), rule)
 }
 
@@ -190,6 +179,5 @@ proof fn names_winners(chain: Chain, groups: Groups, plan: Plan, rule: Int) {
     if is_winner(groups.source, connection, rule) { chain.names(rule) }
   } by {
     prove is_winner(groups.source, connection, chain.answer(connection))
-    prove chain.value_in(table_count - 1, connection) == rule
   }
 }

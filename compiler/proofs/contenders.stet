@@ -62,8 +62,6 @@ pub proof fn leaf_stands_in(groups: Groups, field: Field, class: Int, connection
 
   claim groups.stands_in(field.alone(), class, connection)
 
-  set = groups.classes_of(field).rule_sets[class]
-  prove groups.is_loaded(set, field.alone(), class)
   prove every rule in groups.source {
     agrees(rule, field.alone(), connection) == field.span(rule).has(field.key(connection))
       and (not matches(rule, connection) or agrees(rule, field.alone(), connection))
@@ -74,8 +72,6 @@ pub proof fn leaf_stands_in(groups: Groups, field: Field, class: Int, connection
     agrees_alone(rule, field, connection)
     agrees_and_matches(rule, field.alone(), connection)
   }
-
-  prove set_stands_in(set, field.alone(), groups.source, connection)
 }
 
 // No rule comes or goes between the two columns.
@@ -109,11 +105,6 @@ pub proof fn cell_stands_in(
 
   (rules, group) = (groups.source, grid.split.fields())
   same_in_span(grid, groups, row, number, start, column)
-  prove every rule: Int {
-    grid.shares(row, start, rule)
-      == (groups.holds(grid.split.rows, number, rule)
-        and groups.holds(grid.split.columns, column, rule))
-  }
 
   prove every rule: Int {
     if grid.shares(row, start, rule) {

@@ -45,9 +45,6 @@ proof fn leaf_narrows_to(groups: Groups, field: Field, class: Int, connection: C
   run = classes.runs.first_where(each => each.class == class) else never
   prove is_in(field, field.alone()) and field.key(connection) == run.span.start
   leaf_stands_in(groups, field, class, connection)
-  prove every rule: Int {
-    groups.holds(field.alone(), class, rule) == groups.narrows(field.alone(), class, rule)
-  }
 }
 
 proof fn example_narrows_to(groups: Groups, group: FieldSet, class: Int, connection: Connection) {
@@ -63,18 +60,12 @@ proof fn example_narrows_to(groups: Groups, group: FieldSet, class: Int, connect
 
     example_narrows_to(groups, split.rows, cell.row, connection)
     example_narrows_to(groups, split.columns, cell.column, connection)
-    prove every rule: Int {
-      groups.narrows(group, class, rule) == groups.cell_narrows(split, cell, rule)
-    }
 
     prove every rule in groups.source {
       agrees(rule, group, connection)
         == (agrees(rule, split.rows, connection) and agrees(rule, split.columns, connection))
-    } by {
-      agrees_on_both(rule, split, connection)
     }
   } else {
-    prove is_right(groups.known[group], group, groups.source)
     leaf_narrows_to(
       groups,
       Field.all.first_where(field => field.alone() == group) else never,
@@ -90,8 +81,6 @@ proof fn example_stands_in(groups: Groups, group: FieldSet, class: Int, connecti
 
   example_narrows_to(groups, group, class, connection)
   if groups.known[group] is some(:joined(classes)) {
-    prove is_right(groups.known[group], group, groups.source)
-    prove 0 <= class < classes.examples.size
     prove every rule: Int {
       groups.narrows(group, class, rule)
         == groups.cell_narrows(classes.split, classes.examples.value_at(class), rule)
