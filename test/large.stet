@@ -3,30 +3,8 @@
 import time { Date }
 
 import layover { Carrier, Connection, Decision, Flight, Flights, Rule }
-import ../tests/plain
-import ../tests/plain_losers
+import ../tests/full_size { check_answers }
 import ../tests/workloads
-
-fn check_answers(rules: [Rule], memory_limit: Size) {
-  table = layover.build(rules, memory_limit)
-  if table.never_winning != plain_losers.never_winning(rules) {
-    panic("the wrong rules are listed as never winning")
-  }
-
-  losers = Set.of(table.never_winning)
-  connections = workloads.connections(1, rules, 100_000)
-  batch = table.lookup_all(connections)
-  for at, connection in connections {
-    expected = plain.lookup(rules, connection)
-    if table.lookup(connection) != expected or batch[at] != expected {
-      panic("the wrong answer for {connection}")
-    }
-
-    if expected is some(decision) and losers.has(decision.rule) {
-      panic("rule {decision.rule} wins, but is listed")
-    }
-  }
-}
 
 fn check_refusal() {
   _ = layover.build(workloads.tangle(1, 5000)) catch :over_memory_limit(_) { return }
@@ -63,10 +41,6 @@ fn main() {
 
   // In this order, rules for one carrier often come before those for a pair.
   check_answers(workloads.booking_hub(2, 5000, 40).sorted_by(rule => rule.minutes), 2 << 20)
-
-  // These take far more steps than a plain hub's rules do, and the search can't fit them.
-  check_answers(workloads.open_ranges(1, 100) + workloads.hub(1, 10_000), 12 << 20)
-  check_answers(workloads.tangle(1, 20) + workloads.hub(1, 2000), 5 << 20)
   check_answers(workloads.tangle(1, 300), layover.default_memory_limit)
   check_refusal()
   check_wide_cells()

@@ -1,0 +1,27 @@
+// Compares a table with the plain versions at full size, for the scripts in test/.
+
+import layover { Rule }
+import ./plain
+import ./plain_losers
+import ./workloads
+
+pub fn check_answers(rules: [Rule], memory_limit: Size) {
+  table = layover.build(rules, memory_limit)
+  if table.never_winning != plain_losers.never_winning(rules) {
+    panic("the wrong rules are listed as never winning")
+  }
+
+  losers = Set.of(table.never_winning)
+  connections = workloads.connections(1, rules, 100_000)
+  batch = table.lookup_all(connections)
+  for at, connection in connections {
+    expected = plain.lookup(rules, connection)
+    if table.lookup(connection) != expected or batch[at] != expected {
+      panic("the wrong answer for {connection}")
+    }
+
+    if expected is some(decision) and losers.has(decision.rule) {
+      panic("rule {decision.rule} wins, but is listed")
+    }
+  }
+}
