@@ -7,8 +7,7 @@ import ./by_carrier/joins
 import ./by_carrier/tables
 import ./codes
 import ./compiler/chains { Chain }
-import ./compiler/fields { Field }
-import ./compiler/groups { Groups }
+import ./compiler/fields { has_backwards_range }
 import ./compiler/pairing
 import ./rules { are_losers, is_backwards, is_decision, is_winner }
 
@@ -115,7 +114,6 @@ fn last_budget(room: Int) -> Budget {
 }
 
 fn split_by_carrier(list: [Rule], budget: Budget) -> (Layout, List<Size>)? {
-  proved require every rule in list { not is_backwards(rule) }
   claim if result is some((_, never_winning)) { are_losers(list, never_winning) }
   claim if result is some((layout, _)) { layout.follows(list) and layout.size() <= budget.bytes }
 
@@ -127,17 +125,8 @@ fn search_for_pairing(list: [Rule], room: Int) -> (Layout, List<Size>)? {
   claim if result is some((_, never_winning)) { are_losers(list, never_winning) }
   claim if result is some((layout, _)) { layout.follows(list) and layout.size() <= room }
 
-  var known = Groups(list)
-  plan = try pairing.choose(edit known, list, room)
-  chain = Chain(known, list, plan)
-  never_winning = chain.never_winning(list.size)
+  (chain, never_winning) = try pairing.build(list, room)
   (:searched(chain), never_winning)
-}
-
-fn has_backwards_range(rule: Rule) -> Bool {
-  claim result == is_backwards(rule)
-
-  Field.all.any(field => field.span(rule).start >= field.span(rule).end)
 }
 
 // Returns the bytes that count against the memory limit, which are the cells and the rules'
@@ -151,6 +140,12 @@ pub inline fn Table.lookup(self, connection: Connection) -> Decision? {
   claim never panics
   claim never allocates
   claim terminates
+
+  // Every read is inside the tables.
+  prove match @layout {
+    :by_carrier(split) => split.answer(connection) is some(winner) and winner <= @minutes.size
+    :searched(chain) => chain.can_read(connection) and chain.answer(connection) <= @minutes.size
+  }
 
   @decision(match @layout {
     :by_carrier(split) => split.winner(connection)

@@ -45,7 +45,7 @@ pub inline fn Calendars.day(self, date: Date) -> Day {
   }
 }
 
-pub inline fn Calendars.class(self, calendar: u16, day: Day) -> Int {
+internal inline fn Calendars.class(self, calendar: u16, day: Day) -> Int {
   proved require day.month_start + calendar < @months.size
   claim never panics
 
@@ -82,7 +82,7 @@ pub fn CalendarWriter.new() -> CalendarWriter {
 }
 
 // Returns the calendar for the rules at these positions.
-pub fn CalendarWriter.add(edit self, rules: [Pattern], positions: [Int]) -> Calendar
+internal fn CalendarWriter.add(edit self, rules: [Pattern], positions: [Int]) -> Calendar
     fails Unsuited {
   proved require every rule in rules {
     0 <= rule.days.start < day_count and 0 < rule.days.end <= day_count

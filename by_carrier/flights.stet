@@ -276,7 +276,7 @@ pub type FlightTables {
     stretches.size == Int(carrier_count) * stretch_count,
     stretches.all(stretch => stretch.first_run < run_count and stretch.edges < edges.size)
 
-pub fn FlightTables.new(rules: Patterns, kinds: Kinds, edit budget: Budget) -> FlightTables
+internal fn FlightTables.new(rules: Patterns, kinds: Kinds, edit budget: Budget) -> FlightTables
     fails Unsuited {
   proved require kinds.suit(rules)
   claim if succeeds { result.find_kinds(rules, kinds) }

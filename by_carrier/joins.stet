@@ -3,8 +3,8 @@
 
 part proofs/cells, proofs/blocks, proofs/one_sided, proofs/winners
 
-import ../compiler/fields { day_count, key_of_date }
-import ../rules { Connection, Flight, Rule, are_losers, is_backwards, is_winner, matches }
+import ../compiler/fields { day_count, has_backwards_range, key_of_date }
+import ../rules { Connection, Flight, Rule, are_losers, is_winner, matches }
 import ./budgets { Budget, Unsuited, narrow }
 import ./dates { Calendar, CalendarWriter }
 import ./flights { Classes, FlightTables, Kind, Kinds, are_alike, classify, kind_stands_for_flight }
@@ -18,7 +18,7 @@ const cell_steps = 16
 
 // Returns the tables, and the rules that never win.
 pub fn build(list: [Rule], take budget: Budget) -> (Tables, List<Size>) fails Unsuited {
-  proved require every rule in list { not is_backwards(rule) }
+  require not list.any(has_backwards_range)
   claim if succeeds { result.0.follow(list) and are_losers(list, result.1) }
   claim if succeeds { result.0.size() <= budget.bytes }
 

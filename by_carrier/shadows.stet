@@ -32,7 +32,7 @@ fn overlaps(a: Region, b: Region) -> Bool {
   shared
 }
 
-pub fn never_winning(rules: Patterns, edit budget: Budget) -> List<Size> fails Unsuited {
+internal fn never_winning(rules: Patterns, edit budget: Budget) -> List<Size> fails Unsuited {
   proved require every rule in rules.source { not is_backwards(rule) }
   claim if succeeds { are_losers(rules.source, result) }
   claim budget.bytes == old budget.bytes

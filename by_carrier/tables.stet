@@ -149,9 +149,7 @@ spec fn Tables.are_keys(self, keys: Keys, connection: Connection) -> Bool {
 
 // Returns the position of the first rule that matches, or the number of rules if none does.
 pub inline fn Tables.winner(self, connection: Connection) -> u32 {
-  proved require @answer(connection) is not none
-  claim never panics
-  claim result == @answer(connection)
+  claim if @answer(connection) is some(winner) { result == winner }
 
   // The block is known well before the places are, and most blocks are only a few cache lines.
   keys = @keys(connection, block => {

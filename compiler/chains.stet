@@ -64,19 +64,24 @@ pub spec fn Chain.follows(self, rules: [Rule]) -> Bool {
 
 // Returns the position of the first rule that matches, or the number of rules if none does.
 pub fn Chain.winner(self, connection: Connection) -> u32 {
-  proved require @can_read(connection)
-  claim never panics
-  claim result == @answer(connection)
+  claim if @can_read(connection) { result == @answer(connection) }
 
   var found = [u32(0); table_count]
   @read_leaves(connection, (slot, class) => { found[slot] = class })
   for step in 0..link_count {
-    invariant every slot in 0..field_count + step { found[slot] == @value_in(slot, connection) }
+    invariant if @can_read(connection) {
+      every slot in 0..field_count + step { found[slot] == @value_in(slot, connection) }
+    }
 
     link = @links[step]
-    prove @value_in(field_count + step, connection) is not none
-    prove link.cells.get(@cell_bytes(), found[link.rows] * link.column_count + found[link.columns])
-      is not none
+    prove if @can_read(connection) {
+      @value_in(field_count + step, connection) is not none
+        and link.cells.get(
+          @cell_bytes(),
+          found[link.rows] * link.column_count + found[link.columns],
+        ) is not none
+    }
+
     found[field_count + step] = @read_link(link, found[link.rows], found[link.columns])
   }
 
@@ -87,8 +92,9 @@ pub fn Chain.winner(self, connection: Connection) -> u32 {
 // through one table at a time, and their cache misses overlap.
 pub inline fn Chain.find_winners(self, connections: [Connection], edit winners: [u32]) {
   require winners.size == connections.size <= block_size
-  proved require every connection in connections { @can_read(connection) }
-  claim every at, connection in connections { winners[at] == @answer(connection) }
+  claim every at, connection in connections {
+    if @can_read(connection) { winners[at] == @answer(connection) }
+  }
 
   var found = [[u32(0); block_size]; table_count]
   for at, connection in connections {
@@ -182,7 +188,7 @@ inline fn Chain.read(self, cells: Cells, cell: Int) -> u32 {
 pub data Plan { splits: List<Split>, size: Int }
 
 // Writes the tables.
-pub fn Chain.new(groups: Groups, rules: [Rule], plan: Plan) -> Chain {
+internal fn Chain.new(groups: Groups, rules: [Rule], plan: Plan) -> Chain {
   require plan.splits.size == link_count
   proved require groups.source == rules and plan.splits.last()?.fields() == all_fields
   proved require plan.is_sized(groups)

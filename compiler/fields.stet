@@ -9,7 +9,7 @@ part proofs/fields
 import time { Date, epoch_day }
 
 import ../codes { Carrier, Terminal }
-import ../rules { Connection, Flight, Rule, matches, max_flight_number }
+import ../rules { Connection, Flight, Rule, is_backwards, matches, max_flight_number }
 import ./bit_sets { has }
 
 const first_day = Date { year: 0, month: 1, day: 1 }.day_number()
@@ -117,6 +117,12 @@ fn Field.code_span(self, code: u16?) -> Span {
 }
 
 pub fn Field.whole(self) -> Span { Span { start: 0, end: @key_count } }
+
+pub fn has_backwards_range(rule: Rule) -> Bool {
+  claim result == is_backwards(rule)
+
+  Field.all.any(field => field.span(rule).start >= field.span(rule).end)
+}
 
 // Keys and spans say the same as the rules do.
 pub proof fn spans_match(rule: Rule, connection: Connection) {

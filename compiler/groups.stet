@@ -46,7 +46,7 @@ pub fn Groups.new(rules: [Rule]) -> Groups {
   Groups { source: proof_only(rules), rule_count: rules.size, known }
 }
 
-pub fn Groups.add(edit self, take join: Join) {
+internal fn Groups.add(edit self, take join: Join) {
   require join.is_finished()
   proved require join.is_for(@source)
   claim @keep_fields_of(old self)
@@ -168,7 +168,7 @@ pub type Grid {
   changes: List<List<u64>>,
 }
 
-pub fn Grid.new(groups: Groups, rules: [Rule], split: Split) -> Grid {
+internal fn Grid.new(groups: Groups, rules: [Rule], split: Split) -> Grid {
   proved require groups.source == rules
   claim result.split == split and result.is_for(groups)
 
@@ -259,7 +259,7 @@ fn Grid.each_run(self, groups: Groups, number: Int, visit: fn(Span, [u64])) {
 // A group whose classes are being found.
 pub type Join { grid: Grid, classes: JoinedClasses, row_count: Size, rows_done: Size }
 
-pub fn Join.new(groups: Groups, rules: [Rule], split: Split) -> Join {
+internal fn Join.new(groups: Groups, rules: [Rule], split: Split) -> Join {
   proved require groups.source == rules
   claim result.is_for(rules)
 

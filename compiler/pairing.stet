@@ -7,8 +7,8 @@
 
 part proofs/pairing
 
-import ../rules { Rule }
-import ./chains { Plan, join_size, joins_size, width_for }
+import ../rules { Rule, are_losers }
+import ./chains { Chain, Plan, join_size, joins_size, width_for }
 import ./fields { Field, FieldSet, all_fields }
 import ./groups { Groups, Join, Split }
 
@@ -28,9 +28,23 @@ type Search {
 }
   claim every _, join in @started { join.is_for(@rules) }
 
+// Returns tables of at most max_size bytes and the rules that never win, or none if it finds no
+// pairing that fits.
+pub fn build(rules: [Rule], max_size: Int) -> (Chain, List<Size>)? {
+  claim if result is some((chain, losers)) {
+    chain.follows(rules) and chain.size() <= max_size and are_losers(rules, losers)
+  }
+
+  var known = Groups(rules)
+  plan = try choose(edit known, rules, max_size)
+  chain = Chain(known, rules, plan)
+  losers = chain.never_winning(rules.size)
+  (chain, losers)
+}
+
 // Returns a plan whose chain takes at most max_size bytes, or none if it can't find one. It adds
 // the groups that the plan needs.
-pub fn choose(edit groups: Groups, rules: [Rule], max_size: Int) -> Plan? {
+fn choose(edit groups: Groups, rules: [Rule], max_size: Int) -> Plan? {
   proved require groups.source == rules
   claim groups.keep_fields_of(old groups)
   claim if result is some(plan) { plan.is_sized(groups) }

@@ -11,6 +11,12 @@ cd "$work/caller"
 stet add "$package" air/layover
 rm -f src/*.tests
 sed -n '/^```stet$/,/^```$/p' "$package/README.md" | grep -v '^```' > src/main.stet
+
+# A `proved require` on a pub function would make every caller prove the whole package again, which
+# takes minutes.
+stet prove > proved.txt
+if grep '^Proved' proved.txt; then exit 1; fi
+
 stet build -o tmp/caller
 
 printed=$(tmp/caller 2>&1)

@@ -74,7 +74,9 @@ pub spec fn Patterns.sample_of(self, flight: Flight) -> Sample {
 
 // The rule applies, if its carriers do, to a sample on this side and another on the other side.
 pub spec fn Pattern.applies(self, side: Side, sample: Sample, other: Sample, day: Int) -> Bool {
-  @on(side).includes(sample) and @on(side.other()).includes(other) and @days.has(day)
+  @on(side).includes(sample)
+    and @on(side.other()).includes(other)
+    and @days.start <= day < @days.end
 }
 
 pub spec fn Patterns.is_match(self, position: Int, connection: Connection) -> Bool {

@@ -27,8 +27,9 @@ spec fn Chain.value_in(self, slot: Slot, connection: Connection) -> Int? {
 }
 
 spec fn Chain.are_values(self, values: [u32], slot: Slot, connections: [Connection]) -> Bool {
-  connections.size <= values.size
-    and every at, connection in connections { values[at] == @value_in(slot, connection) }
+  connections.size <= values.size and every at, connection in connections {
+    if @value_in(slot, connection) is some(value) { values[at] == value }
+  }
 }
 
 pub spec fn Chain.can_read(self, connection: Connection) -> Bool {

@@ -135,9 +135,11 @@ pub spec fn is_value_of(set: [u64], groups: Groups, group: FieldSet, value: Int)
     return 0 <= value < groups.count_of(group) and groups.is_loaded(set, group, value)
   }
 
-  (has(set, value) or value == groups.source.size) and every rule: Int {
-    if has(set, rule) { value <= rule }
-  }
+  0 <= value <= Int.max_value()
+    and (has(set, value) or value == groups.source.size)
+    and every rule: Int {
+      if has(set, rule) { value <= rule }
+    }
 }
 
 pub proof fn value_stands_in(

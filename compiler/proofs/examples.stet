@@ -42,6 +42,8 @@ proof fn leaf_narrows_to(groups: Groups, field: Field, class: Int, connection: C
   claim groups.narrows_to(field.alone(), class, connection)
 
   classes = groups.classes_of(field)
+  prove 0 <= class < classes.rule_sets.size
+  prove any each in classes.runs { each.class == class }
   run = classes.runs.first_where(each => each.class == class) else never
   prove is_in(field, field.alone()) and field.key(connection) == run.span.start
   leaf_stands_in(groups, field, class, connection)
