@@ -122,6 +122,7 @@ pub fn members(set: [u64]) -> List<Int> {
   claim is_ascending(result) and every member: Int { result.has(member) == has(set, member) }
 
   var found = List<Int>()
+  found.reserve_exact(set.sum(word => word.count_ones()))
   for at, word in set {
     invariant every member: Int { found.has(member) == (member < 64 * at and has(set, member)) }
 
