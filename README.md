@@ -69,6 +69,9 @@ have no carrier.
    (pairing.stet). It goes by estimates, so it can miss the smallest pairing.
 3. The 13 tables are written with one to four bytes for a cell (chains.stet).
 
+If the search finds nothing that fits, `build` tries by carrier again, with the whole limit and more
+time, before it refuses the rules. So a refusal can take tens of seconds.
+
 ## Speed and size
 bench/booking.stet is a booking site's load: one build of 5,000 rules, 25 million calls of `check`,
 and as many lookups in batches of 500. On a server with four cores, the build takes 11 ms and makes
@@ -94,22 +97,41 @@ uses about twice the processor time. `STET_CORES=1` keeps the whole program on o
 for the booking site's rules, but the search can need about 1 GB at the default limit.
 
 ## What's proved
-- Given the rule that `lookup` finds, `check` allows a connection exactly when it has at least that
-  rule's minutes, and says `:no_rule` exactly when none was found. Finding the rule is only tested.
-- `lookup` can't loop forever, and allocates nothing.
-- A table that `build` returns has a `memory_size()` within the limit. Tables that are split by
-  carrier are measured on every build. The search's plan is proved to fit, and that the tables have
-  the planned size is checked on every build.
+These hold for any list of rules and any connection, with either kind of tables. The claims are in
+layover.stet, in words that the end of rules.stet defines, and the proofs are in each folder's
+proofs/.
+- `lookup` returns the first rule in the list that matches, with that rule's minutes, and returns
+  none only if no rule matches. It can't panic or loop forever, and allocates nothing.
+- `lookup_all` returns the same for each connection, in order.
+- `check` allows a connection exactly when it has at least the first matching rule's minutes, and
+  says `:no_rule` exactly when no rule matches.
+- `never_winning` has, in order, exactly the rules that decide no possible connection.
+- A table that `build` returns has a `memory_size()` within the limit. That it's the memory which
+  the table really holds is only tested.
+- `build` fails with `:backwards_range` exactly when some rule has one, and names the first.
+
+The proofs start from a `Carrier` and a `Terminal`, and not from their text. They don't say that
+`build` accepts rules that would fit, or that it ends. In `build` and `lookup_all`, indexes and sums
+that aren't proved safe are checked at run time, so a slip there would panic, and not give a wrong
+answer.
 
 ## What's only tested
-- That the first matching rule decides. Both kinds of tables are compared with reading the list in
-  order (tests/plain.stet): on every kind of connection for random lists of up to 255 rules, and on
-  100,000 connections for each of five lists of 300 to 20,000 rules.
-- That `lookup_all` gives the same answers, on one core and on several.
-- That `never_winning` lists exactly the rules that decide no connection, on the same random lists.
-- That the search finds the smallest pairing for six sample lists, and that a limit of exactly the
-  tables' size is enough.
+- That a query's work is fixed. test/costs.py counts the work of 1,000 calls of `lookup` and of
+  `check`, and of a batch of 1,000, and expects exactly the same for three lists with each kind of
+  tables. That would notice a loop or a search over the rules, but it doesn't count single reads.
+  From the code, a query reads 28 items of tables that are split by carrier, or 13 of the search's,
+  and then the rule's minutes.
+- That `memory_size()` is exactly the heap that a table holds, apart from `never_winning`.
+  test/costs.py measures that for the same six lists.
+- That rules which fit are accepted: random lists of up to 255 rules, at exactly the size of each
+  kind of tables, and lists of up to 67,600 rules in test/accepted.stet and test/large.stet.
+  NOTES.md says which rules can be refused though some pairing would fit them.
+- That the search finds the smallest pairing, for six sample lists.
+- That each code has a number of its own, in either case, and that other text is refused.
+- That the example above builds and runs in another project, which has nothing of the package's to
+  prove (test/readme_example.sh).
 
-The number of reads isn't claimed or tested, but follows from the code. A query reads 28 items of
-tables that are split by carrier, with no loop, or 13 of the search's, and then the rule's minutes.
-Indexes and sums that aren't proved safe are checked at run time.
+The tests also compare the answers, and the rules that never win, with plain versions that share no
+code with the package or its claims (tests/plain.stet, tests/plain_losers.stet). They do that on
+random lists, and on seven lists of 300 to 20,000 rules. The scripts in test/ need `stet`, `sh` and
+`python3`.
