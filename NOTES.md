@@ -9,8 +9,9 @@
   short. A caller who wants a default ends the list with a rule that leaves every field open.
 - **Does the builder have to pick the smallest pairing?** The spec says one that keeps the tables
   small. It takes the pairing by carrier whenever that's quick and fits in 2,000 bytes for a rule,
-  and only otherwise searches. For a short list the search would be smaller,
-  as with 42 KB against 101 KB for 100 rules.
+  and only otherwise searches. For a short list the search would be smaller, as with 42 KB against
+  101 KB for 100 rules. For some tangled lists it's the other way round, and a lower limit gets the
+  smaller tables.
 
 ## Rules that must always hold
 1. The answer comes from the first rule in the list that matches, and names that rule. If none
@@ -40,5 +41,5 @@
   refused once the search has failed too, and then a longer try at the pairing by carrier.
 - A refusal means that no pairing was found, and not that none exists. The search gives up on one
   that it estimates at over twice the limit. The pairing by carrier gives up after some ten seconds
-  for each 64 MiB of the limit, or at 65,536 rules or runs of flight numbers. A range with no carrier
-  makes two runs for every carrier, so with 120 carriers that's about 250 such ranges.
+  for each 64 MiB of the limit, or at 65,536 rules or runs of flight numbers. A range with no
+  carrier makes two runs for every carrier, so with 120 carriers that's about 250 such ranges.

@@ -27,7 +27,8 @@ def measure(calls):
 def check_work(lists, layout):
     """Rule 5: 1,000 queries take the same work, whatever the rules and the connections are."""
     for query in [":lookup", ":check", ":lookup_all"]:
-        cases = measure([f"ask({rules}, {query}, {count})" for rules in lists for count in (0, 1000)])
+        calls = [f"ask({rules}, {query}, {count})" for rules in lists for count in (0, 1000)]
+        cases = measure(calls)
         assert all(case["results"] == [f'"{layout}"'] for case in cases), cases
         work = [asked["work"] - idle["work"] for idle, asked in zip(cases[::2], cases[1::2])]
         assert work[0] > 0 and len(set(work)) == 1, f"{query} takes {work} for {lists}"
