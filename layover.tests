@@ -101,6 +101,17 @@ test "no rules are refused if either pairing fits" (seed: u32, count: u8) {
   }
 }
 
+test "a date far in the future doesn't turn a short list's tables into megabytes" {
+  for_good = Rule { first_date: date("2027-01-01"), last_date: date("9999-01-01"), minutes: 45 }
+  expect build([for_good] + samples.rules()).memory_size() < 50_000
+}
+
+test "a hub with a few tangled rules gets the smaller pairing, though the search's would fit" {
+  set_time_limit(120s)
+  list = workloads.tangle(1, 10) + workloads.hub(1, 150)
+  expect build(list).memory_size() == size_by_carrier(list)
+}
+
 test "a hub's tables are split by carrier, and tiny or tangled lists are left to the search" {
   expect build(workloads.hub(1, 500)).layout is :by_carrier(_)
   expect build(workloads.booking_hub(1, 500)).layout is :by_carrier(_)
