@@ -112,6 +112,20 @@ test "a hub with a few tangled rules gets the smaller pairing, though the search
   expect build(list).memory_size() == size_by_carrier(list)
 }
 
+test "unless the tables are small already, a lower limit can't get smaller ones" (
+  seed: u16,
+  count: u8,
+) {
+  set_time_limit(120s)
+  for list in [
+    small_world.random_rules(seed, count),
+    workloads.tangle(seed, count % 16) + workloads.hub(seed, count / 2),
+  ] {
+    size = build(list).memory_size()
+    if size > 2008 * list.size { expect build(list, size - 1) fails :over_memory_limit(_) }
+  }
+}
+
 test "a hub's tables are split by carrier, and tiny or tangled lists are left to the search" {
   expect build(workloads.hub(1, 500)).layout is :by_carrier(_)
   expect build(workloads.booking_hub(1, 500)).layout is :by_carrier(_)
