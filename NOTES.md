@@ -9,9 +9,8 @@
   short. A caller who wants a default ends the list with a rule that leaves every field open.
 - **Does the builder have to pick the smallest pairing?** The spec says one that keeps the tables
   small. It takes the pairing by carrier whenever that's quick and fits in 2,000 bytes for a rule,
-  and only otherwise searches. For a short list the search would be smaller, as with 42 KB against
-  101 KB for 100 rules. For some tangled lists it's the other way round, and a lower limit gets the
-  smaller tables.
+  and otherwise keeps the smaller of that and the search's. For a short list the search would be
+  smaller, as with 42 KB against 101 KB for 100 rules.
 
 ## Rules that must always hold
 1. The answer comes from the first rule in the list that matches, and names that rule. If none
@@ -37,8 +36,8 @@
 - The memory limit counts the tables' cells and 8 bytes for each rule. It leaves out the list of
   rules that never win, a fixed header of a few hundred bytes, and the build's working memory. Even
   an empty list takes about 25 KB.
-- A lower memory limit can give smaller tables that are slower to build, since rules are only
-  refused once the search has failed too, and then a longer try at the pairing by carrier.
+- If tables take under 2,000 bytes for a rule, a lower memory limit may give smaller ones, which are
+  slower to build.
 - A refusal means that no pairing was found, and not that none exists. The search gives up on one
   that it estimates at over twice the limit. The pairing by carrier gives up after some ten seconds
   for each 64 MiB of the limit, or at 65,536 rules or runs of flight numbers. A range with no

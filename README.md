@@ -69,8 +69,8 @@ have no carrier.
    (pairing.stet). It goes by estimates, so it can miss the smallest pairing.
 3. The 13 tables are written with one to four bytes for a cell (chains.stet).
 
-If the search finds nothing that fits, `build` tries by carrier again, with the whole limit and more
-time, before it refuses the rules. So a refusal can take tens of seconds.
+After the search, `build` tries by carrier again with more time, and keeps the smaller tables. It
+refuses the rules only if neither fits. So a refusal can take tens of seconds.
 
 ## Speed and size
 bench/booking.stet is a booking site's load: one build of 5,000 rules, 25 million calls of `check`,

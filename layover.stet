@@ -93,8 +93,7 @@ pub fn build(list: [Rule], memory_limit: Size = default_memory_limit) -> Table f
 
   room = memory_limit - bytes_per_rule * list.size
   (layout, never_winning) = split_by_carrier(list, first_budget(list.size, room))
-    else search_for_pairing(list, room)
-    else split_by_carrier(list, last_budget(room))
+    else smaller_pairing(list, room)
     else fail :over_memory_limit(memory_limit)
   Table { source: proof_only(list), layout, minutes: list.map(rule => rule.minutes), never_winning }
 }
@@ -107,10 +106,21 @@ fn first_budget(rule_count: Size, room: Int) -> Budget {
   Budget { bytes: min(room, 2000 * rule_count), steps: steps_per_rule * rule_count }
 }
 
-// Before the rules are refused, they get all of the room, and some ten seconds of steps for each 64
-// MiB of it. A lower limit doesn't get fewer, or it could refuse tables that it has room for.
+// The last try gets all of the room, and some ten seconds of steps for each 64 MiB of it. Less room
+// doesn't get fewer, or it could give up on tables that would fit.
 fn last_budget(room: Int) -> Budget {
   Budget { bytes: room, steps: room.clamp(default_memory_limit, 1 << 48) * 512 }
+}
+
+// Either pairing can be many times the size of the other. The search goes first, so that the other
+// can stop as soon as it's the larger.
+fn smaller_pairing(list: [Rule], room: Int) -> (Layout, List<Size>)? {
+  claim if result is some((_, never_winning)) { are_losers(list, never_winning) }
+  claim if result is some((layout, _)) { layout.follows(list) and layout.size() <= room }
+
+  searched = search_for_pairing(list, room)
+  size_to_beat = if searched is some((layout, _)) { layout.size() } else { room }
+  split_by_carrier(list, last_budget(size_to_beat)) else searched
 }
 
 fn split_by_carrier(list: [Rule], budget: Budget) -> (Layout, List<Size>)? {

@@ -112,7 +112,7 @@ test "a hub with a few tangled rules gets the smaller pairing, though the search
   expect build(list).memory_size() == size_by_carrier(list)
 }
 
-test "unless the tables are small already, a lower limit can't get smaller ones" (
+test "unless the tables are small already, they're the smaller of the two pairings" (
   seed: u16,
   count: u8,
 ) {
@@ -122,7 +122,9 @@ test "unless the tables are small already, a lower limit can't get smaller ones"
     workloads.tangle(seed, count % 16) + workloads.hub(seed, count / 2),
   ] {
     size = build(list).memory_size()
-    if size > 2008 * list.size { expect build(list, size - 1) fails :over_memory_limit(_) }
+    if size > 2008 * list.size {
+      expect size == min(size_by_carrier(list), searched_table(list).memory_size())
+    }
   }
 }
 
