@@ -156,6 +156,29 @@ pub fn open_ranges(seed: Int, count: Size) -> List<Rule> {
   })
 }
 
+// Rules for the busiest carrier's arriving flights 2, 4, 6 and so on.
+pub fn single_flights(count: Size) -> List<Rule> {
+  List.filled_by(count, at => {
+    number = 2 * (at + 1)
+    arrival = Flights { carrier: carrier_of_rank(0), numbers: (number, number) }
+    Rule { arrival, minutes: 35 }
+  })
+}
+
+// A rule for the arrivals of each of this many carriers.
+pub fn carrier_defaults(count: Size) -> List<Rule> {
+  List.filled_by(count, at => {
+    Rule { arrival: Flights { carrier: Carrier(at.to_radix(36, 2)) }, minutes: 60 }
+  })
+}
+
+// A rule for the departures from each of this many terminals.
+pub fn terminal_defaults(count: Size) -> List<Rule> {
+  List.filled_by(count, at => {
+    Rule { departure: Flights { terminal: Terminal(at.to_radix(36, 2)) }, minutes: 75 }
+  })
+}
+
 // Each connection is made to match one of the rules, and is often at the edge of a range or just
 // past it.
 pub fn connections(seed: Int, rules: [Rule], count: Size) -> List<Connection> {
