@@ -1,4 +1,5 @@
-import ../rules { Connection }
+import ../codes { Carrier }
+import ../rules { Connection, Flights }
 import ../tests/plain
 import ../tests/samples
 import ../tests/small_world
@@ -48,4 +49,19 @@ test "a list with too many rules for a winner's two bytes is unsuited" {
   rules = List.filled(0x1_0000, Rule { minutes: 60 })
   expect build(rules, ample()) fails Unsuited {}
   expect build(rules[1..], ample()).1.size == 0xfffe
+}
+
+// Few rules are needed for that, since carriers, runs of numbers and terminals multiply.
+test "lists with more kinds of flight than two bytes can count get tables" (seed: u16, more: u8) {
+  set_time_limit(120s)
+  code_count = 500 + 3 * Int(more)
+  range_count = 36_000 / code_count
+  rules = if seed % 2 == 0 {
+    workloads.carrier_defaults(code_count) + workloads.open_ranges(seed, range_count)
+  } else {
+    workloads.single_flights(range_count) + workloads.terminal_defaults(code_count)
+      .map(rule => { Rule { ..rule, arrival: Flights { carrier: Carrier("ZZ") } } })
+  }
+
+  expect_plain_answers(rules, workloads.connections(seed, rules, 100))
 }
