@@ -40,5 +40,4 @@
   slower to build.
 - A refusal means that no pairing was found, and not that none exists. The search gives up on one
   that it estimates at over twice the limit. The pairing by carrier gives up after some ten seconds
-  for each 64 MiB of the limit, or at 65,536 rules or runs of flight numbers. A range with no
-  carrier makes two runs for every carrier, so with 120 carriers that's about 250 such ranges.
+  for each 64 MiB of the limit, or at 65,536 rules or classes of one carrier's flights.

@@ -75,7 +75,7 @@ refuses the rules only if neither fits. So a refusal can take tens of seconds.
 ## Speed and size
 bench/booking.stet is a booking site's load: one build of 5,000 rules, 25 million calls of `check`,
 and as many lookups in batches of 500. On a server with four cores, the build takes 11 ms and makes
-0.7 MB of tables, a check takes 23 ns, and a lookup in a batch takes 10 ns, or 19 ns on one core.
+0.8 MB of tables, a check takes 23 ns, and a lookup in a batch takes 10 ns, or 19 ns on one core.
 
 These are from bench/main.stet, whose made-up hub has more carriers and many more ranges.
 
@@ -83,8 +83,8 @@ These are from bench/main.stet, whose made-up hub has more carriers and many mor
 |-:|-:|-:|-:|-:|-:|-:|
 | 1,000 | 0.4 MB | 3 ms | 18 ns | 9 ns | 17 ns | 770 ns |
 | 2,000 | 0.8 MB | 6 ms | 21 ns | 9 ns | 19 ns | 1,600 ns |
-| 5,000 | 2.3 MB | 27 ms | 29 ns | 12 ns | 23 ns | 3,900 ns |
-| 10,000 | 5.6 MB | 90 ms | 43 ns | 13 ns | 29 ns | 7,900 ns |
+| 5,000 | 2.4 MB | 27 ms | 29 ns | 12 ns | 23 ns | 3,900 ns |
+| 10,000 | 5.7 MB | 90 ms | 43 ns | 13 ns | 29 ns | 7,900 ns |
 | 20,000 | 17 MB | 400 ms | 60 ns | 13 ns | 37 ns | 15,000 ns |
 
 Size depends on how the rules overlap. If each has its own wide ranges of flights and dates, and no
@@ -124,7 +124,7 @@ answer.
 - That `memory_size()` is exactly the heap that a table holds, apart from `never_winning`.
   test/costs.py measures that for the same six lists.
 - That rules which fit are accepted: random lists of up to 255 rules, at exactly the size of each
-  kind of tables, and lists of up to 67,600 rules in test/accepted.stet and test/large.stet.
+  kind of tables, and lists of up to 67,600 rules in test/'s scripts.
   NOTES.md says which rules can be refused though some pairing would fit them.
 - That the search finds the smallest pairing, for six sample lists.
 - That each code has a number of its own, in either case, and that other text is refused.
@@ -133,5 +133,5 @@ answer.
 
 The tests also compare the answers, and the rules that never win, with plain versions that share no
 code with the package or its claims (tests/plain.stet, tests/plain_losers.stet). They do that on
-random lists, and on seven lists of 300 to 20,000 rules. The scripts in test/ need `stet`, `sh` and
+random lists, and on nine lists of 300 to 20,000 rules. The scripts in test/ need `stet`, `sh` and
 `python3`.

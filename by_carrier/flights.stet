@@ -29,7 +29,6 @@ pub fn classify(
   claim if succeeds { result.stand_in_for(samples, rules.list, positions, side) }
   claim budget.bytes == old budget.bytes
 
-  _ = narrow(samples.size)
   budget.spend_steps(samples.size * (positions.size + 1))
   var of = List.filled(samples.size, u16(0)), count = 1, halves = List<Int>()
   for done, position in positions {
@@ -70,10 +69,10 @@ inline fn split_classes(
   samples: [Sample],
   flights: FlightPattern,
   edit halves: [Int],
-) -> Int {
+) -> Int fails Unsuited {
   proved require of.size == samples.size and every half in halves { half == -1 }
-  claim appear_in_order(of)
-  claim every i in 0..of.size {
+  claim fails or appear_in_order(of)
+  claim fails or every i in 0..of.size {
     every j in 0..of.size {
       if of[i] == of[j] {
         (old of)[i] == (old of)[j] and flights.includes(samples[i]) == flights.includes(samples[j])
@@ -99,7 +98,7 @@ inline fn split_classes(
       spec owners = owners + [2 * (old of)[at] + Int(flights.includes(sample))]
       spec firsts = firsts + [at]
       half = count
-      count += 1
+      count = narrow(count + 1)
     }
 
     of[at] = u16(half)
@@ -111,21 +110,21 @@ inline fn split_classes(
 // The kinds of flight. They're numbered by terminal, then by carrier and then by run.
 pub type Kinds {
   run_starts: List<List<Int>>,  // For each carrier, in order.
-  run_count: u16,
+  run_count: u32,
   terminal_count: Size,
 }
   claim @run_starts.size > 0
     and every starts in @run_starts { are_starts(starts, max_flight_number) }
   claim @run_count == @run_starts.sum(starts => starts.size)
 
-pub fn Kinds.new(rules: Patterns) -> Kinds fails Unsuited {
-  claim if succeeds { result.suit(rules) }
+pub fn Kinds.new(rules: Patterns) -> Kinds {
+  claim result.suit(rules)
 
   edges = edges_by_carrier(rules)
 
   // The ranges of rules that name no carrier apply to them all.
   shared = in_order(edges[0])
-  var run_starts = List<List<Int>>(), run_count = u16(0)
+  var run_starts = List<List<Int>>(), run_count = u32(0)
   for carrier, own in edges {
     invariant run_starts.size == carrier and run_count == run_starts.sum(starts => starts.size)
     invariant every done, starts in run_starts {
@@ -137,7 +136,7 @@ pub fn Kinds.new(rules: Patterns) -> Kinds fails Unsuited {
     var both = copy own
     both.extend(shared)
     starts = in_order(both)
-    run_count = narrow(run_count + starts.size)
+    run_count = u32(run_count + starts.size)
     run_starts.push(starts)
   }
 
@@ -248,10 +247,10 @@ pub fn Kinds.list(self) -> List<Kind> {
 // A carrier's flight numbers are taken 64 at a time. A stretch has the run that leads into it, and
 // picks a word of `edges`, which has a bit for each of its numbers that starts another, highest
 // first.
-type Stretch { first_run: u16, edges: u16 }
+type Stretch { first_run: u32, edges: u32 }
 
 const stretch_count = max_flight_number / 64 + 1
-const stretch_bytes = 4
+const stretch_bytes = 8
 
 // These tables have a cell for every code, so they're read with no test.
 type Leaves {
@@ -267,7 +266,7 @@ pub type FlightTables {
   leaves: Box<Leaves>,
   stretches: List<Stretch>,
   edges: List<u64>,
-  run_count: u16,
+  run_count: u32,
   internal readonly carrier_count: u16,
   internal readonly kind_limit: u32,  // This is a little more than the number of kinds.
 }
@@ -287,6 +286,7 @@ internal fn FlightTables.new(rules: Patterns, kinds: Kinds, edit budget: Budget)
   claim if succeeds { budget.bytes == old budget.bytes - result.size() }
 
   budget.spend_bytes(leaf_bytes + stretch_bytes * stretch_count * rules.carriers.count)
+  kind_limit = u32.of(kinds.count() + 64) else fail Unsuited {}
   var leaves = Box.of(Leaves {})
   leaves.carriers[..].copy_from(rules.carriers.of)
   for code, class in rules.terminals.of { leaves.terminals[code] = u32(class) * kinds.run_count }
@@ -300,9 +300,9 @@ internal fn FlightTables.new(rules: Patterns, kinds: Kinds, edit budget: Budget)
 
     var run: Size = 0
     for stretch in 0..stretch_count {
-      first_run = u16(runs_before + run)
+      first_run = u32(runs_before + run)
       word = edges_of(starts, stretch, edit run)
-      stretches.push(Stretch { first_run, edges: u16(words.position_or_insert(word, true)) })
+      stretches.push(Stretch { first_run, edges: u32(words.position_or_insert(word, true)) })
     }
 
     runs_before += starts.size
@@ -317,7 +317,7 @@ internal fn FlightTables.new(rules: Patterns, kinds: Kinds, edit budget: Budget)
     edges: words.keys(),
     run_count: kinds.run_count,
     carrier_count: u16(rules.carriers.count),
-    kind_limit: u32(kinds.count() + 64),
+    kind_limit,
   }
 
   prove every flight: Flight {

@@ -1,6 +1,7 @@
 import ../codes { Carrier, Terminal }
 import ../rules { Flights, Rule }
 import ../tests/samples { flight }
+import ../tests/workloads
 
 fn arrival_rules() -> Patterns {
   Patterns(
@@ -59,14 +60,32 @@ test "a run can start at any number of a stretch" {
   }
 }
 
-test "too many runs for two bytes are unsuited" {
-  rules = List.filled_by(300, at => {
-    Rule {
-      arrival: Flights { numbers: (at + 1, at + 1) },
-      departure: Flights { carrier: Carrier(at.to_radix(36, 2)) },
-      minutes: 60,
-    }
-  })
+test "too many kinds for four bytes are unsuited" {
+  set_time_limit(120s)
+  var budget = ample()
+  rules = Patterns(
+    workloads.open_ranges(1, 2000)
+      + workloads.carrier_defaults(1200)
+      + workloads.terminal_defaults(1200)
+  )
 
-  expect Kinds(Patterns(rules)) fails Unsuited {}
+  expect FlightTables(rules, Kinds(rules), edit budget) fails Unsuited {}
+}
+
+test "a carrier can have as many classes as two bytes can count, and no more" {
+  set_time_limit(120s)
+  var budget = ample()
+  number_count = each(255, 256)
+  by_terminal = workloads.terminal_defaults(511 - number_count)
+    .map(rule => { Rule { arrival: rule.departure, minutes: 60 } })
+
+  // The numbers and the terminals that no rule names have a class too.
+  rules = Patterns(workloads.single_flights(number_count - 1) + by_terminal)
+  samples = Kinds(rules).samples(1)
+  positions = List.filled_by(rules.list.size, at => at)
+  if number_count == 255 {
+    expect classify(samples, rules, positions, :arrival, edit budget).examples.size == 255 * 257
+  } else {
+    expect classify(samples, rules, positions, :arrival, edit budget) fails Unsuited {}
+  }
 }
