@@ -222,5 +222,7 @@ pub inline fn Table.check(self, connection: Connection, available_minutes: Int) 
     }
   }
 
+  claim never panics
+
   rules.verdict(@lookup(connection), available_minutes)
 }
