@@ -10,7 +10,13 @@
 - **Does the builder have to pick the smallest pairing?** The spec says one that keeps the tables
   small. It takes the pairing by carrier whenever that's quick and fits in 2,000 bytes for a rule,
   and otherwise keeps the smaller of that and the search's. For a short list the search would be
-  smaller, as with 42 KB against 101 KB for 100 rules.
+  smaller, as with 37 KB against 122 KB for a hub's 100 rules.
+- **May rules be refused though their tables would fit?** They are when the search's tables don't
+  fit and the pairing by carrier gives up, as the last rule below says. A hub's 20,000 rules and 300
+  ranges with no carrier fit in 47 MB, but only get enough time under a higher limit than the
+  default. The alternative is never to give up for time, so that hopeless lists take far longer.
+- **Does the memory limit cover the build?** The spec limits the tables, so it doesn't, and the
+  search can take gigabytes. The alternative is a second limit, which would refuse more lists.
 
 ## Rules that must always hold
 1. The answer comes from the first rule in the list that matches, and names that rule. If none
@@ -25,7 +31,7 @@
 - Priority is the position in the list, so there are no ties. A more specific rule gets no
   preference.
 - A carrier's code is two letters or digits, and a terminal's is one or two. Case is ignored, and
-  any other code is refused, including a three-letter ICAO code.
+  any other code is refused, including a three-letter ICAO code. Terminals 5 and 05 are different.
 - Flight numbers run from 1 to 9999, and dates from the year 0 to 9999. A rule isn't listed as never
   winning just because its dates have passed.
 - A flight with no terminal matches only the rules that leave that terminal open.
@@ -36,8 +42,11 @@
 - The memory limit counts the tables' cells and 8 bytes for each rule. It leaves out the list of
   rules that never win, a fixed header of a few hundred bytes, and the build's working memory. Even
   an empty list takes about 25 KB.
+- The search's tables have a cell for each day between the rules' earliest and latest dates, so one
+  in the year 9999 adds about 3 MB, or twice that with many dates. An open date adds nothing.
 - If tables take under 2,000 bytes for a rule, a lower memory limit may give smaller ones, which are
   slower to build.
 - A refusal means that no pairing was found, and not that none exists. The search gives up on one
   that it estimates at over twice the limit. The pairing by carrier gives up after some ten seconds
-  for each 64 MiB of the limit, or at 65,536 rules or classes of one carrier's flights.
+  for each 64 MiB of the limit, or at 65,536 rules or classes of one carrier's flights. It also
+  gives up if the rules name all 1,296 carrier codes, or have dates in thousands of different years.

@@ -47,6 +47,10 @@ A rule can name a carrier, a range of flight numbers and a terminal for each of 
 a `first_date` and a `last_date`. Ranges include both ends. demo/main.stet is a longer example,
 which `stet build demo/main.stet -o tmp/demo && tmp/demo` builds and runs.
 
+`Carrier` and `Terminal` fail on a malformed code, but a flight number outside 1 to 9999, or a
+rule's negative minutes, panics where it's written into a record. For numbers from outside, use
+`FlightNumber.of(n)` and `Minutes.of(n)`, which return none.
+
 ## How it works
 Each field's values are sorted into classes that no rule tells apart, and groups of fields are
 joined two at a time, by a table from a pair of classes to a new class. There are two ways to pair
@@ -70,7 +74,7 @@ have no carrier.
 3. The 13 tables are written with one to four bytes for a cell (chains.stet).
 
 After the search, `build` tries by carrier again with more time, and keeps the smaller tables. It
-refuses the rules only if neither fits. So a refusal can take tens of seconds.
+refuses the rules only if neither fits. So a refusal can take a minute or more.
 
 ## Speed and size
 bench/booking.stet is a booking site's load: one build of 5,000 rules, 25 million calls of `check`,
@@ -88,13 +92,14 @@ These are from bench/main.stet, whose made-up hub has more carriers and many mor
 | 20,000 | 17 MB | 400 ms | 60 ns | 13 ns | 37 ns | 15,000 ns |
 
 Size depends on how the rules overlap. If each has its own wide ranges of flights and dates, and no
-carrier, 300 rules take 32 MB and 2.5 s, and 1,000 are refused.
+carrier, 300 rules take 32 MB and 5 s, and 1,000 are refused.
 
 While large batches keep coming, the other cores stay busy waiting for the next, so `lookup_all`
 uses about twice the processor time. `STET_CORES=1` keeps the whole program on one.
 
 **The limit is for the finished tables, and the build needs more while it runs.** That's about 3 MB
-for the booking site's rules, but the search can need about 1 GB at the default limit.
+for the booking site's rules, but nothing bounds what the search needs. At the default limit, it has
+taken 0.6 GB for 9,000 rules, 1 GB for 20,000 and 1.9 GB for 66,000.
 
 ## What's proved
 These hold for any list of rules and any connection, with either kind of tables. The claims are in
@@ -104,7 +109,7 @@ proofs/.
   none only if no rule matches. It can't panic or loop forever, and allocates nothing.
 - `lookup_all` returns the same for each connection, in order.
 - `check` allows a connection exactly when it has at least the first matching rule's minutes, and
-  says `:no_rule` exactly when no rule matches.
+  says `:no_rule` exactly when no rule matches. It can't panic.
 - `never_winning` has, in order, exactly the rules that decide no possible connection.
 - A table that `build` returns has a `memory_size()` within the limit. That it's the memory which
   the table really holds is only tested.
