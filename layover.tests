@@ -101,6 +101,28 @@ test "no rules are refused if either pairing fits" (seed: u32, count: u8) {
   }
 }
 
+// The search's tables have a cell for each day of this rule, which makes them over 3.6 MB.
+fn for_all_time() -> Rule {
+  Rule { first_date: date("0001-01-01"), last_date: date("9999-01-01"), minutes: 45 }
+}
+
+// The work that's counted for these lists grows with the square of their ranges times terminals.
+test "with up to 300 ranges that name no carrier, rules build if they fit by carrier" (
+  seed: u16,
+  fewer_ranges: u8,
+) {
+  set_time_limit(120s)
+  range_count = 300 - Int(fewer_ranges)
+  own = Flights { carrier: Carrier("BA") }
+  by_terminal = workloads.terminal_defaults(27_000 / range_count).map(rule => {
+    Rule { ..rule, arrival: own, departure: Flights { ..own, terminal: rule.departure.terminal } }
+  })
+
+  list = workloads.open_ranges(seed, range_count) + by_terminal + [for_all_time()]
+  size = size_by_carrier(list)
+  expect build(list, size).memory_size() == size
+}
+
 test "a date far in the future doesn't turn a short list's tables into megabytes" {
   for_good = Rule { first_date: date("2027-01-01"), last_date: date("9999-01-01"), minutes: 45 }
   expect build([for_good] + samples.rules()).memory_size() < 50_000
