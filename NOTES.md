@@ -12,9 +12,7 @@
   and otherwise keeps the smaller of that and the search's. For a short list the search would be
   smaller, as with 37 KB against 122 KB for a hub's 100 rules.
 - **May rules be refused though their tables would fit?** They are when the search's tables don't
-  fit and the pairing by carrier gives up, as the last rule below says. A hub's 20,000 rules and 300
-  ranges with no carrier fit in 47 MB, but only get enough time under a higher limit than the
-  default. The alternative is never to give up for time, so that hopeless lists take far longer.
+  fit and the pairing by carrier gives up, as the last rule below says.
 - **Does the memory limit cover the build?** The spec limits the tables, so it doesn't, and the
   search can take gigabytes. The alternative is a second limit, which would refuse more lists.
 
@@ -46,7 +44,10 @@
   in the year 9999 adds about 3 MB, or twice that with many dates. An open date adds nothing.
 - If tables take under 2,000 bytes for a rule, a lower memory limit may give smaller ones, which are
   slower to build.
+- A list never runs out of time if at most 300 of its rules have a range of flight numbers with no
+  carrier. So such a hub builds whenever its tables by carrier fit, even if that takes minutes.
 - A refusal means that no pairing was found, and not that none exists. The search gives up on one
-  that it estimates at over twice the limit. The pairing by carrier gives up after some ten seconds
-  for each 64 MiB of the limit, or at 65,536 rules or classes of one carrier's flights. It also
-  gives up if the rules name all 1,296 carrier codes, or have dates in thousands of different years.
+  that it estimates at over twice the limit. With more than 300 such ranges, the pairing by carrier
+  gives up after some ten seconds for each 64 MiB of the limit. It also gives up at 65,536 rules or
+  classes of one carrier's flights, or if the rules name all 1,296 carrier codes, or have dates in
+  thousands of different years.

@@ -106,10 +106,27 @@ fn first_budget(rule_count: Size, room: Int) -> Budget {
   Budget { bytes: min(room, 2000 * rule_count), steps: steps_per_rule * rule_count }
 }
 
-// The last try gets all of the room, and some ten seconds of steps for each 64 MiB of it. Less room
+// A later try gets all of the room, and some ten seconds of steps for each 64 MiB of it. Less room
 // doesn't get fewer, or it could give up on tables that would fit.
-fn last_budget(room: Int) -> Budget {
+fn later_budget(room: Int) -> Budget {
   Budget { bytes: room, steps: room.clamp(default_memory_limit, 1 << 48) * 512 }
+}
+
+// A hub may have this many rules with a range of flight numbers that has no carrier.
+const max_open_ranges = 300
+
+// When the search has found nothing, a slow build is better than none, so a hub gets all the steps
+// that it needs. No one number would do for every list: some hubs need minutes, and a hopeless
+// list shouldn't get that long.
+fn last_budget(list: [Rule], room: Int) -> Budget {
+  if list.count(has_open_range) > max_open_ranges { return later_budget(room) }
+  Budget { bytes: room, steps: Int.max_value() }
+}
+
+fn has_open_range(rule: Rule) -> Bool {
+  [rule.arrival, rule.departure].any(flights => {
+    flights.carrier is none and flights.numbers != (1, rules.max_flight_number)
+  })
 }
 
 // Either pairing can be many times the size of the other. The search goes first, so that the other
@@ -118,9 +135,9 @@ fn smaller_pairing(list: [Rule], room: Int) -> (Layout, List<Size>)? {
   claim if result is some((_, never_winning)) { are_losers(list, never_winning) }
   claim if result is some((layout, _)) { layout.follows(list) and layout.size() <= room }
 
-  searched = search_for_pairing(list, room)
-  size_to_beat = if searched is some((layout, _)) { layout.size() } else { room }
-  split_by_carrier(list, last_budget(size_to_beat)) else searched
+  searched =
+    search_for_pairing(list, room) else return split_by_carrier(list, last_budget(list, room))
+  split_by_carrier(list, later_budget(searched.0.size())) else searched
 }
 
 fn split_by_carrier(list: [Rule], budget: Budget) -> (Layout, List<Size>)? {
