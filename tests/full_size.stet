@@ -1,10 +1,11 @@
-// Compares a table with the plain versions at full size, for the scripts in test/.
+// Checks builds at full size, for the scripts in test/ and slow/.
 
 import layover { Rule }
 import ./plain
 import ./plain_losers
 import ./workloads
 
+// Compares the table with the plain versions.
 pub fn check_answers(rules: [Rule], memory_limit: Size) {
   table = layover.build(rules, memory_limit)
   if table.never_winning != plain_losers.never_winning(rules) {
@@ -24,4 +25,14 @@ pub fn check_answers(rules: [Rule], memory_limit: Size) {
       panic("rule {decision.rule} wins, but is listed")
     }
   }
+}
+
+// Expects the rules to be refused at the default limit, in words that include these.
+pub fn check_refusal(rules: [Rule], words: Str) {
+  _ = layover.build(rules) catch e {
+    if not "{e}".contains(words) { panic("the wrong reason: {e}") }
+    return
+  }
+
+  panic("{rules.size} rules were accepted")
 }
