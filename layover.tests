@@ -190,6 +190,49 @@ test "rules that would need gigabytes are refused before their tables are made" 
   expect build(workloads.tangle(1, 1000), 200_000) fails :over_memory_limit(200_000)
 }
 
+fn is_told_over_limit(list: [Rule], limit: Size) -> Bool {
+  _ = build(list, limit) catch e { return e is :over_memory_limit(_) }
+  false
+}
+
+test "rules are only said to be over the limit if their tables by carrier are" (
+  seed: u16,
+  count: u8,
+  shortfall: u16,
+) {
+  set_time_limit(120s)
+  for list in [
+    [for_all_time()] + small_world.random_rules(seed, count),
+    [for_all_time()] + workloads.tangle(seed, count % 16) + workloads.hub(seed, count / 4),
+  ] {
+    size = size_by_carrier(list)
+    expect not is_told_over_limit(list, size)
+    expect is_told_over_limit(list, max(0, size - 1 - shortfall))
+  }
+}
+
+// Each of these lists is past one of the bounds of the pairing by carrier, and would have room to
+// spare in 6 MB. The search's tables wouldn't, with two bytes for each day of 9,000 years.
+fn past_each_bound() -> List<List<Rule>> {
+  by_terminal = workloads.terminal_defaults(255).map(rule => {
+    Rule { arrival: Flights { ..rule.departure, carrier: Carrier("A0") }, minutes: 60 }
+  })
+
+  [
+    List.filled(65_536, for_all_time()),
+    workloads.carrier_defaults(1296),
+    workloads.single_flights(255) + by_terminal,
+    workloads.single_days(2800, 3 * 366),
+    workloads.open_ranges(1, 301) + workloads.terminal_defaults(100),
+  ].map(list => workloads.single_days(300, 11_000) + list)
+}
+
+test "rules that are past some other bound aren't said to be over the limit" {
+  set_time_limit(120s)
+  lists = past_each_bound()
+  expect not is_told_over_limit(lists[each(0..lists.size)], 6_000_000)
+}
+
 test "a refusal says what to change" {
   expect "{BuildError.backwards_range(4)}" == "rule 4 has a range that ends before it starts"
   expect "{BuildError.over_memory_limit(2000)}"

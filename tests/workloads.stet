@@ -179,6 +179,14 @@ pub fn terminal_defaults(count: Size) -> List<Rule> {
   })
 }
 
+// Rules for one day each and otherwise open, this many days apart from the start of the year 0.
+pub fn single_days(count: Size, days_apart: Size) -> List<Rule> {
+  List.filled_by(count, at => {
+    date = Date.from_day_number(Date { year: 0, month: 1, day: 1 }.day_number() + at * days_apart)
+    Rule { first_date: date, last_date: date, minutes: 50 }
+  })
+}
+
 // Each connection is made to match one of the rules, and is often at the edge of a range or just
 // past it.
 pub fn connections(seed: Int, rules: [Rule], count: Size) -> List<Connection> {
