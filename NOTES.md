@@ -11,8 +11,6 @@
   small. It takes the pairing by carrier whenever that's quick and fits in 2,000 bytes for a rule,
   and otherwise keeps the smaller of that and the search's. For a short list the search would be
   smaller, as with 37 KB against 122 KB for a hub's 100 rules.
-- **May rules be refused though their tables would fit?** They are when the search's tables don't
-  fit and the pairing by carrier gives up, as the last rule below says.
 - **Does the memory limit cover the build?** The spec limits the tables, so it doesn't, and the
   search can take gigabytes. The alternative is a second limit, which would refuse more lists.
 
@@ -24,6 +22,7 @@
 4. I never get tables that are larger than my memory limit.
 5. A query takes a fixed number of reads, however many rules there are. The number depends only on
    which of the two pairings the table has.
+6. If I'm told that my rules are over the memory limit, their tables by carrier really are.
 
 ## Other rules
 - Priority is the position in the list, so there are no ties. A more specific rule gets no
@@ -47,7 +46,6 @@
 - A list never runs out of time if at most 300 of its rules have a range of flight numbers with no
   carrier. So such a hub builds whenever its tables by carrier fit, even if that takes minutes.
 - A refusal means that no pairing was found, and not that none exists. The search gives up on one
-  that it estimates at over twice the limit. With more than 300 such ranges, the pairing by carrier
-  gives up after some ten seconds for each 64 MiB of the limit. It also gives up at 65,536 rules or
-  classes of one carrier's flights, or if the rules name all 1,296 carrier codes, or have dates in
-  thousands of different years.
+  that it estimates at over twice the limit. Rules that would fit may only be refused as
+  `:too_complex`, at a bound that README.md gives, or because their tables by carrier don't fit.
+- If rules are both past a bound and over the limit, the error is for whichever is met first.

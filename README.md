@@ -36,7 +36,7 @@ fn main() {
 
 | Call | What it does |
 |-|-|
-| `build(rules, memory_limit)` | Makes a `Table`. It fails with `:over_memory_limit` or `:backwards_range`. The limit is in bytes, and is 64 MiB if left out. |
+| `build(rules, memory_limit)` | Makes a `Table`. It fails with `:backwards_range`, `:over_memory_limit` or `:too_complex`. The limit is in bytes, and is 64 MiB if left out. |
 | `table.lookup(connection)` | Returns the minutes and the deciding rule's position, from 0, or none if no rule matches. |
 | `table.lookup_all(connections)` | Does the same for a batch, in less time for each. It shares a batch of over 128 among any idle cores. |
 | `table.check(connection, minutes)` | Returns `:allowed`, `:too_short` or `:no_rule`. Exactly the required minutes are enough. |
@@ -50,6 +50,26 @@ which `stet build demo/main.stet -o tmp/demo && tmp/demo` builds and runs.
 `Carrier` and `Terminal` fail on a malformed code, but a flight number outside 1 to 9999, or a
 rule's negative minutes, panics where it's written into a record. For numbers from outside, use
 `FlightNumber.of(n)` and `Minutes.of(n)`, which return none.
+
+## When rules are refused
+`:backwards_range(rule)` comes before any other error. Otherwise, rules are only refused if neither
+of the two pairings below is found.
+- `:over_memory_limit(limit)` means that the search found nothing that fits, and that the tables by
+  carrier need more than the limit too.
+- `:too_complex(bound)` means that the search found nothing that fits, and that the pairing by
+  carrier gave up at one of these bounds. The error's text says which.
+
+| Bound | The pairing by carrier can take |
+|-|-|
+| `:rule_count` | 65,535 rules. |
+| `:carrier_codes` | 1,295 of the 1,296 carrier codes. |
+| `:flight_classes` | 65,535 groups of one carrier's flights that the rules tell apart, by number and terminal. |
+| `:years` | 5,462 years, counting the year 0, each year in which a rule starts or stops applying, and the year after each of those. So 2,730 of those always fit. A rule stops on the day after its last date. |
+| `:table_length` | About 4.29 billion entries in one table, which would take at least 8 GiB. |
+| `:work` | Any amount of work, if at most 300 rules have a range of flight numbers on a side with no carrier. Otherwise about 34 billion steps, or some ten seconds, and more in proportion for a limit above 64 MiB. |
+
+So a hub with up to 300 such ranges is never refused for time, though it can take minutes to build.
+A higher limit moves only the last bound, but the search has none of them, and may fit in it.
 
 ## How it works
 Each field's values are sorted into classes that no rule tells apart, and groups of fields are

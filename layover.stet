@@ -2,7 +2,7 @@
 
 pub module
 
-import ./by_carrier/budgets { Budget }
+import ./by_carrier/budgets { Budget, Unsuited }
 import ./by_carrier/joins
 import ./by_carrier/tables
 import ./codes
@@ -22,6 +22,7 @@ pub type Flights = rules.Flights
 pub type Rule = rules.Rule
 pub type Decision = rules.Decision
 pub type Verdict = rules.Verdict
+pub type Bound = budgets.Bound
 
 pub const default_memory_limit = 64 << 20
 
@@ -31,8 +32,10 @@ const bytes_per_rule = 8
 pub type BuildError =
   // The rule at this position has a range that ends before it starts.
   | backwards_range(Size)
-  // No pairing was found whose tables fit in this many bytes.
+  // The search found no tables that fit in this many bytes, and those by carrier need more too.
   | over_memory_limit(Size)
+  // The search found no tables that fit, and the pairing by carrier gave up at this bound.
+  | too_complex(Bound)
 
 BuildError is Shown {
   fn text(self) -> Text {
@@ -40,6 +43,7 @@ BuildError is Shown {
       :backwards_range(rule) => "rule {rule} has a range that ends before it starts"
       :over_memory_limit(limit) =>
         "the tables don't fit in the memory_limit of {limit.with_commas()} bytes"
+      :too_complex(bound) => "the rules are too complex: {bound}"
     }
   }
 }
@@ -92,9 +96,13 @@ pub fn build(list: [Rule], memory_limit: Size = default_memory_limit) -> Table f
   if list.find_where(has_backwards_range) is some(rule) { fail :backwards_range(rule) }
 
   room = memory_limit - bytes_per_rule * list.size
-  (layout, never_winning) = split_by_carrier(list, first_budget(list.size, room))
-    else smaller_pairing(list, room)
-    else fail :over_memory_limit(memory_limit)
+  (layout, never_winning) = choose_pairing(list, room) catch unsuited {
+    match unsuited {
+      :too_large => fail :over_memory_limit(memory_limit)
+      :past(bound) => fail :too_complex(bound)
+    }
+  }
+
   Table { source: proof_only(list), layout, minutes: list.map(rule => rule.minutes), never_winning }
 }
 
@@ -129,22 +137,30 @@ fn has_open_range(rule: Rule) -> Bool {
   })
 }
 
+// If neither pairing is found, this fails with the reason of the last try by carrier.
+fn choose_pairing(list: [Rule], room: Int) -> (Layout, List<Size>) fails Unsuited {
+  claim if succeeds { are_losers(list, result.1) }
+  claim if succeeds { result.0.follows(list) and result.0.size() <= room }
+
+  split_by_carrier(list, first_budget(list.size, room)) catch _ { smaller_pairing(list, room) }
+}
+
 // Either pairing can be many times the size of the other. The search goes first, so that the other
 // can stop as soon as it's the larger.
-fn smaller_pairing(list: [Rule], room: Int) -> (Layout, List<Size>)? {
-  claim if result is some((_, never_winning)) { are_losers(list, never_winning) }
-  claim if result is some((layout, _)) { layout.follows(list) and layout.size() <= room }
+fn smaller_pairing(list: [Rule], room: Int) -> (Layout, List<Size>) fails Unsuited {
+  claim if succeeds { are_losers(list, result.1) }
+  claim if succeeds { result.0.follows(list) and result.0.size() <= room }
 
   searched =
     search_for_pairing(list, room) else return split_by_carrier(list, last_budget(list, room))
-  split_by_carrier(list, later_budget(searched.0.size())) else searched
+  split_by_carrier(list, later_budget(searched.0.size())) catch _ { searched }
 }
 
-fn split_by_carrier(list: [Rule], budget: Budget) -> (Layout, List<Size>)? {
-  claim if result is some((_, never_winning)) { are_losers(list, never_winning) }
-  claim if result is some((layout, _)) { layout.follows(list) and layout.size() <= budget.bytes }
+fn split_by_carrier(list: [Rule], budget: Budget) -> (Layout, List<Size>) fails Unsuited {
+  claim if succeeds { are_losers(list, result.1) }
+  claim if succeeds { result.0.follows(list) and result.0.size() <= budget.bytes }
 
-  (split, never_winning) = joins.build(list, budget) catch _ { return none }
+  (split, never_winning) = joins.build(list, budget)
   (:by_carrier(split), never_winning)
 }
 

@@ -1,3 +1,5 @@
+import time { Date }
+
 import ./tests/plain
 import ./tests/samples { connection, date }
 import ./tests/small_world
@@ -89,7 +91,7 @@ test "rules that only fit if they're split by carrier are accepted, though that 
   set_time_limit(120s)
   list = workloads.tangle(1, 20) + workloads.hub(1, 100)
   size = size_by_carrier(list)
-  expect split_by_carrier(list, first_budget(list.size, size)) is none
+  expect split_by_carrier(list, first_budget(list.size, size)) fails _
   expect build(list, size).layout is :by_carrier(_)
 }
 
@@ -211,32 +213,58 @@ test "rules are only said to be over the limit if their tables by carrier are" (
   }
 }
 
-// Each of these lists is past one of the bounds of the pairing by carrier, and would have room to
-// spare in 6 MB. The search's tables wouldn't, with two bytes for each day of 9,000 years.
-fn past_each_bound() -> List<List<Rule>> {
-  by_terminal = workloads.terminal_defaults(255).map(rule => {
-    Rule { arrival: Flights { ..rule.departure, carrier: Carrier("A0") }, minutes: 60 }
-  })
-
-  [
-    List.filled(65_536, for_all_time()),
-    workloads.carrier_defaults(1296),
-    workloads.single_flights(255) + by_terminal,
-    workloads.single_days(2800, 3 * 366),
-    workloads.open_ranges(1, 301) + workloads.terminal_defaults(100),
-  ].map(list => workloads.single_days(300, 11_000) + list)
+// Returns rules that are past one of the bounds of the pairing by carrier.
+fn rules_past(bound: Bound) -> List<Rule> {
+  match bound {
+    :rule_count => List.filled(65_536, for_all_time())
+    :carrier_codes => workloads.carrier_defaults(1296)
+    :flight_classes => workloads.single_flights(255)
+      + workloads.terminal_defaults(255).map(rule => Rule {
+        arrival: Flights { ..rule.departure, carrier: Carrier("A0") },
+        minutes: 60,
+      })
+    :years => workloads.single_days(2800, 3 * 366)
+    :work => workloads.open_ranges(1, 301) + workloads.terminal_defaults(100)
+    :table_length => panic("that takes a limit of gigabytes, so flights.tests has it")
+  }
 }
 
-test "rules that are past some other bound aren't said to be over the limit" {
+// These lists would have room to spare by carrier. The search's tables don't fit, with two bytes
+// for each day of 9,800 years.
+test "rules that are past some other bound are told which, and not that they're over the limit" {
   set_time_limit(120s)
-  lists = past_each_bound()
-  expect not is_told_over_limit(lists[each(0..lists.size)], 6_000_000)
+  bound = each(Bound.all.filter(bound => bound is not :table_length))
+  list = workloads.single_days(300, 12_000) + rules_past(bound)
+  expect build(list, 7_000_000) fails :too_complex(met) and met == bound
+}
+
+test "rules can start or stop in 2,730 different years, however far apart" {
+  list = List.filled_by(2731, at => {
+    Rule { last_date: Date { year: 3 * at + 2, month: 6, day: 30 }, minutes: 50 }
+  })
+
+  expect build(list[1..], 1 << 20) succeeds
+  expect build(list, 1 << 20) fails :too_complex(:years)
+}
+
+test "a higher limit allows more work, once it's above the default" {
+  list = rules_past(:work)
+  expect last_budget(list, 0).steps == last_budget(list, default_memory_limit).steps
+  expect last_budget(list, 2 * default_memory_limit).steps == 2 * last_budget(list, 0).steps
+}
+
+test "a hub that's really over the limit is told so" {
+  set_time_limit(120s)
+  expect build(workloads.booking_hub(1, 5000), 500_000) fails :over_memory_limit(500_000)
 }
 
 test "a refusal says what to change" {
   expect "{BuildError.backwards_range(4)}" == "rule 4 has a range that ends before it starts"
   expect "{BuildError.over_memory_limit(2000)}"
     == "the tables don't fit in the memory_limit of 2,000 bytes"
+  expect "{BuildError.too_complex(:rule_count)}"
+    == "the rules are too complex: there are more than 65,535 rules"
+  expect "{BuildError.too_complex(:work)}".contains("too much work, though a higher memory_limit")
 }
 
 // The rest is for test/costs.py, which runs these and compares their costs.

@@ -105,7 +105,9 @@ internal fn CalendarWriter.add(edit self, rules: [Pattern], positions: [Int]) ->
 
   starts.sort()
   starts.dedup()
-  Calendar { number: narrow(@known.position_or_insert(starts, true)), starts }
+
+  // There can't be more calendars than rules, apart from calendar 0.
+  Calendar { number: narrow(@known.position_or_insert(starts, true), :rule_count), starts }
 }
 
 pub fn CalendarWriter.finish(self, edit budget: Budget) -> Calendars fails Unsuited {
@@ -136,7 +138,7 @@ pub fn CalendarWriter.finish(self, edit budget: Budget) -> Calendars fails Unsui
       proof year_repeats(month_starts, months, so_far, calendars, year)
     }
 
-    year_starts.value[year] = narrow(month_starts.size - 12)
+    year_starts.value[year] = narrow(month_starts.size - 12, :years)
   }
 
   budget.spend_bytes(2 * year_count)

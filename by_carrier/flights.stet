@@ -98,7 +98,7 @@ inline fn split_classes(
       spec owners = owners + [2 * (old of)[at] + Int(flights.includes(sample))]
       spec firsts = firsts + [at]
       half = count
-      count = narrow(count + 1)
+      count = narrow(count + 1, :flight_classes)
     }
 
     of[at] = u16(half)
@@ -286,7 +286,7 @@ internal fn FlightTables.new(rules: Patterns, kinds: Kinds, edit budget: Budget)
   claim if succeeds { budget.bytes == old budget.bytes - result.size() }
 
   budget.spend_bytes(leaf_bytes + stretch_bytes * stretch_count * rules.carriers.count)
-  kind_limit = u32.of(kinds.count() + 64) else fail Unsuited {}
+  kind_limit = u32.of(kinds.count() + 64) else fail :past(:table_length)
   var leaves = Box.of(Leaves {})
   leaves.carriers[..].copy_from(rules.carriers.of)
   for code, class in rules.terminals.of { leaves.terminals[code] = u32(class) * kinds.run_count }

@@ -69,7 +69,7 @@ test "too many kinds for four bytes are unsuited" {
       + workloads.terminal_defaults(1200)
   )
 
-  expect FlightTables(rules, Kinds(rules), edit budget) fails Unsuited {}
+  expect FlightTables(rules, Kinds(rules), edit budget) fails :past(:table_length)
 }
 
 test "a carrier can have as many classes as two bytes can count, and no more" {
@@ -86,6 +86,6 @@ test "a carrier can have as many classes as two bytes can count, and no more" {
   if number_count == 255 {
     expect classify(samples, rules, positions, :arrival, edit budget).examples.size == 255 * 257
   } else {
-    expect classify(samples, rules, positions, :arrival, edit budget) fails Unsuited {}
+    expect classify(samples, rules, positions, :arrival, edit budget) fails :past(:flight_classes)
   }
 }

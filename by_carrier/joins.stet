@@ -22,7 +22,7 @@ pub fn build(list: [Rule], take budget: Budget) -> (Tables, List<Size>) fails Un
   claim if succeeds { result.0.follow(list) and are_losers(list, result.1) }
   claim if succeeds { result.0.size() <= budget.bytes }
 
-  no_rule = narrow(list.size)
+  no_rule = narrow(list.size, :rule_count)
   rules = Patterns(list)
   kinds = Kinds(rules)
 
@@ -222,7 +222,7 @@ fn Writer.write_blocks(
 
     if from == 0 or to == 0 { continue }
     spec before = (@store(), pairs, blocks)
-    number = narrow(blocks.size)
+    number = narrow(blocks.size, :rule_count)  // Each block has a rule of its own.
     block = @write_block(bucket, arrivals[from], departures[to])
     pairs[Int(from) * departures.size + to] = number
     blocks.push(block)
@@ -519,7 +519,9 @@ type Pool<T: Key + Plain> { item_bytes: Size, items: List<T>, starts: Map<List<T
 
 fn Pool.new(item_bytes: Size) -> Pool<T> { Pool { item_bytes, items: [], starts: Map() } }
 
-fn Pool.next_start(self) -> u32 fails Unsuited { u32.of(@items.size) else fail Unsuited {} }
+fn Pool.next_start(self) -> u32 fails Unsuited {
+  u32.of(@items.size) else fail :past(:table_length)
+}
 
 // Returns where the list starts.
 fn Pool.add(edit self, list: [T], edit budget: Budget) -> u32 fails Unsuited {

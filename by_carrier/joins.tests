@@ -42,12 +42,12 @@ test "the budget is charged for exactly the tables' size" {
   rules = each(List<Rule>(), samples.rules(), workloads.booking_hub(1, 200))
   size = build(rules, ample()).0.size()
   expect build(rules, Budget { ..ample(), bytes: size }).0.size() == size
-  expect build(rules, Budget { ..ample(), bytes: size - 1 }) fails Unsuited {}
+  expect build(rules, Budget { ..ample(), bytes: size - 1 }) fails :too_large
 }
 
 test "a list with too many rules for a winner's two bytes is unsuited" {
   rules = List.filled(0x1_0000, Rule { minutes: 60 })
-  expect build(rules, ample()) fails Unsuited {}
+  expect build(rules, ample()) fails :past(:rule_count)
   expect build(rules[1..], ample()).1.size == 0xfffe
 }
 

@@ -38,7 +38,7 @@ internal fn never_winning(rules: Patterns, edit budget: Budget) -> List<Size> fa
   claim budget.bytes == old budget.bytes
 
   // A flight can have no terminal, but it has to have a carrier, and the rules could name them all.
-  if rules.carriers.count > codes.carrier_count { fail Unsuited {} }
+  if rules.carriers.count > codes.carrier_count { fail :past(:carrier_codes) }
 
   proof regions_have_points(rules)
   var losers = List<Size>(), rivals = List<Region>()

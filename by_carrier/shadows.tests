@@ -28,10 +28,10 @@ test "rules that name every carrier are left to the search" {
     Rule { departure: Flights { carrier: Carrier(code.to_radix(36, 2)) }, minutes: 30 }
   })
 
-  expect losers(rules) fails Unsuited {}
+  expect losers(rules) fails :past(:carrier_codes)
   expect losers(rules[1..] + [Rule { minutes: 60 }]) == []
 }
 
 test "the work stops when the budget is spent" {
-  expect losers(samples.rules() + samples.rules(), steps: 3) fails Unsuited {}
+  expect losers(samples.rules() + samples.rules(), steps: 3) fails :past(:work)
 }

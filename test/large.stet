@@ -3,13 +3,8 @@
 import time { Date }
 
 import layover { Carrier, Connection, Decision, Flight, Flights, Rule }
-import ../tests/full_size { check_answers }
+import ../tests/full_size { check_answers, check_refusal }
 import ../tests/workloads
-
-fn check_refusal() {
-  _ = layover.build(workloads.tangle(1, 5000)) catch :over_memory_limit(_) { return }
-  panic("5,000 tangled rules were accepted")
-}
 
 // With a rule for each pair of 260 carriers, there are too many for cells of two bytes.
 fn check_wide_cells() {
@@ -42,6 +37,7 @@ fn main() {
   // In this order, rules for one carrier often come before those for a pair.
   check_answers(workloads.booking_hub(2, 5000, 40).sorted_by(rule => rule.minutes), 2 << 20)
   check_answers(workloads.tangle(1, 300), layover.default_memory_limit)
-  check_refusal()
+  check_refusal(workloads.tangle(1, 1000), "too much work")
+  check_refusal(workloads.tangle(1, 5000), "too much work")
   check_wide_cells()
 }
