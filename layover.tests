@@ -258,6 +258,12 @@ test "a hub that's really over the limit is told so" {
   expect build(workloads.booking_hub(1, 5000), 500_000) fails :over_memory_limit(500_000)
 }
 
+test "a backwards range comes before the other errors" {
+  var list = workloads.single_days(100_000, 1)
+  list[7].last_date = list[6].first_date
+  expect build(list, each(799_999, default_memory_limit)) fails :backwards_range(7)
+}
+
 test "a refusal says what to change" {
   expect "{BuildError.backwards_range(4)}" == "rule 4 has a range that ends before it starts"
   expect "{BuildError.over_memory_limit(2000)}"
