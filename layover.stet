@@ -92,6 +92,15 @@ pub fn build(list: [Rule], memory_limit: Size = default_memory_limit) -> Table f
     position == list.find_where(rule => is_backwards(rule))
   }
 
+  // If the minutes alone are over the limit, that's the error, and no pairing is tried.
+  claim if bytes_per_rule * list.size > memory_limit {
+    (fails :backwards_range(_)) or (fails :over_memory_limit(limit) and limit == memory_limit)
+  }
+
+  claim if bytes_per_rule * list.size > memory_limit {
+    joins.build never called and pairing.build never called
+  }
+
   // Such a rule is a typing mistake, and to skip it could allow a connection that it should forbid.
   if list.find_where(has_backwards_range) is some(rule) { fail :backwards_range(rule) }
 
