@@ -55,7 +55,8 @@ rule's negative minutes, panics where it's written into a record. For numbers fr
 `:backwards_range(rule)` comes before any other error. Otherwise, rules are only refused if neither
 of the two pairings below is found.
 - `:over_memory_limit(limit)` means that the search found nothing that fits, and that the tables by
-  carrier need more than the limit too.
+  carrier need more than the limit too. If the rules' 8 bytes each are already over the limit, it
+  comes at once, and neither pairing is tried.
 - `:too_complex(bound)` means that the search found nothing that fits, and that the pairing by
   carrier gave up at one of these bounds. The error's text says which.
 
@@ -134,6 +135,8 @@ proofs/.
 - A table that `build` returns has a `memory_size()` within the limit. That it's the memory which
   the table really holds is only tested.
 - `build` fails with `:backwards_range` exactly when some rule has one, and names the first.
+- Otherwise, if the rules' 8 bytes each are over the limit, it fails with `:over_memory_limit`, and
+  tries neither pairing.
 
 The proofs start from a `Carrier` and a `Terminal`, and not from their text. They don't say that
 `build` accepts rules that would fit, or that it ends. In `build` and `lookup_all`, indexes and sums

@@ -32,7 +32,7 @@ const bytes_per_rule = 8
 pub type BuildError =
   // The rule at this position has a range that ends before it starts.
   | backwards_range(Size)
-  // The search found no tables that fit in this many bytes, and those by carrier need more too.
+  // The tables by carrier need more than this many bytes, and no other pairing was found to fit.
   | over_memory_limit(Size)
   // The search found no tables that fit, and the pairing by carrier gave up at this bound.
   | too_complex(Bound)
@@ -105,6 +105,8 @@ pub fn build(list: [Rule], memory_limit: Size = default_memory_limit) -> Table f
   if list.find_where(has_backwards_range) is some(rule) { fail :backwards_range(rule) }
 
   room = memory_limit - bytes_per_rule * list.size
+  if room < 0 { fail :over_memory_limit(memory_limit) }
+
   (layout, never_winning) = choose_pairing(list, room) catch unsuited {
     match unsuited {
       :too_large => fail :over_memory_limit(memory_limit)
