@@ -1,18 +1,7 @@
 # Notes
 
 ## Open questions about the spec
-- **Is the airport one of a rule's fields?** The spec lists terminals, carriers, flight numbers and
-  dates, so it isn't. A table holds one airport's rules, and the caller keeps a table for each.
-- **Which date does an overnight connection have?** A connection has one date, which the caller
-  gives. README.md suggests the local date of the arrival.
-- **What if no rule matches?** The answer says so, and the connection is neither allowed nor too
-  short. A caller who wants a default ends the list with a rule that leaves every field open.
-- **Does the builder have to pick the smallest pairing?** The spec says one that keeps the tables
-  small. It takes the pairing by carrier whenever that's quick and fits in 2,000 bytes for a rule,
-  and otherwise keeps the smaller of that and the search's. For a short list the search would be
-  smaller, as with 37 KB against 122 KB for a hub's 100 rules.
-- **Does the memory limit cover the build?** The spec limits the tables, so it doesn't, and the
-  search can take gigabytes. The alternative is a second limit, which would refuse more lists.
+None.
 
 ## Rules that must always hold
 1. The answer comes from the first rule in the list that matches, and names that rule. If none
@@ -20,11 +9,15 @@
 2. A connection with exactly the required minutes is allowed, and one with fewer never is.
 3. A rule is listed as never winning exactly when no possible connection is decided by it.
 4. I never get tables that are larger than my memory limit.
-5. A query takes a fixed number of reads, however many rules there are. The number depends only on
-   which of the two pairings the table has.
+5. A query takes a fixed number of reads, however many rules there are. Each of the two pairings has
+   its own number.
 6. If I'm told that my rules are over the memory limit, their tables by carrier really are.
 
 ## Other rules
+- A table holds one airport's rules, and the caller keeps a table for each.
+- A connection has one date, which is the arrival's local date.
+- If no rule matches, `check` says `:no_rule`, and the connection is neither allowed nor too short.
+  A caller who wants a default ends the list with a rule that leaves every field open.
 - Priority is the position in the list, so there are no ties. A more specific rule gets no
   preference.
 - A carrier's code is two letters or digits, and a terminal's is one or two. Case is ignored, and
@@ -36,15 +29,17 @@
   the first such rule.
 - A rule's minutes can be 0 but not negative, so a flight that leaves before the arrival is never
   allowed.
-- The memory limit counts the tables' cells and 8 bytes for each rule. It leaves out the list of
-  rules that never win, a fixed header of a few hundred bytes, and the build's working memory. Even
-  an empty list takes about 25 KB.
+- The memory limit is for the finished tables, and counts their cells and 8 bytes for each rule. It
+  leaves out the list of rules that never win, a fixed header of a few hundred bytes, and the
+  build's working memory, which can be gigabytes. Even an empty list takes about 25 KB.
+- The pairing has to be small, and needn't be the smallest. It's by carrier whenever that's quick
+  and fits in 2,000 bytes for a rule, and otherwise the smaller of that and the search's.
 - The search's tables have a cell for each day between the rules' earliest and latest dates, so one
   in the year 9999 adds about 3 MB, or twice that with many dates. An open date adds nothing.
 - If tables take under 2,000 bytes for a rule, a lower memory limit may give smaller ones, which are
   slower to build.
-- A list never runs out of time if at most 300 of its rules have a range of flight numbers with no
-  carrier. So such a hub builds whenever its tables by carrier fit, even if that takes minutes.
+- A list is never refused for too much work if at most 300 of its rules have a range of flight
+  numbers with no carrier, however many other rules it has and however long it takes.
 - A refusal means that no pairing was found, and not that none exists. The search gives up on one
   that it estimates at over twice the limit. Rules that would fit may only be refused as
   `:too_complex`, at a bound that README.md gives, or because their tables by carrier don't fit.
