@@ -95,7 +95,7 @@ have no carrier.
 3. The 13 tables are written with one to four bytes for a cell (chains.stet).
 
 After the search, `build` tries by carrier again with more time, and keeps the smaller tables. It
-refuses the rules only if neither fits. So a refusal can take a minute or more.
+refuses the rules only if it finds neither. So a refusal can take a minute or more.
 
 ## Speed and size
 bench/booking.stet is a booking site's load: one build of 5,000 rules, 25 million calls of `check`,
@@ -113,7 +113,8 @@ These are from bench/main.stet, whose made-up hub has more carriers and many mor
 | 20,000 | 17 MB | 400 ms | 60 ns | 13 ns | 37 ns | 15,000 ns |
 
 Size depends on how the rules overlap. If each has its own wide ranges of flights and dates, and no
-carrier, 300 rules take 32 MB and 5 s, and 1,000 are refused.
+carrier, 300 rules take 32 MB and 5 s, and 1,000 are refused. With 300 short ranges that name no
+carrier at the top of the list, the hub's 20,000 rules take 47 MB and over a minute.
 
 While large batches keep coming, the other cores stay busy waiting for the next, so `lookup_all`
 uses about twice the processor time. `STET_CORES=1` keeps the whole program on one.
@@ -152,8 +153,11 @@ answer.
 - That `memory_size()` is exactly the heap that a table holds, apart from `never_winning`.
   test/costs.py measures that for the same six lists.
 - That rules which fit are accepted: random lists of up to 255 rules, at exactly the size of each
-  kind of tables, and lists of up to 67,600 rules in test/'s scripts.
-  NOTES.md says which rules can be refused though some pairing would fit them.
+  kind of tables, and lists of up to 67,600 rules in test/'s scripts. Lists with up to 300 ranges
+  that name no carrier are tried at exactly the size of their tables by carrier.
+- That a refusal after a pairing was tried gives the true reason: random lists at and just below the
+  size of their tables by carrier, and a list past each bound. `:table_length` is only tested below
+  `build`, and for one of the tables.
 - That the search finds the smallest pairing, for six sample lists.
 - That each code has a number of its own, in either case, and that other text is refused.
 - That the example above builds and runs in another project, which has nothing of the package's to
@@ -161,5 +165,6 @@ answer.
 
 The tests also compare the answers, and the rules that never win, with plain versions that share no
 code with the package or its claims (tests/plain.stet, tests/plain_losers.stet). They do that on
-random lists, and on nine lists of 300 to 20,000 rules. The scripts in test/ need `stet`, `sh` and
-`python3`.
+random lists, and on 15 lists of 300 to 20,300 rules. The scripts in test/ need `stet`, `sh` and
+`python3`. Four large hubs with open ranges take minutes, so they're run by hand, with
+`stet build slow/open_ranges.stet -o tmp/slow && tmp/slow`.
