@@ -166,5 +166,5 @@ answer.
 The tests also compare the answers, and the rules that never win, with plain versions that share no
 code with the package or its claims (tests/plain.stet, tests/plain_losers.stet). They do that on
 random lists, and on 15 lists of 300 to 20,300 rules. The scripts in test/ need `stet`, `sh` and
-`python3`. Four large hubs with open ranges take minutes, so they're run by hand, with
+`python3`. Those in slow/ can take minutes, so they're run by hand, as in
 `stet build slow/open_ranges.stet -o tmp/slow && tmp/slow`.
