@@ -4,14 +4,17 @@
 None.
 
 ## Rules that must always hold
-1. The answer comes from the first rule in the list that matches, and names that rule. If none
-   matches, there's no answer.
+1. The answer comes from the first rule in the list that matches in every field, and names that
+   rule. If none matches, there's no answer.
 2. A connection with exactly the required minutes is allowed, and one with fewer never is.
-3. A rule is listed as never winning exactly when no possible connection is decided by it.
-4. I never get tables that are larger than my memory limit.
-5. A query takes a fixed number of reads, however many rules there are. Each of the two pairings has
-   its own number.
+3. A rule is listed as never winning exactly when no possible connection is decided by it. Flights
+   with no status, and with no listed airport, are possible.
+4. I never get tables that are larger than my memory limit, counting what they keep about airports.
+5. A query takes a fixed number of reads, however many rules and airports there are. Each of the two
+   pairings has its own number.
 6. If I'm told that my rules are over the memory limit, their tables by carrier really are.
+7. A rule for a country gives every connection the same minutes as that rule written out, in its
+   position, once for each of the country's listed airports.
 
 ## Other rules
 - A table holds one airport's rules, and the caller keeps a table for each.
@@ -19,14 +22,24 @@ None.
 - If no rule matches, `check` says `:no_rule`, and the connection is neither allowed nor too short.
   A caller who wants a default ends the list with a rule that leaves every field open.
 - Priority is the position in the list, so there are no ties. A more specific rule gets no
-  preference.
+  preference, and nor does an airport over a country.
 - A carrier's code is two letters or digits, and a terminal's is one or two. Case is ignored, and
   any other code is refused, including a three-letter ICAO code. Terminals 5 and 05 are different.
+- An airport's code is three letters from A to Z, and a country's is two. Case is ignored, and any
+  other code is refused.
 - Flight numbers run from 1 to 9999, and dates from the year 0 to 9999. A rule isn't listed as never
   winning just because its dates have passed.
-- A flight with no terminal matches only the rules that leave that terminal open.
+- A flight with no terminal matches only the rules that leave that terminal open. The same goes for
+  one with no status, and for the place if its far airport is left out or isn't listed.
+- A flight's status is taken as given, and is never worked out from its airport.
+- The airport list's order changes no answer, and it may repeat an airport with the same country.
 - A range of flight numbers or dates that ends before it starts fails the whole build, which names
   the first such rule.
+- Next, an airport with two countries fails the build, which names the airport of the first entry
+  that contradicts an earlier one. That's so even if no rule names a place.
+- Next, a rule for an airport that isn't listed, or for a country with no listed airport, fails the
+  build, even if the rule could never win. The error gives the first such rule and its code, the
+  arrival's if both are wrong. All three mistakes come before any refusal for memory or complexity.
 - A rule's minutes can be 0 but not negative, so a flight that leaves before the arrival is never
   allowed.
 - The memory limit is for the finished tables, and counts their cells and 8 bytes for each rule. It
