@@ -13,9 +13,13 @@ import ./rules { are_losers, is_backwards, is_decision, is_winner }
 
 pub type Carrier = codes.Carrier
 pub type Terminal = codes.Terminal
+pub type Airport = codes.Airport
+pub type Country = codes.Country
 pub type BadCode = codes.BadCode
 pub type FlightNumber = rules.FlightNumber
 pub type Minutes = rules.Minutes
+pub type Place = rules.Place
+pub type ListedAirport = rules.ListedAirport
 pub type Flight = rules.Flight
 pub type Connection = rules.Connection
 pub type Flights = rules.Flights

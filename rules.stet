@@ -2,12 +2,18 @@
 
 import time { Date, epoch_day }
 
-import ./codes { Carrier, Terminal }
+import ./codes { Airport, Carrier, Country, Terminal }
 
 pub const max_flight_number = 9999
 
 pub type FlightNumber = Int where 1 <= it <= max_flight_number
 pub type Minutes = Int where it >= 0
+
+// Where a rule's flights come from, or go to.
+pub type Place = airport(Airport) | country(Country)
+
+// An entry in the list of airports.
+pub data ListedAirport { airport: Airport, country: Country }
 
 // A flight with no terminal only matches the rules that leave its terminal open.
 pub data Flight { carrier: Carrier, number: FlightNumber, terminal: Terminal? = none }
@@ -65,6 +71,29 @@ pub spec fn takes_in(flights: Flights, flight: Flight) -> Bool {
   (flights.carrier is none or flights.carrier == flight.carrier)
     and flights.numbers.0 <= flight.number <= flights.numbers.1
     and (flights.terminal is none or flights.terminal == flight.terminal)
+}
+
+// The place is the entry's airport, or its country.
+pub spec fn is_place_of(place: Place, entry: ListedAirport) -> Bool {
+  place == :airport(entry.airport) or place == :country(entry.country)
+}
+
+// There's an airport, and it's listed, and it's the place or is in it.
+pub spec fn is_within(airport: Airport?, place: Place, airports: [ListedAirport]) -> Bool {
+  any entry in airports { airport == entry.airport and is_place_of(place, entry) }
+}
+
+// The place is a listed airport, or a country that has one.
+pub spec fn is_listed(place: Place, airports: [ListedAirport]) -> Bool {
+  any entry in airports { is_place_of(place, entry) }
+}
+
+// The entry at this position gives its airport another country than an earlier one did.
+pub spec fn contradicts(airports: [ListedAirport], position: Int) -> Bool {
+  0 <= position < airports.size and any earlier in 0..position {
+    airports[earlier].airport == airports[position].airport
+      and airports[earlier].country != airports[position].country
+  }
 }
 
 // The winner is the position of the first rule that matches, or the number of rules if none does.

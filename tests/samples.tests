@@ -2,7 +2,9 @@
 
 import time { Date }
 
-import layover { Carrier, Connection, Flight, Flights, Rule, Terminal }
+import layover {
+  Airport, Carrier, Connection, Country, Flight, Flights, ListedAirport, Place, Rule, Terminal,
+}
 
 pub fn date(text: Str) -> Date { Date.parse(text) else panic("not a date") }
 
@@ -16,6 +18,18 @@ pub fn flight(text: Str) -> Flight {
 
 pub fn connection(arrival: Str, departure: Str, day: Str = "2027-03-01") -> Connection {
   Connection { arrival: flight(arrival), departure: flight(departure), date: date(day) }
+}
+
+// Reads a code of three letters as an airport's, and any other as a country's.
+pub fn place(code: Str) -> Place {
+  if code.size == 3 { :airport(Airport(code)) } else { :country(Country(code)) }
+}
+
+// Returns five airports, and then any more, which are written like "LAX US".
+pub fn airports(more: [Text] = []) -> List<ListedAirport> {
+  (["JFK US", "BOS US", "DUB IE", "DEL IN", "EDI GB"] + more).map(entry => {
+    ListedAirport { airport: Airport(entry[..3]), country: Country(entry[4..]) }
+  })
 }
 
 pub fn rules() -> List<Rule> {

@@ -1,0 +1,102 @@
+// The list of airports, and the *zones* that it's sorted into.
+//
+// A zone has the airports that no rule tells apart. Zone 0 has those that are in no rule's place,
+// and the flights with no far airport. The others are numbered by country, so every place that a
+// rule names is one range of zones, and the pairings can treat it as they do flight numbers.
+
+import ./codes { Airport, Country, airport_count }
+import ./rules { ListedAirport, Place, contradicts, is_listed, is_within }
+
+pub type Zone = u16 where it <= airport_count
+
+pub type Atlas {
+  pub readonly source: ProofOnly<List<ListedAirport>>,
+  country_of: Map<Airport, Country>,
+  countries: Set<Country>,
+}
+
+// The list gives this airport two different countries.
+pub data Contradiction { airport: Airport }
+
+pub fn Atlas.new(airports: [ListedAirport]) -> Atlas fails Contradiction {
+  var country_of = Map<Airport, Country>(), countries = Set<Country>()
+  for entry in airports {
+    if country_of.get_or_insert(entry.airport, entry.country) != entry.country {
+      fail Contradiction { airport: entry.airport }
+    }
+
+    countries.add(entry.country)
+  }
+
+  Atlas { source: proof_only(airports), country_of, countries }
+}
+
+// Says whether the place is a listed airport, or a country that has one.
+pub fn Atlas.has(self, place: Place) -> Bool {
+  match place {
+    :airport(airport) => @country_of.has(airport)
+    :country(country) => @countries.has(country)
+  }
+}
+
+// Zones are in the order of their *ranks*. A country has one rank for its airports that no rule
+// names, and then one for each code.
+const ranks_per_country = airport_count + 1
+
+fn first_rank(country: Country) -> Int { (Int(country.number) + 1) * ranks_per_country }
+
+fn Atlas.rank(self, named: Set<Place>, airport: Airport) -> Int {
+  country = @country_of.get(airport) else return 0
+  if named.has(:airport(airport)) { return first_rank(country) + 1 + airport.number }
+  if named.has(:country(country)) { first_rank(country) } else { 0 }
+}
+
+// The zones for one list of rules, as the build needs them.
+pub type Zoning {
+  atlas: read Atlas,
+  named: Set<Place>,
+  ranks: List<Int>,  // Each zone's.
+}
+
+// Makes the zones for rules that name these places.
+pub fn Zoning.new(atlas: Atlas, take named: Set<Place>) -> Zoning {
+  var ranks = atlas.country_of.keys().map(airport => atlas.rank(named, airport))
+  ranks.push(0)
+  ranks.sort()
+  ranks.dedup()
+  Zoning { atlas, named, ranks }
+}
+
+fn Zoning.zones_below(self, rank: Int) -> Int { @ranks.partition_point(own => own < rank) }
+
+// Returns the first and the last zone of a place that's both named and listed.
+pub fn Zoning.zones_of(self, place: Place) -> (Zone, Zone) {
+  (first, count) = match place {
+    :airport(airport) => (@atlas.rank(@named, airport), 1)
+    :country(country) => (first_rank(country), ranks_per_country)
+  }
+
+  (u16(@zones_below(first)), u16(@zones_below(first + count) - 1))
+}
+
+// What a table keeps about airports: a cell for each code and a last one for no airport, or just
+// that one if no rule names a place.
+pub type ZoneTable { cells: List<Zone> } where cells.size > 0
+
+pub fn Zoning.table(self) -> ZoneTable {
+  var cells = List<Zone>.filled(if @named.is_empty() { 1 } else { airport_count + 1 }, 0)
+  for airport, _ in @atlas.country_of {
+    rank = @atlas.rank(@named, airport)
+    if rank > 0 { cells[airport.number] = u16(@zones_below(rank)) }
+  }
+
+  ZoneTable { cells }
+}
+
+pub inline fn ZoneTable.zone(self, airport: Airport?) -> Zone {
+  claim never panics
+
+  @cells[min(Int(airport?.number else airport_count), @cells.size - 1)]
+}
+
+pub fn ZoneTable.size(self) -> Int { 2 * @cells.size }
