@@ -7,9 +7,9 @@ import ./by_carrier/joins
 import ./by_carrier/tables
 import ./codes
 import ./compiler/chains { Chain }
-import ./compiler/fields { has_backwards_range }
 import ./compiler/pairing
-import ./rules { are_losers, is_backwards, is_decision, is_winner }
+import ./rules { are_losers, has_backwards_range, is_backwards, is_decision, is_winner }
+import ./zoned
 
 pub type Carrier = codes.Carrier
 pub type Terminal = codes.Terminal
@@ -62,7 +62,7 @@ fn Layout.size(self) -> Int {
   }
 }
 
-spec fn Layout.follows(self, list: [Rule]) -> Bool {
+spec fn Layout.follows(self, list: [zoned.Rule]) -> Bool {
   match self {
     :by_carrier(split) => split.follow(list)
     :searched(chain) => chain.follows(list)
@@ -80,7 +80,7 @@ pub type Table {
   // The positions, in order, of the rules whose every connection is decided by some earlier rule.
   pub readonly never_winning: List<Size>,
 }
-  claim @layout.follows(@source)
+  claim @layout.follows(@source.map(rule => zoned.Rule(rule)))
   claim @minutes.size == @source.size and every at, rule in @source { @minutes[at] == rule.minutes }
   claim are_losers(@source, @never_winning)
 
@@ -111,7 +111,10 @@ pub fn build(list: [Rule], memory_limit: Size = default_memory_limit) -> Table f
   room = memory_limit - bytes_per_rule * list.size
   if room < 0 { fail :over_memory_limit(memory_limit) }
 
-  (layout, never_winning) = choose_pairing(list, room) catch unsuited {
+  (layout, never_winning) = choose_pairing(
+    list.map(rule => zoned.Rule(rule)),
+    room,
+  ) catch unsuited {
     match unsuited {
       :too_large => fail :over_memory_limit(memory_limit)
       :past(bound) => fail :too_complex(bound)
@@ -141,20 +144,20 @@ const max_open_ranges = 300
 // When the search has found nothing, a slow build is better than none, so a hub gets all the steps
 // that it needs. No one number would do for every list: some hubs need minutes, and a hopeless
 // list shouldn't get that long.
-fn last_budget(list: [Rule], room: Int) -> Budget {
+fn last_budget(list: [zoned.Rule], room: Int) -> Budget {
   if list.count(has_open_range) > max_open_ranges { return later_budget(room) }
   Budget { bytes: room, steps: Int.max_value() }
 }
 
-fn has_open_range(rule: Rule) -> Bool {
+fn has_open_range(rule: zoned.Rule) -> Bool {
   [rule.arrival, rule.departure].any(flights => {
     flights.carrier is none and flights.numbers != (1, rules.max_flight_number)
   })
 }
 
 // If neither pairing is found, this fails with the reason of the last try by carrier.
-fn choose_pairing(list: [Rule], room: Int) -> (Layout, List<Size>) fails Unsuited {
-  claim if succeeds { are_losers(list, result.1) }
+fn choose_pairing(list: [zoned.Rule], room: Int) -> (Layout, List<Size>) fails Unsuited {
+  claim if succeeds { zoned.are_losers(list, result.1) }
   claim if succeeds { result.0.follows(list) and result.0.size() <= room }
 
   split_by_carrier(list, first_budget(list.size, room)) catch _ { smaller_pairing(list, room) }
@@ -162,8 +165,8 @@ fn choose_pairing(list: [Rule], room: Int) -> (Layout, List<Size>) fails Unsuite
 
 // Either pairing can be many times the size of the other. The search goes first, so that the other
 // can stop as soon as it's the larger.
-fn smaller_pairing(list: [Rule], room: Int) -> (Layout, List<Size>) fails Unsuited {
-  claim if succeeds { are_losers(list, result.1) }
+fn smaller_pairing(list: [zoned.Rule], room: Int) -> (Layout, List<Size>) fails Unsuited {
+  claim if succeeds { zoned.are_losers(list, result.1) }
   claim if succeeds { result.0.follows(list) and result.0.size() <= room }
 
   searched =
@@ -171,16 +174,16 @@ fn smaller_pairing(list: [Rule], room: Int) -> (Layout, List<Size>) fails Unsuit
   split_by_carrier(list, later_budget(searched.0.size())) catch _ { searched }
 }
 
-fn split_by_carrier(list: [Rule], budget: Budget) -> (Layout, List<Size>) fails Unsuited {
-  claim if succeeds { are_losers(list, result.1) }
+fn split_by_carrier(list: [zoned.Rule], budget: Budget) -> (Layout, List<Size>) fails Unsuited {
+  claim if succeeds { zoned.are_losers(list, result.1) }
   claim if succeeds { result.0.follows(list) and result.0.size() <= budget.bytes }
 
   (split, never_winning) = joins.build(list, budget)
   (:by_carrier(split), never_winning)
 }
 
-fn search_for_pairing(list: [Rule], room: Int) -> (Layout, List<Size>)? {
-  claim if result is some((_, never_winning)) { are_losers(list, never_winning) }
+fn search_for_pairing(list: [zoned.Rule], room: Int) -> (Layout, List<Size>)? {
+  claim if result is some((_, never_winning)) { zoned.are_losers(list, never_winning) }
   claim if result is some((layout, _)) { layout.follows(list) and layout.size() <= room }
 
   (chain, never_winning) = try pairing.build(list, room)
@@ -199,15 +202,17 @@ pub inline fn Table.lookup(self, connection: Connection) -> Decision? {
   claim never allocates
   claim terminates
 
+  query = zoned.Connection(connection)
+
   // Every read is inside the tables.
   prove match @layout {
-    :by_carrier(split) => split.answer(connection) is some(winner) and winner <= @minutes.size
-    :searched(chain) => chain.can_read(connection) and chain.answer(connection) <= @minutes.size
+    :by_carrier(split) => split.answer(query) is some(winner) and winner <= @minutes.size
+    :searched(chain) => chain.can_read(query) and chain.answer(query) <= @minutes.size
   }
 
   @decision(match @layout {
-    :by_carrier(split) => split.winner(connection)
-    :searched(chain) => chain.winner(connection)
+    :by_carrier(split) => split.winner(query)
+    :searched(chain) => chain.winner(query)
   })
 }
 
@@ -236,11 +241,12 @@ fn Table.decide(self, connections: [Connection], edit decisions: [Decision?]) {
   require decisions.size == connections.size <= part_size
   claim every at, connection in connections { is_decision(@source, connection, decisions[at]) }
 
+  queries = connections.map(connection => zoned.Connection(connection))
   var scratch = [u32(0); part_size]
   edit winners = scratch[..connections.size]
   match @layout {
-    :by_carrier(split) => split.find_winners(connections, edit winners)
-    :searched(chain) => chain.find_winners(connections, edit winners)
+    :by_carrier(split) => split.find_winners(queries, edit winners)
+    :searched(chain) => chain.find_winners(queries, edit winners)
   }
 
   prove every at, connection in connections { is_winner(@source, connection, winners[at]) }

@@ -1,5 +1,6 @@
 import time { Date }
 
+import ./as_zoned
 import ./tests/plain
 import ./tests/samples { connection, date }
 import ./tests/small_world
@@ -83,7 +84,7 @@ test "tables of exactly the memory limit are built, and larger ones are refused"
 
 // Returns the memory_size of tables that are split by carrier, however poorly that suits the rules.
 fn size_by_carrier(list: [Rule]) -> Int {
-  (split, _) = joins.build(list, Budget { bytes: 1 << 30, steps: 1 << 40 })
+  (split, _) = joins.build(as_zoned.rules(list), Budget { bytes: 1 << 30, steps: 1 << 40 })
   split.size() + bytes_per_rule * list.size
 }
 
@@ -91,7 +92,7 @@ test "rules that only fit if they're split by carrier are accepted, though that 
   set_time_limit(120s)
   list = workloads.tangle(1, 20) + workloads.hub(1, 100)
   size = size_by_carrier(list)
-  expect split_by_carrier(list, first_budget(list.size, size)) fails _
+  expect split_by_carrier(as_zoned.rules(list), first_budget(list.size, size)) fails _
   expect build(list, size).layout is :by_carrier(_)
 }
 
@@ -161,7 +162,8 @@ test "a hub's tables are split by carrier, and tiny or tangled lists are left to
 
 // Returns the table that the search makes, even if the rules suit being split by carrier.
 fn searched_table(list: [Rule]) -> Table {
-  (layout, never_winning) = search_for_pairing(list, default_memory_limit) else panic("too large")
+  (layout, never_winning) =
+    search_for_pairing(as_zoned.rules(list), default_memory_limit) else panic("too large")
   Table { source: proof_only(list), layout, minutes: list.map(rule => rule.minutes), never_winning }
 }
 
@@ -248,7 +250,7 @@ test "rules can start or stop in 2,730 different years, however far apart" {
 }
 
 test "a higher limit allows more work, once it's above the default" {
-  list = rules_past(:work)
+  list = as_zoned.rules(rules_past(:work))
   expect last_budget(list, 0).steps == last_budget(list, default_memory_limit).steps
   expect last_budget(list, 2 * default_memory_limit).steps == 2 * last_budget(list, 0).steps
 }

@@ -9,6 +9,8 @@ pub const max_flight_number = 9999
 pub type FlightNumber = Int where 1 <= it <= max_flight_number
 pub type Minutes = Int where it >= 0
 
+pub type Status = domestic | international
+
 // Where a rule's flights come from, or go to.
 pub type Place = airport(Airport) | country(Country)
 
@@ -41,6 +43,13 @@ pub data Rule {
 pub data Decision { rule: Size, minutes: Minutes }
 
 pub type Verdict = allowed(Decision) | too_short(Decision) | no_rule
+
+pub fn has_backwards_range(rule: Rule) -> Bool {
+  claim result == is_backwards(rule)
+
+  [rule.arrival, rule.departure].any(flights => flights.numbers.0 > flights.numbers.1)
+    or (rule.first_date is some(first) and rule.last_date is some(last) and first.is_after(last))
+}
 
 // Says whether the minutes between two flights are enough.
 pub fn verdict(decision: Decision?, available_minutes: Int) -> Verdict {

@@ -1,7 +1,7 @@
 import random
 
-import ../rules { Rule }
 import ../tests/samples { date }
+import ../zoned { Rule }
 import ./patterns { Patterns }
 
 // These are at the ends of months, of years and of the calendar, with long gaps between some.
@@ -26,7 +26,6 @@ test "a date's class is among a rule's classes exactly when the rule applies on 
     Rule {
       first_date: if rng.chance(0.8) { ends[0] } else { none },
       last_date: if rng.chance(0.8) { ends[1] } else { none },
-      minutes: 0,
     }
   })
 

@@ -9,7 +9,8 @@ part proofs/flights
 import ../codes
 import ../compiler/bit_sets { is_ascending }
 import ../compiler/fields { Span }
-import ../rules { Flight, max_flight_number }
+import ../rules { max_flight_number }
+import ../zoned { Flight }
 import ./budgets { Budget, Unsuited, narrow }
 import ./patterns { FlightPattern, Pattern, Patterns, Sample, Side }
 import ./proofs/runs { are_starts, first_key_will_do, is_cut_at, run_of }

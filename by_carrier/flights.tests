@@ -1,7 +1,8 @@
+import ../as_zoned
 import ../codes { Carrier, Terminal }
-import ../rules { Flights, Rule }
 import ../tests/samples { flight }
 import ../tests/workloads
+import ../zoned { Flights, Rule }
 
 fn arrival_rules() -> Patterns {
   Patterns(
@@ -9,7 +10,7 @@ fn arrival_rules() -> Patterns {
       Flights { carrier: Carrier("BA"), numbers: (100, 199) },
       Flights { carrier: Carrier("BA"), terminal: Terminal("5") },
       Flights { numbers: (9999, 9999) },
-    ].map(arrival => Rule { arrival, minutes: 60 })
+    ].map(arrival => Rule { arrival })
   )
 }
 
@@ -45,14 +46,14 @@ test "the tables find a flight's carrier and its kind" {
     ("BA 200", 1, 4),
     ("BA 9999 5", 1, 11),
   ] {
-    expect tables.find(flight(text)) == (carrier, kind)
+    expect tables.find(as_zoned.flight(flight(text))) == (carrier, kind)
   }
 }
 
 test "a run can start at any number of a stretch" {
   single = each(1, 2, 62, 63, 64, 65, 127, 128, 9983, 9984, 9998, 9999)
   var budget = ample()
-  rules = Patterns([Rule { departure: Flights { numbers: (single, single) }, minutes: 60 }])
+  rules = Patterns([Rule { departure: Flights { numbers: (single, single) } }])
   tables = FlightTables(rules, Kinds(rules), edit budget)
   for number in 1..=max_flight_number {
     run = Int(single > 1 and number >= single) + Int(number > single)
@@ -64,9 +65,11 @@ test "too many kinds for four bytes are unsuited" {
   set_time_limit(120s)
   var budget = ample()
   rules = Patterns(
-    workloads.open_ranges(1, 2000)
-      + workloads.carrier_defaults(1200)
-      + workloads.terminal_defaults(1200)
+    as_zoned.rules(
+      workloads.open_ranges(1, 2000)
+        + workloads.carrier_defaults(1200)
+        + workloads.terminal_defaults(1200)
+    )
   )
 
   expect FlightTables(rules, Kinds(rules), edit budget) fails :past(:table_length)
@@ -76,11 +79,11 @@ test "a carrier can have as many classes as two bytes can count, and no more" {
   set_time_limit(120s)
   var budget = ample()
   number_count = each(255, 256)
-  by_terminal = workloads.terminal_defaults(511 - number_count)
-    .map(rule => { Rule { arrival: rule.departure, minutes: 60 } })
+  by_terminal = as_zoned.rules(workloads.terminal_defaults(511 - number_count))
+    .map(rule => { Rule { arrival: rule.departure } })
 
   // The numbers and the terminals that no rule names have a class too.
-  rules = Patterns(workloads.single_flights(number_count - 1) + by_terminal)
+  rules = Patterns(as_zoned.rules(workloads.single_flights(number_count - 1)) + by_terminal)
   samples = Kinds(rules).samples(1)
   positions = List.filled_by(rules.list.size, at => at)
   if number_count == 255 {

@@ -4,7 +4,7 @@
 part proofs/cells, proofs/blocks, proofs/one_sided, proofs/winners
 
 import ../compiler/fields { day_count, has_backwards_range, key_of_date }
-import ../rules { Connection, Flight, Rule, are_losers, is_winner, matches }
+import ../zoned { Connection, Flight, Rule, are_losers, is_winner, matches }
 import ./budgets { Budget, Unsuited, narrow }
 import ./dates { Calendar, CalendarWriter }
 import ./flights { Classes, FlightTables, Kind, Kinds, are_alike, classify, kind_stands_for_flight }

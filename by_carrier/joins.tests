@@ -1,5 +1,6 @@
+import ../as_zoned
 import ../codes { Carrier }
-import ../rules { Connection, Flights }
+import ../rules as given
 import ../tests/plain
 import ../tests/samples
 import ../tests/small_world
@@ -8,17 +9,20 @@ import ../tests/workloads
 // Small lists don't get this layout from layover.build, so these tests ask for it.
 fn ample() -> Budget { Budget { bytes: 1 << 30, steps: 1 << 40 } }
 
-fn expect_plain_answers(rules: [Rule], connections: [Connection]) {
-  (tables, _) = build(rules, ample())
+fn expect_plain_answers(rules: [given.Rule], connections: [given.Connection]) {
+  (tables, _) = build(as_zoned.rules(rules), ample())
   for connection in connections {
-    expect tables.winner(connection) == (plain.lookup(rules, connection)?.rule else rules.size)
+    expect tables.winner(as_zoned.connection(connection))
+      == (plain.lookup(rules, connection)?.rule else rules.size)
   }
 }
 
 test "the tables give the answers that were worked out by hand" {
-  (tables, losers) = build(samples.rules(), ample())
+  (tables, losers) = build(as_zoned.rules(samples.rules()), ample())
   expect losers == []
-  for (query, rule) in samples.cases() { expect tables.winner(query) == (rule else 4) }
+  for (query, rule) in samples.cases() {
+    expect tables.winner(as_zoned.connection(query)) == (rule else 4)
+  }
 }
 
 test "every kind of connection gets the plain version's answer" (seed: u32, count: u8) {
@@ -39,14 +43,14 @@ test "so do connections near a hub's rules, and near tangled ones" (seed: u16) {
 }
 
 test "the budget is charged for exactly the tables' size" {
-  rules = each(List<Rule>(), samples.rules(), workloads.booking_hub(1, 200))
+  rules = as_zoned.rules(each(List<given.Rule>(), samples.rules(), workloads.booking_hub(1, 200)))
   size = build(rules, ample()).0.size()
   expect build(rules, Budget { ..ample(), bytes: size }).0.size() == size
   expect build(rules, Budget { ..ample(), bytes: size - 1 }) fails :too_large
 }
 
 test "a list with too many rules for a winner's two bytes is unsuited" {
-  rules = List.filled(0x1_0000, Rule { minutes: 60 })
+  rules = List.filled(0x1_0000, Rule {})
   expect build(rules, ample()) fails :past(:rule_count)
   expect build(rules[1..], ample()).1.size == 0xfffe
 }
@@ -59,8 +63,9 @@ test "lists with more kinds of flight than two bytes can count get tables" (seed
   rules = if seed % 2 == 0 {
     workloads.carrier_defaults(code_count) + workloads.open_ranges(seed, range_count)
   } else {
-    workloads.single_flights(range_count) + workloads.terminal_defaults(code_count)
-      .map(rule => { Rule { ..rule, arrival: Flights { carrier: Carrier("ZZ") } } })
+    workloads.single_flights(range_count) + workloads.terminal_defaults(code_count).map(rule => {
+      given.Rule { ..rule, arrival: given.Flights { carrier: Carrier("ZZ") } }
+    })
   }
 
   expect_plain_answers(rules, workloads.connections(seed, rules, 100))

@@ -8,7 +8,8 @@ part proofs/patterns
 import ../codes
 import ../compiler/bit_sets { is_ascending }
 import ../compiler/fields { Field, Span, day_count, key_of_date }
-import ../rules { Connection, Flight, Flights, Rule, is_winner, matches, max_flight_number }
+import ../rules { max_flight_number }
+import ../zoned { Connection, Flight, Flights, Rule, is_winner, matches }
 
 pub type Side = arrival | departure
 

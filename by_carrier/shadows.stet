@@ -8,7 +8,7 @@ part proofs/shadows
 
 import ../codes
 import ../compiler/fields { Span, date_of_key, key_of_date }
-import ../rules {
+import ../zoned {
   Connection, Flight, Flights, are_losers, can_win, is_backwards, is_winner, matches,
 }
 import ./budgets { Budget, Unsuited }

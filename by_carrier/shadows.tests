@@ -1,11 +1,12 @@
+import ../as_zoned
 import ../codes { Carrier }
-import ../rules { Flights, Rule }
+import ../rules as given { Rule }
 import ../tests/samples { date }
 import ../tests/small_world
 
 fn losers(rules: [Rule], steps: Int = 1 << 40) -> List<Size> {
   var budget = Budget { bytes: 0, steps }
-  never_winning(Patterns(rules), edit budget)
+  never_winning(Patterns(as_zoned.rules(rules)), edit budget)
 }
 
 test "the rules that never win are those that decide no connection" (seed: u32, count: u8) {
@@ -25,7 +26,7 @@ test "one day is enough for a rule to win, and only if that day exists" {
 
 test "rules that name every carrier are left to the search" {
   rules = List.filled_by(codes.carrier_count, code => {
-    Rule { departure: Flights { carrier: Carrier(code.to_radix(36, 2)) }, minutes: 30 }
+    Rule { departure: given.Flights { carrier: Carrier(code.to_radix(36, 2)) }, minutes: 30 }
   })
 
   expect losers(rules) fails :past(:carrier_codes)

@@ -13,7 +13,7 @@
 // A cell of any of the three says where a row of winners starts, which has one for each class of
 // dates. A winner is a rule's position, or the number of rules if none matches.
 
-import ../rules { Connection, Rule, is_winner }
+import ../zoned { Connection, Rule, is_winner }
 import ./dates { Calendars }
 import ./flights { FlightTables }
 

@@ -6,7 +6,7 @@
 
 part proofs/cells, proofs/joins, proofs/chains
 
-import ../rules { Connection, Rule, can_win, is_winner }
+import ../zoned { Connection, Rule, can_win, is_winner }
 import ./bit_sets
 import ./fields { Field, FieldSet, Span, all_fields, field_count }
 import ./groups {

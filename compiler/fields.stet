@@ -9,7 +9,8 @@ part proofs/fields
 import time { Date, epoch_day }
 
 import ../codes { Carrier, Terminal }
-import ../rules { Connection, Flight, Rule, is_backwards, matches, max_flight_number }
+import ../rules { max_flight_number }
+import ../zoned { Connection, Flight, Rule, is_backwards, matches }
 import ./bit_sets { has }
 
 const first_day = Date { year: 0, month: 1, day: 1 }.day_number()

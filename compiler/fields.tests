@@ -1,5 +1,6 @@
-import ../rules { Flights }
+import ../as_zoned
 import ../tests/samples
+import ../zoned { Flights }
 
 // Returns each run's first and last flight number, and its class.
 fn number_runs(rules: [Rule]) -> List<(Int, Int, Int)> {
@@ -10,12 +11,12 @@ fn number_runs(rules: [Rule]) -> List<(Int, Int, Int)> {
 test "with no rules, a field has one class" { expect number_runs([]) == [(1, 9999, 0)] }
 
 test "values that no rule tells apart share a class, even if they aren't neighbors" {
-  expect number_runs(samples.rules()) == [(1, 99, 0), (100, 199, 1), (200, 9999, 0)]
+  expect number_runs(as_zoned.rules(samples.rules())) == [(1, 99, 0), (100, 199, 1), (200, 9999, 0)]
 }
 
 test "overlapping ranges make a class of their own, unless the first always wins there" {
-  first = Rule { arrival: Flights { numbers: (1, 20) }, minutes: 30 }
-  second = Rule { arrival: Flights { numbers: (10, 9999) }, minutes: 40 }
+  first = Rule { arrival: Flights { numbers: (1, 20) } }
+  second = Rule { arrival: Flights { numbers: (10, 9999) } }
   seasonal = Rule { ..first, last_date: samples.date("2027-01-01") }
   expect number_runs([seasonal, second]) == [(1, 9, 0), (10, 20, 1), (21, 9999, 2)]
   expect number_runs([first, second]) == [(1, 20, 0), (21, 9999, 1)]

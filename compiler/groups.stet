@@ -7,7 +7,7 @@
 
 part proofs/groups, proofs/contenders, proofs/examples
 
-import ../rules { Connection, Rule, is_winner, matches }
+import ../zoned { Connection, Rule, is_winner, matches }
 import ./bit_sets { has }
 import ./fields {
   Field, FieldClasses, FieldSet, Run, Span, all_fields, are_settled, connection_with, field_count,

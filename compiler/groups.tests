@@ -1,11 +1,14 @@
+import ../as_zoned
 import ../tests/samples
 
 const carrier = Field.arrival_carrier.alone()
 const number = Field.arrival_number.alone()
 const date = Field.date.alone()
 
+fn sample_rules() -> List<Rule> { as_zoned.rules(samples.rules()) }
+
 fn join(edit known: Groups, rows: FieldSet, columns: FieldSet) {
-  var work = Join(known, samples.rules(), Split { rows, columns })
+  var work = Join(known, sample_rules(), Split { rows, columns })
   while not work.is_finished() { work.advance(known) }
   known.add(work)
 }
@@ -22,7 +25,7 @@ fn classes_of(known: Groups, group: FieldSet) -> List<List<Int>> {
 }
 
 test "cells with the same rules share a class" {
-  var known = Groups(samples.rules())
+  var known = Groups(sample_rules())
   join(edit known, carrier, number)
 
   // The four cells make three classes, since only BA's flight numbers matter.
@@ -30,7 +33,7 @@ test "cells with the same rules share a class" {
 }
 
 test "a group has the same classes however it's put together" {
-  var one = Groups(samples.rules()), other = Groups(samples.rules())
+  var one = Groups(sample_rules()), other = Groups(sample_rules())
   join(edit one, carrier, number)
   join(edit one, carrier | number, date)
   join(edit other, date, carrier)
@@ -39,8 +42,8 @@ test "a group has the same classes however it's put together" {
 }
 
 test "sets with the same hash are told apart" {
-  known = Groups(samples.rules())
-  var work = Join(known, samples.rules(), Split { rows: carrier, columns: number })
+  known = Groups(sample_rules())
+  var work = Join(known, sample_rules(), Split { rows: carrier, columns: number })
   var scratch = bit_sets.empty(known.rule_count), found = List<Int>()
   for row in 0..work.row_count {
     work.grid.each_run(known, row, (span, set) => {

@@ -7,7 +7,7 @@
 
 part proofs/pairing
 
-import ../rules { Rule, are_losers }
+import ../zoned { Rule, are_losers }
 import ./chains { Chain, Plan, join_size, joins_size, width_for }
 import ./fields { Field, FieldSet, all_fields }
 import ./groups { Groups, Join, Split }

@@ -1,3 +1,4 @@
+import ../as_zoned
 import ../tests/workloads
 
 // Finishes every group, and then tries every tree of joins.
@@ -34,13 +35,13 @@ fn plan_for(rules: [Rule]) -> Plan {
 test "the search finds the smallest pairing there is for these rules" {
   set_time_limit(120s)
   seed = each(1, 2, 3)
-  for rules in [workloads.hub(seed, 100), workloads.tangle(seed, 25)] {
+  for rules in [workloads.hub(seed, 100), workloads.tangle(seed, 25)].map(as_zoned.rules) {
     expect plan_for(rules).size == smallest_size(rules)
   }
 }
 
 test "a hub's flight numbers are joined with their carriers first" {
-  joined = plan_for(workloads.hub(1, 300)).splits.map(split => split.fields())
+  joined = plan_for(as_zoned.rules(workloads.hub(1, 300))).splits.map(split => split.fields())
   expect joined.has(Field.arrival_carrier.alone() | Field.arrival_number.alone())
   expect joined.has(Field.departure_carrier.alone() | Field.departure_number.alone())
 }

@@ -1,14 +1,19 @@
 // Builds large hubs with 300 ranges that name no carrier, which all fit by carrier.
 
-import layover { Rule }
 import ../by_carrier/budgets { Budget }
 import ../by_carrier/joins
+import ../layover { Rule }
 import ../tests/full_size { check_answers }
 import ../tests/workloads { booking_hub, carrier_defaults, hub, open_ranges, terminal_defaults }
+import ../zoned
 
 // Gives the rules just the limit that their tables by carrier need.
 fn check_exact_fit(rules: [Rule]) {
-  (tables, _) = joins.build(rules, Budget { bytes: 1 << 30, steps: Int.max_value() })
+  (tables, _) = joins.build(rules.map(rule => zoned.Rule(rule)), Budget {
+    bytes: 1 << 30,
+    steps: Int.max_value(),
+  })
+
   check_answers(rules, tables.size() + 8 * rules.size)
 }
 

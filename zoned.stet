@@ -1,0 +1,105 @@
+// Rules and connections as the two pairings see them. An airport has become its zone, and a place a
+// range of zones, so that nothing from here on needs the list of airports.
+
+import time { Date, epoch_day }
+
+import ./atlas { Zone }
+import ./codes { Carrier, Terminal }
+import ./rules { FlightNumber, Status, max_flight_number }
+
+pub const every_zone: (Zone, Zone) = (0, u16(codes.airport_count))
+
+pub data Flight {
+  carrier: Carrier,
+  number: FlightNumber,
+  terminal: Terminal? = none,
+  status: Status? = none,
+  zone: Zone = 0,
+}
+
+pub data Connection { arrival: Flight, departure: Flight, date: Date }
+
+pub data Flights {
+  carrier: Carrier? = none,
+  numbers: (FlightNumber, FlightNumber) = (1, max_flight_number),
+  terminal: Terminal? = none,
+  status: Status? = none,
+  zones: (Zone, Zone) = every_zone,  // The first and the last.
+}
+
+pub data Rule {
+  arrival: Flights = Flights {},
+  departure: Flights = Flights {},
+  first_date: Date? = none,
+  last_date: Date? = none,
+}
+
+pub fn Rule.new(rule: rules.Rule) -> Rule {
+  Rule {
+    arrival: Flights(rule.arrival),
+    departure: Flights(rule.departure),
+    first_date: rule.first_date,
+    last_date: rule.last_date,
+  }
+}
+
+fn Flights.new(flights: rules.Flights) -> Flights {
+  Flights { carrier: flights.carrier, numbers: flights.numbers, terminal: flights.terminal }
+}
+
+pub inline fn Connection.new(connection: rules.Connection) -> Connection {
+  Connection {
+    arrival: Flight(connection.arrival),
+    departure: Flight(connection.departure),
+    date: connection.date,
+  }
+}
+
+pub inline fn Flight.new(flight: rules.Flight) -> Flight {
+  Flight { carrier: flight.carrier, number: flight.number, terminal: flight.terminal }
+}
+
+// The pairings' claims are in these words, which mean what those in rules.stet do.
+
+pub spec fn matches(rule: Rule, connection: Connection) -> Bool {
+  takes_in(rule.arrival, connection.arrival)
+    and takes_in(rule.departure, connection.departure)
+    and not (rule.first_date is some(first) and epoch_day(connection.date) < epoch_day(first))
+    and not (rule.last_date is some(last) and epoch_day(connection.date) > epoch_day(last))
+}
+
+spec fn takes_in(flights: Flights, flight: Flight) -> Bool {
+  (flights.carrier is none or flights.carrier == flight.carrier)
+    and flights.numbers.0 <= flight.number <= flights.numbers.1
+    and (flights.terminal is none or flights.terminal == flight.terminal)
+    and (flights.status is none or flights.status == flight.status)
+    and flights.zones.0 <= flight.zone <= flights.zones.1
+}
+
+pub spec fn is_winner(list: [Rule], connection: Connection, winner: Int) -> Bool {
+  0 <= winner <= list.size
+    and (winner == list.size or matches(list[winner], connection))
+    and every earlier in 0..winner { not matches(list[earlier], connection) }
+}
+
+pub spec fn can_win(list: [Rule], position: Int) -> Bool {
+  opaque
+
+  any connection: Connection { is_winner(list, connection, position) }
+}
+
+pub spec fn are_losers(list: [Rule], losers: [Size]) -> Bool {
+  (every at in 1..losers.size { losers[at - 1] < losers[at] })
+    and (every loser in losers { loser < list.size })
+    and every position in 0..list.size { losers.has(position) == not can_win(list, position) }
+}
+
+pub spec fn is_backwards(rule: Rule) -> Bool {
+  rule.arrival.numbers.0 > rule.arrival.numbers.1
+    or rule.departure.numbers.0 > rule.departure.numbers.1
+    or rule.arrival.zones.0 > rule.arrival.zones.1
+    or rule.departure.zones.0 > rule.departure.zones.1
+    or (rule.first_date is some(first)
+      and rule.last_date is some(last)
+      and epoch_day(first) > epoch_day(last))
+}
