@@ -34,6 +34,11 @@ pub data Rule {
   last_date: Date? = none,
 }
 
+// A flight's *route* is its status and its zone.
+pub fn Flights.names_route(self) -> Bool { @status is not none or @zones != every_zone }
+
+pub fn Rule.names_route(self) -> Bool { @arrival.names_route() or @departure.names_route() }
+
 pub fn Rule.new(rule: rules.Rule) -> Rule {
   Rule {
     arrival: Flights(rule.arrival),

@@ -1,20 +1,21 @@
 // The finished tables, and the query that reads them.
 //
 // Seven tables take a field's key to its class. Five more take two classes to the class of their
-// joined group, and the last takes two classes to the winning rule. They all share one list of
-// bytes, and each uses the fewest bytes for a cell that its values allow.
+// joined group, and the last takes two classes to the winning rule. If the rules name routes, there
+// are four more fields and four more joins. The tables all share one list of bytes, and each uses
+// the fewest bytes for a cell that its values allow.
 
 part proofs/cells, proofs/joins, proofs/chains
 
 import ../zoned { Connection, Rule, can_win, is_winner }
 import ./bit_sets
-import ./fields { Field, FieldSet, Span, all_fields, field_count }
+import ./fields { Field, FieldSet, Span, UsedCount, field_count }
 import ./groups {
   Grid, Groups, Row, Split, cell_stands_in, is_value, is_value_of, leaf_stands_in, value_stands_in,
 }
 
-const link_count = field_count - 1
-const table_count = field_count + link_count
+const max_links = field_count - 1
+const max_tables = field_count + max_links
 
 // The most connections that find_winners takes at once.
 pub const block_size = 128
@@ -25,7 +26,7 @@ const padding = 3
 type Width = Int where 1 <= it <= 4
 
 // A table's number, in the order that a query reads them.
-type Slot = Int where 0 <= it < table_count
+type Slot = Int where 0 <= it < max_tables
 
 type Cells { start: Size = 0, width: Width = 1, mask: u32 = 0xff }
   claim @mask == largest_value(@width)
@@ -44,14 +45,19 @@ type Link {
 
 pub type Chain {
   bytes: List<u8>,
+  used_count: UsedCount,  // A query reads this many leaves, and one link fewer.
   leaves: [Cells; field_count],
-  links: [Link; link_count],
+  links: [Link; max_links],
 
   // The table of dates leaves out the keys before and after these, which are in the same classes
   // as these two are. Otherwise it would need millions of cells.
   first_date_key: u32,
   last_date_key: u32,
 }
+
+fn Chain.link_count(self) -> Int { @used_count - 1 }
+
+fn Chain.last_slot(self) -> Slot { 2 * @used_count - 2 }
 
 // Every query reads inside the tables, and finds the first of these rules that matches.
 pub spec fn Chain.follows(self, rules: [Rule]) -> Bool {
@@ -66,26 +72,26 @@ pub spec fn Chain.follows(self, rules: [Rule]) -> Bool {
 pub fn Chain.winner(self, connection: Connection) -> u32 {
   claim if @can_read(connection) { result == @answer(connection) }
 
-  var found = [u32(0); table_count]
+  var found = [u32(0); max_tables]
   @read_leaves(connection, (slot, class) => { found[slot] = class })
-  for step in 0..link_count {
+  for step in 0..@link_count() {
     invariant if @can_read(connection) {
-      every slot in 0..field_count + step { found[slot] == @value_in(slot, connection) }
+      every slot in 0..@used_count + step { found[slot] == @value_in(slot, connection) }
     }
 
     link = @links[step]
     prove if @can_read(connection) {
-      @value_in(field_count + step, connection) is not none
+      @value_in(@used_count + step, connection) is not none
         and link.cells.get(
           @cell_bytes(),
           found[link.rows] * link.column_count + found[link.columns],
         ) is not none
     }
 
-    found[field_count + step] = @read_link(link, found[link.rows], found[link.columns])
+    found[@used_count + step] = @read_link(link, found[link.rows], found[link.columns])
   }
 
-  found[table_count - 1]
+  found[@last_slot()]
 }
 
 // Writes each connection's winner. One query's reads wait for each other, so this takes them all
@@ -96,27 +102,27 @@ pub inline fn Chain.find_winners(self, connections: [Connection], edit winners: 
     if @can_read(connection) { winners[at] == @answer(connection) }
   }
 
-  var found = [[u32(0); block_size]; table_count]
+  var found = [[u32(0); block_size]; max_tables]
   for at, connection in connections {
-    invariant every slot in 0..field_count { @are_values(found[slot], slot, connections[..at]) }
+    invariant every slot in 0..@used_count { @are_values(found[slot], slot, connections[..at]) }
 
     @read_leaves(connection, (slot, class) => { found[slot][at] = class })
   }
 
-  for step in 0..link_count {
-    invariant every slot in 0..field_count + step { @are_values(found[slot], slot, connections) }
+  for step in 0..@link_count() {
+    invariant every slot in 0..@used_count + step { @are_values(found[slot], slot, connections) }
 
     link = @links[step]
     for at in 0..connections.size {
-      invariant every slot in 0..field_count + step { @are_values(found[slot], slot, connections) }
-      invariant @are_values(found[field_count + step], field_count + step, connections[..at])
+      invariant every slot in 0..@used_count + step { @are_values(found[slot], slot, connections) }
+      invariant @are_values(found[@used_count + step], @used_count + step, connections[..at])
 
-      found[field_count + step][at] =
+      found[@used_count + step][at] =
         @read_link(link, found[link.rows][at], found[link.columns][at])
     }
   }
 
-  winners.copy_from(found[table_count - 1][..connections.size])
+  winners.copy_from(found[@last_slot()][..connections.size])
 }
 
 // A loop over the fields would be shorter, but would choose each one's code by a jump.
@@ -128,6 +134,12 @@ inline fn Chain.read_leaves(self, connection: Connection, store: fn(Int, u32)) {
   @read_leaf(:departure_carrier, connection, store)
   @read_leaf(:departure_number, connection, store)
   @read_leaf(:date, connection, store)
+  if @used_count == field_count {
+    @read_leaf(:arrival_status, connection, store)
+    @read_leaf(:arrival_zone, connection, store)
+    @read_leaf(:departure_status, connection, store)
+    @read_leaf(:departure_zone, connection, store)
+  }
 }
 
 inline fn Chain.read_leaf(self, field: Field, connection: Connection, store: fn(Int, u32)) {
@@ -153,7 +165,7 @@ pub fn Chain.never_winning(self, rule_count: Size) -> List<Size> {
   claim every loser in result { loser < rule_count }
   claim every rule in 0..rule_count { result.has(rule) == not @names(rule) }
 
-  last = @links[link_count - 1].cells
+  last = @links[@link_count() - 1].cells
   var has_won = List.filled(rule_count + 1, false)
   cell_count = (@bytes.size - padding - last.start) / last.width
 
@@ -189,17 +201,19 @@ pub data Plan { splits: List<Split>, size: Int }
 
 // Writes the tables.
 internal fn Chain.new(groups: Groups, rules: [Rule], plan: Plan) -> Chain {
-  require plan.splits.size == link_count
-  proved require groups.source == rules and plan.splits.last()?.fields() == all_fields
+  require plan.splits.size == groups.used_count - 1
+  require plan.splits.all(split => split.fields() <= groups.last())
+  proved require groups.source == rules and plan.splits.last()?.fields() == groups.last()
   proved require plan.is_sized(groups)
   claim result.size() == plan.size
   claim result.follows(rules)
   claim every rule in 0..rules.size { result.names(rule) == can_win(rules, rule) }
 
+  used_count = groups.used_count
   var bytes = List<u8>(), slots = Map<FieldSet, Slot>()
-  var leaves = [Cells {}; field_count], links = [Link {}; link_count]
+  var leaves = [Cells {}; field_count], links = [Link {}; max_links]
   bytes.reserve_exact(plan.size)
-  for slot, field in Field.all {
+  for slot, field in Field.all[..used_count] {
     invariant bytes.size == Field.all[..slot].sum(done => leaf_size(groups, done))
     invariant every done in 0..slot { leaves[done].are_leaf(bytes, groups, Field.all[done]) }
 
@@ -215,7 +229,7 @@ internal fn Chain.new(groups: Groups, rules: [Rule], plan: Plan) -> Chain {
     invariant step == 0
       or links[step - 1].cells.fill(bytes, cell_count(groups, plan.splits[step - 1]))
     invariant leaf_bytes.is_prefix_of(bytes) and plan.has_links(links[..step], bytes, groups)
-    invariant every group, own in slots { own < field_count + step and plan.group_of(own) == group }
+    invariant every group, own in slots { own < used_count + step and plan.group_of(own) == group }
 
     spec before = bytes
     links[step] = Link {
@@ -225,16 +239,17 @@ internal fn Chain.new(groups: Groups, rules: [Rule], plan: Plan) -> Chain {
       column_count: groups.class_count(split.columns),
     }
 
-    slots[split.fields()] = field_count + step
+    slots[split.fields()] = used_count + step
     proof links_stay(plan, links[..step], before, bytes, groups)
   }
 
-  proof leaves_stay(leaves, leaf_bytes, bytes, groups)
+  proof leaves_stay(leaves[..used_count], leaf_bytes, bytes, groups)
   spec written = bytes
   bytes.grow_by(padding, 0)
   dates = stored_keys(groups, :date)
   chain = Chain {
     bytes,
+    used_count,
     leaves,
     links,
     first_date_key: u32(dates.start),
@@ -276,7 +291,7 @@ fn write_leaf(edit bytes: List<u8>, groups: Groups, field: Field) -> Cells {
 pub fn fixed_size(groups: Groups) -> Int {
   claim result == size_without_joins(groups)
 
-  padding + Field.all.sum(field => {
+  padding + Field.all[..groups.used_count].sum(field => {
     keys = stored_keys(groups, field)
     (keys.end - keys.start) * width_for(groups.class_count(field.alone()))
   })
@@ -299,7 +314,7 @@ fn write_join(edit bytes: List<u8>, groups: Groups, rules: [Rule], split: Split)
   claim result.start == old bytes.size and result.width == join_width(groups, split.fields())
   claim result.hold_rows(bytes, groups, split, groups.count_of(split.rows))
 
-  is_last = split.fields() == all_fields
+  is_last = split.fields() == groups.last()
   value_count = if is_last { rules.size + 1 } else { groups.class_count(split.fields()) }
   cells = Cells.starting_at(bytes.size, value_count)
   grid = Grid(groups, rules, split)
@@ -333,7 +348,7 @@ fn write_row(
     invariant cells.hold_row(bytes, groups, grid.split, number, start)
 
     grid.load(edit set, row, start)
-    value = if group == all_fields {
+    value = if group == groups.last() {
       bit_sets.first(set) else rule_count
     } else {
       groups.class_of(group, set, edit scratch)

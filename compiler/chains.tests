@@ -9,8 +9,9 @@ test "cells of each width hold their largest value, and don't disturb their neig
 
   chain = Chain {
     bytes,
+    used_count: field_count,
     leaves: [Cells {}; field_count],
-    links: [Link {}; link_count],
+    links: [Link {}; max_links],
     first_date_key: 0,
     last_date_key: 0,
   }

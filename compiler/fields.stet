@@ -1,4 +1,4 @@
-// The seven fields of a connection, and the first phase of the build, which sorts each field's
+// The eleven fields of a connection, and the first phase of the build, which sorts each field's
 // values into classes.
 //
 // A field's values are numbered from 0 with no gaps, and those numbers are its *keys*. So each rule
@@ -9,14 +9,17 @@ part proofs/fields
 import time { Date, epoch_day }
 
 import ../codes { Carrier, Terminal }
-import ../rules { max_flight_number }
-import ../zoned { Connection, Flight, Rule, is_backwards, matches }
+import ../rules { Status, max_flight_number }
+import ../zoned { Connection, Flight, Flights, Rule, is_backwards, matches }
 import ./bit_sets { has }
 
 const first_day = Date { year: 0, month: 1, day: 1 }.day_number()
 pub const day_count = Date { year: 9999, month: 12, day: 31 }.day_number() - first_day + 1
 
-// A terminal has one more key than there are codes, for a flight that has none.
+pub const status_count = 3
+pub const zone_count = codes.airport_count + 1
+
+// A terminal has one more key than there are codes, for a flight that has none. So does a status.
 pub table Field      | key_count: Int {
   arrival_terminal   | codes.terminal_count + 1
   arrival_carrier    | codes.carrier_count
@@ -25,14 +28,31 @@ pub table Field      | key_count: Int {
   departure_carrier  | codes.carrier_count
   departure_number   | max_flight_number
   date               | day_count
+  arrival_status     | status_count
+  arrival_zone       | zone_count
+  departure_status   | status_count
+  departure_zone     | zone_count
 }
 
-pub const field_count = 7
+pub const field_count = 11
+
+// The last four fields get no tables unless some rule names a route, so that other lists don't pay
+// for them.
+pub const basic_count = 7
+
+// How many of the fields are in use, counting from the first.
+pub type UsedCount = Int where it == basic_count or it == field_count
+
+pub fn count_used(rules: [Rule]) -> UsedCount {
+  claim every rule in rules { is_settled(rule, first_fields(result)) }
+
+  if rules.any(rule => rule.names_route()) { field_count } else { basic_count }
+}
 
 // A set of fields, with a bit for each.
 pub type FieldSet = Int where 0 <= it < 1 << field_count
 
-pub const all_fields: FieldSet = (1 << field_count) - 1
+pub fn first_fields(count: UsedCount) -> FieldSet { (1 << count) - 1 }
 
 pub fn Field.alone(self) -> FieldSet { 1 << Int(self) }
 
@@ -52,10 +72,20 @@ pub inline fn Field.key(self, connection: Connection) -> Int {
     :departure_carrier => connection.departure.carrier.number
     :departure_number => connection.departure.number - 1
     :date => date_key(connection.date)
+    :arrival_status => status_key(connection.arrival.status)
+    :arrival_zone => connection.arrival.zone
+    :departure_status => status_key(connection.departure.status)
+    :departure_zone => connection.departure.zone
   }
 }
 
 fn terminal_key(terminal: Terminal?) -> Int { terminal?.number else codes.terminal_count }
+
+pub table status_key(status: Status?) -> u8 {
+  none                 => 0
+  some(:domestic)      => 1
+  some(:international) => 2
+}
 
 // For each month, the days since the 1st of March.
 const days_since_march: [u16; 12] = [306, 337, 0, 31, 61, 92, 122, 153, 184, 214, 245, 275]
@@ -110,7 +140,15 @@ pub fn Field.span(self, rule: Rule) -> Span {
       start: if rule.first_date is some(first) { date_key(first) } else { 0 },
       end: if rule.last_date is some(last) { date_key(last) + 1 } else { day_count },
     }
+    :arrival_status => @code_span(rule.arrival.status.map(status => u16(status_key(status))))
+    :arrival_zone => zone_span(rule.arrival)
+    :departure_status => @code_span(rule.departure.status.map(status => u16(status_key(status))))
+    :departure_zone => zone_span(rule.departure)
   }
+}
+
+fn zone_span(flights: Flights) -> Span {
+  Span { start: flights.zones.0, end: Int(flights.zones.1) + 1 }
 }
 
 fn Field.code_span(self, code: u16?) -> Span {

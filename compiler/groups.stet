@@ -10,8 +10,8 @@ part proofs/groups, proofs/contenders, proofs/examples
 import ../zoned { Connection, Rule, is_winner, matches }
 import ./bit_sets { has }
 import ./fields {
-  Field, FieldClasses, FieldSet, Run, Span, all_fields, are_settled, connection_with, field_count,
-  is_in, is_settled, spans_match,
+  Field, FieldClasses, FieldSet, Run, Span, UsedCount, are_settled, connection_with, field_count,
+  first_fields, is_in, is_settled, spans_match,
 }
 
 // Two groups that have no field in common.
@@ -27,10 +27,12 @@ type Group = single(FieldClasses) | joined(JoinedClasses)
 // The groups whose classes are all known. Each field by itself is one from the start.
 pub type Groups {
   pub readonly source: ProofOnly<List<Rule>>,
+  pub readonly used_count: UsedCount,
   rule_count: Size,
   known: List<Group?>,
 }
   claim @rule_count == @source.size and are_known(@known, @source)
+  claim every rule in @source { is_settled(rule, first_fields(@used_count)) }
 
 pub fn Groups.new(rules: [Rule]) -> Groups {
   claim result.source == rules
@@ -43,8 +45,16 @@ pub fn Groups.new(rules: [Rule]) -> Groups {
     known[field.alone()] = :single(field.classify(rules))
   }
 
-  Groups { source: proof_only(rules), rule_count: rules.size, known }
+  Groups {
+    source: proof_only(rules),
+    used_count: fields.count_used(rules),
+    rule_count: rules.size,
+    known,
+  }
 }
+
+// Returns the group of all the fields that are in use, whose table gives the winner.
+pub fn Groups.last(self) -> FieldSet { first_fields(@used_count) }
 
 internal fn Groups.add(edit self, take join: Join) {
   require join.is_finished()
@@ -85,7 +95,7 @@ pub fn Groups.class_of(self, group: FieldSet, set: [u64], edit scratch: [u64]) -
 }
 
 // Removes from `set` the rules that fail on one of the class's fields.
-// allow(may-not-terminate): a join's parts have fewer fields than it has, and there are seven.
+// allow(may-not-terminate): a join's parts have fewer fields than it has, and there are eleven.
 fn Groups.narrow(self, edit set: [u64], group: FieldSet, class: Int) {
   claim @is_class(group, class)
   claim every rule: Int {

@@ -9,7 +9,7 @@ part proofs/pairing
 
 import ../zoned { Rule, are_losers }
 import ./chains { Chain, Plan, join_size, joins_size, width_for }
-import ./fields { Field, FieldSet, all_fields }
+import ./fields { Field, FieldSet }
 import ./groups { Groups, Join, Split }
 
 // The cheapest known way to make a group. Its bytes are for its own join and those below it.
@@ -23,8 +23,9 @@ const estimate_margin = 2
 
 type Search {
   rules: [Rule],
+  allowed: List<FieldSet>,  // The groups that it may make, and the single fields, in order.
   started: Map<FieldSet, Join> = Map(),
-  recipes: List<Recipe?> = List.filled(all_fields + 1, none),  // Only known groups have one.
+  recipes: List<Recipe?> = [],  // Only known groups have one.
 }
   claim every _, join in @started { join.is_for(@rules) }
 
@@ -49,19 +50,19 @@ fn choose(edit groups: Groups, rules: [Rule], max_size: Int) -> Plan? {
   claim groups.keep_fields_of(old groups)
   claim if result is some(plan) { plan.is_sized(groups) }
   claim if result is some(plan) {
-    plan.size <= max_size and plan.splits.last()?.fields() == all_fields
+    plan.size <= max_size and plan.splits.last()?.fields() == groups.last()
   }
 
   fixed_size = chains.fixed_size(groups)
   room = max_size - fixed_size
-  var search = Search { rules }
+  var search = Search { rules, allowed: allowed_groups(groups.last()) }
   loop {
     candidates = search.candidates(groups).filter(candidate => {
       candidate.bytes <= room and candidate.estimate / estimate_margin <= max_size
     })
 
     next = try candidates.min_by(candidate => candidate.estimate)
-    if next.split.fields() == all_fields {
+    if next.split.fields() == groups.last() {
       var splits = List<Split>()
       search.list_splits(proof_only(groups), next.split, edit splits)
       proof chains.joins_leave_the_rest(groups, old groups)
@@ -72,6 +73,22 @@ fn choose(edit groups: Groups, rules: [Rule], max_size: Int) -> Plan? {
   }
 }
 
+// A status is always joined with its terminal first, and a zone with its carrier. That leaves as
+// few groups to search as there are without routes, and not 16 times as many.
+const partners: [(Field, Field); 4] = [
+  (:arrival_status, :arrival_terminal),
+  (:arrival_zone, :arrival_carrier),
+  (:departure_status, :departure_terminal),
+  (:departure_zone, :departure_carrier),
+]
+
+fn allowed_groups(last: FieldSet) -> List<FieldSet> {
+  pairs = partners.map(((route, partner)) => (route.alone() | partner.alone()) & last)
+  List<FieldSet>.filled_by(last, at => at + 1).filter(group => {
+    group.count_ones() == 1 or pairs.all(pair => group & pair == 0 or group & pair == pair)
+  })
+}
+
 // Lists the groups that could be worked on, and brings the recipes up to date on the way. A group's
 // parts have lower numbers than it has, so their recipes are ready.
 fn Search.candidates(edit self, groups: Groups) -> List<Candidate> {
@@ -79,13 +96,16 @@ fn Search.candidates(edit self, groups: Groups) -> List<Candidate> {
   claim are_priced(@recipes, groups)
   claim every candidate in result {
     is_price(@recipes, groups, candidate.split, candidate.bytes)
-      or candidate.split.fields() != all_fields
+      or candidate.split.fields() != groups.last()
   }
 
   var candidates = List<Candidate>()
-  @recipes = List.filled(all_fields + 1, none)
-  for field in Field.all { @recipes[field.alone()] = Recipe { split: none, bytes: 0 } }
-  for group in 1..all_fields + 1 {
+  @recipes = List.filled(groups.last() + 1, none)
+  for field in Field.all[..groups.used_count] {
+    @recipes[field.alone()] = Recipe { split: none, bytes: 0 }
+  }
+
+  for group in @allowed {
     invariant are_priced(@recipes, groups)
 
     (split, bytes) = @cheapest_split(groups, group) else continue
@@ -106,9 +126,10 @@ fn Search.cheapest_split(self, groups: Groups, group: FieldSet) -> (Split, Int)?
 
   width = width_for(@value_count(groups, group))
   var options = List<(Split, Int)>()
-  for rows in 1..group {
+  for rows in @allowed {
     invariant every option in options { @is_option(groups, group, option.0, option.1) }
 
+    if rows >= group { break }
     if rows & ~group != 0 { continue }
     columns = group ^ rows
     row_recipe = @recipes[rows] else continue
@@ -126,7 +147,7 @@ fn Search.cheapest_split(self, groups: Groups, group: FieldSet) -> (Split, Int)?
 
 // Returns how many different values the group's table has, as far as they've been found.
 fn Search.value_count(self, groups: Groups, group: FieldSet) -> Size {
-  if group == all_fields { return @rules.size + 1 }
+  if group == groups.last() { return @rules.size + 1 }
   if groups.has(group) { return groups.class_count(group) }
   if @started.get(group) is some(join) { join.classes_found() } else { 1 }
 }
@@ -134,6 +155,7 @@ fn Search.value_count(self, groups: Groups, group: FieldSet) -> Size {
 // The group still has to meet the largest field that it lacks, so this guesses at that one table.
 // It's usually too low, but can be too high, because a join can have fewer classes than its parts.
 fn Search.bytes_to_come(self, groups: Groups, group: FieldSet) -> Int {
+  if group == groups.last() { return 0 }
   largest =
     fields.outside(group).map(field => groups.class_count(field.alone())).max() else return 0
   count = @value_count(groups, group)
@@ -157,7 +179,7 @@ fn Search.work_on(edit self, edit groups: Groups, split: Split) {
 }
 
 // Lists the joins that the split's two parts need, and then the split itself.
-// allow(may-not-terminate): a split's parts have fewer fields than it has, and there are seven.
+// allow(may-not-terminate): a split's parts have fewer fields than it has, and there are eleven.
 fn Search.list_splits(self, groups: ProofOnly<Groups>, split: Split, edit splits: List<Split>) {
   proved require are_priced(@recipes, groups)
   claim splits.last() == split

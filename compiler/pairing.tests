@@ -4,7 +4,8 @@ import ../tests/workloads
 // Finishes every group, and then tries every tree of joins.
 fn smallest_size(rules: [Rule]) -> Int {
   var known = Groups(rules)
-  for group in 1..all_fields {
+  last = known.last()
+  for group in 1..last {
     if known.has(group) { continue }
     lowest = group & -group
     var join = Join(known, rules, Split { rows: group - lowest, columns: lowest })
@@ -12,9 +13,9 @@ fn smallest_size(rules: [Rule]) -> Int {
     known.add(join)
   }
 
-  var least = List.filled(all_fields + 1, 0)
-  for group in 1..=all_fields {
-    values = if group == all_fields { rules.size + 1 } else { known.class_count(group) }
+  var least = List.filled(last + 1, 0)
+  for group in 1..=last {
+    values = if group == last { rules.size + 1 } else { known.class_count(group) }
     parts = List.filled_by(group, part => part).filter(part => part > 0 and part | group == group)
     sizes = parts.map(part => {
       cells = known.class_count(part) * known.class_count(group - part)
@@ -24,7 +25,7 @@ fn smallest_size(rules: [Rule]) -> Int {
     least[group] = sizes.min() else 0
   }
 
-  chains.fixed_size(known) + least[all_fields]
+  chains.fixed_size(known) + least[last]
 }
 
 fn plan_for(rules: [Rule]) -> Plan {
@@ -44,4 +45,16 @@ test "a hub's flight numbers are joined with their carriers first" {
   joined = plan_for(as_zoned.rules(workloads.hub(1, 300))).splits.map(split => split.fields())
   expect joined.has(Field.arrival_carrier.alone() | Field.arrival_number.alone())
   expect joined.has(Field.departure_carrier.alone() | Field.departure_number.alone())
+}
+
+test "a status is joined with its terminal first, and a zone with its carrier" {
+  joined = plan_for(as_zoned.route_rules()).splits.map(split => split.fields())
+  expect joined.size == 10
+  for (route, partner) in partners { expect joined.has(route.alone() | partner.alone()) }
+}
+
+test "the tables go by statuses and zones" {
+  (chain, losers) = build(as_zoned.route_rules(), 1 << 20) else panic("these rules are small")
+  expect losers == as_zoned.route_losers
+  for (query, rule) in as_zoned.route_cases() { expect chain.winner(query) == rule }
 }

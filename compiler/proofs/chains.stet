@@ -9,7 +9,8 @@ spec fn Chain.value_in(self, slot: Slot, connection: Connection) -> Int? {
   decreases slot
   claim if result is some(value) { 0 <= value <= 0xffff_ffff }
 
-  if slot < field_count {
+  if slot > @last_slot() { return none }
+  if slot < @used_count {
     field = Field.all[slot]
     keys = if field is :date {
       Span { start: @first_date_key, end: @last_date_key + 1 }
@@ -20,7 +21,7 @@ spec fn Chain.value_in(self, slot: Slot, connection: Connection) -> Int? {
     return @leaves[slot].get(@cell_bytes(), cell_for(keys, field.key(connection)))
   }
 
-  link = @links[slot - field_count]
+  link = @links[slot - @used_count]
   if link.rows >= slot or link.columns >= slot { return none }
   (row, column) = (try @value_in(link.rows, connection), try @value_in(link.columns, connection))
   link.cells.get(@cell_bytes(), row * link.column_count + column)
@@ -33,27 +34,27 @@ spec fn Chain.are_values(self, values: [u32], slot: Slot, connections: [Connecti
 }
 
 pub spec fn Chain.can_read(self, connection: Connection) -> Bool {
-  every slot in 0..table_count { @value_in(slot, connection) is not none }
+  every slot in 0..=@last_slot() { @value_in(slot, connection) is not none }
 }
 
 pub spec fn Chain.answer(self, connection: Connection) -> Int {
-  @value_in(table_count - 1, connection) else -1
+  @value_in(@last_slot(), connection) else -1
 }
 
 // Returns the group whose classes are in this table.
 spec fn Plan.group_of(self, slot: Slot) -> FieldSet {
-  if slot < field_count {
+  if slot < min(@splits.size + 1, field_count) {
     Field.all[slot].alone()
   } else {
-    @splits.get(slot - field_count)?.fields() else 0
+    @splits.get(slot - @splits.size - 1)?.fields() else 0
   }
 }
 
 spec fn Plan.has_links(self, links: [Link], bytes: [u8], groups: Groups) -> Bool {
   links.size <= @splits.size and every step, link in links {
     split = @splits[step]
-    link.rows < field_count + step
-      and link.columns < field_count + step
+    link.rows < groups.used_count + step
+      and link.columns < groups.used_count + step
       and @group_of(link.rows) == split.rows
       and @group_of(link.columns) == split.columns
       and link.column_count == groups.count_of(split.columns)
@@ -73,29 +74,33 @@ proof fn links_stay(plan: Plan, links: [Link], bytes: [u8], more: [u8], groups: 
 }
 
 spec fn Chain.is_made(self, groups: Groups, plan: Plan) -> Bool {
-  plan.splits.size == link_count
-    and plan.splits[link_count - 1].fields() == all_fields
+  @used_count == groups.used_count
+    and plan.splits.size == @link_count()
+    and plan.splits[@link_count() - 1].fields() == groups.last()
+    and (every split in plan.splits { split.fields() <= groups.last() })
     and @first_date_key == keys_of(groups, :date).start
     and @last_date_key == keys_of(groups, :date).end - 1
-    and (every slot, cells in @leaves { cells.are_leaf(@cell_bytes(), groups, Field.all[slot]) })
-    and plan.has_links(@links, @cell_bytes(), groups)
+    and (every slot, cells in @leaves[..@used_count] {
+      cells.are_leaf(@cell_bytes(), groups, Field.all[slot])
+    })
+    and plan.has_links(@links[..@link_count()], @cell_bytes(), groups)
 }
 
 proof fn finds_value(chain: Chain, groups: Groups, plan: Plan, slot: Slot, connection: Connection) {
-  require chain.is_made(groups, plan)
+  require chain.is_made(groups, plan), slot <= chain.last_slot()
   decreases slot
   claim chain.value_in(slot, connection) is some(value)
     and is_value(groups, plan.group_of(slot), value, connection)
 
-  if slot < field_count {
+  if slot < chain.used_count {
     field = Field.all[slot]
     prove chain.leaves[slot].hold_key(chain.cell_bytes(), groups, field, field.key(connection))
     leaf_stands_in(groups, field, chain.value_in(slot, connection) else never, connection)
   } else {
-    (link, split) = (chain.links[slot - field_count], plan.splits[slot - field_count])
+    (link, split) = (chain.links[slot - chain.used_count], plan.splits[slot - chain.used_count])
     finds_value(chain, groups, plan, link.rows, connection)
     finds_value(chain, groups, plan, link.columns, connection)
-    prove split.rows != all_fields and split.columns != all_fields
+    prove split.rows != groups.last() and split.columns != groups.last()
     row = chain.value_in(link.rows, connection) else never
     prove link.cells.hold_row(chain.cell_bytes(), groups, split, row, link.column_count)
   }
@@ -108,12 +113,12 @@ proof fn follows_rules(chain: Chain, groups: Groups, plan: Plan) {
   prove every connection: Connection {
     chain.can_read(connection) and is_winner(groups.source, connection, chain.answer(connection))
   } by {
-    finds_value(chain, groups, plan, table_count - 1, connection)
+    finds_value(chain, groups, plan, chain.last_slot(), connection)
   }
 }
 
 pub spec fn size_without_joins(groups: Groups) -> Int {
-  padding + Field.all.sum(field => leaf_size(groups, field))
+  padding + Field.all[..groups.used_count].sum(field => leaf_size(groups, field))
 }
 
 pub proof fn joins_leave_the_rest(groups: Groups, earlier: Groups) {
@@ -134,7 +139,7 @@ pub spec fn Plan.is_sized(self, groups: Groups) -> Bool {
 // Some cell of the last table has this rule.
 pub spec fn Chain.names(self, rule: Int) -> Bool {
   any cell in 0..@bytes.size {
-    @links[link_count - 1].cells.get(@cell_bytes(), cell) == rule
+    @links[@link_count() - 1].cells.get(@cell_bytes(), cell) == rule
   }
 }
 
@@ -150,7 +155,7 @@ proof fn cell_can_win(
   cell: Int,
   rule: Int,
 ) {
-  require split.fields() == all_fields,
+  require split.fields() == groups.last(),
     cells.hold_rows(bytes, groups, split, groups.count_of(split.rows))
   require cells.fill(bytes, cell_count(groups, split)), cells.get(bytes, cell) == rule
   claim can_win(groups.source, rule)
@@ -163,17 +168,17 @@ proof fn cell_can_win(
 
 proof fn names_winners(chain: Chain, groups: Groups, plan: Plan, rule: Int) {
   require chain.is_made(groups, plan), chain.follows(groups.source)
-  require chain.links[link_count - 1].cells.fill(
+  require chain.links[chain.link_count() - 1].cells.fill(
     chain.cell_bytes(),
-    cell_count(groups, plan.splits[link_count - 1]),
+    cell_count(groups, plan.splits[chain.link_count() - 1]),
   )
   claim chain.names(rule) == can_win(groups.source, rule)
 
-  last = chain.links[link_count - 1].cells
+  last = chain.links[chain.link_count() - 1].cells
   prove every cell in 0..chain.bytes.size {
     if last.get(chain.cell_bytes(), cell) == rule { can_win(groups.source, rule) }
   } by {
-    cell_can_win(groups, plan.splits[link_count - 1], last, chain.cell_bytes(), cell, rule)
+    cell_can_win(groups, plan.splits[chain.link_count() - 1], last, chain.cell_bytes(), cell, rule)
   }
 
   prove every connection: Connection {

@@ -125,13 +125,13 @@ pub proof fn cell_stands_in(
 
 // The value is what the group's table should give this connection.
 pub spec fn is_value(groups: Groups, group: FieldSet, value: Int, connection: Connection) -> Bool {
-  if group == all_fields { return is_winner(groups.source, connection, value) }
+  if group == groups.last() { return is_winner(groups.source, connection, value) }
   0 <= value < groups.count_of(group) and groups.stands_in(group, value, connection)
 }
 
 // The value is the set's first rule in the last table, and its class in any other.
 pub spec fn is_value_of(set: [u64], groups: Groups, group: FieldSet, value: Int) -> Bool {
-  if group != all_fields {
+  if group != groups.last() {
     return 0 <= value < groups.count_of(group) and groups.is_loaded(set, group, value)
   }
 
@@ -153,13 +153,13 @@ pub proof fn value_stands_in(
     set_stands_in(set, group, groups.source, connection)
   claim is_value(groups, group, value, connection)
 
-  if group == all_fields {
+  if group == groups.last() {
     prove every earlier in 0..value { not matches(groups.source[earlier], connection) } by {
       prove is_winner(groups.source, connection, earlier)
     }
 
     if value < groups.source.size {
-      agrees_and_matches(groups.source[value], all_fields, connection)
+      agrees_and_matches(groups.source[value], groups.last(), connection)
     }
   }
 }

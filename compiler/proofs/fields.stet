@@ -135,16 +135,18 @@ pub spec fn connection_with(keys: [Int]) -> Connection {
   claim every at, field in Field.all { field.key(result) == keys[at] }
 
   Connection {
-    arrival: flight_with(keys[0], keys[1], keys[2]),
-    departure: flight_with(keys[3], keys[4], keys[5]),
+    arrival: flight_with(keys[0], keys[1], keys[2], keys[7], keys[8]),
+    departure: flight_with(keys[3], keys[4], keys[5], keys[9], keys[10]),
     date: date_of_key(keys[6]),
   }
 }
 
-spec fn flight_with(terminal: Int, carrier: Int, number: Int) -> Flight {
+spec fn flight_with(terminal: Int, carrier: Int, number: Int, status: Int, zone: Int) -> Flight {
   require 0 <= terminal <= codes.terminal_count,
     0 <= carrier < codes.carrier_count,
-    0 <= number < max_flight_number
+    0 <= number < max_flight_number,
+    0 <= status < status_count,
+    0 <= zone < zone_count
 
   Flight {
     carrier: codes.numbered_carrier(carrier),
@@ -154,5 +156,11 @@ spec fn flight_with(terminal: Int, carrier: Int, number: Int) -> Flight {
     } else {
       none
     },
+    status: match status {
+      0 => none
+      1 => some(:domestic)
+      else => some(:international)
+    },
+    zone: u16(zone),
   }
 }

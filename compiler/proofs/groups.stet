@@ -40,6 +40,7 @@ pub spec fn Groups.classes_of(self, field: Field) -> FieldClasses {
 
 pub spec fn Groups.keep_fields_of(self, earlier: Groups) -> Bool {
   @source == earlier.source
+    and @used_count == earlier.used_count
     and every field in Field.all { identical(@classes_of(field), earlier.classes_of(field)) }
 }
 

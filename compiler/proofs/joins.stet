@@ -3,7 +3,7 @@
 part of chains
 
 pub spec fn join_width(groups: Groups, group: FieldSet) -> Width {
-  width_of(if group == all_fields { groups.source.size + 1 } else { groups.count_of(group) })
+  width_of(if group == groups.last() { groups.source.size + 1 } else { groups.count_of(group) })
 }
 
 pub spec fn join_size(groups: Groups, split: Split) -> Int {

@@ -18,7 +18,7 @@ spec fn is_price(recipes: [Recipe?], groups: Groups, split: Split, bytes: Int) -
 }
 
 spec fn are_priced(recipes: [Recipe?], groups: Groups) -> Bool {
-  recipes.size == all_fields + 1 and every entry in recipes {
+  recipes.size == groups.last() + 1 and every entry in recipes {
     if entry is some(recipe) {
       if recipe.split is some(split) {
         is_price(recipes, groups, split, recipe.bytes)
@@ -37,7 +37,7 @@ spec fn is_single(group: Int) -> Bool {
 spec fn Search.is_option(self, groups: Groups, group: FieldSet, split: Split, bytes: Int) -> Bool {
   split.fields() == group
     and not is_single(group)
-    and if group == all_fields or groups.has(group) {
+    and if group == groups.last() or groups.has(group) {
       is_price(@recipes, groups, split, bytes)
     } else {
       true
