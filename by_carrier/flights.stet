@@ -1,25 +1,28 @@
-// The joins of a flight's carrier with its number, and then with its terminal. Both sides of a
+// The joins of a flight's carrier with its number, its route and its terminal. Both sides of a
 // connection share them, since a carrier's ranges are much the same whether it arrives or departs.
 //
-// The ranges that can apply to a carrier cut its flight numbers into runs. A run and a class of
-// terminals make a *kind* of flight, and no rule tells two flights of one kind apart.
+// The ranges that can apply to a carrier cut its flight numbers into runs, and the statuses and
+// places that can apply to it sort its routes into classes. A run and a class of routes make a
+// *lane*, so a carrier has no lanes for the places that only other carriers' rules name. A lane and
+// a class of terminals make a *kind* of flight, and no rule tells two flights of one kind apart.
 
 part proofs/flights
 
+import ../atlas { Zone }
 import ../codes
 import ../compiler/bit_sets { is_ascending }
-import ../compiler/fields { Span }
+import ../compiler/fields { Field, Span, status_count, status_key }
 import ../rules { max_flight_number }
-import ../zoned { Flight }
+import ../zoned { Flight, every_zone }
 import ./budgets { Budget, Unsuited, narrow }
-import ./patterns { FlightPattern, Pattern, Patterns, Sample, Side }
+import ./patterns { FlightPattern, Pattern, Patterns, Route, Routes, Sample, Side }
 import ./proofs/runs { are_starts, first_key_will_do, is_cut_at, run_of }
+import ./tables { place_bytes }
 
 // Each sample's class, and one sample from each class.
 pub data Classes { of: List<u16>, examples: List<Sample> }
 
-// Groups the samples that none of these rules tells apart on this side. Classes are numbered as
-// they first appear, so the same grouping always gives the same list.
+// Groups the samples that none of these rules tells apart on this side.
 pub fn classify(
   samples: [Sample],
   rules: Patterns,
@@ -30,19 +33,25 @@ pub fn classify(
   claim if succeeds { result.stand_in_for(samples, rules.list, positions, side) }
   claim budget.bytes == old budget.bytes
 
-  budget.spend_steps(samples.size * (positions.size + 1))
+  group_by(samples, positions.map(position => rules.list[position].on(side)), edit budget)
+}
+
+// Classes are numbered as they first appear, so the same grouping always gives the same list.
+fn group_by(samples: [Sample], patterns: [FlightPattern], edit budget: Budget) -> Classes
+    fails Unsuited {
+  claim if succeeds { result.are_for(samples, patterns) }
+  claim budget.bytes == old budget.bytes
+
+  budget.spend_steps(samples.size * (patterns.size + 1))
   var of = List.filled(samples.size, u16(0)), count = 1, halves = List<Int>()
-  for done, position in positions {
+  for done, flights in patterns {
     invariant of.size == samples.size and appear_in_order(of)
     invariant every i in 0..of.size {
       every j in 0..of.size {
-        if of[i] == of[j] {
-          are_alike(samples[i], samples[j], rules.list, positions[..done], side)
-        }
+        if of[i] == of[j] { agree_on(samples[i], samples[j], patterns[..done]) }
       }
     }
 
-    flights = rules.list[position].on(side)
     if flights.is_every_flight() { continue }
 
     halves.clear()
@@ -108,40 +117,114 @@ inline fn split_classes(
   count
 }
 
-// The kinds of flight. They're numbered by terminal, then by carrier and then by run.
-pub type Kinds {
-  run_starts: List<List<Int>>,  // For each carrier, in order.
-  run_count: u32,
-  terminal_count: Size,
+// One carrier's lanes. They're numbered by class of routes, and then by run.
+type Lanes {
+  starts: List<Int>,  // Each run's first key, in order.
+  routes: Classes,    // For each route's key.
 }
-  claim @run_starts.size > 0
-    and every starts in @run_starts { are_starts(starts, max_flight_number) }
-  claim @run_count == @run_starts.sum(starts => starts.size)
+  claim are_starts(@starts, max_flight_number)
 
-pub fn Kinds.new(rules: Patterns) -> Kinds {
-  claim result.suit(rules)
+fn Lanes.count(self) -> Size { @starts.size * @routes.examples.size }
+
+// Returns a flight in the lane.
+fn Lanes.sample(self, lane: Size, terminal: u16) -> Sample {
+  Sample {
+    number: @starts[lane % @starts.size],
+    terminal,
+    route: @routes.examples[lane / @starts.size].route,
+  }
+}
+
+// Returns the sample's lane.
+fn Lanes.find(self, sample: Sample, last_zone: Zone) -> Int {
+  claim result == @lane_of(sample, last_zone)
+
+  run = @starts.partition_point(start => start <= sample.number) - 1
+  Int(@routes.of[route_key(sample.route, last_zone)]) * @starts.size + run
+}
+
+// The kinds of flight. They're numbered by terminal, then by carrier and then by lane.
+pub type Kinds {
+  lanes: List<Lanes>,  // For each carrier.
+  lane_count: u32,
+  terminal_count: Size,
+  last_zone: Zone,  // No rule tells the later zones from this one.
+}
+  claim @lanes.size > 0 and @lane_count == @lanes.sum(lanes => lanes.count())
+
+pub fn Kinds.new(rules: Patterns, edit budget: Budget) -> Kinds fails Unsuited {
+  claim if succeeds { result.suit(rules) }
+  claim budget.bytes == old budget.bytes
 
   edges = edges_by_carrier(rules)
+  named = routes_by_carrier(rules)
+  last_zone = last_zone_of(named)
+  routes = List.filled_by(route_count(last_zone), route_sample)
 
-  // The ranges of rules that name no carrier apply to them all.
+  // The ranges and routes of rules that name no carrier apply to them all.
   shared = in_order(edges[0])
-  var run_starts = List<List<Int>>(), run_count = u32(0)
+  var all = List<Lanes>(), lane_count = u32(0), added_lanes = 0
   for carrier, own in edges {
-    invariant run_starts.size == carrier and run_count == run_starts.sum(starts => starts.size)
-    invariant every done, starts in run_starts {
-      are_starts(starts, max_flight_number)
-        and has_all(starts, edges[done])
-        and has_all(starts, edges[0])
+    invariant all.size == carrier and lane_count == all.sum(lanes => lanes.count())
+    invariant every done, lanes in all {
+      has_all(lanes.starts, edges[done]) and has_all(lanes.starts, edges[0])
     }
 
     var both = copy own
     both.extend(shared)
-    starts = in_order(both)
-    run_count = u32(run_count + starts.size)
-    run_starts.push(starts)
+    patterns = named[carrier].union(named[0]).map(route_pattern)
+    lanes = Lanes { starts: in_order(both), routes: group_by(routes, patterns, edit budget) }
+
+    // Routes are slow to group when there are thousands, so this stops once they can't fit.
+    added_lanes += lanes.count() - lanes.starts.size
+    budget.expect_bytes(2 * place_bytes * rules.terminals.count * added_lanes)
+    lane_count = u32.of(lane_count + lanes.count()) else fail :past(:table_length)
+    all.push(lanes)
   }
 
-  Kinds { run_starts, run_count, terminal_count: rules.terminals.count }
+  Kinds { lanes: all, lane_count, terminal_count: rules.terminals.count, last_zone }
+}
+
+// Returns the routes that each carrier's own rules name.
+fn routes_by_carrier(rules: Patterns) -> List<Set<Routes>> {
+  var named = List.filled(rules.carriers.count, Set<Routes>())
+  for rule in rules.list {
+    for flights in rule.sides {
+      if flights.routes != Routes {} { named[flights.carrier].add(flights.routes) }
+    }
+  }
+
+  named
+}
+
+// Returns the last zone at which some range of them starts or stops.
+fn last_zone_of(named: [Set<Routes>]) -> Zone {
+  var last_zone: Zone = 0
+  for own in named {
+    for routes in own {
+      (first, last) = routes.zones
+      last_zone = max(last_zone, if last == every_zone.1 { first } else { max(first, last + 1) })
+    }
+  }
+
+  last_zone
+}
+
+fn route_count(last_zone: Zone) -> Size { status_count * (Int(last_zone) + 1) }
+
+inline fn route_key(route: Route, last_zone: Zone) -> Int {
+  status_count * Int(min(route.zone, last_zone)) + route.status
+}
+
+// These two let `group_by` sort routes alone, since every such pattern has such a sample's number
+// and terminal.
+fn route_sample(key: Int) -> Sample {
+  route = Route { status: u8(key % status_count), zone: u16(key / status_count) }
+  Sample { number: 0, terminal: 0, route }
+}
+
+fn route_pattern(routes: Routes) -> FlightPattern {
+  FlightPattern { carrier: 0, terminal: 0, numbers: Field.arrival_number.whole(), routes }
 }
 
 // Returns the keys at which each carrier's own ranges start or stop.
@@ -182,23 +265,23 @@ fn in_order(edges: [Int]) -> List<Int> {
   sorted
 }
 
-pub fn Kinds.count(self) -> Size { @run_count * @terminal_count }
+pub fn Kinds.count(self) -> Size { @lane_count * @terminal_count }
 
-// Returns the number of kinds that a carrier has if no rule names it.
-pub fn Kinds.open_count(self) -> Size { @run_starts[0].size * @terminal_count }
+// Returns the number of kinds on one route that a carrier has if no rule names it.
+pub fn Kinds.open_count(self) -> Size { @lanes[0].starts.size * @terminal_count }
 
 // Returns a flight of each of the carrier's kinds.
 pub fn Kinds.samples(self, carrier: Int) -> List<Sample> {
   claim result == @samples_of(carrier)
 
-  starts = @run_starts[carrier]
+  lanes = @lanes[carrier]
   var samples = List<Sample>()
   for terminal in 0..@terminal_count {
-    for run, number in starts {
-      invariant samples.size == terminal * starts.size + run
-      invariant every at, sample in samples { sample == sample_at(starts, at) }
+    for lane in 0..lanes.count() {
+      invariant samples.size == terminal * lanes.count() + lane
+      invariant every at, sample in samples { sample == sample_at(lanes, at) }
 
-      samples.push(Sample { number, terminal: u16(terminal) })
+      samples.push(lanes.sample(lane, u16(terminal)))
     }
   }
 
@@ -213,30 +296,29 @@ pub data Kind { carrier: u16, sample: u32, open_sample: u32 }
 pub fn Kinds.list(self) -> List<Kind> {
   claim @are_listed(result)
 
-  open = @run_starts[0]
+  open = @lanes[0]
   var kinds = List<Kind>()
   kinds.reserve_exact(@count())
   for terminal in 0..@terminal_count {
-    invariant kinds.size == terminal * @run_count
+    invariant kinds.size == terminal * @lane_count
 
     spec earlier_terminals = kinds
-    for carrier, starts in @run_starts {
+    for carrier, lanes in @lanes {
       invariant kinds.size == @number(terminal, carrier, 0)
         and earlier_terminals.is_prefix_of(kinds)
       invariant @lists_carriers(kinds, terminal, carrier)
 
       spec earlier_carriers = kinds
-      for run, start in starts {
-        invariant kinds.size == @number(terminal, carrier, run)
+      for lane in 0..lanes.count() {
+        invariant kinds.size == @number(terminal, carrier, lane)
           and earlier_carriers.is_prefix_of(kinds)
-        invariant @lists_runs(kinds, terminal, carrier, run)
+        invariant @lists_lanes(kinds, terminal, carrier, lane)
 
-        open_run = open.partition_point(open_start => open_start <= start) - 1
-        prove open_run == run_of(open, start)
+        open_lane = open.find(lanes.sample(lane, 0), @last_zone)
         kinds.push(Kind {
           carrier: u16(carrier),
-          sample: u32(terminal * starts.size + run),
-          open_sample: u32(terminal * open.size + open_run),
+          sample: u32(terminal * lanes.count() + lane),
+          open_sample: u32(terminal * open.count() + open_lane),
         })
       }
     }
@@ -267,14 +349,22 @@ pub type FlightTables {
   leaves: Box<Leaves>,
   stretches: List<Stretch>,
   edges: List<u64>,
-  run_count: u32,
+
+  // For each carrier and each route's key, how many of the carrier's lanes come before its class.
+  route_offsets: List<u32>,
+  largest_offset: u32,
+  last_zone: Zone,
+
+  lane_count: u32,
   internal readonly carrier_count: u16,
-  internal readonly kind_limit: u32,  // This is a little more than the number of kinds.
+  internal readonly kind_limit: u32,  // This is more than the number of kinds.
 }
   where leaves.carriers.all(class => class < carrier_count),
-    leaves.terminals.all(kind => Int(kind) + run_count + 64 <= kind_limit),
+    leaves.terminals.all(kind => Int(kind) + lane_count + largest_offset + 64 <= kind_limit),
+    route_offsets.size == Int(carrier_count) * route_count(last_zone),
+    route_offsets.all(offset => offset <= largest_offset),
     stretches.size == Int(carrier_count) * stretch_count,
-    stretches.all(stretch => stretch.first_run < run_count and stretch.edges < edges.size)
+    stretches.all(stretch => stretch.first_run < lane_count and stretch.edges < edges.size)
 
 internal fn FlightTables.new(rules: Patterns, kinds: Kinds, edit budget: Budget) -> FlightTables
     fails Unsuited {
@@ -287,26 +377,29 @@ internal fn FlightTables.new(rules: Patterns, kinds: Kinds, edit budget: Budget)
   claim if succeeds { budget.bytes == old budget.bytes - result.size() }
 
   budget.spend_bytes(leaf_bytes + stretch_bytes * stretch_count * rules.carriers.count)
-  kind_limit = u32.of(kinds.count() + 64) else fail :past(:table_length)
+  budget.spend_bytes(4 * route_count(kinds.last_zone) * rules.carriers.count)
+  route_offsets = kinds.route_offsets()
+  largest_offset = route_offsets.max() else 0
+  kind_limit = u32.of(kinds.count() + largest_offset + 64) else fail :past(:table_length)
   var leaves = Box.of(Leaves {})
   leaves.carriers[..].copy_from(rules.carriers.of)
-  for code, class in rules.terminals.of { leaves.terminals[code] = u32(class) * kinds.run_count }
+  for code, class in rules.terminals.of { leaves.terminals[code] = u32(class) * kinds.lane_count }
 
-  var stretches = List<Stretch>(), words = Map<u64, Bool>(), runs_before = 0
+  var stretches = List<Stretch>(), words = Map<u64, Bool>(), lanes_before = 0
   stretches.reserve_exact(stretch_count * rules.carriers.count)
-  for carrier, starts in kinds.run_starts {
+  for carrier, lanes in kinds.lanes {
     invariant stretches.size == carrier * stretch_count
-      and runs_before == kinds.number(0, carrier, 0)
+      and lanes_before == kinds.number(0, carrier, 0)
     invariant kinds.count_runs(stretches, words.keys())
 
     var run: Size = 0
     for stretch in 0..stretch_count {
-      first_run = u32(runs_before + run)
-      word = edges_of(starts, stretch, edit run)
+      first_run = u32(lanes_before + run)
+      word = edges_of(lanes.starts, stretch, edit run)
       stretches.push(Stretch { first_run, edges: u32(words.position_or_insert(word, true)) })
     }
 
-    runs_before += starts.size
+    lanes_before += lanes.count()
   }
 
   budget.spend_bytes(8 * words.size)
@@ -316,7 +409,10 @@ internal fn FlightTables.new(rules: Patterns, kinds: Kinds, edit budget: Budget)
     leaves,
     stretches,
     edges: words.keys(),
-    run_count: kinds.run_count,
+    route_offsets,
+    largest_offset,
+    last_zone: kinds.last_zone,
+    lane_count: kinds.lane_count,
     carrier_count: u16(rules.carriers.count),
     kind_limit,
   }
@@ -328,6 +424,16 @@ internal fn FlightTables.new(rules: Patterns, kinds: Kinds, edit budget: Budget)
   }
 
   tables
+}
+
+fn Kinds.route_offsets(self) -> List<u32> {
+  var offsets = List<u32>()
+  offsets.reserve_exact(route_count(@last_zone) * @lanes.size)
+  for lanes in @lanes {
+    for class in lanes.routes.of { offsets.push(u32(Int(class) * lanes.starts.size)) }
+  }
+
+  offsets
 }
 
 // Returns a stretch's word of edges, and moves `run` on to the one that leads into the next.
@@ -363,9 +469,11 @@ pub inline fn FlightTables.find(self, flight: Flight) -> (Int, Int) {
   stretch = @stretches[carrier * stretch_count + (flight.number >> 6)]
   edges_so_far = @edges[stretch.edges] >> (~flight.number & 63)
   first_kind = @leaves.terminals[flight.terminal?.number else codes.terminal_count]
-  (carrier, Int(first_kind) + stretch.first_run + edges_so_far.count_ones())
+  route = Route { status: status_key(flight.status), zone: flight.zone }
+  offset = @route_offsets[carrier * route_count(@last_zone) + route_key(route, @last_zone)]
+  (carrier, Int(first_kind) + offset + stretch.first_run + edges_so_far.count_ones())
 }
 
 pub fn FlightTables.size(self) -> Int {
-  leaf_bytes + stretch_bytes * @stretches.size + 8 * @edges.size
+  leaf_bytes + stretch_bytes * @stretches.size + 8 * @edges.size + 4 * @route_offsets.size
 }

@@ -16,12 +16,17 @@ fn arrival_rules() -> Patterns {
 
 fn ample() -> Budget { Budget { bytes: 1 << 30, steps: 1 << 30 } }
 
+fn kinds_of(rules: Patterns) -> Kinds {
+  var budget = ample()
+  Kinds(rules, edit budget)
+}
+
 test "flights share a class unless one of the given rules tells them apart" {
   var budget = ample()
   rules = arrival_rules()
 
   // BA has four runs, which start at 1, 100, 200 and 9999, for each of two classes of terminals.
-  kinds = Kinds(rules).samples(1)
+  kinds = kinds_of(rules).samples(1)
   expect classify(kinds, rules, [], :arrival, edit budget).of == [0, 0, 0, 0, 0, 0, 0, 0]
   expect classify(kinds, rules, [0], :arrival, edit budget).of == [0, 1, 0, 0, 0, 1, 0, 0]
 
@@ -33,7 +38,7 @@ test "flights share a class unless one of the given rules tells them apart" {
 test "the tables find a flight's carrier and its kind" {
   var budget = ample()
   rules = arrival_rules()
-  tables = FlightTables(rules, Kinds(rules), edit budget)
+  tables = FlightTables(rules, kinds_of(rules), edit budget)
   expect tables.size() == ample().bytes - budget.bytes
 
   for (text, carrier, kind) in [
@@ -50,11 +55,27 @@ test "the tables find a flight's carrier and its kind" {
   }
 }
 
+test "a carrier only has lanes for the routes that its own rules, or everyone's, tell apart" {
+  rules = Patterns(
+    [
+      Flights { carrier: Carrier("BA"), numbers: (1, 99), zones: (1, 3) },
+      Flights { carrier: Carrier("BA"), zones: (2, 2) },
+      Flights { carrier: Carrier("AA"), zones: (5, 5) },
+      Flights { status: :domestic },
+    ].map(arrival => Rule { arrival })
+  )
+
+  expect kinds_of(rules).lanes.map(lanes => lanes.count()) == [2, 2 * 3 * 2, 2 * 2]
+
+  var budget = Budget { ..ample(), bytes: 200 }
+  expect Kinds(rules, edit budget) fails :too_large
+}
+
 test "a run can start at any number of a stretch" {
   single = each(1, 2, 62, 63, 64, 65, 127, 128, 9983, 9984, 9998, 9999)
   var budget = ample()
   rules = Patterns([Rule { departure: Flights { numbers: (single, single) } }])
-  tables = FlightTables(rules, Kinds(rules), edit budget)
+  tables = FlightTables(rules, kinds_of(rules), edit budget)
   for number in 1..=max_flight_number {
     run = Int(single > 1 and number >= single) + Int(number > single)
     expect tables.find(Flight { carrier: Carrier("BA"), number }) == (0, run)
@@ -72,7 +93,7 @@ test "too many kinds for four bytes are unsuited" {
     )
   )
 
-  expect FlightTables(rules, Kinds(rules), edit budget) fails :past(:table_length)
+  expect FlightTables(rules, kinds_of(rules), edit budget) fails :past(:table_length)
 }
 
 test "a carrier can have as many classes as two bytes can count, and no more" {
@@ -84,7 +105,7 @@ test "a carrier can have as many classes as two bytes can count, and no more" {
 
   // The numbers and the terminals that no rule names have a class too.
   rules = Patterns(as_zoned.rules(workloads.single_flights(number_count - 1)) + by_terminal)
-  samples = Kinds(rules).samples(1)
+  samples = kinds_of(rules).samples(1)
   positions = List.filled_by(rules.list.size, at => at)
   if number_count == 255 {
     expect classify(samples, rules, positions, :arrival, edit budget).examples.size == 255 * 257

@@ -24,7 +24,7 @@ pub fn build(list: [Rule], take budget: Budget) -> (Tables, List<Size>) fails Un
 
   no_rule = narrow(list.size, :rule_count)
   rules = Patterns(list)
-  kinds = Kinds(rules)
+  kinds = Kinds(rules, edit budget)
 
   // Ranges with no carrier meet each other in every carrier's rows, so many of them are hopeless.
   open_kinds = kinds.open_count()

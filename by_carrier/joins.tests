@@ -25,6 +25,12 @@ test "the tables give the answers that were worked out by hand" {
   }
 }
 
+test "the tables go by statuses and zones" {
+  (tables, losers) = build(as_zoned.route_rules(), ample())
+  expect losers == as_zoned.route_losers
+  for (query, rule) in as_zoned.route_cases() { expect tables.winner(query) == rule }
+}
+
 test "every kind of connection gets the plain version's answer" (seed: u32, count: u8) {
   set_time_limit(120s)
   expect_plain_answers(small_world.random_rules(seed, count), small_world.every_connection())

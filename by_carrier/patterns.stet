@@ -5,11 +5,12 @@
 
 part proofs/patterns
 
+import ../atlas { Zone }
 import ../codes
 import ../compiler/bit_sets { is_ascending }
-import ../compiler/fields { Field, Span, day_count, key_of_date }
+import ../compiler/fields { Field, Span, StatusKey, day_count, key_of_date, status_key }
 import ../rules { max_flight_number }
-import ../zoned { Connection, Flight, Flights, Rule, is_winner, matches }
+import ../zoned { Connection, Flight, Flights, Rule, every_zone, is_winner, matches }
 
 pub type Side = arrival | departure
 
@@ -17,21 +18,37 @@ pub fn Side.other(self) -> Side {
   if self is :arrival { :departure } else { :arrival }
 }
 
+// A flight's zone, and its status's key.
+pub data Route { status: StatusKey = 0, zone: Zone = 0 }
+
+// The routes that one side of a rule applies to. A status of 0 is open.
+pub data Routes { status: StatusKey = 0, zones: (Zone, Zone) = every_zone }
+
+fn Routes.new(flights: Flights) -> Routes {
+  Routes { status: status_key(flights.status), zones: flights.zones }
+}
+
+pub fn Routes.has(self, route: Route) -> Bool {
+  ((@status == 0) | (@status == route.status)) & (@zones.0 <= route.zone) & (route.zone <= @zones.1)
+}
+
 // The flights that one side of a rule applies to.
-pub data FlightPattern { carrier: u16, terminal: u16, numbers: Span }
+pub data FlightPattern { carrier: u16, terminal: u16, numbers: Span, routes: Routes }
 
 pub type NumberKey = Int where 0 <= it < max_flight_number
 
-// A flight of a known carrier: its number's key and its terminal's class.
-pub data Sample { number: NumberKey, terminal: u16 }
+// A flight of a known carrier: its number's key, its terminal's class and its route.
+pub data Sample { number: NumberKey, terminal: u16, route: Route }
 
 pub fn FlightPattern.includes(self, sample: Sample) -> Bool {
-  @numbers.has(sample.number) & ((@terminal == 0) | (@terminal == sample.terminal))
+  @numbers.has(sample.number)
+    & ((@terminal == 0) | (@terminal == sample.terminal))
+    & @routes.has(sample.route)
 }
 
 // Says whether the pattern takes in all of its carrier's flights.
 pub fn FlightPattern.is_every_flight(self) -> Bool {
-  @terminal == 0 and @numbers == Field.arrival_number.whole()
+  @terminal == 0 and @numbers == Field.arrival_number.whole() and @routes == Routes {}
 }
 
 pub data Pattern { sides: [FlightPattern; 2], days: Span }
@@ -100,12 +117,14 @@ pub fn Patterns.new(rules: [Rule]) -> Patterns {
       carrier: carriers.name(rule.arrival.carrier?.number),
       terminal: terminals.name(rule.arrival.terminal?.number),
       numbers: Field.arrival_number.span(rule),
+      routes: Routes(rule.arrival),
     }
 
     departure = FlightPattern {
       carrier: carriers.name(rule.departure.carrier?.number),
       terminal: terminals.name(rule.departure.terminal?.number),
       numbers: Field.departure_number.span(rule),
+      routes: Routes(rule.departure),
     }
 
     list.push(Pattern { sides: [arrival, departure], days: Field.date.span(rule) })

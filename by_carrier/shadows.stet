@@ -1,8 +1,9 @@
 // Finds the rules that can never win, without looking at any tables.
 //
-// If a rule leaves a carrier or a terminal open, its best chance is with one that no rule names. So
-// an earlier rule only matters if it takes in all of this one's carriers and terminals, and what's
-// left to ask is whether such rules cover its flight numbers and dates between them.
+// If a rule leaves a carrier, a terminal or a status open, its best chance is with one that no rule
+// names. So an earlier rule only matters if it takes in all of this one's carriers, terminals and
+// statuses, and what's left to ask is whether such rules cover its flight numbers, dates and zones
+// between them.
 
 part proofs/shadows
 
@@ -12,20 +13,31 @@ import ../zoned {
   Connection, Flight, Flights, are_losers, can_win, is_backwards, is_winner, matches,
 }
 import ./budgets { Budget, Unsuited }
-import ./patterns { Pattern, Patterns, matches_as_rule }
+import ./patterns { Pattern, Patterns, Routes, matches_as_rule }
 
-// The arrival's flight numbers, the departure's, and the dates.
-type Region = [Span; 3]
+// The arrival's flight numbers, the departure's, the dates, and then the two flights' zones.
+const axis_count = 5
+
+type Region = [Span; axis_count]
 
 fn region_of(rule: Pattern) -> Region {
-  [rule.on(:arrival).numbers, rule.on(:departure).numbers, rule.days]
+  (arrival, departure) = (rule.on(:arrival), rule.on(:departure))
+  [
+    arrival.numbers,
+    departure.numbers,
+    rule.days,
+    zones_of(arrival.routes),
+    zones_of(departure.routes),
+  ]
 }
+
+fn zones_of(routes: Routes) -> Span { Span { start: routes.zones.0, end: Int(routes.zones.1) + 1 } }
 
 fn overlaps(a: Region, b: Region) -> Bool {
   claim result == meet(a, b)
 
   var shared = true
-  for axis in 0..3 {
+  for axis in 0..axis_count {
     shared &= (a[axis].start < b[axis].end) & (b[axis].start < a[axis].end)
   }
 
@@ -101,6 +113,9 @@ fn is_rival(earlier: Pattern, rule: Pattern) -> Bool {
   for side in 0..2 {
     terminal = earlier.sides[side].terminal
     if terminal != 0 and terminal != rule.sides[side].terminal { return false }
+
+    status = earlier.sides[side].routes.status
+    if status != 0 and status != rule.sides[side].routes.status { return false }
   }
 
   overlaps(region_of(earlier), region_of(rule))
@@ -138,7 +153,7 @@ fn is_covered(region: Region, rivals: [Region], edit budget: Budget) -> Bool fai
   true
 }
 
-// Adds up to six regions that make up what the hole leaves of the piece.
+// Adds up to ten regions that make up what the hole leaves of the piece.
 fn add_parts_outside(piece: Region, hole: Region, done: Int, edit pieces: List<(Region, Int)>) {
   proved require has_points(piece) and has_points(hole) and meet(piece, hole)
   claim (old pieces).is_prefix_of(pieces)
@@ -153,7 +168,7 @@ fn add_parts_outside(piece: Region, hole: Region, done: Int, edit pieces: List<(
   }
 
   var rest = piece
-  for axis in 0..3 {
+  for axis in 0..axis_count {
     invariant every point: Point {
       if holds(piece, point) {
         holds(rest, point) or any part in pieces { holds(part.0, point) }

@@ -81,7 +81,9 @@ pub inline fn Field.key(self, connection: Connection) -> Int {
 
 fn terminal_key(terminal: Terminal?) -> Int { terminal?.number else codes.terminal_count }
 
-pub table status_key(status: Status?) -> u8 {
+pub type StatusKey = u8 where it < status_count
+
+pub table status_key(status: Status?) -> StatusKey {
   none                 => 0
   some(:domestic)      => 1
   some(:international) => 2

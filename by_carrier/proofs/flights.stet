@@ -29,6 +29,16 @@ pub spec fn Classes.stand_in_for(
   }
 }
 
+spec fn agree_on(a: Sample, b: Sample, patterns: [FlightPattern]) -> Bool {
+  every flights in patterns { flights.includes(a) == flights.includes(b) }
+}
+
+spec fn Classes.are_for(self, samples: [Sample], patterns: [FlightPattern]) -> Bool {
+  @of.size == samples.size and every at, class in @of {
+    class < @examples.size and agree_on(samples[at], @examples[class], patterns)
+  }
+}
+
 spec fn appear_in_order(classes: [u16]) -> Bool {
   every at, class in classes {
     class == 0 or any earlier in 0..at { classes[earlier] == class - 1 }
@@ -52,84 +62,92 @@ spec fn has_edges(edges: [List<Int>], flights: FlightPattern) -> Bool {
     and (end == max_flight_number or edges[flights.carrier].has(end))
 }
 
-// Each carrier's runs are cut by every range that can apply to it.
+// The routes' classes are those of the pattern too.
+spec fn Lanes.sort_routes(self, routes: Routes, last_zone: Zone) -> Bool {
+  opaque
+
+  every route: Route {
+    @routes.of.get(route_key(route, last_zone)) is some(class)
+      and class < @routes.examples.size
+      and routes.has(route) == routes.has(@routes.examples[class].route)
+  }
+}
+
+// Each carrier's lanes are cut by every range and every route that can apply to it.
 pub spec fn Kinds.suit(self, rules: Patterns) -> Bool {
-  @run_starts.size == rules.carriers.count
+  @lanes.size == rules.carriers.count
     and @terminal_count == rules.terminals.count
-    and every carrier, starts in @run_starts {
+    and every carrier, lanes in @lanes {
       every rule in rules.list {
         every flights in rule.sides {
           if flights.carrier == 0 or flights.carrier == carrier {
-            is_cut_at(starts, flights.numbers, max_flight_number)
+            is_cut_at(lanes.starts, flights.numbers, max_flight_number)
+              and lanes.sort_routes(flights.routes, @last_zone)
           }
         }
       }
     }
 }
 
-spec fn sample_at(starts: [Int], at: Int) -> Sample {
+spec fn sample_at(lanes: Lanes, at: Int) -> Sample {
   opaque
 
-  require are_starts(starts, max_flight_number), 0 <= at
+  require 0 <= at, lanes.count() > 0
 
-  Sample { number: starts[at % starts.size], terminal: u16(min(at / starts.size, 0xffff)) }
-}
-
-proof fn sample_is_at(starts: [Int], terminal: Int, run: Int) {
-  require are_starts(starts, max_flight_number), 0 <= terminal, 0 <= run < starts.size
-
-  spec sample = sample_at(starts, terminal * starts.size + run)
-  claim sample.number == starts[run] and sample.terminal == min(terminal, 0xffff)
+  lanes.sample(at % lanes.count(), u16(min(at / lanes.count(), 0xffff)))
 }
 
 pub spec fn Kinds.samples_of(self, carrier: Int) -> [Sample] {
-  if not 0 <= carrier < @run_starts.size { return [] }
-  starts = @run_starts[carrier]
-  range_list(0, @terminal_count * starts.size).map(at => sample_at(starts, at))
+  if not 0 <= carrier < @lanes.size { return [] }
+  lanes = @lanes[carrier]
+  range_list(0, @terminal_count * lanes.count()).map(at => sample_at(lanes, at))
 }
 
-spec fn Kinds.number(self, terminal: Int, carrier: Int, run: Int) -> Int {
-  require 0 <= carrier <= @run_starts.size
-
-  terminal * @run_count + @run_starts[..carrier].sum(starts => starts.size) + run
+spec fn Lanes.lane_of(self, sample: Sample, last_zone: Zone) -> Int {
+  class = @routes.of.get(route_key(sample.route, last_zone)) else 0
+  class * @starts.size + run_of(@starts, sample.number)
 }
 
-// The list has the first so many runs of this terminal and carrier, each at its number.
-spec fn Kinds.lists_runs(self, kinds: [Kind], terminal: Int, carrier: Int, run_count: Int) -> Bool {
-  require 0 <= carrier < @run_starts.size, run_count <= @run_starts[carrier].size
+spec fn Kinds.number(self, terminal: Int, carrier: Int, lane: Int) -> Int {
+  require 0 <= carrier <= @lanes.size
 
-  (starts, open) = (@run_starts[carrier], @run_starts[0])
+  terminal * @lane_count + @lanes[..carrier].sum(lanes => lanes.count()) + lane
+}
+
+// The list has the first so many lanes of this terminal and carrier, each at its number.
+spec fn Kinds.lists_lanes(self, kinds: [Kind], terminal: Int, carrier: Int, count: Int) -> Bool {
+  require 0 <= carrier < @lanes.size, count <= @lanes[carrier].count()
+
+  (own, open) = (@lanes[carrier], @lanes[0])
   first = @number(terminal, carrier, 0)
-  0 <= first and first + run_count <= kinds.size and every at in first..first + run_count {
+  0 <= first and first + count <= kinds.size and every at in first..first + count {
     kinds[at].carrier == carrier
-      and kinds[at].sample == terminal * starts.size + at - first
-      and kinds[at].open_sample == terminal * open.size + run_of(open, starts[at - first])
+      and kinds[at].sample == terminal * own.count() + at - first
+      and kinds[at].open_sample
+        == terminal * open.count() + open.lane_of(own.sample(at - first, 0), @last_zone)
   }
 }
 
 spec fn Kinds.lists_carriers(self, kinds: [Kind], terminal: Int, carrier_count: Int) -> Bool {
-  require carrier_count <= @run_starts.size
+  require carrier_count <= @lanes.size
 
   every carrier in 0..carrier_count {
-    @lists_runs(kinds, terminal, carrier, @run_starts[carrier].size)
+    @lists_lanes(kinds, terminal, carrier, @lanes[carrier].count())
   }
 }
 
 pub spec fn Kinds.are_listed(self, kinds: [Kind]) -> Bool {
   opaque
 
-  every terminal in 0..@terminal_count { @lists_carriers(kinds, terminal, @run_starts.size) }
+  every terminal in 0..@terminal_count { @lists_carriers(kinds, terminal, @lanes.size) }
 }
 
 // Returns the number of the flight's kind.
 pub spec fn Kinds.of(self, rules: Patterns, flight: Flight) -> Int {
   carrier = rules.carrier_of(flight)
-  if carrier >= @run_starts.size { return 0 }
-  @number(
-    rules.sample_of(flight).terminal,
-    carrier,
-    run_of(@run_starts[carrier], flight.number - 1),
-  )
+  if carrier >= @lanes.size { return 0 }
+  sample = rules.sample_of(flight)
+  @number(sample.terminal, carrier, @lanes[carrier].lane_of(sample, @last_zone))
 }
 
 // The two samples are alike to every rule that leaves this side's carrier open, or names this one.
@@ -157,31 +175,6 @@ pub proof fn kind_stands_for_flight(kinds: Kinds, rules: Patterns, listed: [Kind
 
   spec number = kinds.of(rules, flight)
   claim 0 <= number < listed.size and listed[number].stands_for(flight, kinds, rules)
-
-  carrier = rules.carrier_of(flight)
-  Sample { number: key, terminal } = rules.sample_of(flight)
-  (starts, open) = (kinds.run_starts[carrier], kinds.run_starts[0])
-  run = run_of(starts, key)
-  prove 0 <= run and terminal < kinds.terminal_count
-  open_run = run_of(open, starts[run])
-  prove 0 <= open_run
-  prove kinds.lists_runs(listed, terminal, carrier, starts.size)
-  sample_is_at(starts, terminal, run)
-  sample_is_at(open, terminal, open_run)
-  prove terminal * starts.size + run < kinds.terminal_count * starts.size
-  prove terminal * open.size + open_run < kinds.terminal_count * open.size
-  prove are_alike_for(
-    rules.sample_of(flight),
-    sample_at(starts, terminal * starts.size + run),
-    rules.list,
-    carrier,
-  )
-  prove are_alike_for(
-    rules.sample_of(flight),
-    sample_at(open, terminal * open.size + open_run),
-    rules.list,
-    0,
-  )
 }
 
 // How many bits are set, from the highest down to the one that's `at` places below it.
@@ -242,9 +235,9 @@ spec fn Kinds.counts_runs(self, first_run: Int, word: u64, at: Int) -> Bool {
   opaque
 
   (carrier, stretch) = (at / stretch_count, at % stretch_count)
-  0 <= at and carrier < @run_starts.size and every bit in 0..64 {
+  0 <= at and carrier < @lanes.size and every bit in 0..64 {
     first_run + bits_through(word, bit)
-      == @number(0, carrier, max(0, run_of(@run_starts[carrier], 64 * stretch + bit - 1)))
+      == @number(0, carrier, max(0, run_of(@lanes[carrier].starts, 64 * stretch + bit - 1)))
   }
 }
 
@@ -267,7 +260,7 @@ proof fn finds_kind(tables: FlightTables, rules: Patterns, kinds: Kinds, flight:
   require kinds.suit(rules), kinds.count_runs(tables.stretches, tables.edges)
   require tables.leaves.carriers == rules.carriers.of
   require every code, class in rules.terminals.of {
-    tables.leaves.terminals[code] == class * kinds.run_count
+    tables.leaves.terminals[code] == class * kinds.lane_count
   }
 
   claim tables.find(flight) == (rules.carrier_of(flight), kinds.of(rules, flight))
@@ -278,5 +271,5 @@ proof fn finds_kind(tables: FlightTables, rules: Patterns, kinds: Kinds, flight:
   stretch = tables.stretches[at]
   word = tables.edges[stretch.edges]
   prove stretch.first_run + bits_through(word, flight.number % 64)
-    == kinds.number(0, carrier, run_of(kinds.run_starts[carrier], flight.number - 1))
+    == kinds.number(0, carrier, run_of(kinds.lanes[carrier].starts, flight.number - 1))
 }

@@ -38,6 +38,7 @@ pub spec fn FlightPattern.stands_for(
     and terminals.names(flights.terminal?.number, @terminal)
     and @numbers.start == flights.numbers.0 - 1
     and @numbers.end == flights.numbers.1
+    and @routes == Routes(flights)
 }
 
 pub spec fn Pattern.stands_for(
@@ -69,6 +70,7 @@ pub spec fn Patterns.sample_of(self, flight: Flight) -> Sample {
   Sample {
     number: flight.number - 1,
     terminal: @terminals.of[flight.terminal?.number else codes.terminal_count],
+    route: Route { status: status_key(flight.status), zone: flight.zone },
   }
 }
 

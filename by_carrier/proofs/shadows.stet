@@ -2,22 +2,28 @@
 
 part of shadows
 
-type Point = [Int; 3]
+type Point = [Int; axis_count]
 
 spec fn holds(region: Region, point: Point) -> Bool {
-  region[0].has(point[0]) and region[1].has(point[1]) and region[2].has(point[2])
+  region[0].has(point[0])
+    and region[1].has(point[1])
+    and region[2].has(point[2])
+    and region[3].has(point[3])
+    and region[4].has(point[4])
 }
 
-spec fn corner(region: Region) -> Point { [region[0].start, region[1].start, region[2].start] }
+spec fn corner(region: Region) -> Point {
+  [region[0].start, region[1].start, region[2].start, region[3].start, region[4].start]
+}
 
 spec fn has_points(region: Region) -> Bool { holds(region, corner(region)) }
 
 spec fn meet(a: Region, b: Region) -> Bool {
-  every axis in 0..3 { a[axis].start < b[axis].end and b[axis].start < a[axis].end }
+  every axis in 0..axis_count { a[axis].start < b[axis].end and b[axis].start < a[axis].end }
 }
 
 spec fn is_inside(part: Region, whole: Region) -> Bool {
-  every axis in 0..3 {
+  every axis in 0..axis_count {
     whole[axis].start <= part[axis].start and part[axis].end <= whole[axis].end
   }
 }
@@ -44,7 +50,8 @@ spec fn is_left_of(region: Region, rivals: [Region], piece: Region, done: Int) -
     and every at in 0..done { not meet(rivals[at], piece) }
 }
 
-// The other rule is earlier, takes in this one's carriers and terminals, and meets its region.
+// The other rule is earlier, takes in this one's carriers, terminals and statuses, and meets its
+// region.
 spec fn matters(rules: Patterns, other: Int, position: Int) -> Bool {
   0 <= other < position < rules.list.size
     and (rules.list[other].carriers().0 == 0
@@ -85,7 +92,13 @@ proof fn regions_have_points(rules: Patterns) {
 }
 
 spec fn point_of(connection: Connection) -> Point {
-  [connection.arrival.number - 1, connection.departure.number - 1, key_of_date(connection.date)]
+  [
+    connection.arrival.number - 1,
+    connection.departure.number - 1,
+    key_of_date(connection.date),
+    connection.arrival.zone,
+    connection.departure.zone,
+  ]
 }
 
 proof fn loses_if_covered(
@@ -127,16 +140,22 @@ spec fn best_chance(rules: Patterns, position: Int, point: Point) -> Connection 
 
   rule = rules.source[position]
   Connection {
-    arrival: flight_of(rule.arrival, unnamed_carrier(rules), point[0] + 1),
-    departure: flight_of(rule.departure, unnamed_carrier(rules), point[1] + 1),
+    arrival: flight_of(rule.arrival, unnamed_carrier(rules), point[0] + 1, point[3]),
+    departure: flight_of(rule.departure, unnamed_carrier(rules), point[1] + 1, point[4]),
     date: date_of_key(point[2]),
   }
 }
 
-spec fn flight_of(flights: Flights, unnamed: codes.Carrier, number: Int) -> Flight {
-  require 1 <= number <= 9999
+spec fn flight_of(flights: Flights, unnamed: codes.Carrier, number: Int, zone: Int) -> Flight {
+  require 1 <= number <= 9999, 0 <= zone <= codes.airport_count
 
-  Flight { carrier: flights.carrier else unnamed, number, terminal: flights.terminal }
+  Flight {
+    carrier: flights.carrier else unnamed,
+    number,
+    terminal: flights.terminal,
+    status: flights.status,
+    zone: u16(zone),
+  }
 }
 
 proof fn wins_at_free_point(rules: Patterns, position: Int, rivals: [Region], point: Point) {
