@@ -1,16 +1,22 @@
 // Turns a caller's rules and connections into those that the pairings take, for the pairings'
 // tests.
 
+import ./atlas { Atlas }
 import ./codes { Carrier }
 import ./rules { Connection, Flight, Rule }
 import ./tests/samples
 import ./zoned
 
-pub fn rules(list: [Rule]) -> List<zoned.Rule> { list.map(rule => zoned.Rule(rule)) }
+// These three are for rules that name no place.
+pub fn rules(list: [Rule]) -> List<zoned.Rule> { zoned.convert(list, Atlas([])).0 }
 
-pub fn connection(given: Connection) -> zoned.Connection { zoned.Connection(given) }
+pub fn connection(given: Connection) -> zoned.Connection {
+  zoned.Connection(given, zoned.convert([], Atlas([])).1)
+}
 
-pub fn flight(given: Flight) -> zoned.Flight { zoned.Flight(given) }
+pub fn flight(given: Flight) -> zoned.Flight {
+  connection(Connection { ..samples.connection("BA 1", "AA 2"), arrival: given }).arrival
+}
 
 // Rules that name routes, which are few enough to check by hand.
 pub fn route_rules() -> List<zoned.Rule> {

@@ -5,7 +5,7 @@
 // rule names is one range of zones, and the pairings can treat it as they do flight numbers.
 
 import ./codes { Airport, Country, airport_count }
-import ./rules { ListedAirport, Place, contradicts, is_listed, is_within }
+import ./rules { ListedAirport, Place, Rule, contradicts, is_listed, is_within }
 
 pub type Zone = u16 where it <= airport_count
 
@@ -37,6 +37,13 @@ pub fn Atlas.has(self, place: Place) -> Bool {
     :airport(airport) => @country_of.has(airport)
     :country(country) => @countries.has(country)
   }
+}
+
+// Returns the rule's place that the atlas lacks, the arrival's if it lacks both.
+pub fn Atlas.missing_from(self, rule: Rule) -> Place? {
+  if rule.arrival.place is some(place) and not @has(place) { return place }
+  if rule.departure.place is some(place) and not @has(place) { return place }
+  none
 }
 
 // Zones are in the order of their *ranks*. A country has one rank for its airports that no rule

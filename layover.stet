@@ -2,6 +2,7 @@
 
 pub module
 
+import ./atlas { Atlas, ZoneTable }
 import ./by_carrier/budgets { Budget, Unsuited }
 import ./by_carrier/joins
 import ./by_carrier/tables
@@ -18,6 +19,7 @@ pub type Country = codes.Country
 pub type BadCode = codes.BadCode
 pub type FlightNumber = rules.FlightNumber
 pub type Minutes = rules.Minutes
+pub type Status = rules.Status
 pub type Place = rules.Place
 pub type ListedAirport = rules.ListedAirport
 pub type Flight = rules.Flight
@@ -36,6 +38,10 @@ const bytes_per_rule = 8
 pub type BuildError =
   // The rule at this position has a range that ends before it starts.
   | backwards_range(Size)
+  // The list of airports gives this one two different countries.
+  | two_countries(Airport)
+  // The rule at this position names an airport that isn't listed, or a country with none that is.
+  | unlisted_place(Size, Place)
   // The tables by carrier need more than this many bytes, and no other pairing was found to fit.
   | over_memory_limit(Size)
   // The search found no tables that fit, and the pairing by carrier gave up at this bound.
@@ -45,6 +51,11 @@ BuildError is Shown {
   fn text(self) -> Text {
     match self {
       :backwards_range(rule) => "rule {rule} has a range that ends before it starts"
+      :two_countries(airport) => "the airport list gives {airport} two different countries"
+      :unlisted_place(rule, :airport(airport)) =>
+        "rule {rule} names the airport {airport}, which isn't in the airport list"
+      :unlisted_place(rule, :country(country)) =>
+        "rule {rule} names the country {country}, which has no airport in the airport list"
       :over_memory_limit(limit) =>
         "the tables don't fit in the memory_limit of {limit.with_commas()} bytes"
       :too_complex(bound) => "the rules are too complex: {bound}"
@@ -71,23 +82,31 @@ spec fn Layout.follows(self, list: [zoned.Rule]) -> Bool {
 
 // One airport's rules, compiled.
 pub type Table {
-  // The rules that the table was built from. Only claims read them, and they take no memory.
+  // What the table was built from. Only claims read these, and they take no memory.
   pub readonly source: ProofOnly<List<Rule>>,
+  pub readonly airports: ProofOnly<List<ListedAirport>>,
+  zoned_source: ProofOnly<List<zoned.Rule>>,
 
+  zones: ZoneTable,
   layout: Layout,
   minutes: List<Minutes>,
 
   // The positions, in order, of the rules whose every connection is decided by some earlier rule.
   pub readonly never_winning: List<Size>,
 }
-  claim @layout.follows(@source.map(rule => zoned.Rule(rule)))
+  claim @layout.follows(@zoned_source)
   claim @minutes.size == @source.size and every at, rule in @source { @minutes[at] == rule.minutes }
-  claim are_losers(@source, @never_winning)
+  claim are_losers(@source, @airports, @never_winning)
 
 // Compiles the rules, which are in order of priority, with the highest first. The memory limit is
-// in bytes, and is for the finished tables. The build needs more than that while it runs.
-pub fn build(list: [Rule], memory_limit: Size = default_memory_limit) -> Table fails BuildError {
-  claim if succeeds { result.source == list }
+// in bytes, and is for the finished tables. The build needs more than that while it runs. Every
+// airport or country that a rule names has to be among the airports.
+pub fn build(
+  list: [Rule],
+  memory_limit: Size = default_memory_limit,
+  airports: [ListedAirport] = [],
+) -> Table fails BuildError {
+  claim if succeeds { result.source == list and result.airports == airports }
   claim if succeeds { result.memory_size() <= memory_limit }
 
   // The first backwards range is refused, and no other list is refused for one.
@@ -96,32 +115,43 @@ pub fn build(list: [Rule], memory_limit: Size = default_memory_limit) -> Table f
     position == list.find_where(rule => is_backwards(rule))
   }
 
-  // If the minutes alone are over the limit, that's the error, and no pairing is tried.
+  // If the minutes alone are over the limit, that's the next error, and no pairing is tried.
   claim if bytes_per_rule * list.size > memory_limit {
-    (fails :backwards_range(_)) or (fails :over_memory_limit(limit) and limit == memory_limit)
+    (fails :backwards_range(_) | :two_countries(_) | :unlisted_place(_, _))
+      or (fails :over_memory_limit(limit) and limit == memory_limit)
   }
 
   claim if bytes_per_rule * list.size > memory_limit {
     joins.build never called and pairing.build never called
   }
 
-  // Such a rule is a typing mistake, and to skip it could allow a connection that it should forbid.
+  // These are typing mistakes, and to skip a rule could allow a connection that it should forbid.
   if list.find_where(has_backwards_range) is some(rule) { fail :backwards_range(rule) }
+  known = Atlas(airports) catch contradiction { fail :two_countries(contradiction.airport) }
+  for position, rule in list {
+    if known.missing_from(rule) is some(place) { fail :unlisted_place(position, place) }
+  }
 
-  room = memory_limit - bytes_per_rule * list.size
+  (zoned_list, zones) = zoned.convert(list, known)
+  room = memory_limit - bytes_per_rule * list.size - zones.size()
   if room < 0 { fail :over_memory_limit(memory_limit) }
 
-  (layout, never_winning) = choose_pairing(
-    list.map(rule => zoned.Rule(rule)),
-    room,
-  ) catch unsuited {
+  (layout, never_winning) = choose_pairing(zoned_list, room) catch unsuited {
     match unsuited {
       :too_large => fail :over_memory_limit(memory_limit)
       :past(bound) => fail :too_complex(bound)
     }
   }
 
-  Table { source: proof_only(list), layout, minutes: list.map(rule => rule.minutes), never_winning }
+  Table {
+    source: proof_only(list),
+    airports: proof_only(airports),
+    zoned_source: proof_only(zoned_list),
+    zones,
+    layout,
+    minutes: list.map(rule => rule.minutes),
+    never_winning,
+  }
 }
 
 // Tables that are split by carrier take about 140 bytes and 700 steps for each of a hub's rules. If
@@ -190,19 +220,21 @@ fn search_for_pairing(list: [zoned.Rule], room: Int) -> (Layout, List<Size>)? {
   (:searched(chain), never_winning)
 }
 
-// Returns the bytes that count against the memory limit, which are the cells and the rules'
-// minutes.
-pub fn Table.memory_size(self) -> Int { @layout.size() + bytes_per_rule * @minutes.size }
+// Returns the bytes that count against the memory limit, which are the cells, including those
+// for airports, and the rules' minutes.
+pub fn Table.memory_size(self) -> Int {
+  @zones.size() + @layout.size() + bytes_per_rule * @minutes.size
+}
 
 // Returns the first rule that matches the connection, and its minutes. This and `check` are inline
 // because a caller's loop takes a third longer with a call in it.
 pub inline fn Table.lookup(self, connection: Connection) -> Decision? {
-  claim is_decision(@source, connection, result)
+  claim is_decision(@source, @airports, connection, result)
   claim never panics
   claim never allocates
   claim terminates
 
-  query = zoned.Connection(connection)
+  query = zoned.Connection(connection, @zones)
 
   // Every read is inside the tables.
   prove match @layout {
@@ -219,7 +251,9 @@ pub inline fn Table.lookup(self, connection: Connection) -> Decision? {
 // Returns what lookup would for each connection. That's faster when there are dozens or more.
 pub fn Table.lookup_all(self, connections: [Connection]) -> List<Decision?> {
   claim result.size == connections.size
-  claim every at, connection in connections { is_decision(@source, connection, result[at]) }
+  claim every at, connection in connections {
+    is_decision(@source, @airports, connection, result[at])
+  }
 
   if connections.size < small_batch { return connections.map(connection => @lookup(connection)) }
 
@@ -239,9 +273,11 @@ const part_size = chains.block_size
 
 fn Table.decide(self, connections: [Connection], edit decisions: [Decision?]) {
   require decisions.size == connections.size <= part_size
-  claim every at, connection in connections { is_decision(@source, connection, decisions[at]) }
+  claim every at, connection in connections {
+    is_decision(@source, @airports, connection, decisions[at])
+  }
 
-  queries = connections.map(connection => zoned.Connection(connection))
+  queries = connections.map(connection => zoned.Connection(connection, @zones))
   var scratch = [u32(0); part_size]
   edit winners = scratch[..connections.size]
   match @layout {
@@ -249,7 +285,10 @@ fn Table.decide(self, connections: [Connection], edit decisions: [Decision?]) {
     :searched(chain) => chain.find_winners(queries, edit winners)
   }
 
-  prove every at, connection in connections { is_winner(@source, connection, winners[at]) }
+  prove every at, connection in connections {
+    is_winner(@source, @airports, connection, winners[at])
+  }
+
   for at, winner in winners { decisions[at] = @decision(winner) }
 }
 
@@ -262,7 +301,7 @@ fn Table.decision(self, rule: u32) -> Decision? {
 pub inline fn Table.check(self, connection: Connection, available_minutes: Int) -> Verdict {
   // Nobody is booked with less time than the first matching rule asks for.
   claim every at, rule in @source {
-    if is_winner(@source, connection, at) {
+    if is_winner(@source, @airports, connection, at) {
       (result is :allowed(_)) == (available_minutes >= rule.minutes)
     }
   }

@@ -83,9 +83,10 @@ test "tables of exactly the memory limit are built, and larger ones are refused"
 }
 
 // Returns the memory_size of tables that are split by carrier, however poorly that suits the rules.
-fn size_by_carrier(list: [Rule]) -> Int {
-  (split, _) = joins.build(as_zoned.rules(list), Budget { bytes: 1 << 30, steps: 1 << 40 })
-  split.size() + bytes_per_rule * list.size
+fn size_by_carrier(list: [Rule], airports: [ListedAirport] = []) -> Int {
+  (zoned_list, zones) = zoned.convert(list, Atlas(airports))
+  (split, _) = joins.build(zoned_list, Budget { bytes: 1 << 30, steps: 1 << 40 })
+  zones.size() + split.size() + bytes_per_rule * list.size
 }
 
 test "rules that only fit if they're split by carrier are accepted, though that suits them poorly" {
@@ -161,10 +162,19 @@ test "a hub's tables are split by carrier, and tiny or tangled lists are left to
 }
 
 // Returns the table that the search makes, even if the rules suit being split by carrier.
-fn searched_table(list: [Rule]) -> Table {
+fn searched_table(list: [Rule], airports: [ListedAirport] = []) -> Table {
+  (zoned_list, zones) = zoned.convert(list, Atlas(airports))
   (layout, never_winning) =
-    search_for_pairing(as_zoned.rules(list), default_memory_limit) else panic("too large")
-  Table { source: proof_only(list), layout, minutes: list.map(rule => rule.minutes), never_winning }
+    search_for_pairing(zoned_list, default_memory_limit) else panic("too large")
+  Table {
+    source: proof_only(list),
+    airports: proof_only(airports),
+    zoned_source: proof_only(zoned_list),
+    zones,
+    layout,
+    minutes: list.map(rule => rule.minutes),
+    never_winning,
+  }
 }
 
 test "the search's tables agree with the plain version on any list" (seed: u32, count: u8) {
@@ -184,8 +194,8 @@ test "the search's tables agree with the plain version on any list" (seed: u32, 
 
 test "the size counts every cell, the padding and the minutes" {
   // Each terminal, carrier and flight number has a cell, on both sides. The dates and the six joins
-  // have one cell each.
-  cells = 2 * (1333 + 1296 + 9999) + 1 + 6
+  // have one cell each, and the zones have one of two bytes.
+  cells = 2 * (1333 + 1296 + 9999) + 1 + 6 + 2
   expect build([]).memory_size() == cells + 3
   expect build([Rule { minutes: 5 }]).memory_size() == cells + 3 + 8
 }

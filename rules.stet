@@ -17,8 +17,15 @@ pub type Place = airport(Airport) | country(Country)
 // An entry in the list of airports.
 pub data ListedAirport { airport: Airport, country: Country }
 
-// A flight with no terminal only matches the rules that leave its terminal open.
-pub data Flight { carrier: Carrier, number: FlightNumber, terminal: Terminal? = none }
+// A flight with no terminal only matches the rules that leave its terminal open. The same goes for
+// its status, and for the place if its far airport is left out or isn't listed.
+pub data Flight {
+  carrier: Carrier,
+  number: FlightNumber,
+  terminal: Terminal? = none,
+  status: Status? = none,
+  far_airport: Airport? = none,  // Where an arrival comes from, or where a departure goes to.
+}
 
 // A change from one flight to another.
 pub data Connection { arrival: Flight, departure: Flight, date: Date }
@@ -28,6 +35,8 @@ pub data Flights {
   carrier: Carrier? = none,
   numbers: (FlightNumber, FlightNumber) = (1, max_flight_number),  // The first and the last.
   terminal: Terminal? = none,
+  status: Status? = none,
+  place: Place? = none,
 }
 
 // A connection that matches every field needs these minutes. Both dates are included.
@@ -69,17 +78,19 @@ pub fn verdict(decision: Decision?, available_minutes: Int) -> Verdict {
 // What a list of rules means. The package's claims are in these words.
 
 // A rule matches if each of its fields is open or agrees with the connection.
-pub spec fn matches(rule: Rule, connection: Connection) -> Bool {
-  takes_in(rule.arrival, connection.arrival)
-    and takes_in(rule.departure, connection.departure)
+pub spec fn matches(rule: Rule, airports: [ListedAirport], connection: Connection) -> Bool {
+  takes_in(rule.arrival, airports, connection.arrival)
+    and takes_in(rule.departure, airports, connection.departure)
     and not (rule.first_date is some(first) and epoch_day(connection.date) < epoch_day(first))
     and not (rule.last_date is some(last) and epoch_day(connection.date) > epoch_day(last))
 }
 
-pub spec fn takes_in(flights: Flights, flight: Flight) -> Bool {
+pub spec fn takes_in(flights: Flights, airports: [ListedAirport], flight: Flight) -> Bool {
   (flights.carrier is none or flights.carrier == flight.carrier)
     and flights.numbers.0 <= flight.number <= flights.numbers.1
     and (flights.terminal is none or flights.terminal == flight.terminal)
+    and (flights.status is none or flights.status == flight.status)
+    and not (flights.place is some(place) and not is_within(flight.far_airport, place, airports))
 }
 
 // The place is the entry's airport, or its country.
@@ -106,32 +117,51 @@ pub spec fn contradicts(airports: [ListedAirport], position: Int) -> Bool {
 }
 
 // The winner is the position of the first rule that matches, or the number of rules if none does.
-pub spec fn is_winner(rules: [Rule], connection: Connection, winner: Int) -> Bool {
+pub spec fn is_winner(
+  rules: [Rule],
+  airports: [ListedAirport],
+  connection: Connection,
+  winner: Int,
+) -> Bool {
   0 <= winner <= rules.size
-    and (winner == rules.size or matches(rules[winner], connection))
-    and every earlier in 0..winner { not matches(rules[earlier], connection) }
+    and (winner == rules.size or matches(rules[winner], airports, connection))
+    and every earlier in 0..winner { not matches(rules[earlier], airports, connection) }
 }
 
 // What reading the list in order gives.
-pub spec fn is_decision(rules: [Rule], connection: Connection, decision: Decision?) -> Bool {
-  found = decision else return is_winner(rules, connection, rules.size)
+pub spec fn is_decision(
+  rules: [Rule],
+  airports: [ListedAirport],
+  connection: Connection,
+  decision: Decision?,
+) -> Bool {
+  found = decision else return is_winner(rules, airports, connection, rules.size)
   found.rule < rules.size
-    and is_winner(rules, connection, found.rule)
+    and is_winner(rules, airports, connection, found.rule)
     and found.minutes == rules[found.rule].minutes
 }
 
 // Some possible connection is decided by the rule at this position.
-pub spec fn can_win(rules: [Rule], position: Int) -> Bool {
+pub spec fn can_win(rules: [Rule], airports: [ListedAirport], position: Int) -> Bool {
   opaque
 
-  any connection: Connection { is_winner(rules, connection, position) }
+  any connection: Connection { is_winner(rules, airports, connection, position) }
 }
 
 // The losers are the positions, in order, of exactly the rules that can't win.
-pub spec fn are_losers(rules: [Rule], losers: [Size]) -> Bool {
+pub spec fn are_losers(rules: [Rule], airports: [ListedAirport], losers: [Size]) -> Bool {
   (every at in 1..losers.size { losers[at - 1] < losers[at] })
     and (every loser in losers { loser < rules.size })
-    and every position in 0..rules.size { losers.has(position) == not can_win(rules, position) }
+    and every position in 0..rules.size {
+      losers.has(position) == not can_win(rules, airports, position)
+    }
+}
+
+// Returns the rule's place that isn't listed, the arrival's if neither is.
+pub spec fn unlisted_place(rule: Rule, airports: [ListedAirport]) -> Place? {
+  if rule.arrival.place is some(place) and not is_listed(place, airports) { return place }
+  if rule.departure.place is some(place) and not is_listed(place, airports) { return place }
+  none
 }
 
 // One of the rule's ranges ends before it starts.

@@ -3,9 +3,9 @@
 
 import time { Date, epoch_day }
 
-import ./atlas { Zone }
+import ./atlas { Atlas, Zone, ZoneTable, Zoning }
 import ./codes { Carrier, Terminal }
-import ./rules { FlightNumber, Status, max_flight_number }
+import ./rules { FlightNumber, Place, Status, max_flight_number }
 
 pub const every_zone: (Zone, Zone) = (0, u16(codes.airport_count))
 
@@ -39,29 +39,54 @@ pub fn Flights.names_route(self) -> Bool { @status is not none or @zones != ever
 
 pub fn Rule.names_route(self) -> Bool { @arrival.names_route() or @departure.names_route() }
 
-pub fn Rule.new(rule: rules.Rule) -> Rule {
+// Returns the zoned rules, and the table that zones a connection for them. The atlas has to have
+// every place that they name.
+pub fn convert(list: [rules.Rule], atlas: Atlas) -> (List<Rule>, ZoneTable) {
+  var named = Set<Place>()
+  for rule in list {
+    if rule.arrival.place is some(place) { named.add(place) }
+    if rule.departure.place is some(place) { named.add(place) }
+  }
+
+  zoning = Zoning(atlas, named)
+  (list.map(rule => Rule(rule, zoning)), zoning.table())
+}
+
+fn Rule.new(rule: rules.Rule, zoning: Zoning) -> Rule {
   Rule {
-    arrival: Flights(rule.arrival),
-    departure: Flights(rule.departure),
+    arrival: Flights(rule.arrival, zoning),
+    departure: Flights(rule.departure, zoning),
     first_date: rule.first_date,
     last_date: rule.last_date,
   }
 }
 
-fn Flights.new(flights: rules.Flights) -> Flights {
-  Flights { carrier: flights.carrier, numbers: flights.numbers, terminal: flights.terminal }
+fn Flights.new(flights: rules.Flights, zoning: Zoning) -> Flights {
+  Flights {
+    carrier: flights.carrier,
+    numbers: flights.numbers,
+    terminal: flights.terminal,
+    status: flights.status,
+    zones: if flights.place is some(place) { zoning.zones_of(place) } else { every_zone },
+  }
 }
 
-pub inline fn Connection.new(connection: rules.Connection) -> Connection {
+pub inline fn Connection.new(connection: rules.Connection, zones: ZoneTable) -> Connection {
   Connection {
-    arrival: Flight(connection.arrival),
-    departure: Flight(connection.departure),
+    arrival: Flight(connection.arrival, zones),
+    departure: Flight(connection.departure, zones),
     date: connection.date,
   }
 }
 
-pub inline fn Flight.new(flight: rules.Flight) -> Flight {
-  Flight { carrier: flight.carrier, number: flight.number, terminal: flight.terminal }
+inline fn Flight.new(flight: rules.Flight, zones: ZoneTable) -> Flight {
+  Flight {
+    carrier: flight.carrier,
+    number: flight.number,
+    terminal: flight.terminal,
+    status: flight.status,
+    zone: zones.zone(flight.far_airport),
+  }
 }
 
 // The pairings' claims are in these words, which mean what those in rules.stet do.

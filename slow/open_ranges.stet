@@ -1,5 +1,6 @@
 // Builds large hubs with 300 ranges that name no carrier, which all fit by carrier.
 
+import ../atlas { Atlas }
 import ../by_carrier/budgets { Budget }
 import ../by_carrier/joins
 import ../layover { Rule }
@@ -9,12 +10,10 @@ import ../zoned
 
 // Gives the rules just the limit that their tables by carrier need.
 fn check_exact_fit(rules: [Rule]) {
-  (tables, _) = joins.build(rules.map(rule => zoned.Rule(rule)), Budget {
-    bytes: 1 << 30,
-    steps: Int.max_value(),
-  })
+  (list, zones) = zoned.convert(rules, Atlas([]))
+  (tables, _) = joins.build(list, Budget { bytes: 1 << 30, steps: Int.max_value() })
 
-  check_answers(rules, tables.size() + 8 * rules.size)
+  check_answers(rules, zones.size() + tables.size() + 8 * rules.size)
 }
 
 fn main() {

@@ -1,22 +1,34 @@
 // The plain version, which reads the list in order. It's written from the spec, and shares only its
 // types with the package.
 
-import layover { Connection, Decision, Flight, Flights, Rule }
+import layover { Connection, Decision, Flight, Flights, ListedAirport, Rule }
 
-pub fn lookup(rules: [Rule], connection: Connection) -> Decision? {
-  position = try rules.find_where(rule => matches(rule, connection))
+pub fn lookup(rules: [Rule], connection: Connection, airports: [ListedAirport] = []) -> Decision? {
+  from = entry_for(connection.arrival, airports)
+  to = entry_for(connection.departure, airports)
+  position = try rules.find_where(rule => {
+    includes(rule.arrival, connection.arrival, from)
+      and includes(rule.departure, connection.departure, to)
+      and not (rule.first_date is some(first) and connection.date.is_before(first))
+      and not (rule.last_date is some(last) and connection.date.is_after(last))
+  })
+
   Decision { rule: position, minutes: rules[position].minutes }
 }
 
-pub fn matches(rule: Rule, connection: Connection) -> Bool {
-  includes(rule.arrival, connection.arrival)
-    and includes(rule.departure, connection.departure)
-    and not (rule.first_date is some(first) and connection.date.is_before(first))
-    and not (rule.last_date is some(last) and connection.date.is_after(last))
+fn entry_for(flight: Flight, airports: [ListedAirport]) -> ListedAirport? {
+  far_airport = try flight.far_airport
+  airports.first_where(entry => entry.airport == far_airport)
 }
 
-fn includes(flights: Flights, flight: Flight) -> Bool {
+fn includes(flights: Flights, flight: Flight, entry: ListedAirport?) -> Bool {
   (flights.carrier is none or flights.carrier == flight.carrier)
     and flights.numbers.0 <= flight.number <= flights.numbers.1
     and (flights.terminal is none or flights.terminal == flight.terminal)
+    and (flights.status is none or flights.status == flight.status)
+    and match flights.place {
+      none => true
+      some(:airport(airport)) => entry?.airport == airport
+      some(:country(country)) => entry?.country == country
+    }
 }

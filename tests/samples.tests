@@ -3,17 +3,27 @@
 import time { Date }
 
 import layover {
-  Airport, Carrier, Connection, Country, Flight, Flights, ListedAirport, Place, Rule, Terminal,
+  Airport, Carrier, Connection, Country, Flight, Flights, ListedAirport, Place, Rule, Status,
+  Terminal,
 }
 
 pub fn date(text: Str) -> Date { Date.parse(text) else panic("not a date") }
 
-// Reads a flight such as "BA 117", or "BA 117 5" for one at terminal 5.
+// Reads a flight such as "BA 117", which may go on with a terminal, an airport and a status, as in
+// "BA 117 5 JFK international".
 pub fn flight(text: Str) -> Flight {
   words = text.words().list()
   number = words[1].to_int() else panic("not a flight number")
-  terminal = if words.size > 2 { some(Terminal(words[2])) } else { none }
-  Flight { carrier: Carrier(words[0]), number, terminal }
+  var made = Flight { carrier: Carrier(words[0]), number }
+  for word in words[2..] {
+    match word.size {
+      1 | 2 => made.terminal = Terminal(word)
+      3 => made.far_airport = Airport(word)
+      else => made.status = Status.from_name(word) else panic("not a status")
+    }
+  }
+
+  made
 }
 
 pub fn connection(arrival: Str, departure: Str, day: Str = "2027-03-01") -> Connection {

@@ -3,9 +3,12 @@
 
 import random { Rng }
 
-import layover { Carrier, Connection, Flight, Flights, Rule, Terminal }
+import layover {
+  Airport, Carrier, Connection, Country, Flight, Flights, ListedAirport, Rule, Terminal,
+}
 import ./plain
 import ./samples { date }
+import ./workloads
 
 fn pick<T: Copy>(edit rng: Rng, choices: [T]) -> T { choices[rng.below(choices.size)] }
 
@@ -82,11 +85,27 @@ test "every answer, and the rules that never win, agree with the plain version" 
     == List.filled_by(count, rule => rule).filter(rule => not winners.has(rule))
 }
 
+// Lists the places that the rules name, since drawn ones would hardly ever be in a drawn list.
+fn airports_for(rules: [Rule]) -> List<ListedAirport> {
+  places = rules.flat_map(rule => [rule.arrival.place, rule.departure.place].filter_map(p => p))
+  var countries = Map<Airport, Country>(), spare = workloads.world().map(entry => entry.airport)
+  spare.retain(airport => not places.has(:airport(airport)))
+  for at, place in places {
+    match place {
+      :airport(airport) => countries[airport] = countries.values().last() else Country("US")
+      :country(country) => countries[spare[at]] = country
+    }
+  }
+
+  countries.map((airport, country) => ListedAirport { airport, country })
+}
+
 test "any rules are either refused for a backwards range, or agree with the plain version" (
   rules: List<Rule>,
   connections: List<Connection>,
 ) {
-  table = layover.build(rules) catch :backwards_range(position) {
+  airports = airports_for(rules)
+  table = layover.build(rules, airports: airports) catch :backwards_range(position) {
     rule = rules[position]
     expect rule.arrival.numbers.0 > rule.arrival.numbers.1
       or rule.departure.numbers.0 > rule.departure.numbers.1
@@ -95,7 +114,7 @@ test "any rules are either refused for a backwards range, or agree with the plai
   }
 
   for connection in connections {
-    expect table.lookup(connection) == plain.lookup(rules, connection)
+    expect table.lookup(connection) == plain.lookup(rules, connection, airports)
   }
 }
 

@@ -3,7 +3,9 @@
 import random { Rng }
 import time { Date }
 
-import layover { Carrier, Connection, Flight, Flights, Rule, Terminal }
+import layover {
+  Airport, Carrier, Connection, Country, Flight, Flights, ListedAirport, Rule, Terminal,
+}
 
 const carrier_count = 120
 const terminals = ["1", "2", "2E", "3", "4", "5"]
@@ -116,6 +118,26 @@ fn booking_flights(edit rng: Rng, airlines: [Airline]) -> Flights {
   if rng.chance(0.4) { flights.terminal = own.terminals[rng.below(2)] }
   if rng.chance(0.44) { flights.numbers = own.ranges[rng.below(own.ranges.size)] }
   flights
+}
+
+// 10,000 airports, with 40 in each of 250 countries. Their codes are scattered.
+pub fn world() -> List<ListedAirport> {
+  List.filled_by(10_000, at => {
+    ListedAirport { airport: airport_at(at), country: country_at(at % 250) }
+  })
+}
+
+// Those from 10,000 on aren't in the world's list.
+fn airport_at(position: Int) -> Airport {
+  Airport(letters(position * 7919, 3)) catch _ { panic("these are three letters") }
+}
+
+fn country_at(position: Int) -> Country {
+  Country(letters(position * 7, 2)) catch _ { panic("these are two letters") }
+}
+
+fn letters(number: Int, count: Size) -> Text {
+  List.filled_by(count, at => (10 + number / 26.pow(at) % 26).to_radix(36)).join("")
 }
 
 // A bad case for the method. Every rule has its own wide ranges, and no carrier keeps them apart.
