@@ -3,6 +3,7 @@ import time { Date }
 import ./as_zoned
 import ./tests/plain
 import ./tests/samples { connection, date }
+import ./tests/small_routes
 import ./tests/small_world
 import ./tests/workloads
 
@@ -190,6 +191,39 @@ test "the search's tables agree with the plain version on any list" (seed: u32, 
     table = searched_table(given)
     for query in queries { expect table.lookup(query) == plain.lookup(given, query) }
   }
+}
+
+test "both pairings agree with the plain version on statuses and places" (seed: u32, count: u8) {
+  set_time_limit(120s)
+  (list, airports) = (small_routes.random_rules(seed, count), small_routes.airports(seed))
+  (winners, losers) = small_routes.plain_results(list, airports)
+  queries = small_routes.every_connection()
+  searched = searched_table(list, airports)
+  (layout, never_winning) =
+    split_by_carrier(zoned.convert(list, Atlas(airports)).0, later_budget(1 << 30))
+  for table in [Table { ..searched, layout, never_winning }, searched] {
+    expect table.never_winning == losers
+    expect queries.map(query => table.lookup(query)?.rule) == winners
+    expect table.lookup_all(queries).map(found => found?.rule) == winners
+  }
+}
+
+test "rules with statuses and places fit their exact size, and no less" (seed: u32, count: u8) {
+  set_time_limit(120s)
+  (list, airports) = (small_routes.random_rules(seed, count), small_routes.airports(seed))
+  sizes = [size_by_carrier(list, airports), searched_table(list, airports).memory_size()]
+  for limit in sizes { expect build(list, limit, airports).memory_size() <= limit }
+  expect build(list, min(sizes[0], sizes[1]) - 1, airports) fails :over_memory_limit(_)
+}
+
+test "the airports take two bytes for each code, but only if a rule names a place" {
+  world = workloads.world()
+  expect build(samples.rules(), airports: world).memory_size()
+    == build(samples.rules()).memory_size()
+
+  list = [Rule { arrival: Flights { place: :country(world[0].country) }, minutes: 100 }]
+  table = build(list, airports: world)
+  expect table.memory_size() == 2 * (26 * 26 * 26 + 1) + table.layout.size() + 8
 }
 
 test "the size counts every cell, the padding and the minutes" {
