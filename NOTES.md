@@ -45,11 +45,14 @@ None.
 - The memory limit is for the finished tables, and counts their cells and 8 bytes for each rule. It
   leaves out the list of rules that never win, a fixed header of a few hundred bytes, and the
   build's working memory, which can be gigabytes. Even an empty list takes about 25 KB.
+- The airport list takes 35 KB of the limit if any rule names a place, however long it is, and
+  otherwise 2 bytes.
 - The pairing has to be small, and needn't be the smallest. It's by carrier whenever that's quick
-  and fits in 2,000 bytes for a rule, and otherwise the smaller of that and the search's.
+  and fits in 2,000 bytes for a rule, and otherwise the smaller of that and the search's. If any
+  rule names a status or a place, that's 20,000 bytes for a rule.
 - The search's tables have a cell for each day between the rules' earliest and latest dates, so one
   in the year 9999 adds about 3 MB, or twice that with many dates. An open date adds nothing.
-- If tables take under 2,000 bytes for a rule, a lower memory limit may give smaller ones, which are
+- If tables take under those bytes for a rule, a lower memory limit may give smaller ones, which are
   slower to build.
 - A list is never refused for too much work if at most 300 of its rules have a range of flight
   numbers with no carrier, however many other rules it has and however long it takes.

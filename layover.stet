@@ -157,9 +157,15 @@ pub fn build(
 // Tables that are split by carrier take about 140 bytes and 700 steps for each of a hub's rules. If
 // they need far more, the rules have some other shape, and the search is likely to do better. The
 // search is far slower on a long list, so that's worth more steps for each rule.
-fn first_budget(rule_count: Size, room: Int) -> Budget {
-  steps_per_rule = (100 * rule_count).clamp(100_000, 1_000_000)
-  Budget { bytes: min(room, 2000 * rule_count), steps: steps_per_rule * rule_count }
+// Statuses and places make the same hub take over ten times the bytes and the steps.
+fn first_budget(list: [zoned.Rule], room: Int) -> Budget {
+  (bytes, steps) = if list.any(rule => rule.names_route()) {
+    (20_000, 1_000_000)
+  } else {
+    (2000, (100 * list.size).clamp(100_000, 1_000_000))
+  }
+
+  Budget { bytes: min(room, bytes * list.size), steps: steps * list.size }
 }
 
 // A later try gets all of the room, and some ten seconds of steps for each 64 MiB of it. Less room
@@ -190,7 +196,7 @@ fn choose_pairing(list: [zoned.Rule], room: Int) -> (Layout, List<Size>) fails U
   claim if succeeds { zoned.are_losers(list, result.1) }
   claim if succeeds { result.0.follows(list) and result.0.size() <= room }
 
-  split_by_carrier(list, first_budget(list.size, room)) catch _ { smaller_pairing(list, room) }
+  split_by_carrier(list, first_budget(list, room)) catch _ { smaller_pairing(list, room) }
 }
 
 // Either pairing can be many times the size of the other. The search goes first, so that the other

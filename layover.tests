@@ -94,7 +94,8 @@ test "rules that only fit if they're split by carrier are accepted, though that 
   set_time_limit(120s)
   list = workloads.tangle(1, 20) + workloads.hub(1, 100)
   size = size_by_carrier(list)
-  expect split_by_carrier(as_zoned.rules(list), first_budget(list.size, size)) fails _
+  zoned_list = as_zoned.rules(list)
+  expect split_by_carrier(zoned_list, first_budget(zoned_list, size)) fails _
   expect build(list, size).layout is :by_carrier(_)
 }
 
@@ -158,6 +159,7 @@ test "unless the tables are small already, they're the smaller of the two pairin
 test "a hub's tables are split by carrier, and tiny or tangled lists are left to the search" {
   expect build(workloads.hub(1, 500)).layout is :by_carrier(_)
   expect build(workloads.booking_hub(1, 500)).layout is :by_carrier(_)
+  expect build(workloads.world_hub(1, 500), airports: workloads.world()).layout is :by_carrier(_)
   expect build(samples.rules()).layout is :searched(_)
   expect build(workloads.tangle(1, 40)).layout is :searched(_)
 }

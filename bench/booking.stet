@@ -1,7 +1,8 @@
 // Times a booking site's use of one large hub: one build of 5,000 rules, and then 50 million
 // queries, half of them checked one at a time and half looked up in batches.
 //
-// The optional arguments are a seed, and how many ranges of flight numbers each carrier has.
+// The optional arguments are a seed, how many ranges of flight numbers each carrier has, and 1 for
+// rules that also name statuses and places, with a list of the world's airports.
 // Answers go to standard output and times to standard error, so that `stet profile` can compare two
 // builds.
 
@@ -23,11 +24,16 @@ fn argument(position: Size, default: Int) -> Int {
 
 fn main() {
   seed = argument(0, 1)
-  rules = workloads.booking_hub(seed, rule_count, argument(1, 8))
+  (rules, airports) = if argument(2, 0) == 1 {
+    (workloads.world_hub(seed, rule_count, argument(1, 8)), workloads.world())
+  } else {
+    (workloads.booking_hub(seed, rule_count, argument(1, 8)), List<layover.ListedAirport>())
+  }
+
   connections = workloads.connections(seed, rules, connection_count)
 
   start = Clock.monotonic()
-  table = layover.build(rules)
+  table = layover.build(rules, airports: airports)
   built = Clock.monotonic()
 
   var allowed = 0, deciding_rules = 0

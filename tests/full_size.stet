@@ -1,14 +1,14 @@
 // Checks builds at full size, for the scripts in test/ and slow/.
 
-import layover { Rule }
+import layover { ListedAirport, Rule }
 import ./plain
 import ./plain_losers
 import ./workloads
 
 // Compares the table with the plain versions.
-pub fn check_answers(rules: [Rule], memory_limit: Size) {
-  table = layover.build(rules, memory_limit)
-  if table.never_winning != plain_losers.never_winning(rules) {
+pub fn check_answers(rules: [Rule], memory_limit: Size, airports: [ListedAirport] = []) {
+  table = layover.build(rules, memory_limit, airports)
+  if table.never_winning != plain_losers.never_winning(rules, airports) {
     panic("the wrong rules are listed as never winning")
   }
 
@@ -16,7 +16,7 @@ pub fn check_answers(rules: [Rule], memory_limit: Size) {
   connections = workloads.connections(1, rules, 100_000)
   batch = table.lookup_all(connections)
   for at, connection in connections {
-    expected = plain.lookup(rules, connection)
+    expected = plain.lookup(rules, connection, airports)
     if table.lookup(connection) != expected or batch[at] != expected {
       panic("the wrong answer for {connection}")
     }

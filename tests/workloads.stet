@@ -4,7 +4,8 @@ import random { Rng }
 import time { Date }
 
 import layover {
-  Airport, Carrier, Connection, Country, Flight, Flights, ListedAirport, Rule, Terminal,
+  Airport, Carrier, Connection, Country, Flight, Flights, ListedAirport, Place, Rule, Status,
+  Terminal,
 }
 
 const carrier_count = 120
@@ -123,9 +124,11 @@ fn booking_flights(edit rng: Rng, airlines: [Airline]) -> Flights {
 // 10,000 airports, with 40 in each of 250 countries. Their codes are scattered.
 pub fn world() -> List<ListedAirport> {
   List.filled_by(10_000, at => {
-    ListedAirport { airport: airport_at(at), country: country_at(at % 250) }
+    ListedAirport { airport: airport_at(at), country: countries[at % 250] }
   })
 }
+
+const countries = List.filled_by(250, country_at)
 
 // Those from 10,000 on aren't in the world's list.
 fn airport_at(position: Int) -> Airport {
@@ -138,6 +141,37 @@ fn country_at(position: Int) -> Country {
 
 fn letters(number: Int, count: Size) -> Text {
   List.filled_by(count, at => (10 + number / 26.pow(at) % 26).to_radix(36)).join("")
+}
+
+// The booking site's hub, for the world's airports. Four sides in five name a status, and a tenth
+// of the rules name one of their carrier's five places. Ten more rules name a place and nothing
+// else.
+pub fn world_hub(seed: Int, count: Size, ranges_per_carrier: Size = 8) -> List<Rule> {
+  var rng = random.new(seed), own_places = Map<Carrier, List<Place>>()
+
+  // Twenty of the thirty airports are in one of the twenty countries.
+  var places = List<Place>.filled_by(20, at => :country(countries[at]))
+    + List<Place>.filled_by(30, at => :airport(airport_at(250 * at + at)))
+
+  var rules = booking_hub(seed, count, ranges_per_carrier)
+  for edit rule in rules {
+    if rng.chance(0.8) { rule.arrival.status = Status.all[rng.below(2)] }
+    if rng.chance(0.8) { rule.departure.status = Status.all[rng.below(2)] }
+    edit flights = if rng.chance(0.5) { rule.arrival } else { rule.departure }
+    if flights.carrier is some(named) and rng.chance(0.11) {
+      rng.shuffle(edit places)
+      flights.place = own_places.get_or_insert(named, places[..5].list())[rng.below(5)]
+    }
+  }
+
+  for at, place in places[..10] {
+    (flights, minutes) = (Flights { place }, rng.between(20, 240))
+    rules.push(
+      if at < 5 { Rule { arrival: flights, minutes } } else { Rule { departure: flights, minutes } }
+    )
+  }
+
+  rules
 }
 
 // A bad case for the method. Every rule has its own wide ranges, and no carrier keeps them apart.
@@ -210,27 +244,46 @@ pub fn single_days(count: Size, days_apart: Size) -> List<Rule> {
 }
 
 // Each connection is made to match one of the rules, and is often at the edge of a range or just
-// past it.
+// past it. If any rule names a status or a place, which has to be the world's, most flights have a
+// status and a far airport.
 pub fn connections(seed: Int, rules: [Rule], count: Size) -> List<Connection> {
   var rng = random.new(seed)
+  has_routes = rules.any(rule => {
+    [rule.arrival, rule.departure].any(side => side.status is not none or side.place is not none)
+  })
+
   List.filled_by(count, _ => {
     rule = rules[rng.below(rules.size)]
     first = rule.first_date?.day_number() else first_day
     last = rule.last_date?.day_number() else first_day + day_count
     Connection {
-      arrival: flight_near(edit rng, rule.arrival),
-      departure: flight_near(edit rng, rule.departure),
+      arrival: flight_near(edit rng, rule.arrival, has_routes),
+      departure: flight_near(edit rng, rule.departure, has_routes),
       date: Date.from_day_number(number_near(edit rng, first, last)),
     }
   })
 }
 
-fn flight_near(edit rng: Rng, flights: Flights) -> Flight {
-  Flight {
+fn flight_near(edit rng: Rng, flights: Flights, has_route: Bool) -> Flight {
+  var flight = Flight {
     carrier: flights.carrier else carrier(edit rng),
     number: number_near(edit rng, flights.numbers.0, flights.numbers.1).clamp(1, 9999),
     terminal: flights.terminal else if rng.chance(0.9) { some(terminal(edit rng)) } else { none },
   }
+
+  if not has_route { return flight }
+  if rng.chance(0.9) { flight.status = flights.status else Status.all[rng.below(2)] }
+  if rng.chance(0.9) { flight.far_airport = airport_near(edit rng, flights.place) }
+  flight
+}
+
+// An airport that's drawn at random is often in a country that world_hub names, and may be
+// unlisted.
+fn airport_near(edit rng: Rng, place: Place?) -> Airport {
+  if place is some(:airport(airport)) { return airport }
+  named = countries.find_where(country => place == :country(country))
+  country = named else rng.below(rng.below(250) + 1)
+  airport_at(250 * rng.below(42) + country)
 }
 
 fn number_near(edit rng: Rng, first: Int, last: Int) -> Int {

@@ -1,4 +1,5 @@
 import ./plain
+import ./plain_losers
 
 test "the tables agree with the plain version on a few hundred rules" (seed: u16) {
   set_time_limit(120s)
@@ -7,6 +8,16 @@ test "the tables agree with the plain version on a few hundred rules" (seed: u16
     for connection in connections(seed, rules, 500) {
       expect table.lookup(connection) == plain.lookup(rules, connection)
     }
+  }
+}
+
+test "so do they, and their rules that never win, for a hub with statuses and places" (seed: u16) {
+  set_time_limit(120s)
+  (rules, airports) = (world_hub(seed, 150).sorted_by(rule => rule.minutes), world())
+  table = layover.build(rules, airports: airports)
+  expect table.never_winning == plain_losers.never_winning(rules, airports)
+  for connection in connections(seed, rules, 200) {
+    expect table.lookup(connection) == plain.lookup(rules, connection, airports)
   }
 }
 
