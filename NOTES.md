@@ -11,7 +11,7 @@ None.
    with no status, and with no listed airport, are possible.
 4. I never get tables that are larger than my memory limit, counting what they keep about airports.
 5. A query takes a fixed number of reads, however many rules and airports there are. Each of the two
-   pairings has its own number.
+   pairings has its own number, and adds a fixed few for statuses and places if any rule names one.
 6. If I'm told that my rules are over the memory limit, their tables by carrier really are.
 7. A rule for a country gives every connection the same minutes as that rule written out, in its
    position, once for each of the country's listed airports.
@@ -46,7 +46,7 @@ None.
   leaves out the list of rules that never win, a fixed header of a few hundred bytes, and the
   build's working memory, which can be gigabytes. Even an empty list takes about 25 KB.
 - The airport list takes 35 KB of the limit if any rule names a place, however long it is, and
-  otherwise 2 bytes.
+  otherwise none.
 - The pairing has to be small, and needn't be the smallest. It's by carrier whenever that's quick
   and fits in 2,000 bytes for a rule, and otherwise the smaller of that and the search's. If any
   rule names a status or a place, that's 20,000 bytes for a rule.

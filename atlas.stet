@@ -86,15 +86,16 @@ pub fn Zoning.zones_of(self, place: Place) -> (Zone, Zone) {
   (u16(@zones_below(first)), u16(@zones_below(first + count) - 1))
 }
 
-// What a table keeps about airports: a cell for each code and a last one for no airport, or just
-// that one if no rule names a place.
-pub type ZoneTable { cells: List<Zone> } where cells.size > 0
+// What a table keeps about airports: a cell for each code and a last one for no airport, or nothing
+// if no rule names a place.
+pub type ZoneTable { cells: List<Zone> } where cells.is_empty() or cells.size == airport_count + 1
 
 pub fn Zoning.table(self) -> ZoneTable {
-  var cells = List<Zone>.filled(if @named.is_empty() { 1 } else { airport_count + 1 }, 0)
+  if @named.is_empty() { return ZoneTable { cells: [] } }
+
+  var cells = List<Zone>.filled(airport_count + 1, 0)
   for airport, _ in @atlas.country_of {
-    rank = @atlas.rank(@named, airport)
-    if rank > 0 { cells[airport.number] = u16(@zones_below(rank)) }
+    cells[airport.number] = u16(@zones_below(@atlas.rank(@named, airport)))
   }
 
   ZoneTable { cells }
@@ -103,7 +104,7 @@ pub fn Zoning.table(self) -> ZoneTable {
 pub inline fn ZoneTable.zone(self, airport: Airport?) -> Zone {
   claim never panics
 
-  @cells[min(Int(airport?.number else airport_count), @cells.size - 1)]
+  if @cells.is_empty() { 0 } else { @cells[airport?.number else airport_count] }
 }
 
 pub fn ZoneTable.size(self) -> Int { 2 * @cells.size }

@@ -27,8 +27,8 @@ test "airports share a zone unless a place tells them apart, whatever the list's
   expect table.zone(none) == 0
 }
 
-test "if no place is named, the table has one cell" (airport: Airport?) {
+test "if no place is named, the table is empty" (airport: Airport?) {
   atlas = Atlas(airports())
   table = Zoning(atlas, Set()).table()
-  expect table.size() == 2 and table.zone(airport) == 0
+  expect table.size() == 0 and table.zone(airport) == 0
 }

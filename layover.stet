@@ -240,7 +240,7 @@ pub inline fn Table.lookup(self, connection: Connection) -> Decision? {
   claim never allocates
   claim terminates
 
-  query = zoned.Connection(connection, @zones)
+  spec query = zoned.Connection(connection, @zones)
 
   // Every read is inside the tables.
   prove match @layout {
@@ -249,8 +249,8 @@ pub inline fn Table.lookup(self, connection: Connection) -> Decision? {
   }
 
   @decision(match @layout {
-    :by_carrier(split) => split.winner(query)
-    :searched(chain) => chain.winner(query)
+    :by_carrier(split) => split.winner(connection, @zones)
+    :searched(chain) => chain.winner(connection, @zones)
   })
 }
 
@@ -283,12 +283,11 @@ fn Table.decide(self, connections: [Connection], edit decisions: [Decision?]) {
     is_decision(@source, @airports, connection, decisions[at])
   }
 
-  queries = connections.map(connection => zoned.Connection(connection, @zones))
   var scratch = [u32(0); part_size]
   edit winners = scratch[..connections.size]
   match @layout {
-    :by_carrier(split) => split.find_winners(queries, edit winners)
-    :searched(chain) => chain.find_winners(queries, edit winners)
+    :by_carrier(split) => split.find_winners(connections, @zones, edit winners)
+    :searched(chain) => chain.find_winners(connections, @zones, edit winners)
   }
 
   prove every at, connection in connections {

@@ -230,8 +230,8 @@ test "the airports take two bytes for each code, but only if a rule names a plac
 
 test "the size counts every cell, the padding and the minutes" {
   // Each terminal, carrier and flight number has a cell, on both sides. The dates and the six joins
-  // have one cell each, and the zones have one of two bytes.
-  cells = 2 * (1333 + 1296 + 9999) + 1 + 6 + 2
+  // have one cell each.
+  cells = 2 * (1333 + 1296 + 9999) + 1 + 6
   expect build([]).memory_size() == cells + 3
   expect build([Rule { minutes: 5 }]).memory_size() == cells + 3 + 8
 }

@@ -190,7 +190,7 @@ fn routes_by_carrier(rules: Patterns) -> List<Set<Routes>> {
   var named = List.filled(rules.carriers.count, Set<Routes>())
   for rule in rules.list {
     for flights in rule.sides {
-      if flights.routes != Routes {} { named[flights.carrier].add(flights.routes) }
+      if flights.routes is some(routes) { named[flights.carrier].add(routes) }
     }
   }
 
@@ -351,6 +351,7 @@ pub type FlightTables {
   edges: List<u64>,
 
   // For each carrier and each route's key, how many of the carrier's lanes come before its class.
+  // It's empty if no carrier has a second class, and then a query doesn't look at routes.
   route_offsets: List<u32>,
   largest_offset: u32,
   last_zone: Zone,
@@ -361,7 +362,7 @@ pub type FlightTables {
 }
   where leaves.carriers.all(class => class < carrier_count),
     leaves.terminals.all(kind => Int(kind) + lane_count + largest_offset + 64 <= kind_limit),
-    route_offsets.size == Int(carrier_count) * route_count(last_zone),
+    route_offsets.is_empty() or route_offsets.size == Int(carrier_count) * route_count(last_zone),
     route_offsets.all(offset => offset <= largest_offset),
     stretches.size == Int(carrier_count) * stretch_count,
     stretches.all(stretch => stretch.first_run < lane_count and stretch.edges < edges.size)
@@ -377,8 +378,7 @@ internal fn FlightTables.new(rules: Patterns, kinds: Kinds, edit budget: Budget)
   claim if succeeds { budget.bytes == old budget.bytes - result.size() }
 
   budget.spend_bytes(leaf_bytes + stretch_bytes * stretch_count * rules.carriers.count)
-  budget.spend_bytes(4 * route_count(kinds.last_zone) * rules.carriers.count)
-  route_offsets = kinds.route_offsets()
+  route_offsets = kinds.route_offsets(edit budget)
   largest_offset = route_offsets.max() else 0
   kind_limit = u32.of(kinds.count() + largest_offset + 64) else fail :past(:table_length)
   var leaves = Box.of(Leaves {})
@@ -426,7 +426,10 @@ internal fn FlightTables.new(rules: Patterns, kinds: Kinds, edit budget: Budget)
   tables
 }
 
-fn Kinds.route_offsets(self) -> List<u32> {
+fn Kinds.route_offsets(self, edit budget: Budget) -> List<u32> fails Unsuited {
+  if @lanes.all(lanes => lanes.routes.examples.size == 1) { return [] }
+
+  budget.spend_bytes(4 * route_count(@last_zone) * @lanes.size)
   var offsets = List<u32>()
   offsets.reserve_exact(route_count(@last_zone) * @lanes.size)
   for lanes in @lanes {
@@ -469,9 +472,16 @@ pub inline fn FlightTables.find(self, flight: Flight) -> (Int, Int) {
   stretch = @stretches[carrier * stretch_count + (flight.number >> 6)]
   edges_so_far = @edges[stretch.edges] >> (~flight.number & 63)
   first_kind = @leaves.terminals[flight.terminal?.number else codes.terminal_count]
-  route = Route { status: status_key(flight.status), zone: flight.zone }
-  offset = @route_offsets[carrier * route_count(@last_zone) + route_key(route, @last_zone)]
+  offset = @route_offset(carrier, flight)
   (carrier, Int(first_kind) + offset + stretch.first_run + edges_so_far.count_ones())
+}
+
+pub inline fn FlightTables.go_by_routes(self) -> Bool { not @route_offsets.is_empty() }
+
+inline fn FlightTables.route_offset(self, carrier: Int, flight: Flight) -> u32 {
+  if not @go_by_routes() { return 0 }
+  route = Route { status: status_key(flight.status), zone: flight.zone }
+  @route_offsets[carrier * route_count(@last_zone) + route_key(route, @last_zone)]
 }
 
 pub fn FlightTables.size(self) -> Int {

@@ -12,7 +12,7 @@ fn ample() -> Budget { Budget { bytes: 1 << 30, steps: 1 << 40 } }
 fn expect_plain_answers(rules: [given.Rule], connections: [given.Connection]) {
   (tables, _) = build(as_zoned.rules(rules), ample())
   for connection in connections {
-    expect tables.winner(as_zoned.connection(connection))
+    expect tables.walk(as_zoned.connection(connection))
       == (plain.lookup(rules, connection)?.rule else rules.size)
   }
 }
@@ -21,14 +21,14 @@ test "the tables give the answers that were worked out by hand" {
   (tables, losers) = build(as_zoned.rules(samples.rules()), ample())
   expect losers == []
   for (query, rule) in samples.cases() {
-    expect tables.winner(as_zoned.connection(query)) == (rule else 4)
+    expect tables.walk(as_zoned.connection(query)) == (rule else 4)
   }
 }
 
 test "the tables go by statuses and zones" {
   (tables, losers) = build(as_zoned.route_rules(), ample())
   expect losers == as_zoned.route_losers
-  for (query, rule) in as_zoned.route_cases() { expect tables.winner(query) == rule }
+  for (query, rule) in as_zoned.route_cases() { expect tables.walk(query) == rule }
 }
 
 test "every kind of connection gets the plain version's answer" (seed: u32, count: u8) {

@@ -10,7 +10,7 @@ import ../codes
 import ../compiler/bit_sets { is_ascending }
 import ../compiler/fields { Field, Span, StatusKey, day_count, key_of_date, status_key }
 import ../rules { max_flight_number }
-import ../zoned { Connection, Flight, Flights, Rule, every_zone, is_winner, matches }
+import ../zoned { Connection, Flight, Flights, Rule, is_winner, matches }
 
 pub type Side = arrival | departure
 
@@ -22,9 +22,10 @@ pub fn Side.other(self) -> Side {
 pub data Route { status: StatusKey = 0, zone: Zone = 0 }
 
 // The routes that one side of a rule applies to. A status of 0 is open.
-pub data Routes { status: StatusKey = 0, zones: (Zone, Zone) = every_zone }
+pub data Routes { status: StatusKey, zones: (Zone, Zone) }
 
-fn Routes.new(flights: Flights) -> Routes {
+fn routes_of(flights: Flights) -> Routes? {
+  if not flights.names_route() { return none }
   Routes { status: status_key(flights.status), zones: flights.zones }
 }
 
@@ -33,7 +34,7 @@ pub fn Routes.has(self, route: Route) -> Bool {
 }
 
 // The flights that one side of a rule applies to.
-pub data FlightPattern { carrier: u16, terminal: u16, numbers: Span, routes: Routes }
+pub data FlightPattern { carrier: u16, terminal: u16, numbers: Span, routes: Routes? }
 
 pub type NumberKey = Int where 0 <= it < max_flight_number
 
@@ -43,12 +44,12 @@ pub data Sample { number: NumberKey, terminal: u16, route: Route }
 pub fn FlightPattern.includes(self, sample: Sample) -> Bool {
   @numbers.has(sample.number)
     & ((@terminal == 0) | (@terminal == sample.terminal))
-    & @routes.has(sample.route)
+    & (not (@routes is some(routes) and not routes.has(sample.route)))
 }
 
 // Says whether the pattern takes in all of its carrier's flights.
 pub fn FlightPattern.is_every_flight(self) -> Bool {
-  @terminal == 0 and @numbers == Field.arrival_number.whole() and @routes == Routes {}
+  @terminal == 0 and @numbers == Field.arrival_number.whole() and @routes is none
 }
 
 pub data Pattern { sides: [FlightPattern; 2], days: Span }
@@ -117,14 +118,14 @@ pub fn Patterns.new(rules: [Rule]) -> Patterns {
       carrier: carriers.name(rule.arrival.carrier?.number),
       terminal: terminals.name(rule.arrival.terminal?.number),
       numbers: Field.arrival_number.span(rule),
-      routes: Routes(rule.arrival),
+      routes: routes_of(rule.arrival),
     }
 
     departure = FlightPattern {
       carrier: carriers.name(rule.departure.carrier?.number),
       terminal: terminals.name(rule.departure.terminal?.number),
       numbers: Field.departure_number.span(rule),
-      routes: Routes(rule.departure),
+      routes: routes_of(rule.departure),
     }
 
     list.push(Pattern { sides: [arrival, departure], days: Field.date.span(rule) })

@@ -10,7 +10,7 @@ part proofs/shadows
 import ../codes
 import ../compiler/fields { Span, date_of_key, key_of_date }
 import ../zoned {
-  Connection, Flight, Flights, are_losers, can_win, is_backwards, is_winner, matches,
+  Connection, Flight, Flights, are_losers, can_win, every_zone, is_backwards, is_winner, matches,
 }
 import ./budgets { Budget, Unsuited }
 import ./patterns { Pattern, Patterns, Routes, matches_as_rule }
@@ -20,7 +20,7 @@ const axis_count = 5
 
 type Region = [Span; axis_count]
 
-fn region_of(rule: Pattern) -> Region {
+inline fn region_of(rule: Pattern) -> Region {
   (arrival, departure) = (rule.on(:arrival), rule.on(:departure))
   [
     arrival.numbers,
@@ -31,18 +31,21 @@ fn region_of(rule: Pattern) -> Region {
   ]
 }
 
-fn zones_of(routes: Routes) -> Span { Span { start: routes.zones.0, end: Int(routes.zones.1) + 1 } }
+fn zones_of(routes: Routes?) -> Span {
+  (first, last) = routes?.zones else every_zone
+  Span { start: first, end: Int(last) + 1 }
+}
 
-fn overlaps(a: Region, b: Region) -> Bool {
+inline fn overlaps(a: Region, b: Region) -> Bool {
   claim result == meet(a, b)
 
-  var shared = true
-  for axis in 0..axis_count {
-    shared &= (a[axis].start < b[axis].end) & (b[axis].start < a[axis].end)
-  }
-
-  shared
+  // Most rules leave the zones open, so those are only looked at if the rest overlap.
+  (cross(a[0], b[0]) & cross(a[1], b[1]) & cross(a[2], b[2]))
+    and cross(a[3], b[3])
+    and cross(a[4], b[4])
 }
+
+fn cross(a: Span, b: Span) -> Bool { (a.start < b.end) & (b.start < a.end) }
 
 internal fn never_winning(rules: Patterns, edit budget: Budget) -> List<Size> fails Unsuited {
   proved require every rule in rules.source { not is_backwards(rule) }
@@ -113,12 +116,14 @@ fn is_rival(earlier: Pattern, rule: Pattern) -> Bool {
   for side in 0..2 {
     terminal = earlier.sides[side].terminal
     if terminal != 0 and terminal != rule.sides[side].terminal { return false }
-
-    status = earlier.sides[side].routes.status
-    if status != 0 and status != rule.sides[side].routes.status { return false }
   }
 
-  overlaps(region_of(earlier), region_of(rule))
+  cross(earlier.days, rule.days)
+    and overlaps(region_of(earlier), region_of(rule))
+    and every side in 0..2 {
+      status = earlier.sides[side].routes?.status else 0
+      status == 0 or status == rule.sides[side].routes?.status
+    }
 }
 
 // Cuts each rival out of the region in turn, and stops at the first piece that none of them

@@ -13,6 +13,10 @@
 // A cell of any of the three says where a row of winners starts, which has one for each class of
 // dates. A winner is a rule's position, or the number of rules if none matches.
 
+import hint
+
+import ../atlas { ZoneTable }
+import ../rules as given
 import ../zoned { Connection, Rule, is_winner }
 import ./dates { Calendars }
 import ./flights { FlightTables }
@@ -148,7 +152,22 @@ spec fn Tables.are_keys(self, keys: Keys, connection: Connection) -> Bool {
 }
 
 // Returns the position of the first rule that matches, or the number of rules if none does.
-pub inline fn Tables.winner(self, connection: Connection) -> u32 {
+pub inline fn Tables.winner(self, connection: given.Connection, zones: ZoneTable) -> u32 {
+  claim if @answer(Connection(connection, zones)) is some(winner) { result == winner }
+
+  // The code for routes is kept out of a caller's loop, where it would slow other tables' queries.
+  if @flights.go_by_routes() { return @winner_by_routes(connection, zones) }
+  @walk(Connection(connection, zones))
+}
+
+fn Tables.winner_by_routes(self, connection: given.Connection, zones: ZoneTable) -> u32 {
+  claim if @answer(Connection(connection, zones)) is some(winner) { result == winner }
+
+  hint.no_inline()
+  @walk(Connection(connection, zones))
+}
+
+internal inline fn Tables.walk(self, connection: Connection) -> u32 {
   claim if @answer(connection) is some(winner) { result == winner }
 
   // The block is known well before the places are, and most blocks are only a few cache lines.
@@ -205,18 +224,23 @@ type Query { keys: Keys = Keys {}, rows: Triple = Triple {} }
 
 // Writes each connection's winner. One query's reads wait for each other, so this takes them all
 // through one stage at a time, and many reads are under way at once.
-pub inline fn Tables.find_winners(self, connections: [Connection], edit winners: [u32]) {
+pub inline fn Tables.find_winners(
+  self,
+  connections: [given.Connection],
+  zones: ZoneTable,
+  edit winners: [u32],
+) {
   require winners.size == connections.size
   claim every at, connection in connections {
-    if @answer(connection) is some(winner) { winners[at] == winner }
+    if @answer(Connection(connection, zones)) is some(winner) { winners[at] == winner }
   }
 
   var queries = List.filled(connections.size, Query {})
-  @find_keys(connections, edit queries)
+  @find_keys(connections, zones, edit queries)
   @find_rows(edit queries)
   for at, query in queries {
     invariant every done in 0..at {
-      if @answer(connections[done]) is some(winner) { winners[done] == winner }
+      if @answer(Connection(connections[done], zones)) is some(winner) { winners[done] == winner }
     }
 
     winners[at] = @earliest(query.rows, query.keys.date_classes)
@@ -224,12 +248,26 @@ pub inline fn Tables.find_winners(self, connections: [Connection], edit winners:
 }
 
 // These two aren't vectorized, but `simd` gives each its own registers and the newer shifts.
-simd fn Tables.find_keys(self, connections: [Connection], edit queries: [Query]) {
+simd fn Tables.find_keys(
+  self,
+  connections: [given.Connection],
+  zones: ZoneTable,
+  edit queries: [Query],
+) {
   require queries.size == connections.size
-  claim every at, connection in connections { @are_keys(queries[at].keys, connection) }
+  claim every at, connection in connections {
+    @are_keys(queries[at].keys, Connection(connection, zones))
+  }
 
-  for at, connection in connections {
-    queries[at].keys = @keys(connection, _ => {})
+  // These loops are the same, but the second is compiled without any code for routes.
+  if @flights.go_by_routes() {
+    for at, query in connections {
+      queries[at].keys = @keys(Connection(query, zones), _ => {})
+    }
+  } else {
+    for at, query in connections {
+      queries[at].keys = @keys(Connection(query, zones), _ => {})
+    }
   }
 }
 

@@ -7,9 +7,11 @@
 
 part proofs/cells, proofs/joins, proofs/chains
 
+import ../atlas { ZoneTable }
+import ../rules as given
 import ../zoned { Connection, Rule, can_win, is_winner }
 import ./bit_sets
-import ./fields { Field, FieldSet, Span, UsedCount, field_count }
+import ./fields { Field, FieldSet, Span, UsedCount, basic_count, field_count }
 import ./groups {
   Grid, Groups, Row, Split, cell_stands_in, is_value, is_value_of, leaf_stands_in, value_stands_in,
 }
@@ -69,12 +71,25 @@ pub spec fn Chain.follows(self, rules: [Rule]) -> Bool {
 }
 
 // Returns the position of the first rule that matches, or the number of rules if none does.
-pub fn Chain.winner(self, connection: Connection) -> u32 {
+pub fn Chain.winner(self, connection: given.Connection, zones: ZoneTable) -> u32 {
+  spec query = Connection(connection, zones)
+  claim if @can_read(query) { result == @answer(query) }
+
+  // Each length of chain gets its own unrolled code, which takes half the time.
+  if @used_count == basic_count {
+    @walk(basic_count, Connection(connection, zones))
+  } else {
+    @walk(field_count, Connection(connection, zones))
+  }
+}
+
+inline fn Chain.walk(self, used_count: UsedCount, connection: Connection) -> u32 {
+  proved require used_count == @used_count
   claim if @can_read(connection) { result == @answer(connection) }
 
   var found = [u32(0); max_tables]
-  @read_leaves(connection, (slot, class) => { found[slot] = class })
-  for step in 0..@link_count() {
+  @read_leaves(used_count, connection, (slot, class) => { found[slot] = class })
+  for step in 0..used_count - 1 {
     invariant if @can_read(connection) {
       every slot in 0..@used_count + step { found[slot] == @value_in(slot, connection) }
     }
@@ -88,34 +103,42 @@ pub fn Chain.winner(self, connection: Connection) -> u32 {
         ) is not none
     }
 
-    found[@used_count + step] = @read_link(link, found[link.rows], found[link.columns])
+    found[used_count + step] = @read_link(link, found[link.rows], found[link.columns])
   }
 
-  found[@last_slot()]
+  found[2 * used_count - 2]
 }
 
 // Writes each connection's winner. One query's reads wait for each other, so this takes them all
 // through one table at a time, and their cache misses overlap.
-pub inline fn Chain.find_winners(self, connections: [Connection], edit winners: [u32]) {
+pub inline fn Chain.find_winners(
+  self,
+  connections: [given.Connection],
+  zones: ZoneTable,
+  edit winners: [u32],
+) {
   require winners.size == connections.size <= block_size
-  claim every at, connection in connections {
+  spec queries = connections.map(connection => Connection(connection, zones))
+  claim every at, connection in queries {
     if @can_read(connection) { winners[at] == @answer(connection) }
   }
 
   var found = [[u32(0); block_size]; max_tables]
   for at, connection in connections {
-    invariant every slot in 0..@used_count { @are_values(found[slot], slot, connections[..at]) }
+    invariant every slot in 0..@used_count { @are_values(found[slot], slot, queries[..at]) }
 
-    @read_leaves(connection, (slot, class) => { found[slot][at] = class })
+    @read_leaves(@used_count, Connection(connection, zones), (slot, class) => {
+      found[slot][at] = class
+    })
   }
 
   for step in 0..@link_count() {
-    invariant every slot in 0..@used_count + step { @are_values(found[slot], slot, connections) }
+    invariant every slot in 0..@used_count + step { @are_values(found[slot], slot, queries) }
 
     link = @links[step]
     for at in 0..connections.size {
-      invariant every slot in 0..@used_count + step { @are_values(found[slot], slot, connections) }
-      invariant @are_values(found[@used_count + step], @used_count + step, connections[..at])
+      invariant every slot in 0..@used_count + step { @are_values(found[slot], slot, queries) }
+      invariant @are_values(found[@used_count + step], @used_count + step, queries[..at])
 
       found[@used_count + step][at] =
         @read_link(link, found[link.rows][at], found[link.columns][at])
@@ -126,7 +149,12 @@ pub inline fn Chain.find_winners(self, connections: [Connection], edit winners: 
 }
 
 // A loop over the fields would be shorter, but would choose each one's code by a jump.
-inline fn Chain.read_leaves(self, connection: Connection, store: fn(Int, u32)) {
+inline fn Chain.read_leaves(
+  self,
+  used_count: UsedCount,
+  connection: Connection,
+  store: fn(Int, u32),
+) {
   @read_leaf(:arrival_terminal, connection, store)
   @read_leaf(:arrival_carrier, connection, store)
   @read_leaf(:arrival_number, connection, store)
@@ -134,7 +162,7 @@ inline fn Chain.read_leaves(self, connection: Connection, store: fn(Int, u32)) {
   @read_leaf(:departure_carrier, connection, store)
   @read_leaf(:departure_number, connection, store)
   @read_leaf(:date, connection, store)
-  if @used_count == field_count {
+  if used_count == field_count {
     @read_leaf(:arrival_status, connection, store)
     @read_leaf(:arrival_zone, connection, store)
     @read_leaf(:departure_status, connection, store)

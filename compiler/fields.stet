@@ -56,7 +56,7 @@ pub fn first_fields(count: UsedCount) -> FieldSet { (1 << count) - 1 }
 
 pub fn Field.alone(self) -> FieldSet { 1 << Int(self) }
 
-pub fn outside(fields: FieldSet) -> List<Field> {
+fn outside(fields: FieldSet) -> List<Field> {
   Field.all.filter(field => fields & field.alone() == 0)
 }
 

@@ -155,9 +155,11 @@ fn Search.value_count(self, groups: Groups, group: FieldSet) -> Size {
 // The group still has to meet the largest field that it lacks, so this guesses at that one table.
 // It's usually too low, but can be too high, because a join can have fewer classes than its parts.
 fn Search.bytes_to_come(self, groups: Groups, group: FieldSet) -> Int {
-  if group == groups.last() { return 0 }
-  largest =
-    fields.outside(group).map(field => groups.class_count(field.alone())).max() else return 0
+  lacking = Field.all[..groups.used_count].filter_map(field => {
+    if group & field.alone() == 0 { some(groups.class_count(field.alone())) } else { none }
+  })
+
+  largest = lacking.max() else return 0
   count = @value_count(groups, group)
   count * largest * width_for(min(count, @rules.size + 1))
 }

@@ -52,9 +52,3 @@ test "a status is joined with its terminal first, and a zone with its carrier" {
   expect joined.size == 10
   for (route, partner) in partners { expect joined.has(route.alone() | partner.alone()) }
 }
-
-test "the tables go by statuses and zones" {
-  (chain, losers) = build(as_zoned.route_rules(), 1 << 20) else panic("these rules are small")
-  expect losers == as_zoned.route_losers
-  for (query, rule) in as_zoned.route_cases() { expect chain.winner(query) == rule }
-}

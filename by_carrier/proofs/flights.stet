@@ -63,13 +63,13 @@ spec fn has_edges(edges: [List<Int>], flights: FlightPattern) -> Bool {
 }
 
 // The routes' classes are those of the pattern too.
-spec fn Lanes.sort_routes(self, routes: Routes, last_zone: Zone) -> Bool {
+spec fn Lanes.sort_routes(self, routes: Routes?, last_zone: Zone) -> Bool {
   opaque
 
   every route: Route {
     @routes.of.get(route_key(route, last_zone)) is some(class)
       and class < @routes.examples.size
-      and routes.has(route) == routes.has(@routes.examples[class].route)
+      and not (routes is some(own) and own.has(route) != own.has(@routes.examples[class].route))
   }
 }
 

@@ -38,7 +38,7 @@ pub spec fn FlightPattern.stands_for(
     and terminals.names(flights.terminal?.number, @terminal)
     and @numbers.start == flights.numbers.0 - 1
     and @numbers.end == flights.numbers.1
-    and @routes == Routes(flights)
+    and @routes == routes_of(flights)
 }
 
 pub spec fn Pattern.stands_for(
