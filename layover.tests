@@ -326,8 +326,8 @@ test "a refusal says what to change" {
 type Query = lookup | check | lookup_all
 
 // Makes a table and 1,000 connections, and asks about the first `count`. Returns the layout's name.
-fn ask(list: [Rule], query: Query, count: Size) -> Text {
-  table = build(list)
+fn ask(list: [Rule], airports: [ListedAirport], query: Query, count: Size) -> Text {
+  table = build(list, airports: airports)
   connections = workloads.connections(1, list, 1000)
   match query {
     :lookup => for asked in connections[..count] { _ = table.lookup(asked) }
@@ -342,8 +342,8 @@ fn ask(list: [Rule], query: Query, count: Size) -> Text {
 const ballast_bytes = 64 << 20
 
 // Builds a table, and either keeps it or drops it while it fills the heap. Returns its memory_size.
-fn hold(list: [Rule], keeps: Bool) -> Int {
-  var table: Table? = build(list)
+fn hold(list: [Rule], airports: [ListedAirport], keeps: Bool) -> Int {
+  var table: Table? = build(list, airports: airports)
   if edit table is some(built) { built.never_winning = [] }  // The limit leaves this list out.
   if not keeps { table = none }
   ballast = List.filled(ballast_bytes, u8(0))

@@ -5,12 +5,22 @@
 import json
 import subprocess
 
+# Each has the rules, and then the list of airports.
 BY_CARRIER = [
-    "workloads.hub(1, 100)",
-    "workloads.hub(2, 3000)",
-    "workloads.booking_hub(1, 1000)",
+    "workloads.hub(1, 100), []",
+    "workloads.hub(2, 3000), []",
+    "workloads.booking_hub(1, 1000), workloads.world()",
 ]
-SEARCHED = ["samples.rules()", "workloads.hub(1, 20)", "workloads.tangle(1, 60)"]
+SEARCHED = ["samples.rules(), []", "workloads.hub(1, 20), []", "workloads.tangle(1, 60), []"]
+BY_CARRIER_WITH_PLACES = [
+    "workloads.world_hub(1, 100), workloads.world()",
+    "workloads.world_hub(2, 1000), workloads.world()",
+    "small_routes.random_rules(1, 255), samples.airports()",
+]
+SEARCHED_WITH_PLACES = [
+    "workloads.tangle(2, 60) + workloads.world_hub(2, 10), workloads.world()",
+    "workloads.tangle(1, 40) + workloads.world_hub(1, 0), workloads.world()",
+]
 
 
 def measure(calls):
@@ -25,7 +35,7 @@ def measure(calls):
 
 
 def check_work(lists, layout):
-    """Rule 5: 1,000 queries take the same work, whatever the rules and the connections are."""
+    """Rule 5: 1,000 queries take the same work, whatever the rules, airports and connections."""
     for query in [":lookup", ":check", ":lookup_all"]:
         calls = [f"ask({rules}, {query}, {count})" for rules in lists for count in (0, 1000)]
         cases = measure(calls)
@@ -45,5 +55,7 @@ def check_memory(lists):
 
 check_work(BY_CARRIER, "by_carrier")
 check_work(SEARCHED, "searched")
-check_memory(BY_CARRIER)
-check_memory(SEARCHED)
+check_work(BY_CARRIER_WITH_PLACES, "by_carrier")
+check_work(SEARCHED_WITH_PLACES, "searched")
+check_memory(BY_CARRIER + BY_CARRIER_WITH_PLACES)
+check_memory(SEARCHED + SEARCHED_WITH_PLACES)
