@@ -4,8 +4,14 @@
 // and the flights with no far airport. The others are numbered by country, so every place that a
 // rule names is one range of zones, and the pairings can treat it as they do flight numbers.
 
+part proofs/atlas
+
 import ./codes { Airport, Country, airport_count }
-import ./rules { ListedAirport, Place, Rule, contradicts, is_listed, is_within }
+import ./compiler/bit_sets { is_ascending }
+import ./rules {
+  ListedAirport, Place, Rule, contradicts, is_first_contradiction, is_listed, is_within,
+  unlisted_place,
+}
 
 pub type Zone = u16 where it <= airport_count
 
@@ -14,14 +20,22 @@ pub type Atlas {
   country_of: Map<Airport, Country>,
   countries: Set<Country>,
 }
+  claim are_from(@source, @country_of, @countries)
 
 // The list gives this airport two different countries.
 pub data Contradiction { airport: Airport }
 
 pub fn Atlas.new(airports: [ListedAirport]) -> Atlas fails Contradiction {
+  claim if succeeds { result.source == airports }
+  claim fails == any at in 0..airports.size { contradicts(airports, at) }
+  claim if fails Contradiction { airport } { is_first_contradiction(airports, airport) }
+
   var country_of = Map<Airport, Country>(), countries = Set<Country>()
-  for entry in airports {
+  for at, entry in airports {
+    invariant are_from(airports[..at], country_of, countries)
+
     if country_of.get_or_insert(entry.airport, entry.country) != entry.country {
+      prove contradicts(airports, at)
       fail Contradiction { airport: entry.airport }
     }
 
@@ -33,6 +47,8 @@ pub fn Atlas.new(airports: [ListedAirport]) -> Atlas fails Contradiction {
 
 // Says whether the place is a listed airport, or a country that has one.
 pub fn Atlas.has(self, place: Place) -> Bool {
+  claim result == is_listed(place, @source)
+
   match place {
     :airport(airport) => @country_of.has(airport)
     :country(country) => @countries.has(country)
@@ -41,6 +57,8 @@ pub fn Atlas.has(self, place: Place) -> Bool {
 
 // Returns the rule's place that the atlas lacks, the arrival's if it lacks both.
 pub fn Atlas.missing_from(self, rule: Rule) -> Place? {
+  claim result == unlisted_place(rule, @source)
+
   if rule.arrival.place is some(place) and not @has(place) { return place }
   if rule.departure.place is some(place) and not @has(place) { return place }
   none
@@ -60,13 +78,16 @@ fn Atlas.rank(self, named: Set<Place>, airport: Airport) -> Int {
 
 // The zones for one list of rules, as the build needs them.
 pub type Zoning {
-  atlas: read Atlas,
-  named: Set<Place>,
+  pub readonly atlas: read Atlas,
+  pub readonly named: Set<Place>,
   ranks: List<Int>,  // Each zone's.
 }
+  claim is_ascending(@ranks) and are_ranks(@ranks, @atlas, @named)
 
 // Makes the zones for rules that name these places.
 pub fn Zoning.new(atlas: Atlas, take named: Set<Place>) -> Zoning {
+  claim result.atlas.source == atlas.source and result.named == named
+
   var ranks = atlas.country_of.keys().map(airport => atlas.rank(named, airport))
   ranks.push(0)
   ranks.sort()
@@ -74,15 +95,23 @@ pub fn Zoning.new(atlas: Atlas, take named: Set<Place>) -> Zoning {
   Zoning { atlas, named, ranks }
 }
 
-fn Zoning.zones_below(self, rank: Int) -> Int { @ranks.partition_point(own => own < rank) }
+fn Zoning.zones_below(self, rank: Int) -> Int {
+  claim 0 <= result <= @ranks.size and every zone, own in @ranks { (zone < result) == (own < rank) }
+
+  @ranks.partition_point(own => own < rank)
+}
 
 // Returns the first and the last zone of a place that's both named and listed.
-pub fn Zoning.zones_of(self, place: Place) -> (Zone, Zone) {
+internal fn Zoning.zones_of(self, place: Place) -> (Zone, Zone) {
+  proved require @named.has(place) and is_listed(place, @atlas.source)
+  claim @are_zones_of(place, result)
+
   (first, count) = match place {
     :airport(airport) => (@atlas.rank(@named, airport), 1)
     :country(country) => (first_rank(country), ranks_per_country)
   }
 
+  proof ranks_of_place(self, place, first, count)
   (u16(@zones_below(first)), u16(@zones_below(first + count) - 1))
 }
 
@@ -91,10 +120,17 @@ pub fn Zoning.zones_of(self, place: Place) -> (Zone, Zone) {
 pub type ZoneTable { cells: List<Zone> } where cells.is_empty() or cells.size == airport_count + 1
 
 pub fn Zoning.table(self) -> ZoneTable {
+  claim every airport: Airport? { result.zone(airport) == @zone_of(airport) }
+
   if @named.is_empty() { return ZoneTable { cells: [] } }
 
   var cells = List<Zone>.filled(airport_count + 1, 0)
   for airport, _ in @atlas.country_of {
+    invariant cells.size == airport_count + 1 and cells[airport_count] == 0
+    invariant every other: Airport {
+      cells[other.number] == if _rest.has(other) { 0 } else { @zone_of(other) }
+    }
+
     cells[airport.number] = u16(@zones_below(@atlas.rank(@named, airport)))
   }
 

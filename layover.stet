@@ -9,7 +9,10 @@ import ./by_carrier/tables
 import ./codes
 import ./compiler/chains { Chain }
 import ./compiler/pairing
-import ./rules { are_losers, has_backwards_range, is_backwards, is_decision, is_winner }
+import ./rules {
+  are_losers, has_backwards_range, is_backwards, is_decision, is_first_contradiction, is_winner,
+  unlisted_place, contradicts,
+}
 import ./zoned
 
 pub type Carrier = codes.Carrier
@@ -94,7 +97,8 @@ pub type Table {
   // The positions, in order, of the rules whose every connection is decided by some earlier rule.
   pub readonly never_winning: List<Size>,
 }
-  claim @layout.follows(@zoned_source)
+  claim @layout.follows(@zoned_source) and @zoned_source.size == @source.size
+  claim zoned.have_same_winners(@zoned_source, @zones, @source, @airports)
   claim @minutes.size == @source.size and every at, rule in @source { @minutes[at] == rule.minutes }
   claim are_losers(@source, @airports, @never_winning)
 
@@ -115,6 +119,21 @@ pub fn build(
     position == list.find_where(rule => is_backwards(rule))
   }
 
+  // Next comes an airport with two countries, and then the first rule with a place that isn't
+  // listed.
+  spec ranges_are_right = every rule in list { not is_backwards(rule) }
+  spec airports_agree = every at in 0..airports.size { not contradicts(airports, at) }
+  claim (fails :two_countries(_)) == (ranges_are_right and not airports_agree)
+  claim if fails :two_countries(airport) { is_first_contradiction(airports, airport) }
+  claim (fails :unlisted_place(_, _))
+    == (ranges_are_right
+      and airports_agree
+      and any rule in list { unlisted_place(rule, airports) is not none })
+  claim if fails :unlisted_place(position, place) {
+    position == list.find_where(rule => unlisted_place(rule, airports) is not none)
+      and place == unlisted_place(list[position], airports)
+  }
+
   // If the minutes alone are over the limit, that's the next error, and no pairing is tried.
   claim if bytes_per_rule * list.size > memory_limit {
     (fails :backwards_range(_) | :two_countries(_) | :unlisted_place(_, _))
@@ -129,6 +148,8 @@ pub fn build(
   if list.find_where(has_backwards_range) is some(rule) { fail :backwards_range(rule) }
   known = Atlas(airports) catch contradiction { fail :two_countries(contradiction.airport) }
   for position, rule in list {
+    invariant every done in list[..position] { unlisted_place(done, airports) is none }
+
     if known.missing_from(rule) is some(place) { fail :unlisted_place(position, place) }
   }
 

@@ -116,6 +116,15 @@ pub spec fn contradicts(airports: [ListedAirport], position: Int) -> Bool {
   }
 }
 
+// The airport is that of the first entry that contradicts an earlier one.
+pub spec fn is_first_contradiction(airports: [ListedAirport], airport: Airport) -> Bool {
+  any position in 0..airports.size {
+    airports[position].airport == airport
+      and contradicts(airports, position)
+      and every earlier in 0..position { not contradicts(airports, earlier) }
+  }
+}
+
 // The winner is the position of the first rule that matches, or the number of rules if none does.
 pub spec fn is_winner(
   rules: [Rule],

@@ -1,11 +1,13 @@
 // Rules and connections as the two pairings see them. An airport has become its zone, and a place a
 // range of zones, so that nothing from here on needs the list of airports.
 
+part proofs/zoned
+
 import time { Date, epoch_day }
 
 import ./atlas { Atlas, Zone, ZoneTable, Zoning }
 import ./codes { Carrier, Terminal }
-import ./rules { FlightNumber, Place, Status, max_flight_number }
+import ./rules { FlightNumber, ListedAirport, Place, Status, max_flight_number }
 
 pub const every_zone: (Zone, Zone) = (0, u16(codes.airport_count))
 
@@ -42,17 +44,32 @@ pub fn Rule.names_route(self) -> Bool { @arrival.names_route() or @departure.nam
 // Returns the zoned rules, and the table that zones a connection for them. The atlas has to have
 // every place that they name.
 pub fn convert(list: [rules.Rule], atlas: Atlas) -> (List<Rule>, ZoneTable) {
+  require list.all(rule => atlas.missing_from(rule) is none)
+  claim have_same_winners(result.0, result.1, list, atlas.source)
+  claim result.0.size == list.size and every position in 0..list.size {
+    can_win(result.0, position) == rules.can_win(list, atlas.source, position)
+  }
+
   var named = Set<Place>()
-  for rule in list {
+  for at, rule in list {
+    invariant every done in list[..at] {
+      is_named(done.arrival, named) and is_named(done.departure, named)
+    }
+
     if rule.arrival.place is some(place) { named.add(place) }
     if rule.departure.place is some(place) { named.add(place) }
   }
 
   zoning = Zoning(atlas, named)
-  (list.map(rule => Rule(rule, zoning)), zoning.table())
+  (converted, zones) = (list.map(rule => Rule(rule, zoning)), zoning.table())
+  proof same_rules_win(converted, zones, list, zoning)
+  (converted, zones)
 }
 
 fn Rule.new(rule: rules.Rule, zoning: Zoning) -> Rule {
+  proved require is_known(rule.arrival, zoning) and is_known(rule.departure, zoning)
+  claim result.stands_for(rule, zoning)
+
   Rule {
     arrival: Flights(rule.arrival, zoning),
     departure: Flights(rule.departure, zoning),
@@ -62,6 +79,9 @@ fn Rule.new(rule: rules.Rule, zoning: Zoning) -> Rule {
 }
 
 fn Flights.new(flights: rules.Flights, zoning: Zoning) -> Flights {
+  proved require is_known(flights, zoning)
+  claim result.stands_for(flights, zoning)
+
   Flights {
     carrier: flights.carrier,
     numbers: flights.numbers,

@@ -121,13 +121,21 @@ inline fn split_classes(
 type Lanes {
   starts: List<Int>,  // Each run's first key, in order.
   routes: Classes,    // For each route's key.
-}
+} where starts.size <= max_flight_number, 0 < routes.examples.size <= 0xffff
   claim are_starts(@starts, max_flight_number)
+  claim every class in @routes.of { class < @routes.examples.size }
 
-fn Lanes.count(self) -> Size { @starts.size * @routes.examples.size }
+fn Lanes.count(self) -> Size {
+  claim never panics
+  claim 0 < result <= max_flight_number * 0xffff
+
+  @starts.size * @routes.examples.size
+}
 
 // Returns a flight in the lane.
 fn Lanes.sample(self, lane: Size, terminal: u16) -> Sample {
+  claim result == Sample { ..@first_in(lane), terminal }
+
   Sample {
     number: @starts[lane % @starts.size],
     terminal,
@@ -140,6 +148,7 @@ fn Lanes.find(self, sample: Sample, last_zone: Zone) -> Int {
   claim result == @lane_of(sample, last_zone)
 
   run = @starts.partition_point(start => start <= sample.number) - 1
+  prove run == run_of(@starts, sample.number)
   Int(@routes.of[route_key(sample.route, last_zone)]) * @starts.size + run
 }
 
@@ -151,6 +160,7 @@ pub type Kinds {
   last_zone: Zone,  // No rule tells the later zones from this one.
 }
   claim @lanes.size > 0 and @lane_count == @lanes.sum(lanes => lanes.count())
+  claim every lanes in @lanes { lanes.routes.of.size == route_count(@last_zone) }
 
 pub fn Kinds.new(rules: Patterns, edit budget: Budget) -> Kinds fails Unsuited {
   claim if succeeds { result.suit(rules) }
@@ -167,13 +177,19 @@ pub fn Kinds.new(rules: Patterns, edit budget: Budget) -> Kinds fails Unsuited {
   for carrier, own in edges {
     invariant all.size == carrier and lane_count == all.sum(lanes => lanes.count())
     invariant every done, lanes in all {
-      has_all(lanes.starts, edges[done]) and has_all(lanes.starts, edges[0])
+      has_all(lanes.starts, edges[done])
+        and has_all(lanes.starts, edges[0])
+        and lanes.routes.of.size == route_count(last_zone)
+        and lanes.sort_all(named[done], last_zone)
+        and lanes.sort_all(named[0], last_zone)
     }
 
     var both = copy own
     both.extend(shared)
     patterns = named[carrier].union(named[0]).map(route_pattern)
     lanes = Lanes { starts: in_order(both), routes: group_by(routes, patterns, edit budget) }
+    proof routes_are_sorted(lanes, routes, patterns, named[carrier], last_zone)
+    proof routes_are_sorted(lanes, routes, patterns, named[0], last_zone)
 
     // Routes are slow to group when there are thousands, so this stops once they can't fit.
     added_lanes += lanes.count() - lanes.starts.size
@@ -187,21 +203,42 @@ pub fn Kinds.new(rules: Patterns, edit budget: Budget) -> Kinds fails Unsuited {
 
 // Returns the routes that each carrier's own rules name.
 fn routes_by_carrier(rules: Patterns) -> List<Set<Routes>> {
+  claim result.size == rules.carriers.count
+  claim every rule in rules.list {
+    has_routes(result, rule.sides[0]) and has_routes(result, rule.sides[1])
+  }
+
   var named = List.filled(rules.carriers.count, Set<Routes>())
   for rule in rules.list {
-    for flights in rule.sides {
-      if flights.routes is some(routes) { named[flights.carrier].add(routes) }
-    }
+    add_routes(edit named, rule.sides[0])
+    add_routes(edit named, rule.sides[1])
   }
 
   named
 }
 
+fn add_routes(edit named: [Set<Routes>], flights: FlightPattern) {
+  claim flights.carrier >= named.size or has_routes(named, flights)
+  claim every other: FlightPattern {
+    if has_routes(old named, other) { has_routes(named, other) }
+  }
+
+  if flights.routes is some(routes) { named[flights.carrier].add(routes) }
+}
+
 // Returns the last zone at which some range of them starts or stops.
 fn last_zone_of(named: [Set<Routes>]) -> Zone {
+  claim every own in named { end_by(own, result) }
+
   var last_zone: Zone = 0
-  for own in named {
+  for at, own in named {
+    invariant every done in named[..at] { end_by(done, last_zone) }
+
+    spec before = last_zone
     for routes in own {
+      invariant before <= last_zone
+        and every done in own { _rest.has(done) or ends_by(done, last_zone) }
+
       (first, last) = routes.zones
       last_zone = max(last_zone, if last == every_zone.1 { first } else { max(first, last + 1) })
     }
@@ -282,6 +319,7 @@ pub fn Kinds.samples(self, carrier: Int) -> List<Sample> {
       invariant every at, sample in samples { sample == sample_at(lanes, at) }
 
       samples.push(lanes.sample(lane, u16(terminal)))
+      proof sample_is_at(lanes, u16(terminal), lane)
     }
   }
 
@@ -427,13 +465,26 @@ internal fn FlightTables.new(rules: Patterns, kinds: Kinds, edit budget: Budget)
 }
 
 fn Kinds.route_offsets(self, edit budget: Budget) -> List<u32> fails Unsuited {
+  claim if succeeds {
+    @are_offsets(result) and budget.bytes == old budget.bytes - 4 * result.size
+  }
+
   if @lanes.all(lanes => lanes.routes.examples.size == 1) { return [] }
 
   budget.spend_bytes(4 * route_count(@last_zone) * @lanes.size)
   var offsets = List<u32>()
   offsets.reserve_exact(route_count(@last_zone) * @lanes.size)
-  for lanes in @lanes {
-    for class in lanes.routes.of { offsets.push(u32(Int(class) * lanes.starts.size)) }
+  for carrier, lanes in @lanes {
+    invariant offsets.size == carrier * route_count(@last_zone)
+    invariant every at, offset in offsets { offset == @offset_at(at) }
+
+    for key, class in lanes.routes.of {
+      invariant offsets.size == carrier * route_count(@last_zone) + key
+      invariant every at, offset in offsets { offset == @offset_at(at) }
+
+      proof offset_is_at(self, carrier, key)
+      offsets.push(u32(Int(class) * lanes.starts.size))
+    }
   }
 
   offsets

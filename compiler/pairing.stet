@@ -7,6 +7,7 @@
 
 part proofs/pairing
 
+import ./bit_sets { is_ascending }
 import ../zoned { Rule, are_losers }
 import ./chains { Chain, Plan, join_size, joins_size, width_for }
 import ./fields { Field, FieldSet }
@@ -28,6 +29,7 @@ type Search {
   recipes: List<Recipe?> = [],  // Only known groups have one.
 }
   claim every _, join in @started { join.is_for(@rules) }
+  claim is_ascending(@allowed)
 
 // Returns tables of at most max_size bytes and the rules that never win, or none if it finds no
 // pairing that fits.
@@ -83,6 +85,8 @@ const partners: [(Field, Field); 4] = [
 ]
 
 fn allowed_groups(last: FieldSet) -> List<FieldSet> {
+  claim is_ascending(result)
+
   pairs = partners.map(((route, partner)) => (route.alone() | partner.alone()) & last)
   List<FieldSet>.filled_by(last, at => at + 1).filter(group => {
     group.count_ones() == 1 or pairs.all(pair => group & pair == 0 or group & pair == pair)
@@ -105,8 +109,16 @@ fn Search.candidates(edit self, groups: Groups) -> List<Candidate> {
     @recipes[field.alone()] = Recipe { split: none, bytes: 0 }
   }
 
-  for group in @allowed {
+  for at, group in @allowed {
     invariant are_priced(@recipes, groups)
+    invariant every later in at..@allowed.size {
+      is_single(@allowed[later]) or @recipes.get(@allowed[later]) is not some(some(_))
+    }
+
+    invariant every candidate in candidates {
+      is_price(@recipes, groups, candidate.split, candidate.bytes)
+        or candidate.split.fields() != groups.last()
+    }
 
     (split, bytes) = @cheapest_split(groups, group) else continue
     if groups.has(group) {

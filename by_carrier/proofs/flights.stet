@@ -62,50 +62,136 @@ spec fn has_edges(edges: [List<Int>], flights: FlightPattern) -> Bool {
     and (end == max_flight_number or edges[flights.carrier].has(end))
 }
 
-// The routes' classes are those of the pattern too.
-spec fn Lanes.sort_routes(self, routes: Routes?, last_zone: Zone) -> Bool {
+spec fn has_routes(named: [Set<Routes>], flights: FlightPattern) -> Bool {
+  flights.carrier < named.size
+    and not (flights.routes is some(routes) and not named[flights.carrier].has(routes))
+}
+
+// The zones from this one on are all in the routes, or all outside them.
+spec fn ends_by(routes: Routes, zone: Zone) -> Bool {
+  routes.zones.0 <= zone and (routes.zones.1 < zone or routes.zones.1 == every_zone.1)
+}
+
+spec fn end_by(all: Set<Routes>, zone: Zone) -> Bool {
+  every routes in all { ends_by(routes, zone) }
+}
+
+spec fn Lanes.class_of(self, route: Route, last_zone: Zone) -> Int {
+  claim 0 <= result < @routes.examples.size
+
+  @routes.of.get(route_key(route, last_zone)) else 0
+}
+
+// No class is partly in the routes.
+spec fn Lanes.sort(self, routes: Routes, last_zone: Zone) -> Bool {
   opaque
 
   every route: Route {
-    @routes.of.get(route_key(route, last_zone)) is some(class)
-      and class < @routes.examples.size
-      and not (routes is some(own) and own.has(route) != own.has(@routes.examples[class].route))
+    routes.has(route) == routes.has(@routes.examples[@class_of(route, last_zone)].route)
   }
 }
 
-// Each carrier's lanes are cut by every range and every route that can apply to it.
+spec fn Lanes.sort_all(self, all: Set<Routes>, last_zone: Zone) -> Bool {
+  every routes in all { @sort(routes, last_zone) }
+}
+
+proof fn routes_are_sorted(
+  lanes: Lanes,
+  samples: [Sample],
+  patterns: [FlightPattern],
+  all: Set<Routes>,
+  last_zone: Zone,
+) {
+  require samples.size == route_count(last_zone),
+    every key, sample in samples { sample == route_sample(key) }
+  require lanes.routes.are_for(samples, patterns), end_by(all, last_zone)
+  require every routes in all { patterns.has(route_pattern(routes)) }
+  claim lanes.sort_all(all, last_zone)
+
+  prove every routes in all {
+    every route: Route {
+      routes.has(route) == routes.has(lanes.routes.examples[lanes.class_of(route, last_zone)].route)
+    }
+  } by {
+    sample = samples[route_key(route, last_zone)]
+    prove sample.route == Route { status: route.status, zone: min(route.zone, last_zone) }
+    prove agree_on(sample, lanes.routes.examples[lanes.class_of(route, last_zone)], patterns)
+  }
+}
+
+// No lane is partly in the pattern's numbers or routes.
+spec fn Lanes.suit(self, flights: FlightPattern, last_zone: Zone) -> Bool {
+  is_cut_at(@starts, flights.numbers, max_flight_number)
+    and not (flights.routes is some(routes) and not @sort(routes, last_zone))
+}
+
+// Each carrier's lanes suit every pattern that can apply to it.
 pub spec fn Kinds.suit(self, rules: Patterns) -> Bool {
   @lanes.size == rules.carriers.count
     and @terminal_count == rules.terminals.count
     and every carrier, lanes in @lanes {
       every rule in rules.list {
         every flights in rule.sides {
-          if flights.carrier == 0 or flights.carrier == carrier {
-            is_cut_at(lanes.starts, flights.numbers, max_flight_number)
-              and lanes.sort_routes(flights.routes, @last_zone)
-          }
+          if flights.carrier == 0 or flights.carrier == carrier { lanes.suit(flights, @last_zone) }
         }
       }
     }
 }
 
+spec fn Lanes.first_in(self, lane: Int) -> Sample {
+  opaque
+
+  Sample {
+    number: @starts.get(lane % @starts.size) else 0,
+    terminal: 0,
+    route: @routes.examples.get(lane / @starts.size)?.route else Route {},
+  }
+}
+
+spec fn Lanes.lane_of(self, sample: Sample, last_zone: Zone) -> Int {
+  opaque
+
+  claim 0 <= result < @count() and 0 <= run_of(@starts, sample.number)
+  claim @first_in(result).number == @starts[run_of(@starts, sample.number)]
+  claim @first_in(result).route == @routes.examples[@class_of(sample.route, last_zone)].route
+
+  @class_of(sample.route, last_zone) * @starts.size + run_of(@starts, sample.number)
+}
+
+// Returns the flight that stands for the sample in its lane.
+spec fn Lanes.stand_in(self, sample: Sample, last_zone: Zone) -> Sample {
+  Sample { ..@first_in(@lane_of(sample, last_zone)), terminal: sample.terminal }
+}
+
+proof fn lane_will_do(kinds: Kinds, rules: Patterns, carrier: Int, sample: Sample) {
+  require kinds.suit(rules), 0 <= carrier < kinds.lanes.size
+  claim are_alike_for(
+    sample,
+    kinds.lanes[carrier].stand_in(sample, kinds.last_zone),
+    rules.list,
+    carrier,
+  )
+}
+
 spec fn sample_at(lanes: Lanes, at: Int) -> Sample {
   opaque
 
-  require 0 <= at, lanes.count() > 0
+  Sample {
+    ..lanes.first_in(at % lanes.count()),
+    terminal: u16((at / lanes.count()).clamp(0, 0xffff)),
+  }
+}
 
-  lanes.sample(at % lanes.count(), u16(min(at / lanes.count(), 0xffff)))
+proof fn sample_is_at(lanes: Lanes, terminal: u16, lane: Int) {
+  require 0 <= lane < lanes.count()
+  claim sample_at(lanes, terminal * lanes.count() + lane)
+    == Sample { ..lanes.first_in(lane), terminal }
 }
 
 pub spec fn Kinds.samples_of(self, carrier: Int) -> [Sample] {
   if not 0 <= carrier < @lanes.size { return [] }
   lanes = @lanes[carrier]
   range_list(0, @terminal_count * lanes.count()).map(at => sample_at(lanes, at))
-}
-
-spec fn Lanes.lane_of(self, sample: Sample, last_zone: Zone) -> Int {
-  class = @routes.of.get(route_key(sample.route, last_zone)) else 0
-  class * @starts.size + run_of(@starts, sample.number)
 }
 
 spec fn Kinds.number(self, terminal: Int, carrier: Int, lane: Int) -> Int {
@@ -124,7 +210,7 @@ spec fn Kinds.lists_lanes(self, kinds: [Kind], terminal: Int, carrier: Int, coun
     kinds[at].carrier == carrier
       and kinds[at].sample == terminal * own.count() + at - first
       and kinds[at].open_sample
-        == terminal * open.count() + open.lane_of(own.sample(at - first, 0), @last_zone)
+        == terminal * open.count() + open.lane_of(own.first_in(at - first), @last_zone)
   }
 }
 
@@ -175,6 +261,21 @@ pub proof fn kind_stands_for_flight(kinds: Kinds, rules: Patterns, listed: [Kind
 
   spec number = kinds.of(rules, flight)
   claim 0 <= number < listed.size and listed[number].stands_for(flight, kinds, rules)
+
+  (carrier, sample) = (rules.carrier_of(flight), rules.sample_of(flight))
+  (own, open, terminal) = (kinds.lanes[carrier], kinds.lanes[0], sample.terminal)
+  lane = own.lane_of(sample, kinds.last_zone)
+  first = own.stand_in(sample, kinds.last_zone)
+  open_lane = open.lane_of(own.first_in(lane), kinds.last_zone)
+  prove open_lane == open.lane_of(first, kinds.last_zone)
+  prove terminal < kinds.terminal_count
+  prove kinds.lists_lanes(listed, terminal, carrier, own.count())
+  sample_is_at(own, terminal, lane)
+  sample_is_at(open, terminal, open_lane)
+  prove terminal * own.count() + lane < kinds.terminal_count * own.count()
+  prove terminal * open.count() + open_lane < kinds.terminal_count * open.count()
+  lane_will_do(kinds, rules, carrier, sample)
+  lane_will_do(kinds, rules, 0, first)
 }
 
 // How many bits are set, from the highest down to the one that's `at` places below it.
@@ -248,6 +349,27 @@ spec fn Kinds.count_runs(self, stretches: [Stretch], words: [u64]) -> Bool {
   }
 }
 
+spec fn Kinds.offset_at(self, at: Int) -> Int {
+  opaque
+
+  lanes = @lanes.get(at / route_count(@last_zone)) else return 0
+  (lanes.routes.of.get(at % route_count(@last_zone)) else 0) * lanes.starts.size
+}
+
+proof fn offset_is_at(kinds: Kinds, carrier: Int, key: Int) {
+  require 0 <= carrier < kinds.lanes.size, 0 <= key < route_count(kinds.last_zone)
+  claim kinds.offset_at(carrier * route_count(kinds.last_zone) + key)
+    == kinds.lanes[carrier].routes.of[key] * kinds.lanes[carrier].starts.size
+}
+
+spec fn Kinds.are_offsets(self, offsets: [u32]) -> Bool {
+  if offsets.is_empty() {
+    return every lanes in @lanes { lanes.routes.examples.size == 1 }
+  }
+
+  every at, offset in offsets { offset == @offset_at(at) }
+}
+
 pub spec fn FlightTables.find_kinds(self, rules: Patterns, kinds: Kinds) -> Bool {
   opaque
 
@@ -259,6 +381,7 @@ pub spec fn FlightTables.find_kinds(self, rules: Patterns, kinds: Kinds) -> Bool
 proof fn finds_kind(tables: FlightTables, rules: Patterns, kinds: Kinds, flight: Flight) {
   require kinds.suit(rules), kinds.count_runs(tables.stretches, tables.edges)
   require tables.leaves.carriers == rules.carriers.of
+  require tables.last_zone == kinds.last_zone, kinds.are_offsets(tables.route_offsets)
   require every code, class in rules.terminals.of {
     tables.leaves.terminals[code] == class * kinds.lane_count
   }
@@ -266,6 +389,10 @@ proof fn finds_kind(tables: FlightTables, rules: Patterns, kinds: Kinds, flight:
   claim tables.find(flight) == (rules.carrier_of(flight), kinds.of(rules, flight))
 
   carrier = rules.carrier_of(flight)
+  (lanes, route) = (kinds.lanes[carrier], rules.sample_of(flight).route)
+  offset_is_at(kinds, carrier, route_key(route, kinds.last_zone))
+  prove tables.route_offset(carrier, flight)
+    == lanes.class_of(route, kinds.last_zone) * lanes.starts.size
   prove flight.number >> 6 == flight.number / 64 and ~flight.number & 63 == 63 - flight.number % 64
   at = carrier * stretch_count + flight.number / 64
   stretch = tables.stretches[at]
