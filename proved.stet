@@ -1,0 +1,57 @@
+// Claims that compare two tables.
+
+import ./layover { Connection, Flights, ListedAirport, Rule, Table }
+import ./rules { matches }
+
+// A rule for a country gives every connection the same minutes as that rule written out, in its
+// position, once for each of the country's listed airports.
+pub proof fn country_is_its_airports(
+  short: Table,
+  long: Table,
+  position: Int,
+  copies: [Rule],
+  connection: Connection,
+) {
+  require 0 <= position < short.source.size, long.airports == short.airports
+  require long.source == short.source[..position] + copies + short.source[position + 1..]
+  require is_written_out(short.source[position], copies, short.airports, :arrival)
+    or is_written_out(short.source[position], copies, short.airports, :departure)
+  claim short.lookup(connection)?.minutes == long.lookup(connection)?.minutes
+
+  (rule, airports) = (short.source[position], short.airports)
+  prove matches(rule, airports, connection)
+    == any one in copies { matches(one, airports, connection) }
+  prove every one in copies { one.minutes == rule.minutes }
+  prove every at in 0..position { long.source[at] == short.source[at] }
+  prove every at, one in copies { long.source[position + at] == one }
+  prove every at in position + 1..short.source.size {
+    long.source[at + copies.size - 1] == short.source[at]
+  }
+}
+
+type Side = arrival | departure
+
+// This side of the rule names a country, and the copies name each of its airports instead.
+spec fn is_written_out(rule: Rule, copies: [Rule], airports: [ListedAirport], side: Side) -> Bool {
+  flights = if side is :arrival { rule.arrival } else { rule.departure }
+  some(:country(country)) = flights.place else return false
+  copies == airports.filter(entry => entry.country == country).map(entry => {
+    narrowed = Flights { ..flights, place: :airport(entry.airport) }
+    if side is :arrival {
+      Rule { ..rule, arrival: narrowed }
+    } else {
+      Rule { ..rule, departure: narrowed }
+    }
+  })
+}
+
+// The order of the airport list changes no answer, and nor does repeating an entry.
+pub proof fn order_of_airports_is_ignored(one: Table, other: Table, connection: Connection) {
+  require one.source == other.source
+  require every entry: ListedAirport { one.airports.has(entry) == other.airports.has(entry) }
+  claim one.lookup(connection) == other.lookup(connection)
+
+  prove every rule in one.source {
+    matches(rule, one.airports, connection) == matches(rule, other.airports, connection)
+  }
+}
