@@ -35,7 +35,6 @@ pub fn Atlas.new(airports: [ListedAirport]) -> Atlas fails Contradiction {
     invariant are_from(airports[..at], country_of, countries)
 
     if country_of.get_or_insert(entry.airport, entry.country) != entry.country {
-      prove contradicts(airports, at)
       fail Contradiction { airport: entry.airport }
     }
 

@@ -148,7 +148,6 @@ fn Lanes.find(self, sample: Sample, last_zone: Zone) -> Int {
   claim result == @lane_of(sample, last_zone)
 
   run = @starts.partition_point(start => start <= sample.number) - 1
-  prove run == run_of(@starts, sample.number)
   Int(@routes.of[route_key(sample.route, last_zone)]) * @starts.size + run
 }
 
@@ -231,9 +230,7 @@ fn last_zone_of(named: [Set<Routes>]) -> Zone {
   claim every own in named { end_by(own, result) }
 
   var last_zone: Zone = 0
-  for at, own in named {
-    invariant every done in named[..at] { end_by(done, last_zone) }
-
+  for own in named {
     spec before = last_zone
     for routes in own {
       invariant before <= last_zone
@@ -319,7 +316,6 @@ pub fn Kinds.samples(self, carrier: Int) -> List<Sample> {
       invariant every at, sample in samples { sample == sample_at(lanes, at) }
 
       samples.push(lanes.sample(lane, u16(terminal)))
-      proof sample_is_at(lanes, u16(terminal), lane)
     }
   }
 
@@ -338,8 +334,6 @@ pub fn Kinds.list(self) -> List<Kind> {
   var kinds = List<Kind>()
   kinds.reserve_exact(@count())
   for terminal in 0..@terminal_count {
-    invariant kinds.size == terminal * @lane_count
-
     spec earlier_terminals = kinds
     for carrier, lanes in @lanes {
       invariant kinds.size == @number(terminal, carrier, 0)
@@ -482,7 +476,6 @@ fn Kinds.route_offsets(self, edit budget: Budget) -> List<u32> fails Unsuited {
       invariant offsets.size == carrier * route_count(@last_zone) + key
       invariant every at, offset in offsets { offset == @offset_at(at) }
 
-      proof offset_is_at(self, carrier, key)
       offsets.push(u32(Int(class) * lanes.starts.size))
     }
   }

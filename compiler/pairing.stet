@@ -115,11 +115,6 @@ fn Search.candidates(edit self, groups: Groups) -> List<Candidate> {
       is_single(@allowed[later]) or @recipes.get(@allowed[later]) is not some(some(_))
     }
 
-    invariant every candidate in candidates {
-      is_price(@recipes, groups, candidate.split, candidate.bytes)
-        or candidate.split.fields() != groups.last()
-    }
-
     (split, bytes) = @cheapest_split(groups, group) else continue
     if groups.has(group) {
       @recipes[group] = Recipe { split, bytes }

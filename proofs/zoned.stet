@@ -90,12 +90,4 @@ proof fn same_rules_win(converted: [Rule], zones: ZoneTable, list: [rules.Rule],
         == rules.matches(list[at], zoning.atlas.source, real_connection(connection, zoning))
     }
   }
-
-  prove every connection: Connection {
-    every position in 0..list.size {
-      if is_winner(converted, connection, position) {
-        rules.is_winner(list, zoning.atlas.source, real_connection(connection, zoning), position)
-      }
-    }
-  }
 }

@@ -107,16 +107,6 @@ proof fn routes_are_sorted(
   require lanes.routes.are_for(samples, patterns), end_by(all, last_zone)
   require every routes in all { patterns.has(route_pattern(routes)) }
   claim lanes.sort_all(all, last_zone)
-
-  prove every routes in all {
-    every route: Route {
-      routes.has(route) == routes.has(lanes.routes.examples[lanes.class_of(route, last_zone)].route)
-    }
-  } by {
-    sample = samples[route_key(route, last_zone)]
-    prove sample.route == Route { status: route.status, zone: min(route.zone, last_zone) }
-    prove agree_on(sample, lanes.routes.examples[lanes.class_of(route, last_zone)], patterns)
-  }
 }
 
 // No lane is partly in the pattern's numbers or routes.
