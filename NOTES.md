@@ -52,8 +52,8 @@ None.
   rule names a status or a place, that's 20,000 bytes for a rule.
 - The search's tables have a cell for each day between the rules' earliest and latest dates, so one
   in the year 9999 adds about 3 MB, or twice that with many dates. An open date adds nothing.
-- If tables take under those bytes for a rule, a lower memory limit may give smaller ones, which are
-  slower to build.
+- If tables take under those 2,000 or 20,000 bytes for a rule, a lower memory limit may give smaller
+  ones, which are slower to build.
 - A list is never refused for too much work if at most 300 of its rules have a range of flight
   numbers with no carrier, however many other rules it has and however long it takes.
 - A refusal means that no pairing was found, and not that none exists. The search gives up on one

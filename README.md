@@ -8,25 +8,46 @@ Add it to a project with `stet add PATH_TO_THIS_FOLDER air/layover`, and then:
 ```stet
 import time { Date }
 
-import air/layover { Carrier, Connection, Flight, Flights, Rule, Terminal }
+import air/layover {
+  Airport, Carrier, Connection, Country, Flight, Flights, ListedAirport, Rule, Terminal,
+}
 
 fn main() {
+  airports = [
+    ListedAirport { airport: Airport("JFK"), country: Country("US") },
+    ListedAirport { airport: Airport("BOS"), country: Country("US") },
+    ListedAirport { airport: Airport("EDI"), country: Country("GB") },
+  ]
+
   // The first rule that matches wins. A field that's left out is open.
-  table = layover.build([
+  rules = [
+    Rule {
+      arrival: Flights { place: :country(Country("US")) },
+      departure: Flights { status: :domestic },
+      minutes: 100,
+    },
+    Rule { departure: Flights { place: :airport(Airport("JFK")) }, minutes: 95 },
     Rule { arrival: Flights { carrier: Carrier("BA"), numbers: (100, 199) }, minutes: 90 },
     Rule { departure: Flights { terminal: Terminal("3") }, minutes: 75 },
     Rule { minutes: 60 },
-  ])
+  ]
 
+  table = layover.build(rules, airports: airports)
   for rule in table.never_winning { Log.line("rule {rule} can never win") }
 
   connection = Connection {
-    arrival: Flight { carrier: Carrier("BA"), number: 117, terminal: Terminal("5") },
-    departure: Flight { carrier: Carrier("AA"), number: 51, terminal: Terminal("3") },
+    arrival: Flight {
+      carrier: Carrier("BA"),
+      number: 112,
+      terminal: Terminal("5"),
+      status: :international,
+      far_airport: Airport("JFK"),  // Where it comes from.
+    },
+    departure: Flight { carrier: Carrier("BA"), number: 1434, status: :domestic },
     date: Date { year: 2027, month: 7, day: 14 },  // The arrival's local date.
   }
 
-  match table.check(connection, 90) {
+  match table.check(connection, 100) {
     :allowed(needed) => Console.print("allowed by rule {needed.rule}")  // This prints rule 0.
     :too_short(needed) => Console.print("needs {needed.minutes} minutes")
     :no_rule => Console.print("no rule covers it")
@@ -36,24 +57,35 @@ fn main() {
 
 | Call | What it does |
 |-|-|
-| `build(rules, memory_limit)` | Makes a `Table`. It fails with `:backwards_range`, `:over_memory_limit` or `:too_complex`. The limit is in bytes, and is 64 MiB if left out. |
+| `build(rules, memory_limit, airports)` | Makes a `Table`, or fails for one of the reasons below. The limit is in bytes, and is 64 MiB if left out. The list of airports is empty if left out. |
 | `table.lookup(connection)` | Returns the minutes and the deciding rule's position, from 0, or none if no rule matches. |
 | `table.lookup_all(connections)` | Does the same for a batch, in less time for each. It shares a batch of over 128 among any idle cores. |
 | `table.check(connection, minutes)` | Returns `:allowed`, `:too_short` or `:no_rule`. Exactly the required minutes are enough. |
 | `table.never_winning` | Lists the rules that earlier ones cover completely, alone or between them. |
 | `table.memory_size()` | Returns the bytes that count against the limit. |
 
-A rule can name a carrier, a range of flight numbers and a terminal for each of the two flights, and
-a `first_date` and a `last_date`. Ranges include both ends. demo/main.stet is a longer example,
-which `stet build demo/main.stet -o tmp/demo && tmp/demo` builds and runs.
+A rule can name a carrier, a range of flight numbers, a terminal, a status and a place for each of
+the two flights, and a `first_date` and a `last_date`. Ranges include both ends. demo/main.stet is a
+longer example, which `stet build demo/main.stet -o tmp/demo && tmp/demo` builds and runs.
 
-`Carrier` and `Terminal` fail on a malformed code, but a flight number outside 1 to 9999, or a
-rule's negative minutes, panics where it's written into a record. For numbers from outside, use
-`FlightNumber.of(n)` and `Minutes.of(n)`, which return none.
+A place is an airport or a country, and is matched against a flight's `far_airport`: where an
+arrival comes from, or where a departure goes to. A flight whose far airport is left out, or isn't
+listed, only matches the rules that leave the place open, and the same goes for a status that's left
+out. A status is taken as given, and is never worked out from the airport.
+
+`Carrier`, `Terminal`, `Airport` and `Country` fail on a malformed code, but a flight number outside
+1 to 9999, or a rule's negative minutes, panics where it's written into a record. For numbers from
+outside, use `FlightNumber.of(n)` and `Minutes.of(n)`, which return none.
 
 ## When rules are refused
-`:backwards_range(rule)` comes before any other error. Otherwise, rules are only refused if neither
-of the two pairings below is found.
+Mistakes come before any other error, in this order.
+1. `:backwards_range(rule)` gives the first rule with a range that ends before it starts.
+2. `:two_countries(airport)` gives the airport of the list's first entry that contradicts an earlier
+   one.
+3. `:unlisted_place(rule, place)` gives the first rule that names an airport that isn't listed, or a
+   country with no listed airport. If both of its places are wrong, it gives the arrival's.
+
+Otherwise, rules are only refused if neither of the two pairings below is found.
 - `:over_memory_limit(limit)` means that the search found nothing that fits, and that the tables by
   carrier need more than the limit too. If the rules' 8 bytes each are already over the limit, it
   comes at once, and neither pairing is tried.
@@ -64,7 +96,7 @@ of the two pairings below is found.
 |-|-|
 | `:rule_count` | 65,535 rules. |
 | `:carrier_codes` | 1,295 of the 1,296 carrier codes. |
-| `:flight_classes` | 65,535 groups of one carrier's flights that the rules tell apart, by number and terminal. |
+| `:flight_classes` | 65,535 groups of one carrier's flights that the rules tell apart, by number, terminal, status and place. |
 | `:years` | 5,462 years, counting the year 0, each year in which a rule starts or stops applying, and the year after each of those. So 2,730 of those always fit. A rule stops on the day after its last date. |
 | `:table_length` | About 4.29 billion entries in one table, which would take at least 8 GiB. |
 | `:work` | Any amount of work, if at most 300 rules have a range of flight numbers on a side with no carrier. Otherwise about 34 billion steps, or some ten seconds, and more in proportion for a limit above 64 MiB. |
@@ -74,25 +106,29 @@ A higher limit moves only the last bound, but the search has none of them, and m
 
 ## How it works
 Each field's values are sorted into classes that no rule tells apart, and groups of fields are
-joined two at a time, by a table from a pair of classes to a new class. There are two ways to pair
-them.
+joined two at a time, by a table from a pair of classes to a new class. Airports are sorted first,
+into *zones* that are numbered so that each place is one range of them (atlas.stet, zoned.stet).
+Then there are two ways to pair the fields.
 
 **By carrier** (by_carrier/), which `build` tries first, and which suits a real hub's rules.
-1. A flight's carrier is joined with its number, and then with its terminal (flights.stet).
+1. A flight's carrier is joined with its number, its status and zone, and then its terminal
+   (flights.stet).
 2. The arrival is joined with the departure, and then with the date (joins.stet, dates.stet). That's
    done apart for the rules that name both carriers, those that leave the departure's open, and the
    rest, and the earliest of the three winners decides (tables.stet). Each carrier or pair has only
    the classes that its own rules need.
-3. A rule never wins if earlier ones cover its flight numbers and dates (shadows.stet).
+3. A rule never wins if earlier ones cover its flight numbers, dates and zones (shadows.stet).
 
 **By a search** (compiler/), if that would take over 2,000 bytes for a rule, too long, or more than
 the limit. It gets lists of under about 40 rules or over 65,535, and those with many ranges that
-have no carrier.
+have no carrier. If any rule names a status or a place, the first try may take 20,000 bytes for a
+rule, so few short lists get here.
 1. Each of the seven fields gets its classes (fields.stet), and any two groups can be joined
-   (groups.stet).
+   (groups.stet). Statuses and zones make it eleven, if any rule names one. A status is then always
+   joined with its terminal first, and a zone with its carrier.
 2. A best-first search picks which, and counts their classes before any table is allocated
    (pairing.stet). It goes by estimates, so it can miss the smallest pairing.
-3. The 13 tables are written with one to four bytes for a cell (chains.stet).
+3. The 13 or 21 tables are written with one to four bytes for a cell (chains.stet).
 
 After the search, `build` tries by carrier again with more time, and keeps the smaller tables. It
 refuses the rules only if it finds neither. So a refusal can take a minute or more.
@@ -101,6 +137,19 @@ refuses the rules only if it finds neither. So a refusal can take a minute or mo
 bench/booking.stet is a booking site's load: one build of 5,000 rules, 25 million calls of `check`,
 and as many lookups in batches of 500. On a server with four cores, the build takes 11 ms and makes
 0.8 MB of tables, a check takes 23 ns, and a lookup in a batch takes 10 ns, or 19 ns on one core.
+
+With the arguments `1 8 1`, it lists 10,000 airports in 250 countries. Four sides in five also name
+a status, about 500 rules name one of their carrier's five places, out of 50, and ten more name only
+a place. That build takes 0.3 s and makes 9.4 MB of tables, a check takes about 40 ns, and a lookup
+in a batch 17 ns, or 25 to 40 ns on one core. Those times are from a machine where the plain hub's
+check takes 17 ns.
+
+The airport list takes 35 KB if any rule names a place, however long it is. What costs more is the
+number of different places that the rules name, above all with no carrier, since those multiply
+every carrier's classes, as do ranges with no carrier. With rules for arrivals from 50 more
+countries, that hub takes 44 MB and 2 s. With all 250, or with 30 short ranges that name no carrier,
+it's over the default limit. With 1,000 airports for its busiest carrier, it's past
+`:flight_classes`. Rules that name no status and no place pay for none of this.
 
 These are from bench/main.stet, whose made-up hub has more carriers and many more ranges.
 
@@ -124,22 +173,28 @@ for the booking site's rules, but nothing bounds what the search needs. At the d
 taken 0.6 GB for 9,000 rules, 1 GB for 20,000 and 1.9 GB for 66,000.
 
 ## What's proved
-These hold for any list of rules and any connection, with either kind of tables. The claims are in
-layover.stet, in words that the end of rules.stet defines, and the proofs are in each folder's
-proofs/.
-- `lookup` returns the first rule in the list that matches, with that rule's minutes, and returns
-  none only if no rule matches. It can't panic or loop forever, and allocates nothing.
+These hold for any rules, any list of airports and any connection, with either kind of tables. The
+claims are in layover.stet and proved.stet, in words that the end of rules.stet defines, and the
+proofs are in each folder's proofs/.
+- `lookup` returns the first rule in the list that matches in every field, with that rule's minutes,
+  and returns none only if no rule matches. It can't panic or loop forever, and allocates nothing.
 - `lookup_all` returns the same for each connection, in order.
 - `check` allows a connection exactly when it has at least the first matching rule's minutes, and
   says `:no_rule` exactly when no rule matches. It can't panic.
 - `never_winning` has, in order, exactly the rules that decide no possible connection.
+- A rule for a country gives every connection the same minutes as that rule written out, in its
+  position, once for each of the country's listed airports.
+- The order of the airport list changes no lookup's answer, and nor does repeating an entry.
 - A table that `build` returns has a `memory_size()` within the limit. That it's the memory which
   the table really holds is only tested.
 - `build` fails with `:backwards_range` exactly when some rule has one, and names the first.
+- Otherwise, it fails with `:two_countries` exactly when the list contradicts itself, and then with
+  `:unlisted_place` exactly when a rule names a place that isn't listed. Each gives what "When rules
+  are refused" says.
 - Otherwise, if the rules' 8 bytes each are over the limit, it fails with `:over_memory_limit`, and
   tries neither pairing.
 
-The proofs start from a `Carrier` and a `Terminal`, and not from their text. They don't say that
+The proofs start from codes such as a `Carrier`, and not from their text. They don't say that
 `build` accepts rules that would fit, or that it ends. In `build` and `lookup_all`, indexes and sums
 that aren't proved safe are checked at run time, so a slip there would panic, and not give a wrong
 answer.
@@ -147,11 +202,13 @@ answer.
 ## What's only tested
 - That a query's work is fixed. test/costs.py counts the work of 1,000 calls of `lookup` and of
   `check`, and of a batch of 1,000, and expects exactly the same for three lists with each kind of
-  tables. That would notice a loop or a search over the rules, but it doesn't count single reads.
-  From the code, a query reads 28 items of tables that are split by carrier, or 13 of the search's,
-  and then the rule's minutes.
+  tables. It does the same for five lists that name statuses and places, with five to 10,000
+  airports. That would notice a loop or a search over the rules or the airports, but it doesn't
+  count single reads. From the code, a query reads 28 items of tables that are split by carrier, or
+  13 of the search's, and then the rule's minutes. That's 30 or 21 if the rules name statuses, and
+  32 or 23 if they name places.
 - That `memory_size()` is exactly the heap that a table holds, apart from `never_winning`.
-  test/costs.py measures that for the same six lists.
+  test/costs.py measures that for the same eleven lists.
 - That rules which fit are accepted: random lists of up to 255 rules, at exactly the size of each
   kind of tables, and lists of up to 67,600 rules in test/'s scripts. Lists with up to 300 ranges
   that name no carrier are tried at exactly the size of their tables by carrier.
@@ -165,6 +222,6 @@ answer.
 
 The tests also compare the answers, and the rules that never win, with plain versions that share no
 code with the package or its claims (tests/plain.stet, tests/plain_losers.stet). They do that on
-random lists, and on 15 lists of 300 to 20,300 rules. The scripts in test/ need `stet`, `sh` and
+random lists, and on 20 lists of 90 to 20,300 rules. The scripts in test/ need `stet`, `sh` and
 `python3`. Those in slow/ can take minutes, so they're run by hand, as in
 `stet build slow/open_ranges.stet -o tmp/slow && tmp/slow`.

@@ -22,7 +22,7 @@ test "a code is read in either case, and prints in capitals" {
   for code in single_codes() + double_codes() { expect "{Terminal(code.lower_ascii())}" == code }
 }
 
-test "each airport and country has a number of its own, is read in either case and prints in capitals" {
+test "each airport and country has its own number, in either case, and prints in capitals" {
   letters = single_codes()[10..].list()
   countries = letters.flat_map(first => letters.map(second => first + second))
   airports = countries.flat_map(start => letters.map(last => start + last))

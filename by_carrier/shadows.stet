@@ -118,6 +118,7 @@ fn is_rival(earlier: Pattern, rule: Pattern) -> Bool {
     if terminal != 0 and terminal != rule.sides[side].terminal { return false }
   }
 
+  // The dates alone are a quick way to pass over many rules.
   cross(earlier.days, rule.days)
     and overlaps(region_of(earlier), region_of(rule))
     and every side in 0..2 {
