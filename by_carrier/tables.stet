@@ -13,8 +13,6 @@
 // A cell of any of the three says where a row of winners starts, which has one for each class of
 // dates. A winner is a rule's position, or the number of rules if none matches.
 
-import hint
-
 import ../atlas { ZoneTable }
 import ../rules as given
 import ../zoned { Connection, Rule, is_winner }
@@ -163,7 +161,6 @@ pub inline fn Tables.winner(self, connection: given.Connection, zones: ZoneTable
 fn Tables.winner_by_routes(self, connection: given.Connection, zones: ZoneTable) -> u32 {
   claim if @answer(Connection(connection, zones)) is some(winner) { result == winner }
 
-  hint.no_inline()
   @walk(Connection(connection, zones))
 }
 
