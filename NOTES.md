@@ -8,13 +8,15 @@ None.
    rule. If none matches, there's no answer.
 2. A connection with exactly the required minutes is allowed, and one with fewer never is.
 3. A rule is listed as never winning exactly when no possible connection is decided by it. Flights
-   with no status, and with no listed airport, are possible.
+   with no status, and with no listed airport, are possible. That's so after additions too.
 4. I never get tables that are larger than my memory limit, counting what they keep about airports.
 5. A query takes a fixed number of reads, however many rules and airports there are. Each of the two
    pairings has its own number, and adds a fixed few for statuses and places if any rule names one.
 6. If I'm told that my rules are over the memory limit, their tables by carrier really are.
 7. A rule for a country gives every connection the same minutes as that rule written out, in its
    position, once for each of the country's listed airports.
+8. Adding an airport changes no answer for a connection that has it as neither flight's far airport.
+9. After a refused addition, I still have the table just as it was.
 
 ## Other rules
 - A table holds one airport's rules, and the caller keeps a table for each.
@@ -40,12 +42,16 @@ None.
 - Next, a rule for an airport that isn't listed, or for a country with no listed airport, fails the
   build, even if the rule could never win. The error gives the first such rule and its code, the
   arrival's if both are wrong. All three mistakes come before any refusal for memory or complexity.
+- An airport that's added to a table counts as listed from then on. An addition never changes the
+  table's size or the rules that never win, so the memory limit can't refuse it.
+- An addition tells me to build again only if the airport is new, a rule names its country, and each
+  of that country's listed airports is named by a rule too. Rules that never win count here.
 - A rule's minutes can be 0 but not negative, so a flight that leaves before the arrival is never
   allowed.
 - The memory limit is for the finished tables, and counts their cells and 8 bytes for each rule. It
   leaves out the list of rules that never win, a fixed header of a few hundred bytes, and the
   build's working memory, which can be gigabytes. Even an empty list takes about 25 KB.
-- The airport list takes 35 KB of the limit if any rule names a place, however long it is, and
+- The airport list takes 72 KB of the limit if any rule names a place, however long it is, and
   otherwise none.
 - The pairing has to be small, and needn't be the smallest. It's by carrier whenever that's quick
   and fits in 2,000 bytes for a rule, and otherwise the smaller of that and the search's. If any
