@@ -51,7 +51,7 @@ None.
 - The memory limit is for the finished tables, and counts their cells and 8 bytes for each rule. It
   leaves out the list of rules that never win, a fixed header of a few hundred bytes, and the
   build's working memory, which can be gigabytes. Even an empty list takes about 25 KB.
-- The airport list takes 72 KB of the limit if any rule names a place, however long it is, and
+- The airport list takes 73 KB of the limit if any rule names a place, however long it is, and
   otherwise none.
 - The pairing has to be small, and needn't be the smallest. It's by carrier whenever that's quick
   and fits in 2,000 bytes for a rule, and otherwise the smaller of that and the search's. If any

@@ -144,7 +144,7 @@ a place. That build takes 0.3 s and makes 9.4 MB of tables, a check takes about 
 in a batch 17 ns, or 25 to 40 ns on one core. Those times are from a machine where the plain hub's
 check takes 17 ns.
 
-The airport list takes 35 KB if any rule names a place, however long it is. What costs more is the
+The airport list takes 73 KB if any rule names a place, however long it is. What costs more is the
 number of different places that the rules name, above all with no carrier, since those multiply
 every carrier's classes, as do ranges with no carrier. With rules for arrivals from 50 more
 countries, that hub takes 44 MB and 2 s. With all 250, or with 30 short ranges that name no carrier,

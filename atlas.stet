@@ -6,7 +6,7 @@
 
 part proofs/atlas
 
-import ./codes { Airport, Country, airport_count }
+import ./codes { Airport, Country, airport_count, country_count }
 import ./compiler/bit_sets { is_ascending }
 import ./rules {
   ListedAirport, Place, Rule, contradicts, is_first_contradiction, is_listed, is_within,
@@ -114,26 +114,50 @@ internal fn Zoning.zones_of(self, place: Place) -> (Zone, Zone) {
   (u16(@zones_below(first)), u16(@zones_below(first + count) - 1))
 }
 
-// What a table keeps about airports: a cell for each code and a last one for no airport, or nothing
-// if no rule names a place.
-pub type ZoneTable { cells: List<Zone> } where cells.is_empty() or cells.size == airport_count + 1
+// What a table keeps about airports. The lists are all empty if no rule names a place.
+pub type ZoneTable {
+  cells: List<Zone> = [],  // One for each airport's code, and a last one for no airport.
+
+  // Only additions read these two. For each airport's code, the first has its country's number, or
+  // `unlisted`. For each country's, the second has the zone of its airports that no rule names.
+  countries: List<u16> = [],
+  default_zones: List<Zone?> = [],
+} where cells.is_empty() or cells.size == airport_count + 1
+
+// This is no country's number. An optional would take twice the bytes.
+const unlisted = u16(country_count)
 
 pub fn Zoning.table(self) -> ZoneTable {
   claim every airport: Airport? { result.zone(airport) == @zone_of(airport) }
 
-  if @named.is_empty() { return ZoneTable { cells: [] } }
+  if @named.is_empty() { return ZoneTable {} }
 
   var cells = List<Zone>.filled(airport_count + 1, 0)
-  for airport, _ in @atlas.country_of {
+  var countries = List.filled(airport_count, unlisted)
+  for airport, country in @atlas.country_of {
     invariant cells.size == airport_count + 1 and cells[airport_count] == 0
     invariant every other: Airport {
       cells[other.number] == if _rest.has(other) { 0 } else { @zone_of(other) }
     }
 
     cells[airport.number] = u16(@zones_below(@atlas.rank(@named, airport)))
+    countries[airport.number] = country.number
   }
 
-  ZoneTable { cells }
+  ZoneTable { cells, countries, default_zones: @default_zones() }
+}
+
+// A named country has no default zone if its listed airports are all named too. To keep a spare one
+// for it would multiply the tables, as any other zone does.
+fn Zoning.default_zones(self) -> List<Zone?> {
+  var zones = List<Zone?>.filled(country_count, 0)
+  for place in @named {
+    :country(country) = place else continue
+    first = @zones_below(first_rank(country))
+    zones[country.number] = if @ranks.get(first) == first_rank(country) { u16(first) } else { none }
+  }
+
+  zones
 }
 
 pub inline fn ZoneTable.zone(self, airport: Airport?) -> Zone {
@@ -142,4 +166,6 @@ pub inline fn ZoneTable.zone(self, airport: Airport?) -> Zone {
   if @cells.is_empty() { 0 } else { @cells[airport?.number else airport_count] }
 }
 
-pub fn ZoneTable.size(self) -> Int { 2 * @cells.size }
+pub fn ZoneTable.size(self) -> Int {
+  2 * (@cells.size + @countries.size) + 4 * @default_zones.size
+}

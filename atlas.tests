@@ -27,6 +27,19 @@ test "airports share a zone unless a place tells them apart, whatever the list's
   expect table.zone(none) == 0
 }
 
+test "the table has each airport's country, and a zone for a country's unnamed airports" {
+  atlas = Atlas(airports(["AAA AA", "ZZZ ZZ"]))
+  named = ["US", "JFK", "IE", "DUB", "AAA", "ZZ"].map(code => place(code))
+  table = Zoning(atlas, Set.of(named)).table()
+  expect ["AAA", "DEL", "ZZZ"].map(code => table.countries[Airport(code).number])
+    == ["AA", "IN", "ZZ"].map(code => Country(code).number)
+  expect table.countries.count(number => number != unlisted) == 7
+
+  zones: List<Zone?> = [3, 5, none, 0, 0, 0]
+  expect ["US", "ZZ", "IE", "AA", "IN", "FR"].map(code => table.default_zones[Country(code).number])
+    == zones
+}
+
 test "if no place is named, the table is empty" (airport: Airport?) {
   atlas = Atlas(airports())
   table = Zoning(atlas, Set()).table()

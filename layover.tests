@@ -218,14 +218,14 @@ test "rules with statuses and places fit their exact size, and no less" (seed: u
   expect build(list, min(sizes[0], sizes[1]) - 1, airports) fails :over_memory_limit(_)
 }
 
-test "the airports take two bytes for each code, but only if a rule names a place" {
+test "the airports take four bytes for each code, but only if a rule names a place" {
   world = workloads.world()
   expect build(samples.rules(), airports: world).memory_size()
     == build(samples.rules()).memory_size()
 
   list = [Rule { arrival: Flights { place: :country(world[0].country) }, minutes: 100 }]
   table = build(list, airports: world)
-  expect table.memory_size() == 2 * (26 * 26 * 26 + 1) + table.layout.size() + 8
+  expect table.memory_size() == 4 * (26 * 26 * 26 + 26 * 26) + 2 + table.layout.size() + 8
 }
 
 test "the size counts every cell, the padding and the minutes" {
