@@ -169,3 +169,32 @@ pub inline fn ZoneTable.zone(self, airport: Airport?) -> Zone {
 pub fn ZoneTable.size(self) -> Int {
   2 * (@cells.size + @countries.size) + 4 * @default_zones.size
 }
+
+pub type AddError =
+  // This airport is already listed in another country.
+  | in_another_country(Airport)
+  // The table has no answers for a new airport in this country, and has to be built again.
+  | needs_rebuild(Airport, Country)
+
+pub AddError is Shown {
+  fn text(self) -> Text {
+    match self {
+      :in_another_country(airport) => "the airport {airport} is already listed in another country"
+      :needs_rebuild(airport, country) =>
+        "this table can't take a new airport in {country}, so build it again with {airport} listed"
+    }
+  }
+}
+
+// Lists the airport, and says whether that changed the table. No rule can name an airport that
+// wasn't listed, so it belongs in its country's default zone. Some flight is in that zone already,
+// which is why the same rules can win afterward.
+pub fn ZoneTable.add(edit self, airport: Airport, country: Country) -> Bool fails AddError {
+  if @cells.is_empty() or @countries[airport.number] == country.number { return false }
+  if @countries[airport.number] != unlisted { fail :in_another_country(airport) }
+  zone = @default_zones[country.number] else fail :needs_rebuild(airport, country)
+
+  @cells[airport.number] = zone
+  @countries[airport.number] = country.number
+  true
+}

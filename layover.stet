@@ -32,6 +32,7 @@ pub type Rule = rules.Rule
 pub type Decision = rules.Decision
 pub type Verdict = rules.Verdict
 pub type Bound = budgets.Bound
+pub type AddError = atlas.AddError
 
 pub const default_memory_limit = 64 << 20
 
@@ -85,7 +86,8 @@ spec fn Layout.follows(self, list: [zoned.Rule]) -> Bool {
 
 // One airport's rules, compiled.
 pub type Table {
-  // What the table was built from. Only claims read these, and they take no memory.
+  // What the table was built from, with the airports that were added since. Only claims read these,
+  // and they take no memory.
   pub readonly source: ProofOnly<List<Rule>>,
   pub readonly airports: ProofOnly<List<ListedAirport>>,
   zoned_source: ProofOnly<List<zoned.Rule>>,
@@ -251,6 +253,14 @@ fn search_for_pairing(list: [zoned.Rule], room: Int) -> (Layout, List<Size>)? {
 // for airports, and the rules' minutes.
 pub fn Table.memory_size(self) -> Int {
   @zones.size() + @layout.size() + bytes_per_rule * @minutes.size
+}
+
+// Lists one more airport, without building again. It does nothing if the airport is already listed
+// in that country, or if no rule names a place.
+pub fn Table.add_airport(edit self, airport: Airport, country: Country) fails AddError {
+  if @zones.add(airport, country) {
+    @airports = proof_only(@airports + [ListedAirport { airport, country }])
+  }
 }
 
 // Returns the first rule that matches the connection, and its minutes. This and `check` are inline

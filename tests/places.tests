@@ -3,11 +3,11 @@
 import layover { Airport, BuildError, Carrier, Decision, Flights, Rule, Status }
 import ./samples { airports, connection, place }
 
-fn from(code: Str, minutes: Int = 60) -> Rule {
+pub fn from(code: Str, minutes: Int = 60) -> Rule {
   Rule { arrival: Flights { place: place(code) }, minutes }
 }
 
-fn to(code: Str) -> Rule {
+pub fn to(code: Str) -> Rule {
   Rule { departure: Flights { place: place(code) }, minutes: 60 }
 }
 
@@ -15,12 +15,12 @@ fn between(arrival: Status, departure: Status, minutes: Int) -> Rule {
   Rule { arrival: Flights { status: arrival }, departure: Flights { status: departure }, minutes }
 }
 
-fn ba_from(code: Str, first: Int = 1, last: Int = 9999) -> Rule {
+pub fn ba_from(code: Str, first: Int = 1, last: Int = 9999) -> Rule {
   arrival = Flights { carrier: Carrier("BA"), numbers: (first, last), place: place(code) }
   Rule { arrival, minutes: 50 }
 }
 
-const anything = Rule { minutes: 60 }
+pub const anything = Rule { minutes: 60 }
 
 test "a status is taken as given, with or without a list of airports" {
   table = layover.build(
