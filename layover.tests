@@ -1,7 +1,9 @@
+import random
 import time { Date }
 
 import ./as_zoned
 import ./tests/plain
+import ./tests/plain_losers
 import ./tests/samples { connection, date }
 import ./tests/small_routes
 import ./tests/small_world
@@ -195,19 +197,53 @@ test "the search's tables agree with the plain version on any list" (seed: u32, 
   }
 }
 
+// Returns a table with each of the two pairings.
+fn both_tables(list: [Rule], airports: [ListedAirport]) -> List<Table> {
+  searched = searched_table(list, airports)
+  (layout, never_winning) =
+    split_by_carrier(zoned.convert(list, Atlas(airports)).0, later_budget(1 << 30))
+  [Table { ..searched, layout, never_winning }, searched]
+}
+
 test "both pairings agree with the plain version on statuses and places" (seed: u32, count: u8) {
   set_time_limit(120s)
   (list, airports) = (small_routes.random_rules(seed, count), small_routes.airports(seed))
   (winners, losers) = small_routes.plain_results(list, airports)
   queries = small_routes.every_connection()
-  searched = searched_table(list, airports)
-  (layout, never_winning) =
-    split_by_carrier(zoned.convert(list, Atlas(airports)).0, later_budget(1 << 30))
-  for table in [Table { ..searched, layout, never_winning }, searched] {
+  for table in both_tables(list, airports) {
     expect table.never_winning == losers
     expect queries.map(query => table.lookup(query)?.rule) == winners
     expect table.lookup_all(queries).map(found => found?.rule) == winners
   }
+}
+
+test "both pairings agree with the plain versions after each addition" (seed: u32, count: u8) {
+  set_time_limit(120s)
+
+  // In a longer list, nearly every airport is named.
+  list = small_routes.random_rules(seed, count / 4)
+  var airports = small_routes.airports(seed), rng = random.new(seed)
+  var both = both_tables(list, airports)
+  sizes = both.map(table => table.memory_size())
+  for _ in 0..12 {
+    added = small_routes.random_addition(edit rng)
+    refusal = plain.add_airport(list, edit airports, added)
+    queries = small_routes.addable_connections(edit rng)
+    decisions = queries.map(query => plain.lookup(list, query, airports))
+    for edit table in both {
+      if refusal is some(expected) {
+        expect table.add_airport(added.airport, added.country) fails error and error == expected
+      } else {
+        table.add_airport(added.airport, added.country)
+      }
+
+      expect queries.map(query => table.lookup(query)) == decisions
+      expect table.lookup_all(queries) == decisions
+      expect table.never_winning == plain_losers.never_winning(list, airports)
+    }
+  }
+
+  expect both.map(table => table.memory_size()) == sizes
 }
 
 test "rules with statuses and places fit their exact size, and no less" (seed: u32, count: u8) {

@@ -1,7 +1,7 @@
 // The plain version, which reads the list in order. It's written from the spec, and shares only its
 // types with the package.
 
-import layover { Connection, Decision, Flight, Flights, ListedAirport, Rule }
+import layover { AddError, Connection, Decision, Flight, Flights, ListedAirport, Place, Rule }
 
 pub fn lookup(rules: [Rule], connection: Connection, airports: [ListedAirport] = []) -> Decision? {
   from = entry_for(connection.arrival, airports)
@@ -31,4 +31,27 @@ fn includes(flights: Flights, flight: Flight, entry: ListedAirport?) -> Bool {
       some(:airport(airport)) => entry?.airport == airport
       some(:country(country)) => entry?.country == country
     }
+}
+
+// Adds an entry to the list of airports, or returns why it's refused.
+pub fn add_airport(
+  rules: [Rule],
+  edit airports: List<ListedAirport>,
+  added: ListedAirport,
+) -> AddError? {
+  places: List<Place?> =
+    rules.map(rule => rule.arrival.place) + rules.map(rule => rule.departure.place)
+  if places.all(place => place is none) or airports.has(added) { return none }
+  if airports.any(entry => entry.airport == added.airport) {
+    return :in_another_country(added.airport)
+  }
+
+  others = airports.filter(entry => entry.country == added.country)
+  if places.has(:country(added.country))
+      and others.all(entry => places.has(:airport(entry.airport))) {
+    return :needs_rebuild(added.airport, added.country)
+  }
+
+  airports.push(added)
+  none
 }

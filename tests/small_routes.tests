@@ -4,7 +4,7 @@
 import random { Rng }
 
 import layover {
-  Airport, Carrier, Connection, Flight, Flights, ListedAirport, Rule, Status, Terminal,
+  Airport, Carrier, Connection, Country, Flight, Flights, ListedAirport, Rule, Status, Terminal,
 }
 import ./plain
 import ./samples { date, place }
@@ -67,6 +67,30 @@ pub fn plain_results(rules: [Rule], listed: [ListedAirport]) -> (List<Size?>, Li
   winners = every_connection().map(query => plain.lookup(rules, query, listed)?.rule)
   won = Set.of(winners)
   (winners, List<Size>.filled_by(rules.size, rule => rule).filter(rule => not won.has(rule)))
+}
+
+// The last three are in no list to begin with.
+const addable = ["JFK", "BOS", "LAX", "DUB", "DEL", "ORK", "AAA", "ZZZ"]
+
+pub fn random_addition(edit rng: Rng) -> ListedAirport {
+  ListedAirport {
+    airport: Airport(addable[rng.below(addable.size)]),
+    country: Country(["US", "IE", "IN", "AA", "ZZ"][rng.below(5)]),
+  }
+}
+
+// Returns one connection for each pair of those airports.
+pub fn addable_connections(edit rng: Rng) -> List<Connection> {
+  addable.flat_map(from => addable.map(to => Connection {
+    arrival: random_flight(edit rng, from),
+    departure: random_flight(edit rng, to),
+    date: date(["2027-02-28", "2027-03-01"][rng.below(2)]),
+  }))
+}
+
+fn random_flight(edit rng: Rng, airport: Str) -> Flight {
+  basic = ["BA 1", "BA 2 5", "AA 1 5", "AA 2"][rng.below(4)]
+  samples.flight("{basic} {Status.all[rng.below(2)].name} {airport}")
 }
 
 // Returns the flights once for each of their country's airports, or as they are if they name none.
