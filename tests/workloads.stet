@@ -121,16 +121,16 @@ fn booking_flights(edit rng: Rng, airlines: [Airline]) -> Flights {
   flights
 }
 
-// 10,000 airports, with 40 in each of 250 countries. Their codes are scattered.
-pub fn world() -> List<ListedAirport> {
-  List.filled_by(10_000, at => {
+// Airports that are dealt out in turn to 250 countries. Their codes are scattered.
+pub fn world(count: Size = 10_000) -> List<ListedAirport> {
+  List.filled_by(count, at => {
     ListedAirport { airport: airport_at(at), country: countries[at % 250] }
   })
 }
 
 const countries = List.filled_by(250, country_at)
 
-// Those from 10,000 on aren't in the world's list.
+// Those from 10,000 on aren't in the world's usual list.
 fn airport_at(position: Int) -> Airport {
   Airport(letters(position * 7919, 3)) catch _ { panic("these are three letters") }
 }
