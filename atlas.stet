@@ -9,8 +9,8 @@ part proofs/atlas
 import ./codes { Airport, Country, airport_count, country_count }
 import ./compiler/bit_sets { is_ascending }
 import ./rules {
-  ListedAirport, Place, Rule, contradicts, is_first_contradiction, is_listed, is_within,
-  unlisted_place,
+  ListedAirport, Place, Rule, contradicts, is_first_contradiction, is_listed, is_listed_elsewhere,
+  is_within, unlisted_place,
 }
 
 pub type Zone = u16 where it <= airport_count
@@ -116,21 +116,32 @@ internal fn Zoning.zones_of(self, place: Place) -> (Zone, Zone) {
 
 // What a table keeps about airports. The lists are all empty if no rule names a place.
 pub type ZoneTable {
+  pub readonly source: ProofOnly<List<ListedAirport>>,
+  pub readonly named: ProofOnly<Set<Place>>,
+
   cells: List<Zone> = [],  // One for each airport's code, and a last one for no airport.
 
   // Only additions read these two. For each airport's code, the first has its country's number, or
   // `unlisted`. For each country's, the second has the zone of its airports that no rule names.
   countries: List<u16> = [],
   default_zones: List<Zone?> = [],
-} where cells.is_empty() or cells.size == airport_count + 1
+}
+  where cells.is_empty()
+    or (cells.size == airport_count + 1
+      and countries.size == airport_count
+      and default_zones.size == country_count)
+  claim @is_right()
 
 // This is no country's number. An optional would take twice the bytes.
 const unlisted = u16(country_count)
 
 pub fn Zoning.table(self) -> ZoneTable {
   claim every airport: Airport? { result.zone(airport) == @zone_of(airport) }
+  claim result.source == @atlas.source and result.named == @named
 
-  if @named.is_empty() { return ZoneTable {} }
+  if @named.is_empty() {
+    return ZoneTable { source: @atlas.source, named: proof_only(@named) }
+  }
 
   var cells = List<Zone>.filled(airport_count + 1, 0)
   var countries = List.filled(airport_count, unlisted)
@@ -140,18 +151,44 @@ pub fn Zoning.table(self) -> ZoneTable {
       cells[other.number] == if _rest.has(other) { 0 } else { @zone_of(other) }
     }
 
+    invariant countries.size == airport_count and every other: Airport {
+      countries[other.number]
+        == if _rest.has(other) {
+          unlisted
+        } else {
+          @atlas.country_of.get(other)?.number else unlisted
+        }
+    }
+
     cells[airport.number] = u16(@zones_below(@atlas.rank(@named, airport)))
     countries[airport.number] = country.number
   }
 
-  ZoneTable { cells, countries, default_zones: @default_zones() }
+  ZoneTable {
+    source: @atlas.source,
+    named: proof_only(@named),
+    cells,
+    countries,
+    default_zones: @default_zones(),
+  }
 }
 
 // A named country has no default zone if its listed airports are all named too. To keep a spare one
 // for it would multiply the tables, as any other zone does.
 fn Zoning.default_zones(self) -> List<Zone?> {
+  claim result.size == country_count
+    and every country: Country { @is_default_zone(country, result[country.number]) }
+
   var zones = List<Zone?>.filled(country_count, 0)
   for place in @named {
+    invariant zones.size == country_count and every other: Country {
+      if _rest.has(:country(other)) {
+        zones[other.number] == 0
+      } else {
+        @is_default_zone(other, zones[other.number])
+      }
+    }
+
     :country(country) = place else continue
     first = @zones_below(first_rank(country))
     zones[country.number] = if @ranks.get(first) == first_rank(country) { u16(first) } else { none }
@@ -190,11 +227,22 @@ pub AddError is Shown {
 // wasn't listed, so it belongs in its country's default zone. Some flight is in that zone already,
 // which is why the same rules can win afterward.
 pub fn ZoneTable.add(edit self, airport: Airport, country: Country) -> Bool fails AddError {
+  spec added = ListedAirport { airport, country }
+  spec is_new = every entry in old @source { entry.airport != airport }
+
+  claim if succeeds { result == (is_new and not @named.is_empty()) }
+  claim if succeeds and result { @extends(old self, added) } else { identical(self, old self) }
+  claim @size() == (old self).size()
+  claim (fails :in_another_country(_))
+    == (not @named.is_empty() and is_listed_elsewhere(added, old @source))
+  claim (fails :needs_rebuild(_, _)) == (is_new and is_all_named(country, @named, old @source))
+
   if @cells.is_empty() or @countries[airport.number] == country.number { return false }
   if @countries[airport.number] != unlisted { fail :in_another_country(airport) }
   zone = @default_zones[country.number] else fail :needs_rebuild(airport, country)
 
   @cells[airport.number] = zone
   @countries[airport.number] = country.number
+  @source = proof_only(@source + [added])
   true
 }

@@ -11,7 +11,7 @@ import ./compiler/chains { Chain }
 import ./compiler/pairing
 import ./rules {
   are_losers, has_backwards_range, is_backwards, is_decision, is_first_contradiction, is_winner,
-  unlisted_place, contradicts,
+  unlisted_place, contradicts, is_listed_elsewhere, names,
 }
 import ./zoned
 
@@ -101,6 +101,7 @@ pub type Table {
 }
   claim @layout.follows(@zoned_source) and @zoned_source.size == @source.size
   claim zoned.have_same_winners(@zoned_source, @zones, @source, @airports)
+  claim zoned.are_zones_for(@zones, @source, @airports)
   claim @minutes.size == @source.size and every at, rule in @source { @minutes[at] == rule.minutes }
   claim are_losers(@source, @airports, @never_winning)
 
@@ -258,8 +259,46 @@ pub fn Table.memory_size(self) -> Int {
 // Lists one more airport, without building again. It does nothing if the airport is already listed
 // in that country, or if no rule names a place.
 pub fn Table.add_airport(edit self, airport: Airport, country: Country) fails AddError {
+  spec added = ListedAirport { airport, country }
+  spec listed = old @airports
+  spec has_places = any place: Place { names(old @source, place) }
+  spec is_new = every entry in listed { entry.airport != airport }
+
+  // A new airport goes on the list, and otherwise the table stays just as it was.
+  claim if succeeds and has_places and is_new {
+    @airports == listed + [added]
+  } else {
+    identical(self, old self)
+  }
+
+  claim @source == old @source and @never_winning == old @never_winning
+  claim @memory_size() == (old self).memory_size()
+
+  // Nobody's answer changes unless they fly from or to this airport.
+  claim every connection: Connection {
+    if connection.arrival.far_airport != airport and connection.departure.far_airport != airport {
+      @lookup(connection) == (old self).lookup(connection)
+    }
+  }
+
+  // A repeat always succeeds, and these are the only two refusals.
+  claim if listed.has(added) { succeeds }
+  claim (fails :in_another_country(_)) == (has_places and is_listed_elsewhere(added, listed))
+  claim (fails :needs_rebuild(_, _))
+    == (is_new and names(@source, :country(country)) and every entry in listed {
+      if entry.country == country { names(@source, :airport(entry.airport)) }
+    })
+
+  claim if fails :in_another_country(given) { given == airport }
+  claim if fails :needs_rebuild(given, within) { given == airport and within == country }
+
+  claim never panics
+  claim never allocates
+  claim terminates
+
   if @zones.add(airport, country) {
-    @airports = proof_only(@airports + [ListedAirport { airport, country }])
+    proof zoned.same_rules_win_with(added, @zoned_source, old @zones, @zones, @source)
+    @airports = proof_only(listed + [added])
   }
 }
 

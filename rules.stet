@@ -108,6 +108,18 @@ pub spec fn is_listed(place: Place, airports: [ListedAirport]) -> Bool {
   any entry in airports { is_place_of(place, entry) }
 }
 
+// Some rule names the place, on either side.
+pub spec fn names(rules: [Rule], place: Place) -> Bool {
+  any rule in rules { rule.arrival.place == place or rule.departure.place == place }
+}
+
+// The list has the entry's airport in another country.
+pub spec fn is_listed_elsewhere(added: ListedAirport, airports: [ListedAirport]) -> Bool {
+  any entry in airports {
+    entry.airport == added.airport and entry.country != added.country
+  }
+}
+
 // The entry at this position gives its airport another country than an earlier one did.
 pub spec fn contradicts(airports: [ListedAirport], position: Int) -> Bool {
   0 <= position < airports.size and any earlier in 0..position {

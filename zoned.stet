@@ -46,6 +46,7 @@ pub fn Rule.names_route(self) -> Bool { @arrival.names_route() or @departure.nam
 pub fn convert(list: [rules.Rule], atlas: Atlas) -> (List<Rule>, ZoneTable) {
   require list.all(rule => atlas.missing_from(rule) is none)
   claim have_same_winners(result.0, result.1, list, atlas.source)
+  claim are_zones_for(result.1, list, atlas.source)
   claim result.0.size == list.size and every position in 0..list.size {
     can_win(result.0, position) == rules.can_win(list, atlas.source, position)
   }
@@ -55,6 +56,8 @@ pub fn convert(list: [rules.Rule], atlas: Atlas) -> (List<Rule>, ZoneTable) {
     invariant every done in list[..at] {
       is_named(done.arrival, named) and is_named(done.departure, named)
     }
+
+    invariant every place in named { rules.names(list, place) }
 
     if rule.arrival.place is some(place) { named.add(place) }
     if rule.departure.place is some(place) { named.add(place) }

@@ -178,6 +178,12 @@ inline fn Chain.read_leaf(self, field: Field, connection: Connection, store: fn(
     key
   }
 
+  // The cell is inside the tables, which `lookup` needs for its claim that it never panics.
+  prove if @can_read(connection) and Int(field) < @used_count {
+    @value_in(Int(field), connection) is not none
+      and @leaves[Int(field)].get(@cell_bytes(), cell) is not none
+  }
+
   store(Int(field), @read(@leaves[Int(field)], cell))
 }
 

@@ -71,3 +71,64 @@ pub spec fn Zoning.example(self, zone: Zone) -> Airport? {
   @atlas.country_of.keys()
     .first_where(airport => rank != 0 and @atlas.rank(@named, airport) == rank)
 }
+
+// The country is named, and so is each of its airports.
+pub spec fn is_all_named(country: Country, named: Set<Place>, airports: [ListedAirport]) -> Bool {
+  named.has(:country(country)) and every entry in airports {
+    if entry.country == country { named.has(:airport(entry.airport)) }
+  }
+}
+
+spec fn Zoning.is_default_zone(self, country: Country, default: Zone?) -> Bool {
+  if not @named.has(:country(country)) { return default == 0 }
+  zone = default else return not @ranks.has(first_rank(country))
+  @ranks.get(zone) == first_rank(country)
+}
+
+spec fn ZoneTable.is_right(self) -> Bool {
+  opaque
+
+  @cells.is_empty() == @named.is_empty()
+    and (@cells.is_empty() or (@has_countries() and @has_default_zones()))
+}
+
+spec fn ZoneTable.has_countries(self) -> Bool {
+  (every entry in @source { @countries.get(entry.airport.number) == entry.country.number })
+    and every airport: Airport {
+      @countries.get(airport.number) == unlisted
+        or any entry in @source { entry.airport == airport }
+    }
+}
+
+spec fn ZoneTable.has_default_zones(self) -> Bool {
+  @default_zones.size == country_count
+    and (every entry in @source {
+      @named.has(:airport(entry.airport))
+        or @default_zones[entry.country.number] == @zone(entry.airport)
+    })
+    and every country: Country {
+      (@default_zones[country.number] is none) == is_all_named(country, @named, @source)
+        and (@named.has(:country(country)) or @default_zones[country.number] == @zone(none))
+    }
+}
+
+// Returns an airport, or none, that no rule could tell from a new one in this country.
+pub spec fn ZoneTable.twin(self, country: Country) -> Airport? {
+  if not @named.has(:country(country)) { return none }
+  @source.first_where(
+    entry => entry.country == country and not @named.has(:airport(entry.airport))
+  )?.airport
+}
+
+// This is the earlier table with one new airport, which has its twin's zone.
+pub spec fn ZoneTable.extends(self, earlier: ZoneTable, added: ListedAirport) -> Bool {
+  @source == earlier.source + [added]
+    and identical(@named, earlier.named)
+    and (every entry in earlier.source { entry.airport != added.airport })
+    and not is_all_named(added.country, earlier.named, earlier.source)
+    and every airport: Airport? {
+      @zone(airport) == earlier.zone(
+        if airport == added.airport { earlier.twin(added.country) } else { airport }
+      )
+    }
+}

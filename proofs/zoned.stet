@@ -91,3 +91,78 @@ proof fn same_rules_win(converted: [Rule], zones: ZoneTable, list: [rules.Rule],
     }
   }
 }
+
+// The table is for these airports, and for the places that these rules name, which are all listed.
+pub spec fn are_zones_for(zones: ZoneTable, list: [rules.Rule], airports: [ListedAirport]) -> Bool {
+  opaque
+
+  zones.source == airports
+    and (every place: Place { zones.named.has(place) == rules.names(list, place) })
+    and every place in zones.named { rules.is_listed(place, airports) }
+}
+
+// Returns the connection with another far airport, or none, wherever it had this one.
+spec fn rerouted(
+  connection: rules.Connection,
+  from: codes.Airport,
+  to: codes.Airport?,
+) -> rules.Connection {
+  rules.Connection {
+    ..connection,
+    arrival: rerouted_flight(connection.arrival, from, to),
+    departure: rerouted_flight(connection.departure, from, to),
+  }
+}
+
+spec fn rerouted_flight(
+  flight: rules.Flight,
+  from: codes.Airport,
+  to: codes.Airport?,
+) -> rules.Flight {
+  rules.Flight {
+    ..flight,
+    far_airport: if flight.far_airport == from { to } else { flight.far_airport },
+  }
+}
+
+// An added airport's flights now match what its twin's did, and used to match what flights with no
+// airport still do. So no rule gains its first connection, or loses its last.
+pub proof fn same_rules_win_with(
+  added: ListedAirport,
+  converted: [Rule],
+  before: ZoneTable,
+  after: ZoneTable,
+  list: [rules.Rule],
+) {
+  require after.extends(before, added), are_zones_for(before, list, before.source)
+  require have_same_winners(converted, before, list, before.source)
+  claim have_same_winners(converted, after, list, after.source)
+  claim are_zones_for(after, list, after.source)
+  claim every position in 0..list.size {
+    rules.can_win(list, after.source, position) == rules.can_win(list, before.source, position)
+  }
+
+  twin = before.twin(added.country)
+  prove every place in before.named {
+    rules.is_within(added.airport, place, after.source)
+      == rules.is_within(twin, place, before.source)
+  }
+
+  prove every connection: rules.Connection {
+    Connection(connection, after) == Connection(rerouted(connection, added.airport, twin), before)
+  }
+
+  prove every connection: rules.Connection {
+    every rule in list {
+      rules.matches(rule, after.source, connection)
+        == rules.matches(rule, before.source, rerouted(connection, added.airport, twin))
+    }
+  }
+
+  prove every connection: rules.Connection {
+    every rule in list {
+      rules.matches(rule, before.source, connection)
+        == rules.matches(rule, after.source, rerouted(connection, added.airport, none))
+    }
+  }
+}
