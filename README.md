@@ -32,8 +32,11 @@ fn main() {
     Rule { minutes: 60 },
   ]
 
-  table = layover.build(rules, airports: airports)
+  var table = layover.build(rules, airports: airports)
   for rule in table.never_winning { Log.line("rule {rule} can never win") }
+
+  // A new route opens. From here on, its flights get the rules for the US.
+  table.add_airport(Airport("LAX"), Country("US"))
 
   connection = Connection {
     arrival: Flight {
@@ -41,7 +44,7 @@ fn main() {
       number: 112,
       terminal: Terminal("5"),
       status: :international,
-      far_airport: Airport("JFK"),  // Where it comes from.
+      far_airport: Airport("LAX"),  // Where it comes from.
     },
     departure: Flight { carrier: Carrier("BA"), number: 1434, status: :domestic },
     date: Date { year: 2027, month: 7, day: 14 },  // The arrival's local date.
@@ -61,6 +64,7 @@ fn main() {
 | `table.lookup(connection)` | Returns the minutes and the deciding rule's position, from 0, or none if no rule matches. |
 | `table.lookup_all(connections)` | Does the same for a batch, in less time for each. It shares a batch of over 128 among any idle cores. |
 | `table.check(connection, minutes)` | Returns `:allowed`, `:too_short` or `:no_rule`. Exactly the required minutes are enough. |
+| `table.add_airport(airport, country)` | Lists one more airport, without building again, or fails with an `AddError`. |
 | `table.never_winning` | Lists the rules that earlier ones cover completely, alone or between them. |
 | `table.memory_size()` | Returns the bytes that count against the limit. |
 
@@ -104,11 +108,26 @@ Otherwise, rules are only refused if neither of the two pairings below is found.
 So a hub with up to 300 such ranges is never refused for time, though it can take minutes to build.
 A higher limit moves only the last bound, but the search has none of them, and may fit in it.
 
+## When an addition is refused
+An added airport counts as listed from then on, and its country needn't have had one before. The
+rules, `never_winning` and `memory_size()` stay the same. Adding an airport again in the same
+country does nothing. There are two errors, and both leave the table just as it was.
+- `:in_another_country(airport)` means that the build or an earlier addition listed it elsewhere.
+- `:needs_rebuild(airport, country)` means that the airport is new, a rule names its country, and
+  each of that country's listed airports is named by a rule too, as with rules for SG and for SIN,
+  its only one. The tables then have no answers for the rest of that country. Build again with the
+  airport in the list, along with those that you've added. With the same rules, that country then
+  takes any number more.
+
+A table whose rules name no place keeps no airports. It accepts every addition, even a contradictory
+one, and stays as it was.
+
 ## How it works
 Each field's values are sorted into classes that no rule tells apart, and groups of fields are
 joined two at a time, by a table from a pair of classes to a new class. Airports are sorted first,
-into *zones* that are numbered so that each place is one range of them (atlas.stet, zoned.stet).
-Then there are two ways to pair the fields.
+into *zones* that are numbered so that each place is one range of them (atlas.stet, zoned.stet). An
+added airport joins the zone of its country's other airports that no rule names. Then there are two
+ways to pair the fields.
 
 **By carrier** (by_carrier/), which `build` tries first, and which suits a real hub's rules.
 1. A flight's carrier is joined with its number, its status and zone, and then its terminal
@@ -140,9 +159,9 @@ and as many lookups in batches of 500. On a server with four cores, the build ta
 
 With the arguments `1 8 1`, it lists 10,000 airports in 250 countries. Four sides in five also name
 a status, about 500 rules name one of their carrier's five places, out of 50, and ten more name only
-a place. That build takes 0.3 s and makes 9.4 MB of tables, a check takes about 40 ns, and a lookup
+a place. That build takes 0.3 s and makes 9.5 MB of tables, a check takes about 40 ns, and a lookup
 in a batch 17 ns, or 25 to 40 ns on one core. Those times are from a machine where the plain hub's
-check takes 17 ns.
+check takes 17 ns. Adding a thousand airports to it takes about 10 microseconds in all.
 
 The airport list takes 73 KB if any rule names a place, however long it is. What costs more is the
 number of different places that the rules name, above all with no carrier, since those multiply
@@ -185,6 +204,12 @@ proofs are in each folder's proofs/.
 - A rule for a country gives every connection the same minutes as that rule written out, in its
   position, once for each of the country's listed airports.
 - The order of the airport list changes no lookup's answer, and nor does repeating an entry.
+- If any rule names a place, a new airport that `add_airport` accepts goes on the table's list, and
+  all of the above holds with the longer list. No answer changes for a connection that has it as
+  neither far airport, and nor do the rules, `never_winning` or `memory_size()`.
+- `add_airport` fails exactly as "When an addition is refused" says. A refusal, a repeat, or any
+  addition when no rule names a place, leaves the table just as it was. It can't panic or loop
+  forever, and allocates nothing.
 - A table that `build` returns has a `memory_size()` within the limit. That it's the memory which
   the table really holds is only tested.
 - `build` fails with `:backwards_range` exactly when some rule has one, and names the first.
@@ -215,6 +240,7 @@ answer.
 - That a refusal after a pairing was tried gives the true reason: random lists at and just below the
   size of their tables by carrier, and a list past each bound. `:table_length` is only tested below
   `build`, and for one of the tables.
+- That additions are quick. test/new_airports.stet allows a second for a thousand.
 - That the search finds the smallest pairing, for six sample lists.
 - That each code has a number of its own, in either case, and that other text is refused.
 - That the example above builds and runs in another project, which has nothing of the package's to
