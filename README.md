@@ -204,9 +204,10 @@ proofs are in each folder's proofs/.
 - A rule for a country gives every connection the same minutes as that rule written out, in its
   position, once for each of the country's listed airports.
 - The order of the airport list changes no lookup's answer, and nor does repeating an entry.
-- If any rule names a place, a new airport that `add_airport` accepts goes on the table's list, and
-  all of the above holds with the longer list. No answer changes for a connection that has it as
-  neither far airport, and nor do the rules, `never_winning` or `memory_size()`.
+- If any rule names a place, an airport that `add_airport` accepts counts as listed in all of the
+  above.
+- An addition changes no answer unless the arrival comes from that airport or the departure goes to
+  it. It never changes the rules, `never_winning` or `memory_size()`.
 - `add_airport` fails exactly as "When an addition is refused" says. A refusal, a repeat, or any
   addition when no rule names a place, leaves the table just as it was. It can't panic or loop
   forever, and allocates nothing.
@@ -220,7 +221,8 @@ proofs are in each folder's proofs/.
   tries neither pairing.
 
 The proofs start from codes such as a `Carrier`, and not from their text. They don't say that
-`build` accepts rules that would fit, or that it ends. In `build` and `lookup_all`, indexes and sums
+`build` accepts rules that would fit, that it keeps the smaller tables, or that it ends, and they
+don't bound the memory that it uses while it runs. In `build` and `lookup_all`, indexes and sums
 that aren't proved safe are checked at run time, so a slip there would panic, and not give a wrong
 answer.
 
