@@ -58,3 +58,61 @@ README.md or NOTES.md names each of these gaps, but each could hurt a user.
    refused for `:flight_classes`, though with 500 it takes only 15 MB.
 5. **Nothing bounds a build's working memory.** `booking_hub(1, 65_535)` builds to 7 MB in 0.3 s.
    `booking_hub(1, 66_000)` takes 28 s and 2 GB, at the default limit, to be refused for its length.
+
+## 2027-01-08, at d1e1135
+A second review, of what the first didn't try. No wrong answer, lost data or panic. There's one more
+bug in what a build costs. The code hasn't changed, so the first review's findings still stand.
+
+Times are from `stet build` on four cores, with `world()` as the airport list.
+
+### Tried
+- Calling the package from another project: the texts of bad codes and of mistakes in a list, no
+  rules at limits of 0 and 2^56, `FlightNumber.of`, and an addition to a table that's kept in a Map.
+- A rule for every value of a field: 17,576 airports, 676 countries, 1,332 terminals, 1,296
+  carriers, 9,999 flight numbers and 10,000 years. Also lists of 255 to 257 and 65,534 to 65,537
+  rules in which every rule wins. For each, single lookups, batches from 16 tasks at once and a
+  batch of 3,000,001 all agreed with the plain version.
+- Some eighty builds of other shapes: the same list twice, a repeated rule for anything, a second
+  list after that rule, rules for each day, dates over 30 years, pairs of flights or of airports,
+  and a rule for each airport. Each table gave the plain version's answers for 3,000 connections.
+
+### Bug
+1. **A rule for each airport, with a few for carriers, takes minutes to build at the default
+   limit.** The tables are small and their answers are right. Unlike the first review's slow build,
+   this needs no higher limit.
+   - Input: these rules, in order.
+     1. For each `entry` of `world()`,
+        `Rule { arrival: Flights { place: :airport(entry.airport) }, minutes: 60 }`. In the rows
+        marked "× 5", each is written five times, for the departure's terminals 1 to 5.
+     2. `carrier_defaults(N)`.
+     3. `Rule { minutes: 60 }`.
+   - Right: seconds. The last column is what the package's own search, `pairing.build`, takes on a
+     list of that shape and length, for tables of the same size. README.md warns of minutes only for
+     a refusal, or for ranges of flight numbers with no carrier, and these lists have no range.
+   - Seen, with one build running at a time:
+
+   | Rules for airports | N | Tables, in bytes | `build` | The search alone |
+   |-:|-:|-:|-:|-:|
+   | 10,000 | 30 | 871,387 | 35 s | 0.1 s |
+   | 10,000 | 300 | 6,275,923 | 83 s | 0.1 s |
+   | 10,000 × 5 | 30 | 5,201,738 | 159 s | 19 s |
+
+   Without the 30 carriers' rules, the first list takes 2 s. With a limit of 6 MiB, the last takes
+   32 s, for the same size. With 4,000 airports × 5 and 30 carriers, the default limit gives 16.8 MB
+   in 57 s, and a limit of 6 MiB gives 2.2 MB in 7 s.
+
+### For the owner to decide
+README.md or NOTES.md gives each of these rules, but each could hurt a user.
+1. **A flight with no status can be allowed less time than either status needs.** Take rules for
+   domestic arrivals 75, international arrivals 120 and anything 45. An arrival whose status is left
+   out is allowed with 45 minutes, which is too short whichever it really is. The field is optional,
+   so a caller who forgets it gets no warning.
+2. **An airport that's added in the wrong country is accepted, and can't be put right.** List EDI in
+   GB, with rules for arrivals from GB 100 and anything 60. Adding GLA in "UK" succeeds, and 60
+   minutes from GLA are still allowed. Adding GLA in GB is then refused as "already listed in
+   another country", which says neither which country nor that only a new build will mend it.
+3. **The default limit can give tables that are 23 times as large, and slower to build too.** Take a
+   rule for each of one carrier's arrivals `n` from 1 to 1,000, which also names the airport of
+   `world()[n % 200]`, `Status.all[n % 2]` and the terminal `n % 2`, and then a rule for anything.
+   That takes 12,984,432 bytes and 2 s. With a limit of 1 MiB, it takes 554,861 bytes and 0.03 s.
+   NOTES.md allows the size, but says that the smaller tables "are slower to build".
