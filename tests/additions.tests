@@ -123,5 +123,6 @@ test "a refused addition is told in a user's words" {
   expect "{AddError.in_another_country(Airport("bos"))}"
     == "the airport BOS is already listed in another country"
   expect "{AddError.needs_rebuild(Airport("ORK"), Country("IE"))}"
-    == "this table can't take a new airport in IE, so build it again with ORK listed"
+    == "this table can't take a new airport in IE, "
+      + "so build it again with the table's own airport list and ORK"
 }
