@@ -9,8 +9,8 @@ part proofs/atlas
 import ./codes { Airport, Country, airport_count, country_count }
 import ./compiler/bit_sets { is_ascending }
 import ./rules {
-  ListedAirport, Place, Rule, contradicts, is_first_contradiction, is_listed, is_listed_elsewhere,
-  is_within, unlisted_place,
+  ListedAirport, Place, Rule, contradicts, is_alphabetical, is_first_contradiction, is_listed,
+  is_listed_elsewhere, is_within, unlisted_place,
 }
 
 pub type Zone = u16 where it <= airport_count
@@ -121,7 +121,7 @@ pub type ZoneTable {
 
   cells: List<Zone> = [],  // One for each airport's code, and a last one for no airport.
 
-  // Only additions read these two. For each airport's code, the first has its country's number, or
+  // No query reads these two. For each airport's code, the first has its country's number, or
   // `unlisted`. For each country's, the second has the zone of its airports that no rule names.
   countries: List<u16> = [],
   default_zones: List<Zone?> = [],
@@ -205,6 +205,29 @@ pub inline fn ZoneTable.zone(self, airport: Airport?) -> Zone {
 
 pub fn ZoneTable.size(self) -> Int {
   2 * (@cells.size + @countries.size) + 4 * @default_zones.size
+}
+
+pub fn ZoneTable.airport_list(self) -> List<ListedAirport> {
+  claim is_alphabetical(result)
+  claim every entry: ListedAirport {
+    result.has(entry) == (not @named.is_empty() and @source.has(entry))
+  }
+
+  var list = List<ListedAirport>()
+  for number, country in @countries {
+    invariant is_alphabetical(list)
+    invariant every entry: ListedAirport {
+      list.has(entry) == (entry.airport.number < number and @source.has(entry))
+    }
+
+    if country == unlisted { continue }
+    list.push(ListedAirport {
+      airport: codes.numbered_airport(u16(number)),
+      country: codes.numbered_country(country),
+    })
+  }
+
+  list
 }
 
 pub type AddError =

@@ -90,6 +90,11 @@ pub fn Country.new(code: Str) -> Country fails BadCode {
   Country { number: read_letters(code) else fail :country(code) }
 }
 
+// The numbers are in the alphabetical order of their codes.
+internal fn numbered_airport(number: AirportNumber) -> Airport { Airport { number } }
+
+internal fn numbered_country(number: CountryNumber) -> Country { Country { number } }
+
 fn read_letters(code: Str) -> u16? {
   var number = 0
   for byte in code.bytes {

@@ -11,7 +11,7 @@ import ./compiler/chains { Chain }
 import ./compiler/pairing
 import ./rules {
   are_losers, has_backwards_range, is_backwards, is_decision, is_first_contradiction, is_winner,
-  unlisted_place, contradicts, is_listed_elsewhere, names,
+  unlisted_place, contradicts, is_listed_elsewhere, names, is_alphabetical,
 }
 import ./zoned
 
@@ -300,6 +300,16 @@ pub fn Table.add_airport(edit self, airport: Airport, country: Country) fails Ad
     proof zoned.same_rules_win_with(added, @zoned_source, old @zones, @zones, @source)
     @airports = proof_only(listed + [added])
   }
+}
+
+// Returns every airport that the build listed or that was added since, for building again. A table
+// whose rules name no place keeps none.
+pub fn Table.airport_list(self) -> List<ListedAirport> {
+  spec has_places = any place: Place { names(@source, place) }
+  claim every entry: ListedAirport { result.has(entry) == (has_places and @airports.has(entry)) }
+  claim is_alphabetical(result)
+
+  @zones.airport_list()
 }
 
 // Returns the first rule that matches the connection, and its minutes. This and `check` are inline

@@ -246,6 +246,29 @@ test "both pairings agree with the plain versions after each addition" (seed: u3
   expect both.map(table => table.memory_size()) == sizes
 }
 
+test "building again when an addition says so loses no airport" (seed: u32, count: u8) {
+  set_time_limit(120s)
+  list = small_routes.random_rules(seed, count / 4)
+  var airports = small_routes.airports(seed), rng = random.new(seed)
+  var table = build(list, airports: airports)
+  for _ in 0..12 {
+    added = small_routes.random_addition(edit rng)
+    table.add_airport(added.airport, added.country) catch refusal {
+      if refusal is not :needs_rebuild(_, _) { continue }
+      table = build(list, airports: table.airport_list() + [added])
+    }
+
+    airports.push(added)
+    expect table.airport_list() == plain.airport_list(list, airports)
+  }
+
+  rebuilt = build(list, table.memory_size(), table.airport_list())
+  expect rebuilt.never_winning == table.never_winning
+  for query in small_routes.addable_connections(edit rng) {
+    expect rebuilt.lookup(query) == table.lookup(query) == plain.lookup(list, query, airports)
+  }
+}
+
 test "rules with statuses and places fit their exact size, and no less" (seed: u32, count: u8) {
   set_time_limit(120s)
   (list, airports) = (small_routes.random_rules(seed, count), small_routes.airports(seed))

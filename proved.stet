@@ -50,3 +50,32 @@ pub proof fn order_of_airports_is_ignored(one: Table, other: Table, connection: 
     matches(rule, one.airports, connection) == matches(rule, other.airports, connection)
   }
 }
+
+// A table that's built from the same rules and another's airport list gives the same answers,
+// whatever was added to the other.
+pub proof fn rebuild_keeps_answers(table: Table, rebuilt: Table, connection: Connection) {
+  require rebuilt.source == table.source, rebuilt.airports == table.airport_list()
+  claim rebuilt.lookup(connection) == table.lookup(connection)
+
+  rebuild_keeps_other_answers(table, [], rebuilt, connection)
+}
+
+// If that build lists more airports, only those who fly from or to them can get another answer.
+pub proof fn rebuild_keeps_other_answers(
+  table: Table,
+  more: [ListedAirport],
+  rebuilt: Table,
+  connection: Connection,
+) {
+  require rebuilt.source == table.source, rebuilt.airports == table.airport_list() + more
+  require every entry in more {
+    connection.arrival.far_airport != entry.airport
+      and connection.departure.far_airport != entry.airport
+  }
+
+  claim rebuilt.lookup(connection) == table.lookup(connection)
+
+  prove every rule in table.source {
+    matches(rule, rebuilt.airports, connection) == matches(rule, table.airports, connection)
+  }
+}

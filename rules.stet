@@ -120,6 +120,15 @@ pub spec fn is_listed_elsewhere(added: ListedAirport, airports: [ListedAirport])
   }
 }
 
+// The airports are in the order of their codes, and none comes twice.
+pub spec fn is_alphabetical(airports: [ListedAirport]) -> Bool {
+  every later in 0..airports.size {
+    every earlier in 0..later {
+      airports[earlier].airport.number < airports[later].airport.number
+    }
+  }
+}
+
 // The entry at this position gives its airport another country than an earlier one did.
 pub spec fn contradicts(airports: [ListedAirport], position: Int) -> Bool {
   0 <= position < airports.size and any earlier in 0..position {

@@ -89,6 +89,7 @@ spec fn ZoneTable.is_right(self) -> Bool {
   opaque
 
   @cells.is_empty() == @named.is_empty()
+    and @countries.is_empty() == @named.is_empty()
     and (@cells.is_empty() or (@has_countries() and @has_default_zones()))
 }
 

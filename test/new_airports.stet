@@ -18,6 +18,9 @@ fn check_additions(edit table: Table, rules: [Rule], airports: [ListedAirport], 
     panic("the wrong rules are listed as never winning")
   }
 
+  if table.airport_list() != plain.airport_list(rules, airports) { panic("the wrong airport list") }
+  rebuilt = layover.build(rules, size, table.airport_list())
+
   // Each new airport has flights from it, to it, and to another new one.
   var connections = workloads.connections(1, rules, 60_000)
   for at, edit connection in connections {
@@ -28,6 +31,7 @@ fn check_additions(edit table: Table, rules: [Rule], airports: [ListedAirport], 
   }
 
   batch = table.lookup_all(connections)
+  if rebuilt.lookup_all(connections) != batch { panic("building again changed an answer") }
   for at, connection in connections {
     expected = plain.lookup(rules, connection, airports)
     if table.lookup(connection) != expected or batch[at] != expected {

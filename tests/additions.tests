@@ -2,7 +2,7 @@
 
 import layover { AddError, Airport, Country, Decision, Flights, Rule, Table }
 import ./places { anything, ba_from, from, to }
-import ./samples { airports, connection }
+import ./samples { airports, connection, listed }
 
 fn sample_table() -> Table {
   us_to_india = Rule { ..from("US", 150), departure: to("IN").departure }
@@ -105,6 +105,40 @@ test "a country whose listed airports are all named takes one more build, and on
   table = layover.build(rules, airports: airports(["ORK IE"]))
   add(edit table, "SNN IE")
   expect rule_for(table, "BA 1 SNN", "EDI") == 1
+}
+
+test "a build with the table's own airport list keeps what was added" {
+  rules = [ba_from("DUB"), from("IE", 100), from("US", 120), anything]
+  var table = layover.build(rules, airports: listed(["JFK US", "DUB IE"]))
+  add(edit table, "LAX US")
+  expect add(edit table, "ORK IE") fails :needs_rebuild(_, _)
+  expect table.airport_list() == listed(["DUB IE", "JFK US", "LAX US"])
+
+  table = layover.build(rules, airports: table.airport_list() + listed(["ORK IE"]))
+  expect table.check(connection("AA 1 LAX", "BA 2"), 60)
+    == :too_short(Decision { rule: 2, minutes: 120 })
+  expect rule_for(table, "AA 1 ORK", "EDI") == 1
+  expect rule_for(table, "BA 1 DUB", "EDI") == 0
+}
+
+const jumbled: List<Text> = ["JFK US", "ZZZ ZZ", "BOS US", "jfk us", "CDG FR"]
+
+test "a table's airport list has each airport once, in alphabetical order" {
+  var table = layover.build([from("US", 100), anything], airports: listed(jumbled))
+  in_order = listed(["BOS US", "CDG FR", "JFK US", "ZZZ ZZ"])
+  expect table.airport_list() == in_order
+
+  add(edit table, "AAA AA")
+  add(edit table, "JFK US")
+  expect add(edit table, "BOS GB") fails :in_another_country(_)
+  expect table.airport_list() == listed(["AAA AA"]) + in_order
+}
+
+test "a table whose rules name no place has an empty airport list" {
+  var table = layover.build([anything], airports: listed(jumbled))
+  expect table.airport_list() == []
+  for entry in ["AAA AA", "JFK US", "BOS GB"] { add(edit table, entry) }
+  expect table.airport_list() == []
 }
 
 test "a country that no rule names takes new airports, even if its others are all named" {

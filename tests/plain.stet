@@ -33,6 +33,12 @@ fn includes(flights: Flights, flight: Flight, entry: ListedAirport?) -> Bool {
     }
 }
 
+// Returns the airports that a table gives back.
+pub fn airport_list(rules: [Rule], airports: [ListedAirport]) -> List<ListedAirport> {
+  if rules.all(rule => rule.arrival.place is none and rule.departure.place is none) { return [] }
+  Set.of(airports).keys().sorted_by(entry => "{entry.airport}")
+}
+
 // Adds an entry to the list of airports, or returns why it's refused.
 pub fn add_airport(
   rules: [Rule],

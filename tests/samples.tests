@@ -35,11 +35,14 @@ pub fn place(code: Str) -> Place {
   if code.size == 3 { :airport(Airport(code)) } else { :country(Country(code)) }
 }
 
-// Returns five airports, and then any more, which are written like "LAX US".
+// Reads airports that are written like "LAX US".
+pub fn listed(entries: [Text]) -> List<ListedAirport> {
+  entries.map(entry => ListedAirport { airport: Airport(entry[..3]), country: Country(entry[4..]) })
+}
+
+// Returns five airports, and then any more.
 pub fn airports(more: [Text] = []) -> List<ListedAirport> {
-  (["JFK US", "BOS US", "DUB IE", "DEL IN", "EDI GB"] + more).map(entry => {
-    ListedAirport { airport: Airport(entry[..3]), country: Country(entry[4..]) }
-  })
+  listed(["JFK US", "BOS US", "DUB IE", "DEL IN", "EDI GB"] + more)
 }
 
 pub fn rules() -> List<Rule> {
