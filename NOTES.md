@@ -17,6 +17,8 @@ None.
    position, once for each of the country's listed airports.
 8. Adding an airport changes no answer for a connection that has it as neither flight's far airport.
 9. After a refused addition, I still have the table just as it was.
+10. A table that's built from the same rules and another table's airport list gives the same answers
+    as that table, whatever was added to it.
 
 ## Other rules
 - A table holds one airport's rules, and the caller keeps a table for each.

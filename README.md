@@ -36,7 +36,11 @@ fn main() {
   for rule in table.never_winning { Log.line("rule {rule} can never win") }
 
   // A new route opens. From here on, its flights get the rules for the US.
-  table.add_airport(Airport("LAX"), Country("US"))
+  lax = ListedAirport { airport: Airport("LAX"), country: Country("US") }
+  table.add_airport(lax.airport, lax.country) catch :needs_rebuild(_, _) {
+    // The table's own list has every earlier addition, and `airports` doesn't.
+    table = layover.build(rules, airports: table.airport_list() + [lax])
+  }
 
   connection = Connection {
     arrival: Flight {
@@ -65,6 +69,7 @@ fn main() {
 | `table.lookup_all(connections)` | Does the same for a batch, in less time for each. It shares a batch of over 128 among any idle cores. |
 | `table.check(connection, minutes)` | Returns `:allowed`, `:too_short` or `:no_rule`. Exactly the required minutes are enough. |
 | `table.add_airport(airport, country)` | Lists one more airport, without building again, or fails with an `AddError`. |
+| `table.airport_list()` | Returns every airport that was listed or added, once each with its country, in alphabetical order of the airport's code. |
 | `table.never_winning` | Lists the rules that earlier ones cover completely, alone or between them. |
 | `table.memory_size()` | Returns the bytes that count against the limit. |
 
@@ -115,12 +120,13 @@ country does nothing. There are two errors, and both leave the table just as it 
 - `:in_another_country(airport)` means that the build or an earlier addition listed it elsewhere.
 - `:needs_rebuild(airport, country)` means that the airport is new, a rule names its country, and
   each of that country's listed airports is named by a rule too, as with rules for SG and for SIN,
-  its only one. The tables then have no answers for the rest of that country. Build again with the
-  airport in the list, along with those that you've added. With the same rules, that country then
-  takes any number more.
+  its only one. The tables then have no answers for the rest of that country. Build again with
+  `table.airport_list()` and the new airport, as the example above does, and pass your memory limit
+  again if you set one. Your first list would lose the airports that you've added since. With the
+  same rules, that country then takes any number more.
 
-A table whose rules name no place keeps no airports. It accepts every addition, even a contradictory
-one, and stays as it was.
+A table whose rules name no place keeps no airports, so its `airport_list()` is empty. It accepts
+every addition, even a contradictory one, and stays as it was.
 
 ## How it works
 Each field's values are sorted into classes that no rule tells apart, and groups of fields are
@@ -211,6 +217,12 @@ proofs are in each folder's proofs/.
 - `add_airport` fails exactly as "When an addition is refused" says. A refusal, a repeat, or any
   addition when no rule names a place, leaves the table just as it was. It can't panic or loop
   forever, and allocates nothing.
+- `airport_list` has exactly the airports that were listed or added, once each with its country, or
+  none if no rule names a place. They're in the order of their codes' numbers. That this order is
+  alphabetical is only tested.
+- A table that's built from the same rules and another's `airport_list` gives the same answers. If
+  more airports are listed too, only a connection from or to one of those can get another answer.
+  That such a build succeeds is only tested.
 - A table that `build` returns has a `memory_size()` within the limit. That it's the memory which
   the table really holds is only tested.
 - `build` fails with `:backwards_range` exactly when some rule has one, and names the first.

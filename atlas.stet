@@ -240,8 +240,8 @@ pub AddError is Shown {
   fn text(self) -> Text {
     match self {
       :in_another_country(airport) => "the airport {airport} is already listed in another country"
-      :needs_rebuild(airport, country) =>
-        "this table can't take a new airport in {country}, so build it again with {airport} listed"
+      :needs_rebuild(airport, country) => "this table can't take a new airport in {country}, "
+        + "so build it again with the table's own airport list and {airport}"
     }
   }
 }
