@@ -77,6 +77,15 @@ test "an airport may be the first in its country, and then stays in it" {
   expect rule_for(table, "AA 1 CDG", "DEL") == 3
 }
 
+test "a refusal to move an airport says where it's listed, and what can move it" {
+  var table = layover.build([from("GB", 100), anything], airports: listed(["EDI GB"]))
+  add(edit table, "GLA UK")
+  expect add(edit table, "GLA GB") fails error
+    and "{error}".contains("GLA is already listed in UK, and only a new build can move it")
+  expect rule_for(table, "BA 1 GLA", "EDI") == 1
+  expect add(edit table, "EDI IE") fails error and "{error}".contains("EDI is already listed in GB")
+}
+
 test "a table whose rules name no place accepts every addition, and stays as it was" {
   international = Rule { arrival: Flights { status: :international }, minutes: 90 }
   var table = layover.build([international, anything], airports: each(airports(), []))
