@@ -246,6 +246,22 @@ test "both pairings agree with the plain versions after each addition" (seed: u3
   expect both.map(table => table.memory_size()) == sizes
 }
 
+test "a refusal to move an airport always names the country that it's in" (seed: u32) {
+  var airports = small_routes.airports(seed), rng = random.new(seed)
+  list = [Rule { arrival: Flights { place: samples.place("US") }, minutes: 100 }]
+  var table = build(list, airports: airports)
+  for _ in 0..12 {
+    added = small_routes.random_addition(edit rng)
+    table.add_airport(added.airport, added.country) catch refusal {
+      expect airports.first_where(entry => entry.airport == added.airport) is some(listed)
+        and "{refusal}".contains(" in {listed.country}")
+      continue
+    }
+
+    airports.push(added)
+  }
+}
+
 test "building again when an addition says so loses no airport" (seed: u32, count: u8) {
   set_time_limit(120s)
   list = small_routes.random_rules(seed, count / 4)
