@@ -117,7 +117,9 @@ A higher limit moves only the last bound, but the search has none of them, and m
 An added airport counts as listed from then on, and its country needn't have had one before. The
 rules, `never_winning` and `memory_size()` stay the same. Adding an airport again in the same
 country does nothing. There are two errors, and both leave the table just as it was.
-- `:in_another_country(airport)` means that the build or an earlier addition listed it elsewhere.
+- `:in_another_country(airport, country)` means that the build or an earlier addition listed it
+  elsewhere, and gives the country that it's listed in. Only a new build can move it. Correct its
+  entry in the list that `table.airport_list()` returns, and build with that.
 - `:needs_rebuild(airport, country)` means that the airport is new, a rule names its country, and
   each of that country's listed airports is named by a rule too, as with rules for SG and for SIN,
   its only one. The tables then have no answers for the rest of that country. Build again with

@@ -231,15 +231,17 @@ pub fn ZoneTable.airport_list(self) -> List<ListedAirport> {
 }
 
 pub type AddError =
-  // This airport is already listed in another country.
-  | in_another_country(Airport)
+  // This airport is already listed in this country, which isn't the one that was given.
+  | in_another_country(Airport, Country)
   // The table has no answers for a new airport in this country, and has to be built again.
   | needs_rebuild(Airport, Country)
 
 pub AddError is Shown {
   fn text(self) -> Text {
     match self {
-      :in_another_country(airport) => "the airport {airport} is already listed in another country"
+      :in_another_country(airport, country) =>
+        "the airport {airport} is already listed in {country}, and only a new build can move it, "
+          + "so correct it in the table's own airport list and build with that"
       :needs_rebuild(airport, country) => "this table can't take a new airport in {country}, "
         + "so build it again with the table's own airport list and {airport}"
     }
@@ -256,12 +258,15 @@ pub fn ZoneTable.add(edit self, airport: Airport, country: Country) -> Bool fail
   claim if succeeds { result == (is_new and not @named.is_empty()) }
   claim if succeeds and result { @extends(old self, added) } else { identical(self, old self) }
   claim @size() == (old self).size()
-  claim (fails :in_another_country(_))
+  claim (fails :in_another_country(_, _))
     == (not @named.is_empty() and is_listed_elsewhere(added, old @source))
   claim (fails :needs_rebuild(_, _)) == (is_new and is_all_named(country, @named, old @source))
 
   if @cells.is_empty() or @countries[airport.number] == country.number { return false }
-  if @countries[airport.number] != unlisted { fail :in_another_country(airport) }
+  if @countries[airport.number] != unlisted {
+    fail :in_another_country(airport, codes.numbered_country(@countries[airport.number]))
+  }
+
   zone = @default_zones[country.number] else fail :needs_rebuild(airport, country)
 
   @cells[airport.number] = zone

@@ -283,13 +283,16 @@ pub fn Table.add_airport(edit self, airport: Airport, country: Country) fails Ad
 
   // A repeat always succeeds, and these are the only two refusals.
   claim if listed.has(added) { succeeds }
-  claim (fails :in_another_country(_)) == (has_places and is_listed_elsewhere(added, listed))
+  claim (fails :in_another_country(_, _)) == (has_places and is_listed_elsewhere(added, listed))
   claim (fails :needs_rebuild(_, _))
     == (is_new and names(@source, :country(country)) and every entry in listed {
       if entry.country == country { names(@source, :airport(entry.airport)) }
     })
 
-  claim if fails :in_another_country(given) { given == airport }
+  claim if fails :in_another_country(given, within) {
+    given == airport and listed.has(ListedAirport { airport, country: within })
+  }
+
   claim if fails :needs_rebuild(given, within) { given == airport and within == country }
 
   claim never panics

@@ -62,9 +62,11 @@ test "an airport may be added again in the same country" {
 
 test "an airport that's listed in another country is refused, and the table goes on as it was" {
   var table = sample_table()
-  expect add(edit table, "BOS GB") fails :in_another_country(airport) and airport == Airport("BOS")
+  expect add(edit table, "BOS GB") fails :in_another_country(airport, country)
+    and "{airport} {country}" == "BOS US"
   expect rule_for(table, "AA 1 BOS", "EDI") == 2
-  expect add(edit table, "DUB US") fails :in_another_country(airport) and airport == Airport("DUB")
+  expect add(edit table, "DUB US") fails :in_another_country(airport, country)
+    and "{airport} {country}" == "DUB IE"
   expect rule_for(table, "AA 1 DUB", "EDI") == 3
   expect add(edit table, "LAX US") succeeds
 }
@@ -73,16 +75,21 @@ test "an airport may be the first in its country, and then stays in it" {
   var table = sample_table()
   add(edit table, "CDG FR")
   expect rule_for(table, "AA 1 CDG", "DEL") == 3
-  expect add(edit table, "CDG US") fails :in_another_country(airport) and airport == Airport("CDG")
+  expect add(edit table, "CDG US") fails :in_another_country(airport, country)
+    and "{airport} {country}" == "CDG FR"
   expect rule_for(table, "AA 1 CDG", "DEL") == 3
 }
 
 test "a refusal to move an airport says where it's listed, and what can move it" {
   var table = layover.build([from("GB", 100), anything], airports: listed(["EDI GB"]))
   add(edit table, "GLA UK")
+  expect add(edit table, "GLA GB") fails :in_another_country(airport, country)
+    and "{airport} {country}" == "GLA UK"
   expect add(edit table, "GLA GB") fails error
     and "{error}".contains("GLA is already listed in UK, and only a new build can move it")
   expect rule_for(table, "BA 1 GLA", "EDI") == 1
+  expect add(edit table, "EDI IE") fails :in_another_country(airport, country)
+    and "{airport} {country}" == "EDI GB"
   expect add(edit table, "EDI IE") fails error and "{error}".contains("EDI is already listed in GB")
 }
 
@@ -109,7 +116,7 @@ test "a country whose listed airports are all named takes one more build, and on
   // The refused airport wasn't listed, and those that were need no build.
   expect add(edit table, "ORK IE") fails :needs_rebuild(_, _)
   expect add(edit table, "DUB IE") succeeds
-  expect add(edit table, "EDI IE") fails :in_another_country(_)
+  expect add(edit table, "EDI IE") fails :in_another_country(_, _)
 
   table = layover.build(rules, airports: airports(["ORK IE"]))
   add(edit table, "SNN IE")
@@ -139,7 +146,7 @@ test "a table's airport list has each airport once, in alphabetical order" {
 
   add(edit table, "AAA AA")
   add(edit table, "JFK US")
-  expect add(edit table, "BOS GB") fails :in_another_country(_)
+  expect add(edit table, "BOS GB") fails :in_another_country(_, _)
   expect table.airport_list() == listed(["AAA AA"]) + in_order
 }
 
@@ -163,8 +170,9 @@ test "an addition can't make a rule win that's listed as never winning" {
 }
 
 test "a refused addition is told in a user's words" {
-  expect "{AddError.in_another_country(Airport("bos"))}"
-    == "the airport BOS is already listed in another country"
+  expect "{AddError.in_another_country(Airport("bos"), Country("us"))}"
+    == "the airport BOS is already listed in US, and only a new build can move it, "
+      + "so correct it in the table's own airport list and build with that"
   expect "{AddError.needs_rebuild(Airport("ORK"), Country("IE"))}"
     == "this table can't take a new airport in IE, "
       + "so build it again with the table's own airport list and ORK"

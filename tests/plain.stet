@@ -48,8 +48,8 @@ pub fn add_airport(
   places: List<Place?> =
     rules.map(rule => rule.arrival.place) + rules.map(rule => rule.departure.place)
   if places.all(place => place is none) or airports.has(added) { return none }
-  if airports.any(entry => entry.airport == added.airport) {
-    return :in_another_country(added.airport)
+  if airports.first_where(entry => entry.airport == added.airport) is some(listed) {
+    return :in_another_country(added.airport, listed.country)
   }
 
   others = airports.filter(entry => entry.country == added.country)
