@@ -1,13 +1,30 @@
 // Checks builds at full size, for the scripts in test/ and slow/.
 
-import layover { ListedAirport, Rule }
+import layover { ListedAirport, Rule, Table }
 import ./plain
 import ./plain_losers
 import ./workloads
 
-// Compares the table with the plain versions.
 pub fn check_answers(rules: [Rule], memory_limit: Size, airports: [ListedAirport] = []) {
+  check_table(layover.build(rules, memory_limit, airports), rules, airports)
+}
+
+// Builds with the world's airports, and checks the tables' size and the build's time as well as the
+// answers. It allows twice the time, since scripts run side by side and machines differ.
+pub fn check_cost(rules: [Rule], memory_limit: Size, max_size: Size, about: Duration) {
+  airports = workloads.world()
+  start = Clock.monotonic()
   table = layover.build(rules, memory_limit, airports)
+  taken = Clock.monotonic() - start
+  Log.line("{rules.size} rules took {table.memory_size().with_commas()} bytes and {taken.ms()} ms")
+  if table.memory_size() > max_size { panic("the tables are too large") }
+  if taken > about * 2 { panic("the build was slow") }
+
+  check_table(table, rules, airports)
+}
+
+// Compares the table with the plain versions.
+fn check_table(table: Table, rules: [Rule], airports: [ListedAirport]) {
   if table.never_winning != plain_losers.never_winning(rules, airports) {
     panic("the wrong rules are listed as never winning")
   }

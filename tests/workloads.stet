@@ -235,6 +235,13 @@ pub fn terminal_defaults(count: Size) -> List<Rule> {
   })
 }
 
+// A rule for the arrivals from each of this many of the world's countries.
+pub fn country_defaults(count: Size) -> List<Rule> {
+  countries[..count].map(country => {
+    Rule { arrival: Flights { place: :country(country) }, minutes: 90 }
+  })
+}
+
 // Rules for one day each and otherwise open, this many days apart from the start of the year 0.
 pub fn single_days(count: Size, days_apart: Size) -> List<Rule> {
   List.filled_by(count, at => {
