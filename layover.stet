@@ -147,6 +147,12 @@ pub fn build(
     joins.build never called and pairing.build never called
   }
 
+  // The search's cost grows with its room, so it only gets more than the default once it has found
+  // nothing in a quarter as much.
+  claim before pairing.build(_, given) {
+    given <= default_memory_limit or any pairing.build(_, less) returned none { given <= 4 * less }
+  }
+
   // These are typing mistakes, and to skip a rule could allow a connection that it should forbid.
   if list.find_where(has_backwards_range) is some(rule) { fail :backwards_range(rule) }
   known = Atlas(airports) catch contradiction { fail :two_countries(contradiction.airport) }
