@@ -65,6 +65,7 @@ None.
 - A list is never refused for too much work if at most 300 of its rules have a range of flight
   numbers with no carrier, however many other rules it has and however long it takes.
 - A refusal means that no pairing was found, and not that none exists. The search gives up on one
-  that it estimates at over twice the limit. Rules that would fit may only be refused as
-  `:too_complex`, at a bound that README.md gives, or because their tables by carrier don't fit.
+  that it estimates at over twice the limit, or twice the tables by carrier that it has to beat.
+  Rules that would fit may only be refused as `:too_complex`, at a bound that README.md gives, or
+  because their tables by carrier don't fit.
 - If rules are both past a bound and over the limit, the error is for whichever is met first.

@@ -157,8 +157,11 @@ rule, so few short lists get here.
    (pairing.stet). It goes by estimates, so it can miss the smallest pairing.
 3. The 13 or 21 tables are written with one to four bytes for a cell (chains.stet).
 
-After the search, `build` tries by carrier again with more time, and keeps the smaller tables. It
-refuses the rules only if it finds neither. So a refusal can take a minute or more.
+If the first try isn't kept, `build` looks for both pairings, and keeps the smaller tables. It gives
+them room in stages, which start at 1 to 64 MiB and grow fourfold up to the limit. Once one pairing
+fits, the other only gets enough room to beat it, so the rest of a generous limit costs nothing. It
+refuses the rules only if it finds neither in the whole limit. So a refusal can take a minute or
+more, and longer under a higher limit.
 
 ## Speed and size
 bench/booking.stet is a booking site's load: one build of 5,000 rules, 25 million calls of `check`,

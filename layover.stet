@@ -198,8 +198,8 @@ fn first_budget(list: [zoned.Rule], room: Int) -> Budget {
   Budget { bytes: min(room, bytes * list.size), steps: steps * list.size }
 }
 
-// A later try gets all of the room, and some ten seconds of steps for each 64 MiB of it. Less room
-// doesn't get fewer, or it could give up on tables that would fit.
+// A later try gets some ten seconds of steps for each 64 MiB of its room. Less room doesn't get
+// fewer, or it could give up on tables that would fit.
 fn later_budget(room: Int) -> Budget {
   Budget { bytes: room, steps: room.clamp(default_memory_limit, 1 << 48) * 512 }
 }
@@ -221,23 +221,57 @@ fn has_open_range(rule: zoned.Rule) -> Bool {
   })
 }
 
+// Either pairing is quick in this much room, so there's no need to start with less.
+const least_first_stage = 1 << 20
+
 // If neither pairing is found, this fails with the reason of the last try by carrier.
 fn choose_pairing(list: [zoned.Rule], room: Int) -> (Layout, List<Size>) fails Unsuited {
   claim if succeeds { zoned.are_losers(list, result.1) }
   claim if succeeds { result.0.follows(list) and result.0.size() <= room }
 
-  split_by_carrier(list, first_budget(list, room)) catch _ { smaller_pairing(list, room) }
+  budget = first_budget(list, room)
+  split_by_carrier(list, budget) catch _ {
+    smaller_pairing(list, room, budget.bytes.clamp(least_first_stage, default_memory_limit))
+  }
 }
 
-// Either pairing can be many times the size of the other. The search goes first, so that the other
-// can stop as soon as it's the larger.
-fn smaller_pairing(list: [zoned.Rule], room: Int) -> (Layout, List<Size>) fails Unsuited {
+// Either pairing can be many times the size of the other, and the larger will work until it has
+// filled whatever room it's given. So the room is given out in stages, and once one pairing fits,
+// the other only gets enough to beat it.
+fn smaller_pairing(list: [zoned.Rule], room: Int, first_stage: Int) -> (Layout, List<Size>)
+    fails Unsuited {
+  require first_stage > 0
   claim if succeeds { zoned.are_losers(list, result.1) }
   claim if succeeds { result.0.follows(list) and result.0.size() <= room }
 
-  searched =
-    search_for_pairing(list, room) else return split_by_carrier(list, last_budget(list, room))
-  split_by_carrier(list, later_budget(searched.0.size())) catch _ { searched }
+  // The stages are no reason to refuse a list.
+  claim if fails { search_for_pairing(room: room) returned none }
+
+  var stage = min(first_stage, room)
+  if search_for_pairing(list, stage) is some(searched) {
+    return split_by_carrier(list, later_budget(searched.0.size())) catch _ { searched }
+  }
+
+  // Room costs the search far more than the other, so from here on it goes second.
+  while stage < room {
+    invariant (stage > 0 or stage == room) and search_for_pairing(room: stage) returned none
+    decreases room - stage
+
+    searched_in = stage
+    stage = min(4 * stage, room)
+    budget = later_budget(stage)
+    split = split_by_carrier(list, budget) catch unsuited {
+      if search_for_pairing(list, stage) is some(searched) { return searched }
+      can_work_longer = unsuited is :past(:work) and last_budget(list, room).steps > budget.steps
+      if stage == room and not can_work_longer { fail unsuited }
+      continue
+    }
+
+    if split.0.size() <= searched_in { return split }
+    return search_for_pairing(list, split.0.size() - 1) else split
+  }
+
+  split_by_carrier(list, last_budget(list, room))
 }
 
 fn split_by_carrier(list: [zoned.Rule], budget: Budget) -> (Layout, List<Size>) fails Unsuited {

@@ -158,6 +158,20 @@ test "unless the tables are small already, they're the smaller of the two pairin
   }
 }
 
+test "whatever the first stage, the smaller pairing is found if it fits" (seed: u16, count: u8) {
+  set_time_limit(120s)
+  list = as_zoned.rules(workloads.tangle(seed, count % 16) + workloads.hub(seed, count / 4))
+  (split, _) = split_by_carrier(list, later_budget(1 << 30))
+  (searched, _) = search_for_pairing(list, 1 << 30) else panic("too large")
+  smaller = min(split.size(), searched.size())
+  first_stage = 1 + Int(seed)
+  for room in [smaller, 1 << 56] {
+    expect smaller_pairing(list, room, first_stage).0.size() == smaller
+  }
+
+  expect smaller_pairing(list, smaller - 1, first_stage) fails :too_large
+}
+
 test "a hub's tables are split by carrier, and tiny or tangled lists are left to the search" {
   expect build(workloads.hub(1, 500)).layout is :by_carrier(_)
   expect build(workloads.booking_hub(1, 500)).layout is :by_carrier(_)

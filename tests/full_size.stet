@@ -16,7 +16,7 @@ pub fn check_cost(rules: [Rule], memory_limit: Size, max_size: Size, about: Dura
   start = Clock.monotonic()
   table = layover.build(rules, memory_limit, airports)
   taken = Clock.monotonic() - start
-  Log.line("{rules.size} rules took {table.memory_size().with_commas()} bytes and {taken.ms()} ms")
+  Log.line("{rules.size} rules took {table.memory_size()} bytes and {taken.ms()} ms")
   if table.memory_size() > max_size { panic("the tables are too large") }
   if taken > about * 2 { panic("the build was slow") }
 
