@@ -242,6 +242,20 @@ pub fn country_defaults(count: Size) -> List<Rule> {
   })
 }
 
+// A rule for the arrivals from each of this many of the world's airports.
+pub fn airport_defaults(count: Size) -> List<Rule> {
+  world(count).map(entry => {
+    Rule { arrival: Flights { place: :airport(entry.airport) }, minutes: 60 }
+  })
+}
+
+// Writes each rule out for the departure's terminals from 1 to this one.
+pub fn for_each_terminal(rules: [Rule], last: Size) -> List<Rule> {
+  rules.flat_map(rule => List.filled_by(last, at => {
+    Rule { ..rule, departure: Flights { ..rule.departure, terminal: Terminal("{at + 1}") } }
+  }))
+}
+
 // Rules for one day each and otherwise open, this many days apart from the start of the year 0.
 pub fn single_days(count: Size, days_apart: Size) -> List<Rule> {
   List.filled_by(count, at => {
