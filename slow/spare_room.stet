@@ -29,7 +29,7 @@ fn main() {
     )
 
     check_spare_room(
-      world_hub(seed, rng.between(200, 600)) + country_defaults(rng.between(50, 120))
+      world_hub(seed, rng.between(200, 600)) + country_defaults(rng.between(50, 250))
     )
   }
 }
