@@ -165,11 +165,14 @@ test "whatever the first stage, the smaller pairing is found if it fits" (seed: 
   (searched, _) = search_for_pairing(list, 1 << 30) else panic("too large")
   smaller = min(split.size(), searched.size())
   first_stage = 1 + Int(seed)
-  for room in [smaller, 1 << 56] {
-    expect smaller_pairing(list, room, first_stage).0.size() == smaller
+  for room in [smaller - 1, smaller, 1 << 56] {
+    // If its first choice doesn't fit, the search can go on to find a smaller one.
+    if room >= smaller or search_for_pairing(list, room) is not none {
+      expect smaller_pairing(list, room, first_stage).0.size() <= min(smaller, room)
+    } else {
+      expect smaller_pairing(list, room, first_stage) fails :too_large
+    }
   }
-
-  expect smaller_pairing(list, smaller - 1, first_stage) fails :too_large
 }
 
 test "a hub's tables are split by carrier, and tiny or tangled lists are left to the search" {
