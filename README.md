@@ -149,7 +149,8 @@ ways to pair the fields.
 **By a search** (compiler/), if that would take over 2,000 bytes for a rule, too long, or more than
 the limit. It gets lists of under about 40 rules or over 65,535, and those with many ranges that
 have no carrier. If any rule names a status or a place, the first try may take 20,000 bytes for a
-rule, so few short lists get here.
+rule, so few short lists get here. That try is skipped if it would go through many places again for
+each carrier, as with a rule for each airport and a few for carriers.
 1. Each of the seven fields gets its classes (fields.stet), and any two groups can be joined
    (groups.stet). Statuses and zones make it eleven, if any rule names one. A status is then always
    joined with its terminal first, and a zone with its carrier.

@@ -211,8 +211,16 @@ const max_open_ranges = 300
 // that it needs. No one number would do for every list: some hubs need minutes, and a hopeless
 // list shouldn't get that long.
 fn last_budget(list: [zoned.Rule], room: Int) -> Budget {
-  if list.count(has_open_range) > max_open_ranges { return later_budget(room) }
-  Budget { bytes: room, steps: Int.max_value() }
+  // No list is refused because its first try was skipped.
+  claim result.bytes == room and result.steps >= first_budget(list, room).steps
+
+  steps = if list.count(has_open_range) <= max_open_ranges {
+    Int.max_value()
+  } else {
+    max(first_budget(list, room).steps, later_budget(room).steps)
+  }
+
+  Budget { bytes: room, steps }
 }
 
 fn has_open_range(rule: zoned.Rule) -> Bool {
@@ -230,9 +238,24 @@ fn choose_pairing(list: [zoned.Rule], room: Int) -> (Layout, List<Size>) fails U
   claim if succeeds { result.0.follows(list) and result.0.size() <= room }
 
   budget = first_budget(list, room)
-  split_by_carrier(list, budget) catch _ {
-    smaller_pairing(list, room, budget.bytes.clamp(least_first_stage, default_memory_limit))
-  }
+  first_stage = budget.bytes.clamp(least_first_stage, default_memory_limit)
+  if repeats_many_places(list) { return smaller_pairing(list, room, first_stage) }
+  split_by_carrier(list, budget) catch _ { smaller_pairing(list, room, first_stage) }
+}
+
+// A place with no carrier is worked through again for each carrier, where each rule for such a
+// place is tried on them all, at each terminal. This says whether that's more work than the
+// search's, which goes by the square of the rules, and enough to take a second or so.
+fn repeats_many_places(list: [zoned.Rule]) -> Bool {
+  if not list.any(rule => rule.names_route()) { return false }
+
+  sides = list.map(rule => rule.arrival) + list.map(rule => rule.departure)
+  places = sides
+    .filter(flights => flights.carrier is none and flights.zones != zoned.every_zone)
+    .map(flights => flights.zones)
+  carriers = Set.of(sides.filter_map(flights => flights.carrier))
+  terminals = Set.of(sides.map(flights => flights.terminal))
+  carriers.size * terminals.size * Set.of(places).size * places.size > max(list.size, 5000).pow(2)
 }
 
 // Either pairing can be many times the size of the other, and the larger will work until it has

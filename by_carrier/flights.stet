@@ -132,6 +132,8 @@ fn Lanes.count(self) -> Size {
   @starts.size * @routes.examples.size
 }
 
+fn Lanes.added_by_routes(self) -> Int { @count() - @starts.size }
+
 // Returns a flight in the lane.
 fn Lanes.sample(self, lane: Size, terminal: u16) -> Sample {
   claim result == Sample { ..@first_in(lane), terminal }
@@ -190,9 +192,11 @@ pub fn Kinds.new(rules: Patterns, edit budget: Budget) -> Kinds fails Unsuited {
     proof routes_are_sorted(lanes, routes, patterns, named[carrier], last_zone)
     proof routes_are_sorted(lanes, routes, patterns, named[0], last_zone)
 
-    // Routes are slow to group when there are thousands, so this stops once they can't fit.
-    added_lanes += lanes.count() - lanes.starts.size
-    budget.expect_bytes(2 * place_bytes * rules.terminals.count * added_lanes)
+    // Routes are slow to group when there are thousands, so this stops once they can't fit. They
+    // add at least as many lanes to each carrier that's still to come as they did to carrier 0.
+    added_lanes += lanes.added_by_routes()
+    to_come = (edges.size - 1 - carrier) * (all.first() else lanes).added_by_routes()
+    budget.expect_bytes(2 * place_bytes * rules.terminals.count * (added_lanes + to_come))
     lane_count = u32.of(lane_count + lanes.count()) else fail :past(:table_length)
     all.push(lanes)
   }

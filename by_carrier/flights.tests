@@ -71,6 +71,18 @@ test "a carrier only has lanes for the routes that its own rules, or everyone's,
   expect Kinds(rules, edit budget) fails :too_large
 }
 
+test "routes that can't fit for every carrier are given up after the first" {
+  by_zone =
+    List.filled_by(100, at => Rule { arrival: Flights { zones: (u16(at + 1), u16(at + 1)) } })
+  rules = Patterns(by_zone + as_zoned.rules(workloads.carrier_defaults(9)))
+
+  // They add 100 lanes to each of ten classes of carriers, and grouping them takes 30,906 steps.
+  var budget = Budget { bytes: 16 * 100 * 10 - 1, steps: 31_000 }
+  expect Kinds(rules, edit budget) fails :too_large
+  budget = Budget { ..ample(), bytes: 16 * 100 * 10 }
+  expect Kinds(rules, edit budget) succeeds
+}
+
 test "a run can start at any number of a stretch" {
   single = each(1, 2, 62, 63, 64, 65, 127, 128, 9983, 9984, 9998, 9999)
   var budget = ample()

@@ -1,4 +1,5 @@
-// Builds lists with a rule for each airport, and a few for carriers.
+// Builds lists with a rule for each airport, and a few for carriers. slow/every_airport.stet has a
+// longer one.
 
 import layover { Rule, default_memory_limit }
 import ../tests/full_size { check_cost }
@@ -13,5 +14,5 @@ fn main() {
   by_airport = airport_defaults(10_000)
   check_with_carriers(by_airport, 30, 871_387, 10s)
   check_with_carriers(by_airport, 300, 6_275_923, 10s)
-  check_with_carriers(for_each_terminal(by_airport, 5), 30, 5_201_738, 1m)
+  check_with_carriers(for_each_terminal(by_airport[..4000], 5), 30, 2_171_738, 10s)
 }
