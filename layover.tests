@@ -115,20 +115,33 @@ fn for_all_time() -> Rule {
 }
 
 // The work that's counted for these lists grows with the square of their ranges times terminals.
-test "with up to 300 ranges that name no carrier, rules build if they fit by carrier" (
-  seed: u16,
-  fewer_ranges: u8,
-) {
-  set_time_limit(120s)
-  range_count = 300 - Int(fewer_ranges)
+fn laborious_rules(seed: u16, range_count: Size) -> List<Rule> {
   own = Flights { carrier: Carrier("BA") }
   by_terminal = workloads.terminal_defaults(27_000 / range_count).map(rule => {
     Rule { ..rule, arrival: own, departure: Flights { ..own, terminal: rule.departure.terminal } }
   })
 
-  list = workloads.open_ranges(seed, range_count) + by_terminal + [for_all_time()]
+  workloads.open_ranges(seed, range_count) + by_terminal + [for_all_time()]
+}
+
+test "with up to 300 ranges that name no carrier, rules build if they fit by carrier" (
+  seed: u16,
+  fewer_ranges: u8,
+) {
+  set_time_limit(120s)
+  list = laborious_rules(seed, 300 - Int(fewer_ranges))
   size = size_by_carrier(list)
   expect build(list, size).memory_size() == size
+}
+
+test "such rules get the smaller pairing even if the search's tables fit too" (
+  seed: u16,
+  fewer_ranges: u8,
+  spare: u32,
+) {
+  set_time_limit(120s)
+  list = laborious_rules(seed, 300 - Int(fewer_ranges))
+  expect build(list, (8 << 20) + Int(spare)).memory_size() == size_by_carrier(list)
 }
 
 test "a date far in the future doesn't turn a short list's tables into megabytes" {
