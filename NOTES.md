@@ -57,7 +57,8 @@ None.
   otherwise none.
 - The pairing has to be small, and needn't be the smallest. It's by carrier whenever that's quick
   and fits in 2,000 bytes for a rule, and otherwise the smaller of that and the search's. If any
-  rule names a status or a place, that's 20,000 bytes for a rule.
+  rule names a status or a place, that's 20,000 bytes for a rule. README.md has the one rule by which
+  a build settles for the search's tables, though they may be the larger.
 - The search's tables have a cell for each day between the rules' earliest and latest dates, so one
   in the year 9999 adds about 3 MB, or twice that with many dates. An open date adds nothing.
 - If tables take under those 2,000 or 20,000 bytes for a rule, a lower memory limit may give smaller

@@ -164,6 +164,11 @@ fits, the other only gets enough room to beat it, so the rest of a generous limi
 refuses the rules only if it finds neither in the whole limit. So a refusal can take a minute or
 more, and longer under a higher limit.
 
+**If the search's tables fit, `build` settles for them when the pairing by carrier passes a bound,**
+even if that would have been the smaller. The bounds are those above, except that a list with at most
+300 ranges that have no carrier gets twice the steps of any other, and not any amount. That's about
+69 billion, or about a minute for a hub.
+
 ## Speed and size
 bench/booking.stet is a booking site's load: one build of 5,000 rules, 25 million calls of `check`,
 and as many lookups in batches of 500. On a server with four cores, the build takes 11 ms and makes

@@ -223,6 +223,12 @@ fn last_budget(list: [zoned.Rule], room: Int) -> Budget {
   Budget { bytes: room, steps }
 }
 
+// While the search's tables might do instead, even a hub's steps are bounded, so that smaller
+// tables don't cost hours. A hub of 20,000 rules with 300 open ranges takes two thirds of these.
+fn rival_budget(list: [zoned.Rule], room: Int) -> Budget {
+  Budget { bytes: room, steps: min(last_budget(list, room).steps, 2 * later_budget(room).steps) }
+}
+
 fn has_open_range(rule: zoned.Rule) -> Bool {
   [rule.arrival, rule.departure].any(flights => {
     flights.carrier is none and flights.numbers != (1, rules.max_flight_number)
@@ -272,7 +278,7 @@ fn smaller_pairing(list: [zoned.Rule], room: Int, first_stage: Int) -> (Layout, 
 
   var stage = min(first_stage, room)
   if search_for_pairing(list, stage) is some(searched) {
-    return split_by_carrier(list, later_budget(searched.0.size())) catch _ { searched }
+    return split_by_carrier(list, rival_budget(list, searched.0.size())) catch _ { searched }
   }
 
   // Room costs the search far more than the other, so from here on it goes second.
@@ -282,7 +288,7 @@ fn smaller_pairing(list: [zoned.Rule], room: Int, first_stage: Int) -> (Layout, 
 
     searched_in = stage
     stage = min(4 * stage, room)
-    budget = later_budget(stage)
+    budget = rival_budget(list, stage)
     split = split_by_carrier(list, budget) catch unsuited {
       if search_for_pairing(list, stage) is some(searched) { return searched }
       can_work_longer = unsuited is :past(:work) and last_budget(list, room).steps > budget.steps

@@ -144,6 +144,14 @@ test "such rules get the smaller pairing even if the search's tables fit too" (
   expect build(list, (8 << 20) + Int(spare)).memory_size() == size_by_carrier(list)
 }
 
+test "the build settles for the search's tables if smaller ones would take too much work" {
+  set_time_limit(120s)
+  list = workloads.open_ranges(2, 150) + laborious_rules(1, 150)
+  smaller = size_by_carrier(list)
+  expect build(list).memory_size() == searched_table(list).memory_size() > smaller
+  expect build(list, smaller).memory_size() == smaller
+}
+
 test "a date far in the future doesn't turn a short list's tables into megabytes" {
   for_good = Rule { first_date: date("2027-01-01"), last_date: date("9999-01-01"), minutes: 45 }
   expect build([for_good] + samples.rules()).memory_size() < 50_000
