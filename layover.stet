@@ -249,9 +249,12 @@ fn choose_pairing(list: [zoned.Rule], room: Int) -> (Layout, List<Size>) fails U
   split_by_carrier(list, budget) catch _ { smaller_pairing(list, room, first_stage) }
 }
 
-// A place with no carrier is worked through again for each carrier, where each rule for such a
-// place is tried on them all, at each terminal. This says whether that's more work than the
-// search's, which goes by the square of the rules, and enough to take a second or so.
+// Grouping flights by their places takes about a second for this many steps.
+const quick_place_steps = 300_000_000
+
+// For each carrier, every rule for a place with no carrier is tried on all such places, once for
+// each terminal and about four times more. This says whether that's slow, and slower than the
+// search, whose time goes by the square of the rules.
 fn repeats_many_places(list: [zoned.Rule]) -> Bool {
   if not list.any(rule => rule.names_route()) { return false }
 
@@ -261,7 +264,8 @@ fn repeats_many_places(list: [zoned.Rule]) -> Bool {
     .map(flights => flights.zones)
   carriers = Set.of(sides.filter_map(flights => flights.carrier))
   terminals = Set.of(sides.map(flights => flights.terminal))
-  carriers.size * terminals.size * Set.of(places).size * places.size > max(list.size, 5000).pow(2)
+  steps = carriers.size * places.size * Set.of(places).size * (terminals.size + 4)
+  steps > max(quick_place_steps, 2 * list.size * list.size)
 }
 
 // Either pairing can be many times the size of the other, and the larger will work until it has

@@ -204,6 +204,19 @@ test "a hub's tables are split by carrier, and tiny or tangled lists are left to
   expect build(workloads.tangle(1, 40)).layout is :searched(_)
 }
 
+test "the first try is skipped for a rule for each airport, but not for a hub with every country" {
+  world = workloads.world()
+  for (list, is_skipped) in [
+    (workloads.airport_defaults(10_000) + workloads.carrier_defaults(1), true),
+    (workloads.airport_defaults(2000) + workloads.carrier_defaults(30), true),
+    (workloads.airport_defaults(10_000), false),
+    (workloads.booking_hub(1, 5000) + workloads.country_defaults(250), false),
+    (workloads.world_hub(1, 5000) + workloads.country_defaults(250), false),
+  ] {
+    expect repeats_many_places(zoned.convert(list, Atlas(world)).0) == is_skipped
+  }
+}
+
 // Returns the table that the search makes, even if the rules suit being split by carrier.
 fn searched_table(list: [Rule], airports: [ListedAirport] = []) -> Table {
   (zoned_list, zones) = zoned.convert(list, Atlas(airports))
