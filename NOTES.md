@@ -19,6 +19,8 @@ None.
 9. After a refused addition, I still have the table just as it was.
 10. A table that's built from the same rules and another table's airport list gives the same answers
     as that table, whatever was added to it.
+11. Saving time never costs me a build. Rules are only refused once both pairings have been tried
+    with all the room that my limit leaves.
 
 ## Other rules
 - A table holds one airport's rules, and the caller keeps a table for each.
@@ -57,8 +59,8 @@ None.
   otherwise none.
 - The pairing has to be small, and needn't be the smallest. It's by carrier whenever that's quick
   and fits in 2,000 bytes for a rule, and otherwise the smaller of that and the search's. If any
-  rule names a status or a place, that's 20,000 bytes for a rule. README.md has the one rule by which
-  a build settles for the search's tables, though they may be the larger.
+  rule names a status or a place, that's 20,000 bytes for a rule. README.md has the one rule by
+  which a build settles for the search's tables, though they may be the larger.
 - The search's tables have a cell for each day between the rules' earliest and latest dates, so one
   in the year 9999 adds about 3 MB, or twice that with many dates. An open date adds nothing.
 - If tables take under those 2,000 or 20,000 bytes for a rule, a lower memory limit may give smaller

@@ -108,7 +108,7 @@ Otherwise, rules are only refused if neither of the two pairings below is found.
 | `:flight_classes` | 65,535 groups of one carrier's flights that the rules tell apart, by number, terminal, status and place. |
 | `:years` | 5,462 years, counting the year 0, each year in which a rule starts or stops applying, and the year after each of those. So 2,730 of those always fit. A rule stops on the day after its last date. |
 | `:table_length` | About 4.29 billion entries in one table, which would take at least 8 GiB. |
-| `:work` | Any amount of work, if at most 300 rules have a range of flight numbers on a side with no carrier. Otherwise about 34 billion steps, or some ten seconds, and more in proportion for a limit above 64 MiB. |
+| `:work` | Any amount of work, if at most 300 rules have a range of flight numbers on a side with no carrier. Otherwise about 34 billion steps, or some ten seconds, and more in proportion for a limit above 64 MiB or a list of over 34,000 rules. |
 
 So a hub with up to 300 such ranges is never refused for time, though it can take minutes to build.
 A higher limit moves only the last bound, but the search has none of them, and may fit in it.
@@ -160,14 +160,14 @@ each carrier, as with a rule for each airport and a few for carriers.
 
 If the first try isn't kept, `build` looks for both pairings, and keeps the smaller tables. It gives
 them room in stages, which start at 1 to 64 MiB and grow fourfold up to the limit. Once one pairing
-fits, the other only gets enough room to beat it, so the rest of a generous limit costs nothing. It
+fits, the other only gets enough room to beat it, so a limit beyond that stage costs nothing. It
 refuses the rules only if it finds neither in the whole limit. So a refusal can take a minute or
 more, and longer under a higher limit.
 
 **If the search's tables fit, `build` settles for them when the pairing by carrier passes a bound,**
-even if that would have been the smaller. The bounds are those above, except that a list with at most
-300 ranges that have no carrier gets twice the steps of any other, and not any amount. That's about
-69 billion, or about a minute for a hub.
+even if that would have been the smaller. The bounds are those of `:too_complex`, except that "any
+amount of work" becomes about 69 billion steps, or a minute or so for a hub. Steps here grow with a
+try's room above 64 MiB, and not with the limit.
 
 ## Speed and size
 bench/booking.stet is a booking site's load: one build of 5,000 rules, 25 million calls of `check`,
@@ -187,6 +187,9 @@ countries, that hub takes 44 MB and 2 s. With all 250, or with 30 short ranges t
 it's over the default limit. With 1,000 airports for its busiest carrier, it's past
 `:flight_classes`. Rules that name no status and no place pay for none of this.
 
+With 130 more countries, that hub takes 104 MB, about 20 s and 0.5 GB of working memory, under any
+limit that it fits. A rule for each of 10,000 airports, with 30 for carriers, takes 0.9 MB and 1 s.
+
 These are from bench/main.stet, whose made-up hub has more carriers and many more ranges.
 
 | Rules | Tables | Build | `lookup` | `lookup_all` | On one core | Reading the list in order |
@@ -198,7 +201,7 @@ These are from bench/main.stet, whose made-up hub has more carriers and many mor
 | 20,000 | 17 MB | 400 ms | 60 ns | 13 ns | 37 ns | 15,000 ns |
 
 Size depends on how the rules overlap. If each has its own wide ranges of flights and dates, and no
-carrier, 300 rules take 32 MB and 5 s, and 1,000 are refused. With 300 short ranges that name no
+carrier, 300 rules take 32 MB and 9 s, and 1,000 are refused. With 300 short ranges that name no
 carrier at the top of the list, the hub's 20,000 rules take 47 MB and over a minute.
 
 While large batches keep coming, the other cores stay busy waiting for the next, so `lookup_all`
@@ -242,6 +245,7 @@ proofs are in each folder's proofs/.
   are refused" says.
 - Otherwise, if the rules' 8 bytes each are over the limit, it fails with `:over_memory_limit`, and
   tries neither pairing.
+- The search only gets over 64 MiB of room once it has found nothing in at least a quarter as much.
 
 The proofs start from codes such as a `Carrier`, and not from their text. They don't say that
 `build` accepts rules that would fit, that it keeps the smaller tables, or that it ends, and they
@@ -265,6 +269,10 @@ answer.
 - That a refusal after a pairing was tried gives the true reason: random lists at and just below the
   size of their tables by carrier, and a list past each bound. `:table_length` is only tested below
   `build`, and for one of the tables.
+- That `build` keeps the smaller pairing unless it settles: random lists, and the booking site's hub
+  with 300 ranges that name no carrier.
+- What a build costs. Scripts time hubs under generous limits, and lists with a rule for each
+  airport. Two of them also expect under 1 GB of working memory.
 - That additions are quick. test/new_airports.stet allows a second for a thousand.
 - That the search finds the smallest pairing, for six sample lists.
 - That each code has a number of its own, in either case, and that other text is refused.
@@ -273,6 +281,6 @@ answer.
 
 The tests also compare the answers, and the rules that never win, with plain versions that share no
 code with the package or its claims (tests/plain.stet, tests/plain_losers.stet). They do that on
-random lists, and on 20 lists of 90 to 20,300 rules. The scripts in test/ need `stet`, `sh` and
+random lists, and on some 30 lists of 90 to 50,031 rules. The scripts in test/ need `stet`, `sh` and
 `python3`. Those in slow/ can take minutes, so they're run by hand, as in
 `stet build slow/open_ranges.stet -o tmp/slow && tmp/slow`.
