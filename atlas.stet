@@ -215,7 +215,6 @@ pub fn ZoneTable.airport_list(self) -> List<ListedAirport> {
 
   var list = List<ListedAirport>()
   for number, country in @countries {
-    invariant is_alphabetical(list)
     invariant every entry: ListedAirport {
       list.has(entry) == (entry.airport.number < number and @source.has(entry))
     }

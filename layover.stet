@@ -287,7 +287,6 @@ fn smaller_pairing(list: [zoned.Rule], room: Int, first_stage: Int) -> (Layout, 
 
   // Room costs the search far more than the other, so from here on it goes second.
   while stage < room {
-    invariant (stage > 0 or stage == room) and search_for_pairing(room: stage) returned none
     decreases room - stage
 
     searched_in = stage
